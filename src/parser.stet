@@ -1,0 +1,187 @@
+// Reads a scenario from its text, and refuses one that couldn't be simulated. README.md has the
+// format.
+import ./scenario {
+  Distance, Node, NodeId, Pattern, Region, Scenario, Stream, Task, TaskId, max_accesses, max_nodes,
+  max_pages, max_tasks,
+}
+
+// `line` is none if no one line is at fault.
+pub data Invalid { line: Int?, message: Text }
+
+table Keyword | word: Str   | operands: Str {
+  ticks       | "ticks"     | "COUNT"
+  page_move   | "page-move" | "NANOSECONDS"
+  task_move   | "task-move" | "NANOSECONDS"
+  node        | "node"      | "NAME cores COUNT pages COUNT distances NANOSECONDS..."
+  region      | "region"    | "NAME pages COUNT on NODE..."
+  task        | "task"      | "NAME on NODE"
+  touch       | "touch"     | "REGION COUNT random|scan|hot [from TICK to TICK]"
+}
+
+const max_number = 1 << 56
+
+// What a node has left to give to later lines, and the line that declared it.
+type Room { line: Int, cores: Int, pages: Int }
+
+type Parser {
+  scenario: Scenario = Scenario {},
+  line: Int = 0,
+  settings_given: List<Keyword> = [],
+  node_ids: Map<Text, Size> = Map(),
+  region_ids: Map<Text, Size> = Map(),
+  task_ids: Map<Text, Size> = Map(),
+  rooms: List<Room> = [],
+  accesses: i128 = 0,
+}
+
+pub fn parse(text: Str) -> Scenario fails Invalid {
+  var parser = Parser {}
+  for index, line in text.lines() {
+    parser.line = index + 1
+    words = line.cut('#').0.words().list()
+    if not words.is_empty() { parser.read_line(words) }
+  }
+
+  parser.check_whole()
+  take parser.scenario
+}
+
+fn Parser.read_line(edit self, words: [Str]) {
+  keyword = Keyword.all.first_where(keyword => keyword.word == words[0]) else {
+    known = Keyword.all.map(keyword => keyword.word).join(", ")
+    fail @invalid("'{words[0]}' isn't one of {known}")
+  }
+
+  match (keyword, words[1..]) {
+    (:ticks, [count]) => @scenario.ticks = @setting(keyword, count, low: 1)
+    (:page_move, [price]) => @scenario.prices.page_move = @setting(keyword, price, low: 0)
+    (:task_move, [price]) => @scenario.prices.task_move = @setting(keyword, price, low: 0)
+    (:node, [name, "cores", cores, "pages", pages, "distances", _, ..]) =>
+      @add_node(name, cores, pages, distances: words[7..])
+    (:region, [name, "pages", pages, "on", _, ..]) => @add_region(name, pages, nodes: words[5..])
+    (:task, [name, "on", node]) => @add_task(name, node)
+    (:touch, [region, count, pattern]) => @add_stream(region, count, pattern, during: none)
+    (:touch, [region, count, pattern, "from", first, "to", last]) =>
+      @add_stream(region, count, pattern, during: (first, last))
+    else => fail @invalid("expected: {keyword.word} {keyword.operands}")
+  }
+}
+
+fn Parser.setting(edit self, keyword: Keyword, word: Str, low: Size) -> Size {
+  if @settings_given.has(keyword) { fail @invalid("{keyword.word} is given twice") }
+  @settings_given.push(keyword)
+  @number(word, low)
+}
+
+fn Parser.add_node(edit self, name: Str, cores: Str, pages: Str, distances: [Str]) {
+  if @node_ids.size == max_nodes { fail @invalid("there are more than {max_nodes} nodes") }
+  @check_new_name(@node_ids, name)
+  var node = Node { name, cores: @number(cores, 0), capacity: @number(pages, 0), distances: [] }
+  for word in distances { node.distances.push(Distance(@number(word, 1, 65_535))) }
+
+  @node_ids[name] = @scenario.nodes.size
+  @rooms.push(Room { line: @line, cores: node.cores, pages: node.capacity })
+  @scenario.nodes.push(node)
+}
+
+fn Parser.add_region(edit self, name: Str, pages: Str, nodes: [Str]) {
+  @check_new_name(@region_ids, name)
+  first_page = @scenario.page_count()
+  var region = Region { name, first_page, pages: @number(pages, 1), homes: [] }
+  if first_page + region.pages > max_pages {
+    fail @invalid("there are more than {max_pages.with_commas()} pages")
+  }
+
+  for turn, node_name in nodes {
+    node = @find(@node_ids, "node", node_name)
+    @rooms[node].pages -= region.pages / nodes.size + Int(turn < region.pages % nodes.size)
+    if @rooms[node].pages < 0 {
+      fail @invalid("node {node_name} has no room for these pages")
+    }
+
+    region.homes.push(NodeId(node))
+  }
+
+  @region_ids[name] = @scenario.regions.size
+  @scenario.regions.push(region)
+}
+
+fn Parser.add_task(edit self, name: Str, node_name: Str) {
+  if @task_ids.size == max_tasks {
+    fail @invalid("there are more than {max_tasks.with_commas()} tasks")
+  }
+
+  @check_new_name(@task_ids, name)
+  node = @find(@node_ids, "node", node_name)
+  if @rooms[node].cores == 0 {
+    fail @invalid("node {node_name} has no free core for this task")
+  }
+
+  @rooms[node].cores -= 1
+  @task_ids[name] = @scenario.tasks.size
+  @scenario.tasks.push(Task { name, node: NodeId(node) })
+}
+
+fn Parser.add_stream(edit self, region: Str, count: Str, pattern: Str, during: (Str, Str)?) {
+  if @scenario.tasks.is_empty() { fail @invalid("a touch has to follow its task") }
+  if @scenario.ticks == 0 { fail @invalid("ticks has to come before the first touch") }
+  var stream = Stream {
+    task: TaskId(@scenario.tasks.size - 1),
+    region: @find(@region_ids, "region", region),
+    per_tick: @number(count, 1),
+    pattern: Pattern.from_name(pattern) else fail @invalid("'{pattern}' isn't random, scan or hot"),
+    first_tick: 1,
+    last_tick: @scenario.ticks,
+  }
+
+  if during is some((first, last)) {
+    stream.first_tick = @number(first, 1, @scenario.ticks)
+    stream.last_tick = @number(last, stream.first_tick, @scenario.ticks)
+  }
+
+  @accesses += i128(stream.per_tick) * (stream.last_tick - stream.first_tick + 1)
+  if @accesses > max_accesses {
+    fail @invalid("there are more than {max_accesses.with_commas()} accesses")
+  }
+
+  @scenario.streams.push(stream)
+}
+
+// Checks what can't be known until the last line has been read.
+fn Parser.check_whole(self) {
+  nodes = @scenario.nodes
+  if @scenario.ticks == 0 {
+    fail Invalid { line: none, message: "there's no ticks line" }
+  }
+
+  if nodes.is_empty() { fail Invalid { line: none, message: "there are no nodes" } }
+  for id, node in nodes {
+    line = @rooms[id].line
+    if node.distances.size != nodes.size {
+      fail Invalid { line, message: "expected one distance for each node, {nodes.size} in all" }
+    }
+
+    if node.distances.count(distance => distance <= node.distances[id]) > 1 {
+      fail Invalid { line, message: "a node has to be nearer to its own memory than to any other" }
+    }
+  }
+}
+
+fn Parser.check_new_name(self, ids: Map<Text, Size>, name: Str) {
+  if name.char_list().any(letter => letter.is_unsafe_to_print()) {
+    fail @invalid("a name can't hold a control character")
+  }
+
+  if ids.has(name) { fail @invalid("the name '{name}' is already taken") }
+}
+
+fn Parser.find(self, ids: Map<Text, Size>, kind: Str, name: Str) -> Size {
+  ids.get(name) else fail @invalid("no {kind} named '{name}' comes before this line")
+}
+
+fn Parser.number(self, word: Str, low: Size, high: Size = max_number) -> Size {
+  if word.to_int() is some(number) and low <= number <= high { return number }
+  fail @invalid("expected a number from {low} to {high.with_commas()}, but found '{word}'")
+}
+
+fn Parser.invalid(self, message: Str) -> Invalid { Invalid { line: @line, message } }

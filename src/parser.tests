@@ -1,0 +1,94 @@
+import ./scenario { Prices }
+
+const machine = """
+  ticks 10
+  node a cores 1 pages 5 distances 80 140
+  node b cores 2 pages 4 distances 150 90
+
+  """
+
+// Returns why a scenario is refused, after its line number.
+fn refusal(text: Str) -> Text {
+  _ = parse(text) catch e { return "{e.line else 0}: {e.message}" }
+  "accepted"
+}
+
+test "every kind of line is read" {
+  parsed = parse(
+    machine + """
+      page-move 7  # A comment runs to the end of its line.
+
+      region sales pages 5 on a b
+      region stock pages 1 on b
+      task shoes on b
+        touch stock 30 scan
+        touch sales 20 hot from 2 to 3
+      """
+  )
+  expect parsed.ticks == 10 and parsed.prices == Prices { page_move: 7, task_move: 500_000 }
+  expect parsed.nodes[1] == Node { name: "b", cores: 2, capacity: 4, distances: [150, 90] }
+  expect parsed.regions == [
+    Region { name: "sales", first_page: 0, pages: 5, homes: [0, 1] },
+    Region { name: "stock", first_page: 5, pages: 1, homes: [1] },
+  ]
+  expect parsed.tasks == [Task { name: "shoes", node: 1 }]
+  expect parsed.streams == [
+    Stream { task: 0, region: 1, per_tick: 30, pattern: :scan, first_tick: 1, last_tick: 10 },
+    Stream { task: 0, region: 0, per_tick: 20, pattern: :hot, first_tick: 2, last_tick: 3 },
+  ]
+}
+
+test "a scenario can fill its banks and cores, but not overfill them" {
+  expect refusal(machine + "region r pages 9 on a b") == "accepted"
+  expect refusal(machine + "region r pages 9 on b a") == "4: node b has no room for these pages"
+  expect refusal(machine + "region r pages 6 on a a") == "4: node a has no room for these pages"
+  expect refusal(machine + "region r pages 3 on a\nregion s pages 3 on a")
+    == "5: node a has no room for these pages"
+  expect refusal(machine + "task t on a\ntask u on a") == "5: node a has no free core for this task"
+}
+
+test "distances have to describe the machine" {
+  expect refusal(machine + "node c cores 0 pages 0 distances 2 2 1")
+    == "2: expected one distance for each node, 3 in all"
+  expect refusal(machine.replace("150 90", "90 90"))
+    == "3: a node has to be nearer to its own memory than to any other"
+  expect refusal(machine.replace("150", "65536"))
+    == "3: expected a number from 1 to 65,535, but found '65536'"
+}
+
+test "a mistake is explained" {
+  start = machine + "region r pages 1 on a\ntask t on a\n"
+  for (line, message) in [
+    ("tasks u", "'tasks' isn't one of ticks, page-move, task-move, node, region, task, touch"),
+    ("task u", "expected: task NAME on NODE"),
+    ("region s pages 1 on", "expected: region NAME pages COUNT on NODE..."),
+    ("ticks 5", "ticks is given twice"),
+    ("task t on b", "the name 't' is already taken"),
+    ("task \u{1b} on b", "a name can't hold a control character"),
+    ("task u on c", "no node named 'c' comes before this line"),
+    ("touch s 1 scan", "no region named 's' comes before this line"),
+    ("touch r 1 zigzag", "'zigzag' isn't random, scan or hot"),
+    ("touch r 1 scan from 5 to 4", "expected a number from 5 to 10, but found '4'"),
+    ("touch r 1 scan from 11 to 12", "expected a number from 1 to 10, but found '11'"),
+  ] {
+    expect refusal(start + line) == "6: {message}"
+  }
+
+  expect refusal("") == "0: there's no ticks line"
+  expect refusal("ticks 1") == "0: there are no nodes"
+  expect refusal(machine + "touch r 1 scan") == "4: a touch has to follow its task"
+  expect refusal(start.replace("ticks 10", "") + "touch r 1 scan")
+    == "6: ticks has to come before the first touch"
+}
+
+test "each limit can be reached, but not passed" {
+  huge =
+    "ticks 10\nnode a cores 99999 pages 9999999999 distances 1\nregion r pages 4294967296 on a\n"
+  expect refusal(huge + "region s pages 1 on a") == "4: there are more than 4,294,967,296 pages"
+  expect refusal(huge + "task t on a\ntouch r 1000000000000 hot\ntouch r 1 hot from 1 to 1")
+    == "6: there are more than 10,000,000,000,000 accesses"
+  expect refusal(huge + List.filled_by(65_536, i => "task t{i} on a").join("\n"))
+    == "65539: there are more than 65,535 tasks"
+  expect refusal(List.filled_by(256, i => "node n{i} cores 1 pages 1 distances 1").join("\n"))
+    == "256: there are more than 255 nodes"
+}

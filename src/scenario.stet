@@ -1,0 +1,59 @@
+// What a run simulates: a machine, the data in its memory, and the tasks that touch that data.
+
+// A page's bookkeeping has one byte for a node and two for a task, and each keeps a value for
+// "never sampled".
+pub const max_nodes = 255
+pub const max_tasks = 65_535
+
+// A sample holds its page's number in 32 bits.
+pub const max_pages = 1 << 32
+
+// With this many accesses at the greatest distance, sums of costs still fit in an Int.
+pub const max_accesses = 10_000_000_000_000
+
+pub type NodeId = u8 where it < max_nodes
+pub type TaskId = u16 where it < max_tasks
+pub type PageId = u32
+
+// The nanoseconds that one access takes.
+pub type Distance = Int where 1 <= it <= 65_535
+
+// A group of cores with its memory bank. `distances` go from these cores to each node's bank.
+pub data Node { name: Text, cores: Size, capacity: Size, distances: List<Distance> }
+
+// The nanoseconds that it takes to move one page, and one task.
+pub data Prices { page_move: Size = 2_000, task_move: Size = 500_000 }
+
+// A run of pages, which start out dealt in turn to the nodes in `homes`.
+pub data Region { name: Text, first_page: Size, pages: Size, homes: List<NodeId> }
+
+pub data Task { name: Text, node: NodeId }
+
+pub type Pattern =
+  | random  // Every page is as likely as any other.
+  | scan    // Each access goes to the next page, and the first page follows the last.
+  | hot     // Nine accesses in ten go to the first tenth of the pages.
+
+// The accesses that one task makes to one region. Ticks count from 1, and both ends are included.
+pub data Stream {
+  task: TaskId,
+  region: Size,
+  per_tick: Size,
+  pattern: Pattern,
+  first_tick: Size,
+  last_tick: Size,
+}
+
+pub data Scenario {
+  ticks: Size = 0,
+  prices: Prices = Prices {},
+  nodes: List<Node> = [],
+  regions: List<Region> = [],
+  tasks: List<Task> = [],
+  streams: List<Stream> = [],
+}
+
+pub fn Scenario.page_count(self) -> Size {
+  last = @regions.last() else return 0
+  last.first_page + last.pages
+}
