@@ -1,0 +1,88 @@
+// Makes the tasks' accesses. Which page an access touches depends only on the seed, its stream and
+// its number in that stream, so every run of a scenario sees the same accesses whatever has moved.
+import ./scenario { NodeId, Pattern, Region, Scenario, Stream }
+
+// A count of accesses, and the nanoseconds that they took.
+pub data Traffic { accesses: Int = 0, distant: Int = 0, time: Int = 0 }
+
+pub fn Traffic.add(edit self, other: Traffic) {
+  @accesses += other.accesses
+  @distant += other.distant
+  @time += other.time
+}
+
+// The endless series of pages that a stream touches, numbered from the start of its region.
+type Walk { pattern: Pattern, pages: Size, key: u64 }
+
+// The accesses of one stream that are numbered from `start` up to `end`.
+pub type Burst { stream: Stream, region: read Region, walk: Walk, start: Size, end: Size }
+
+// Returns the accesses that are made in one tick.
+pub fn bursts(plan: Scenario, seed: u64, tick: Size) -> List<Burst> {
+  var found = List<Burst>()
+  for index, stream in plan.streams {
+    if not stream.first_tick <= tick <= stream.last_tick { continue }
+    region = plan.regions[stream.region]
+    walk = Walk { pattern: stream.pattern, pages: region.pages, key: noise(noise(seed, 0), index) }
+    start = (tick - stream.first_tick) * stream.per_tick
+    found.push(Burst { stream, region, walk, start, end: start + stream.per_tick })
+  }
+
+  found
+}
+
+pub fn Burst.task(self) -> Size { @stream.task }
+
+// Returns what the burst costs a task on `node`, while the pages are at `homes`.
+pub fn Burst.traffic(self, plan: Scenario, node: NodeId, homes: [NodeId]) -> Traffic {
+  var distances = [u16(0); 256]
+  for home, distance in plan.nodes[node].distances { distances[home] = u16(distance) }
+  region_homes = homes[@region.first_page..][..@region.pages]
+
+  var distant = 0, time = 0
+  @walk.each_page(@start, @end, page => {
+    home = region_homes[page]
+    distant += Int(home != node)
+    time += distances[home]
+  })
+
+  Traffic { accesses: @end - @start, distant, time }
+}
+
+// Visits the pages of a run of accesses. Each pattern has a loop of its own, as this is where a
+// simulation spends its time.
+inline fn Walk.each_page(self, start: Size, end: Size, visit: fn(Int)) {
+  match @pattern {
+    :random => for access in start..end { visit(@random_page(access)) }
+    :hot => for access in start..end { visit(@hot_page(access)) }
+    :scan => {
+      var page = start % @pages, left = end - start
+      while left > 0 {
+        run = min(left, @pages - page)
+        for next in page..page + run { visit(next) }
+        (page, left) = (0, left - run)
+      }
+    }
+  }
+}
+
+fn Walk.random_page(self, access: Size) -> Int { below(noise(@key, access), @pages) }
+
+// The low bits of the noise choose between hot and cold, and the high bits choose the page.
+fn Walk.hot_page(self, access: Size) -> Int {
+  bits = noise(@key, access)
+  hot_pages = @pages.ceil_div(10)
+  is_cold = Int(u16.wrap(bits) < 6554) & Int(hot_pages < @pages)
+  is_cold * hot_pages + below(bits, hot_pages + is_cold * (@pages - 2 * hot_pages))
+}
+
+// Returns a key's random number at any position, without making those before it (SplitMix64).
+fn noise(key: u64, position: Size) -> u64 {
+  var bits = key +% u64(position + 1) *% 0x9e37_79b9_7f4a_7c15
+  bits = (bits ^ (bits >> 30)) *% 0xbf58_476d_1ce4_e5b9
+  bits = (bits ^ (bits >> 27)) *% 0x94d0_49bb_1331_11eb
+  bits ^ (bits >> 31)
+}
+
+// Scales 64 random bits to a number from 0 to `limit - 1`.
+fn below(bits: u64, limit: Size) -> Int { Int(bits.mul_high(u64(limit))) }

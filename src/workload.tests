@@ -1,0 +1,73 @@
+import ./parser
+
+fn two_streams(pages: Int, per_tick: Int, pattern: Pattern) -> Scenario {
+  parser.parse("""
+    ticks 9
+    node a cores 1 pages 9999 distances 80 140
+    node b cores 1 pages 9999 distances 150 90
+    region before pages 3 on a
+    region r pages {pages} on a b
+    task t on a
+      touch r {per_tick} {pattern.name} from 2 to 3
+      touch r {per_tick} {pattern.name} from 3 to 9
+    """)
+}
+
+fn Burst.pages(self) -> List<Int> {
+  var pages = List<Int>()
+  @walk.each_page(@start, @end, page => pages.push(page))
+  pages
+}
+
+test "noise is SplitMix64" {
+  expect noise(1234567, 0) == 6457827717110365317 and noise(1234567, 2) == 9817491932198370423
+}
+
+test "a scan goes on where the last tick left it, and wraps" {
+  plan = two_streams(5, 7, :scan)
+  expect bursts(plan, 1, tick: 1).is_empty()
+  expect bursts(plan, 1, tick: 2).map(burst => burst.pages()) == [[0, 1, 2, 3, 4, 0, 1]]
+  expect bursts(plan, 1, tick: 3)[0].pages() == [2, 3, 4, 0, 1, 2, 3]
+  expect bursts(plan, 1, tick: 4).size == 1
+}
+
+test "random accesses are even, and hot ones are nine in ten to the first tenth" {
+  even = bursts(two_streams(20, 100_000, :random), 1, tick: 2)[0].pages()
+  hot = bursts(two_streams(20, 100_000, :hot), 1, tick: 2)[0].pages()
+  for page in 0..20 {
+    expect 4500 < even.count(touched => touched == page) < 5500
+    times = hot.count(touched => touched == page)
+    expect if page < 2 { 43_500 < times < 46_500 } else { 375 < times < 750 }
+  }
+}
+
+test "each stream and each seed has its own accesses" {
+  plan = two_streams(1000, 20, :random)
+  first = bursts(plan, 1, tick: 2)[0].pages()
+  expect first != bursts(plan, 2, tick: 2)[0].pages()
+  expect first != bursts(plan, 1, tick: 3)[1].pages()
+}
+
+test "traffic prices each access by its page's home" (
+  on_b: List<Bool>,
+  count: u8,
+  pattern: Pattern,
+  seed: u64,
+) {
+  if on_b.is_empty() { return }
+  plan = two_streams(on_b.size, Int(count) + 1, pattern)
+  var homes: List<NodeId> = [0, 0, 0]
+  for is_on_b in on_b {
+    homes.push(if is_on_b { 1 } else { 0 })
+  }
+
+  for burst in bursts(plan, seed, tick: 3) {
+    accesses = Int(count) + 1
+    to_b = burst.pages().count(page => on_b[page])
+    to_a = accesses - to_b
+    expect burst.traffic(plan, 0, homes)
+      == Traffic { accesses, distant: to_b, time: 80 * to_a + 140 * to_b }
+    expect burst.traffic(plan, 1, homes)
+      == Traffic { accesses, distant: to_a, time: 150 * to_a + 90 * to_b }
+  }
+}
