@@ -1,6 +1,6 @@
 // Makes the tasks' accesses. Which page an access touches depends only on the seed, its stream and
 // its number in that stream, so every run of a scenario sees the same accesses whatever has moved.
-import ./scenario { NodeId, Pattern, Region, Scenario, Stream }
+import ./scenario { NodeId, PageId, Pattern, Region, Scenario, Stream, TaskId }
 
 // A count of accesses, and the nanoseconds that they took.
 pub data Traffic { accesses: Int = 0, distant: Int = 0, time: Int = 0 }
@@ -10,6 +10,8 @@ pub fn Traffic.add(edit self, other: Traffic) {
   @distant += other.distant
   @time += other.time
 }
+
+pub data Sample { task: TaskId, page: PageId }
 
 // The endless series of pages that a stream touches, numbered from the start of its region.
 type Walk { pattern: Pattern, pages: Size, key: u64 }
@@ -31,7 +33,34 @@ pub fn bursts(plan: Scenario, seed: u64, tick: Size) -> List<Burst> {
   found
 }
 
-pub fn Burst.task(self) -> Size { @stream.task }
+pub fn Burst.task(self) -> TaskId { @stream.task }
+
+pub fn Burst.size(self) -> Size { @end - @start }
+
+// Returns one of `count` nearly equal parts of the burst.
+pub fn Burst.part(self, index: Size, count: Size) -> Burst {
+  require index < count
+
+  start = @start + Int(i128(@size()) * index / count)
+  end = @start + Int(i128(@size()) * (index + 1) / count)
+  Burst { ..self, start, end }
+}
+
+// A stream is cut into blocks of `interval` accesses, and one access in each block is sampled. Its
+// place in the block is random, or a scan in step with the interval would show only a few pages.
+pub fn Burst.add_samples(self, interval: Size, edit samples: List<Sample>) {
+  require interval >= 1
+
+  for block in @start / interval..@end.ceil_div(interval) {
+    access = block * interval + below(noise(~@walk.key, block), interval)
+    if @start <= access < @end {
+      samples.push(Sample {
+        task: @stream.task,
+        page: PageId(@region.first_page + @walk.page(access)),
+      })
+    }
+  }
+}
 
 // Returns what the burst costs a task on `node`, while the pages are at `homes`.
 pub fn Burst.traffic(self, plan: Scenario, node: NodeId, homes: [NodeId]) -> Traffic {
@@ -46,7 +75,15 @@ pub fn Burst.traffic(self, plan: Scenario, node: NodeId, homes: [NodeId]) -> Tra
     time += distances[home]
   })
 
-  Traffic { accesses: @end - @start, distant, time }
+  Traffic { accesses: @size(), distant, time }
+}
+
+fn Walk.page(self, access: Size) -> Int {
+  match @pattern {
+    :random => @random_page(access)
+    :hot => @hot_page(access)
+    :scan => access % @pages
+  }
 }
 
 // Visits the pages of a run of accesses. Each pattern has a loop of its own, as this is where a

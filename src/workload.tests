@@ -71,3 +71,50 @@ test "traffic prices each access by its page's home" (
       == Traffic { accesses, distant: to_a, time: 150 * to_a + 90 * to_b }
   }
 }
+
+fn Burst.samples(self, interval: Size) -> List<Int> {
+  var samples = List<Sample>()
+  @add_samples(interval, edit samples)
+  samples.map(sample => Int(sample.page) - @region.first_page)
+}
+
+type Few = Int where 1 <= it <= 12
+
+test "each block of accesses gives one of its pages as a sample" (
+  interval: Few,
+  blocks: Few,
+  pattern: Pattern,
+  seed: u64,
+) {
+  plan = two_streams(100, interval * blocks, pattern)
+  for burst in bursts(plan, seed, tick: 3) {
+    samples = burst.samples(interval)
+    expect samples.size == blocks
+    for block, page in samples {
+      expect burst.pages()[block * interval..][..interval].has(page)
+    }
+  }
+}
+
+test "cutting a burst into parts changes neither its accesses nor its samples" (
+  count: u8,
+  parts: Few,
+  interval: Few,
+  pattern: Pattern,
+) {
+  plan = two_streams(7, Int(count) + 1, pattern)
+  for burst in bursts(plan, 1, tick: 3) {
+    var pages = List<Int>(), samples = List<Int>()
+    for index in 0..parts {
+      pages.append(burst.part(index, parts).pages())
+      samples.append(burst.part(index, parts).samples(interval))
+    }
+
+    expect pages == burst.pages() and samples == burst.samples(interval)
+  }
+}
+
+test "a scan in step with the interval still shows every page" {
+  plan = two_streams(8, 800, :scan)
+  expect Set.of(bursts(plan, 1, tick: 2)[0].samples(8)).size == 8
+}
