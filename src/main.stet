@@ -5,6 +5,7 @@
 import cli
 import io
 import system
+import ./kernel { Positive, Tuning }
 import ./parser
 import ./report
 import ./simulation
@@ -12,11 +13,17 @@ import ./simulation
 // Simulates a kernel that moves tasks toward their memory and pages toward their tasks, and reports
 // whether that paid.
 data Options {
-  file: cli.FileOrDash,  // the scenario, or - for standard input
-  seed: u64 = 1,         // chooses the random accesses and samples
+  file: cli.FileOrDash,         // the scenario, or - for standard input
+  sample_every: Positive = 32,  // sample one access in N
+  page_limit: Size = 1_000,     // move at most N pages in a tick
+  seed: u64 = 1,                // chooses the random accesses and samples
 }
 
 Options is cli.Cli { file as "FILE" }
+
+fn Options.tuning(self) -> Tuning {
+  Tuning { sample_every: @sample_every, page_limit: @page_limit }
+}
 
 fn complain(exit_code: u8, message: Str) -> u8 {
   io.report(exit_code, "numasim: {system.unquoted_line(message)}")
@@ -30,7 +37,8 @@ fn main() -> u8 {
     return complain(1, if e.line is some(line) { "line {line}: {e.message}" } else { e.message })
   }
 
-  io.with_stdout(add => add(report.text(plan, simulation.run(plan, options.seed)))) catch e {
+  outcome = simulation.run(plan, options.tuning(), options.seed)
+  io.with_stdout(add => add(report.text(plan, outcome))) catch e {
     return complain(3, "the output is incomplete: {e}")
   }
 

@@ -15,19 +15,37 @@ fn with_tool(scene: fn()) {
   scenarios.run(main, autostart: false, files: [("small", small)], scene)
 }
 
+// All ten pages move during the first tick, so only its 1,000 accesses are distant.
 test "a report, worked by hand" with scenarios {
   expected = """
     2 nodes, 1 task, 10 pages, 4 ticks, 4,000 accesses
 
-                           left alone
-    distant accesses            4,000
-    share of all accesses      100.0%
-    accessing memory (ms)       1.200
+    samples                      4,000
+    page moves                      10
+      refused by a full bank         0
+      refused by the rate limit      0
+
+                           left alone  balanced
+    distant accesses            4,000     1,000
+    share of all accesses      100.0%     25.0%
+    accessing memory (ms)       1.200     0.600
+    moving pages (ms)               -     0.020
+    total (ms)                  1.200     0.620
+
+    Balancing saved 0.580 ms (48.3%).
 
     """
   with_tool(() => {
-    expect run_command("small") == CommandResult { stdout: expected }
-    expect run_command("-", input: small) == CommandResult { stdout: expected }
+    expect run_command("small --sample-every 1") == CommandResult { stdout: expected }
+    expect run_command("- --sample-every 1", input: small) == CommandResult { stdout: expected }
+  })
+}
+
+test "the report says when balancing didn't pay" with scenarios {
+  with_tool(() => {
+    expect run_command("small --page-limit 0").stdout.ends_with("Balancing made no difference.\n")
+    expect run_command("- --sample-every 1", input: small + "\npage-move 90000").stdout
+      .ends_with("Balancing lost 0.300 ms (25.0%).\n")
   })
 }
 
@@ -39,7 +57,7 @@ test "each mistake has its message and exit code" with scenarios {
       == CommandResult { exit_code: 1, stderr: "numasim: there's no ticks line\n" }
     expect run_command("x")
       == CommandResult { exit_code: 2, stderr: "numasim: \"x\": no such file or folder\n" }
-    expect run_command("small --seed x").exit_code == 2
+    expect run_command("small --sample-every 0").exit_code == 2
     scenarios.write_file("binary", [u8(255)])
     expect run_command("binary")
       == CommandResult { exit_code: 1, stderr: "numasim: the scenario isn't UTF-8\n" }

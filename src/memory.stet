@@ -1,9 +1,29 @@
-// The page table and the memory banks. Only this module can give a page a home.
-import ./scenario { NodeId, Scenario }
+// The page table and the memory banks. Only this module can give a page a home, and only a sample
+// can change it.
+import ./scenario { NodeId, PageId, Scenario, max_nodes }
+
+const never_sampled: u8 = max_nodes
 
 pub data Bank { capacity: Size, used: Size = 0 }
 
-pub type Memory { pub readonly banks: List<Bank>, pub readonly homes: List<NodeId> = [] }
+// What became of a sampled page.
+pub type Verdict =
+  | near         // It already lives on the sample's node.
+  | unconfirmed  // Its sample before this one came from another node, or there was none.
+  | bank_full
+  | over_limit
+  | moved(NodeId)  // It moved to the sample's node, from this one.
+
+// The lists by page are kept apart so that `homes`, which every access reads, takes less cache.
+pub type Memory {
+  pub readonly banks: List<Bank>,
+  pub readonly homes: List<NodeId> = [],
+  last_sampled_from: List<u8> = [],
+  move_limit: Size,
+  moves_this_tick: Size = 0,
+}
+  claim @last_sampled_from.size == @homes.size
+
   // Each page's one home is a bank that exists, and a bank counts just the pages that live in it.
   claim every home in @homes { home < @banks.size }
   claim every node, bank in @banks { bank.used == @homes.count(home => home == node) }
@@ -11,10 +31,21 @@ pub type Memory { pub readonly banks: List<Bank>, pub readonly homes: List<NodeI
   // No bank exceeds its capacity.
   claim every bank in @banks { bank.used <= bank.capacity }
 
+  // No tick moves more pages than the limit.
+  claim @moves_this_tick <= @move_limit
+
 // Puts each page where the scenario starts it.
-pub fn Memory.new(plan: Scenario) -> Memory {
-  var memory = Memory { banks: plan.nodes.map(node => Bank { capacity: node.capacity }) }
+pub fn Memory.new(plan: Scenario, move_limit: Size) -> Memory {
+  // No page starts with a sample to its name.
+  claim every node in result.last_sampled_from { node == never_sampled }
+  claim result.move_limit == move_limit
+  claim result.banks.size == plan.nodes.size
+  claim every id, node in plan.nodes { result.banks[id].capacity == node.capacity }
+
+  banks = plan.nodes.map(node => Bank { capacity: node.capacity })
+  var memory = Memory { banks, move_limit }
   memory.homes.reserve(plan.page_count())
+  memory.last_sampled_from.reserve(plan.page_count())
   for region in plan.regions {
     var turn = 0
     for _ in 0..region.pages {
@@ -31,4 +62,49 @@ fn Memory.add_page(edit self, home: NodeId) {
 
   @banks[home].used += 1
   @homes.push(home)
+  @last_sampled_from.push(never_sampled)
+}
+
+pub fn Memory.start_tick(edit self) {
+  claim identical(self, Memory { ..old self, moves_this_tick: 0 })
+
+  @moves_this_tick = 0
+}
+
+// Records that a task on `node` touched a page, and moves the page there if the rules allow it.
+pub fn Memory.sample(edit self, page: PageId, node: NodeId) -> Verdict {
+  require page < @homes.size, node < @banks.size
+
+  // A page moves just when this sample and its last came from the same distant node, and there's
+  // room there and in the rate limit.
+  claim (result is :moved(_))
+    == ((old @last_sampled_from)[page] == node
+      and (old @homes)[page] != node
+      and (old @banks)[node].used < (old @banks)[node].capacity
+      and old @moves_this_tick < @move_limit)
+  claim @last_sampled_from == (old @last_sampled_from).with_item_at(page, node)
+
+  // No other page moves, none is lost or added, and each move is reported and counted.
+  claim if result is :moved(from) {
+    from == (old @homes)[page] and @homes == (old @homes).with_item_at(page, node)
+  } else {
+    @homes == old @homes
+  }
+
+  claim @moves_this_tick == old @moves_this_tick + Int(result is :moved(_))
+  claim @move_limit == old @move_limit and @banks.size == (old @banks).size
+  claim every id, bank in @banks { bank.capacity == (old @banks)[id].capacity }
+
+  home = @homes[page]
+  previous = replace(edit @last_sampled_from[page], node)
+  if home == node { return :near }
+  if previous != node { return :unconfirmed }
+  if @banks[node].used == @banks[node].capacity { return :bank_full }
+  if @moves_this_tick == @move_limit { return :over_limit }
+
+  @homes[page] = node
+  @banks[home].used -= 1
+  @banks[node].used += 1
+  @moves_this_tick += 1
+  :moved(home)
 }

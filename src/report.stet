@@ -1,14 +1,18 @@
 // Writes up a run for a person to read.
 import unicode
+import ./kernel { Activity }
 import ./scenario { Scenario }
-import ./simulation { Outcome }
+import ./simulation { Outcome, Period }
 import ./workload { Traffic }
 
 pub fn text(plan: Scenario, outcome: Outcome) -> Text {
-  var left_alone = Traffic {}
-  for period in outcome.periods { left_alone.add(period.left_alone) }
-
-  [heading(plan, left_alone), costs(left_alone)].join("\n")
+  total = outcome.total()
+  [
+    heading(plan, total.left_alone),
+    moves(total.activity),
+    costs(plan, total),
+    verdict(plan, total),
+  ].join("\n")
 }
 
 fn heading(plan: Scenario, traffic: Traffic) -> Text {
@@ -22,17 +26,41 @@ fn heading(plan: Scenario, traffic: Traffic) -> Text {
   counts.join(", ") + "\n"
 }
 
-fn costs(left_alone: Traffic) -> Text {
+fn moves(activity: Activity) -> Text {
   unicode.format_table(
     [
-      ["", "left alone"],
-      ["distant accesses", left_alone.distant.with_commas()],
-      ["share of all accesses", percent(left_alone.distant, left_alone.accesses)],
-      ["accessing memory (ms)", milliseconds(left_alone.time)],
+      ["samples", activity.samples.with_commas()],
+      ["page moves", activity.page_moves.with_commas()],
+      ["  refused by a full bank", activity.banks_full.with_commas()],
+      ["  refused by the rate limit", activity.over_limit.with_commas()],
     ],
     [:left, :right],
   )
 }
+
+fn costs(plan: Scenario, total: Period) -> Text {
+  Period { left_alone, balanced, activity, .. } = total
+  unicode.format_table(
+    [
+      ["", "left alone", "balanced"],
+      ["distant accesses", left_alone.distant.with_commas(), balanced.distant.with_commas()],
+      ["share of all accesses", distant_share(left_alone), distant_share(balanced)],
+      ["accessing memory (ms)", milliseconds(left_alone.time), milliseconds(balanced.time)],
+      ["moving pages (ms)", "-", milliseconds(activity.page_time(plan.prices))],
+      ["total (ms)", milliseconds(left_alone.time), milliseconds(total.balanced_time(plan))],
+    ],
+    [:left, :right, :right],
+  )
+}
+
+fn verdict(plan: Scenario, total: Period) -> Text {
+  saving = total.net_saving(plan)
+  if saving == 0 { return "Balancing made no difference.\n" }
+  share = percent(saving.abs(), total.left_alone.time)
+  "Balancing {if saving > 0 { "saved" } else { "lost" }} {milliseconds(saving.abs())} ms ({share}).\n"
+}
+
+fn distant_share(traffic: Traffic) -> Text { percent(traffic.distant, traffic.accesses) }
 
 fn counted(count: Int, one: Str, many: Str) -> Text {
   "{count.with_commas()} {if count == 1 { one } else { many }}"

@@ -1,23 +1,54 @@
-// Runs a scenario, tick by tick.
-import ./memory { Memory }
+// Runs a scenario twice over the same accesses: left alone, and balanced by the kernel.
+import random
+import ./kernel { Activity, Kernel, Tuning }
 import ./scenario { Scenario }
-import ./workload { Traffic }
+import ./workload { Burst, Sample, Traffic }
 
 // A run is reported in at most this many stretches of ticks.
 const max_periods = 10
 
-pub data Period { first_tick: Size, last_tick: Size, left_alone: Traffic = Traffic {} }
+// A tick with more samples than this is run in parts, so that they needn't all be held at once.
+const batch_samples = 1 << 16
 
-pub data Outcome { periods: List<Period>, memory: Memory }
+pub data Period {
+  first_tick: Size,
+  last_tick: Size,
+  left_alone: Traffic = Traffic {},
+  balanced: Traffic = Traffic {},
+  activity: Activity = Activity {},
+}
 
-pub fn run(plan: Scenario, seed: u64) -> Outcome {
-  memory = Memory.new(plan)
-  var periods = split_into_periods(plan.ticks)
+pub data Outcome { periods: List<Period>, kernel: Kernel }
+
+pub fn run(plan: Scenario, tuning: Tuning, seed: u64) -> Outcome {
+  var system = Kernel.new(plan, tuning), periods = split_into_periods(plan.ticks)
   for edit period in periods {
-    period.left_alone = traffic_left_alone(plan, seed, memory, period)
+    for tick in period.first_tick..=period.last_tick {
+      period.left_alone.add(traffic(plan, system, workload.bursts(plan, seed, tick)))
+    }
   }
 
-  Outcome { periods, memory }
+  var rng = random.new(seed), samples = List<Sample>()
+  for edit period in periods {
+    for tick in period.first_tick..=period.last_tick {
+      bursts = workload.bursts(plan, seed, tick)
+      batches = bursts.sum(burst => burst.size()).ceil_div(tuning.sample_every * batch_samples)
+      for batch in 0..batches {
+        parts = bursts.map(burst => burst.part(batch, batches))
+        period.balanced.add(traffic(plan, system, parts))
+
+        // The tasks run at the same time, so their samples reach the kernel mixed together.
+        samples.clear()
+        for part in parts { part.add_samples(tuning.sample_every, edit samples) }
+        rng.shuffle(edit samples)
+        system.handle_samples(samples)
+      }
+
+      period.activity.add(system.end_tick())
+    }
+  }
+
+  Outcome { periods, kernel: system }
 }
 
 fn split_into_periods(ticks: Size) -> List<Period> {
@@ -28,14 +59,35 @@ fn split_into_periods(ticks: Size) -> List<Period> {
   })
 }
 
-// Returns what a period's accesses cost if every task and page stays where it started.
-fn traffic_left_alone(plan: Scenario, seed: u64, memory: Memory, period: Period) -> Traffic {
-  var traffic = Traffic {}
-  for tick in period.first_tick..=period.last_tick {
-    for burst in workload.bursts(plan, seed, tick) {
-      traffic.add(burst.traffic(plan, plan.tasks[burst.task()].node, memory.homes))
-    }
+// Returns what the bursts cost, with every task and page where it is now.
+fn traffic(plan: Scenario, system: Kernel, bursts: [Burst]) -> Traffic {
+  var total = Traffic {}
+  for burst in bursts {
+    total.add(burst.traffic(plan, system.node_of(burst.task()), system.memory.homes))
   }
 
-  traffic
+  total
+}
+
+// Returns the whole run as one period.
+pub fn Outcome.total(self) -> Period {
+  var total = Period { first_tick: 1, last_tick: 0 }
+  for period in @periods {
+    total.last_tick = period.last_tick
+    total.left_alone.add(period.left_alone)
+    total.balanced.add(period.balanced)
+    total.activity.add(period.activity)
+  }
+
+  total
+}
+
+// Returns the nanoseconds that the balanced run spent, on accesses and on moves.
+pub fn Period.balanced_time(self, plan: Scenario) -> i128 {
+  @activity.page_time(plan.prices) + @balanced.time
+}
+
+// Returns the nanoseconds that balancing saved after paying for its moves, which may be negative.
+pub fn Period.net_saving(self, plan: Scenario) -> i128 {
+  i128(@left_alone.time) - @balanced_time(plan)
 }
