@@ -1,0 +1,126 @@
+// Which node each task runs on. The balancer proposes moves and swaps, and only this module can
+// make them, so the rules hold whatever is proposed.
+import ./estimates { Estimates }
+import ./scenario { NodeId, Scenario, TaskId }
+
+pub data Cores { count: Size, busy: Size = 0 }
+
+pub type Placement {
+  pub readonly cores: List<Cores>,
+  pub readonly nodes: List<NodeId> = [],
+  pub readonly move_price: Size,
+  move_limit: Size,
+  moves_this_tick: Size = 0,
+}
+  // Each task is on a node that exists, and no node runs more tasks than it has cores.
+  claim every node in @nodes { node < @cores.size }
+  claim every id, cores in @cores { cores.busy == @nodes.count(node => node == id) }
+  claim every cores in @cores { cores.busy <= cores.count }
+
+  // No tick has more moves and swaps than the limit.
+  claim @moves_this_tick <= @move_limit
+
+pub fn Placement.new(plan: Scenario, move_limit: Size) -> Placement {
+  claim result.move_limit == move_limit and result.move_price == plan.prices.task_move
+  claim result.cores.size == plan.nodes.size
+  claim every id, node in plan.nodes { result.cores[id].count == node.cores }
+
+  cores = plan.nodes.map(node => Cores { count: node.cores })
+  var placement = Placement { cores, move_price: plan.prices.task_move, move_limit }
+  for task in plan.tasks { placement.add_task(task.node) }
+  placement
+}
+
+fn Placement.add_task(edit self, node: NodeId) {
+  require node < @cores.size, @has_free_core(node)
+
+  @cores[node].busy += 1
+  @nodes.push(node)
+}
+
+pub fn Placement.has_free_core(self, node: NodeId) -> Bool {
+  @cores[node].busy < @cores[node].count
+}
+
+pub fn Placement.is_at_limit(self) -> Bool { @moves_this_tick == @move_limit }
+
+pub fn Placement.start_tick(edit self) {
+  claim identical(self, Placement { ..old self, moves_this_tick: 0 })
+
+  @moves_this_tick = 0
+}
+
+// Returns the nanoseconds that a move is expected to save, after paying for it.
+pub fn Placement.move_profit(self, estimates: Estimates, task: TaskId, to: NodeId) -> Int {
+  estimates.cost(task, @nodes[task]) - estimates.cost(task, to) - @move_price
+}
+
+// Returns the nanoseconds that a swap is expected to save, after paying to move both tasks.
+pub fn Placement.swap_profit(self, estimates: Estimates, a: TaskId, b: TaskId) -> Int {
+  before = estimates.pair_cost(a, @nodes[a], b, @nodes[b])
+  before - estimates.pair_cost(a, @nodes[b], b, @nodes[a]) - 2 * @move_price
+}
+
+// Moves a task to a free core, unless that wouldn't pay or the limit has been reached.
+pub fn Placement.try_move(edit self, estimates: Estimates, task: TaskId, to: NodeId) -> Bool {
+  require task < @nodes.size, to < @cores.size
+
+  claim if result {
+    estimates.cost(task, to) + @move_price < estimates.cost(task, (old @nodes)[task])
+  }
+
+  claim @nodes == if result { (old @nodes).with_item_at(task, to) } else { old @nodes }
+  claim @moves_this_tick == old @moves_this_tick + Int(result)
+  claim has_same_terms(self, old self)
+
+  if @is_at_limit() or not @has_free_core(to) { return false }
+  if @move_profit(estimates, task, to) <= 0 { return false }
+
+  from = replace(edit @nodes[task], to)
+  @cores[from].busy -= 1
+  @cores[to].busy += 1
+  @moves_this_tick += 1
+  true
+}
+
+// Swaps two tasks, unless that wouldn't pay or the limit has been reached.
+pub fn Placement.try_swap(edit self, estimates: Estimates, a: TaskId, b: TaskId) -> Bool {
+  require a < @nodes.size, b < @nodes.size
+
+  // Within the limit, they swap just when their combined cost falls by more than moving both takes.
+  spec a_node = (old @nodes)[a]
+  spec b_node = (old @nodes)[b]
+  claim result
+    == (old @moves_this_tick < @move_limit
+      and estimates.pair_cost(a, b_node, b, a_node) + 2 * @move_price
+        < estimates.pair_cost(a, a_node, b, b_node))
+
+  // So no swap leaves the two worse off, even where moving is free.
+  claim if @nodes != old @nodes {
+    estimates.pair_cost(a, @nodes[a], b, @nodes[b]) < estimates.pair_cost(a, a_node, b, b_node)
+  }
+
+  claim @nodes
+    == if result {
+      (old @nodes).with_item_at(a, b_node).with_item_at(b, a_node)
+    } else {
+      old @nodes
+    }
+
+  claim @moves_this_tick == old @moves_this_tick + Int(result)
+  claim has_same_terms(self, old self)
+
+  if @is_at_limit() or @swap_profit(estimates, a, b) <= 0 { return false }
+
+  @nodes.swap(a, b)
+  @moves_this_tick += 1
+  true
+}
+
+// Whether the price, the limit and the number of cores on each node are the same.
+spec fn has_same_terms(a: Placement, b: Placement) -> Bool {
+  a.move_price == b.move_price
+    and a.move_limit == b.move_limit
+    and a.cores.size == b.cores.size
+    and every id, cores in a.cores { cores.count == b.cores[id].count }
+}

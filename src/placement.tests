@@ -1,0 +1,46 @@
+import ./parser
+
+// Tasks 0 and 1 fill node 0. Task 2 is on node 1, beside a free core. A move costs 10.
+fn three_tasks(move_limit: Size) -> Placement {
+  plan = parser.parse("""
+    ticks 1
+    task-move 10
+    node a cores 2 pages 0 distances 1 2
+    node b cores 2 pages 0 distances 2 1
+    task t0 on a
+    task t1 on a
+    task t2 on b
+    """)
+  Placement.new(plan, move_limit)
+}
+
+fn costing(own: List<List<Int>>) -> Estimates { Estimates { own } }
+
+test "a move needs a free core, and has to save more than it costs" {
+  var placement = three_tasks(move_limit: 9)
+  estimates = costing([[50, 40], [50, 39], [0, 99]])
+  expect not placement.try_move(estimates, 2, to: 0)
+  expect not placement.try_move(estimates, 0, to: 1)
+  expect placement.try_move(estimates, 1, to: 1)
+  expect placement.try_move(estimates, 2, to: 0)
+  expect placement.nodes == [0, 1, 0]
+}
+
+test "a swap may cost one task, if the other gains more than that and both moves" {
+  var placement = three_tasks(move_limit: 9)
+  estimates = costing([[0, 80], [0, 79], [0, 100]])
+  expect not placement.try_swap(estimates, 0, 2)
+  expect not placement.try_swap(estimates, 0, 1) and not placement.try_swap(estimates, 2, 2)
+  expect placement.try_swap(estimates, 1, 2)
+  expect not placement.try_swap(estimates, 1, 2)
+  expect placement.nodes == [0, 1, 0]
+}
+
+test "moves and swaps share one limit for each tick" {
+  var placement = three_tasks(move_limit: 1)
+  estimates = costing([[99, 0], [99, 0], [0, 99]])
+  expect placement.try_swap(estimates, 0, 2)
+  expect not placement.try_move(estimates, 1, to: 1)
+  placement.start_tick()
+  expect placement.try_move(estimates, 1, to: 1)
+}
