@@ -15,14 +15,21 @@ import ./simulation
 data Options {
   file: cli.FileOrDash,         // the scenario, or - for standard input
   sample_every: Positive = 32,  // sample one access in N
+  half_life: Positive = 4,      // halve the counts every N ticks
   page_limit: Size = 1_000,     // move at most N pages in a tick
+  task_limit: Size = 4,         // make at most N task moves or swaps in a tick
   seed: u64 = 1,                // chooses the random accesses and samples
 }
 
 Options is cli.Cli { file as "FILE" }
 
 fn Options.tuning(self) -> Tuning {
-  Tuning { sample_every: @sample_every, page_limit: @page_limit }
+  Tuning {
+    sample_every: @sample_every,
+    half_life: @half_life,
+    page_limit: @page_limit,
+    task_limit: @task_limit,
+  }
 }
 
 fn complain(exit_code: u8, message: Str) -> u8 {

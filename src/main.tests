@@ -24,12 +24,15 @@ test "a report, worked by hand" with scenarios {
     page moves                      10
       refused by a full bank         0
       refused by the rate limit      0
+    task moves                       0
+    task swaps                       0
 
                            left alone  balanced
     distant accesses            4,000     1,000
     share of all accesses      100.0%     25.0%
     accessing memory (ms)       1.200     0.600
     moving pages (ms)               -     0.020
+    moving tasks (ms)               -     0.000
     total (ms)                  1.200     0.620
 
     Balancing saved 0.580 ms (48.3%).

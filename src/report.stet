@@ -33,6 +33,8 @@ fn moves(activity: Activity) -> Text {
       ["page moves", activity.page_moves.with_commas()],
       ["  refused by a full bank", activity.banks_full.with_commas()],
       ["  refused by the rate limit", activity.over_limit.with_commas()],
+      ["task moves", activity.task_moves.with_commas()],
+      ["task swaps", activity.swaps.with_commas()],
     ],
     [:left, :right],
   )
@@ -47,6 +49,7 @@ fn costs(plan: Scenario, total: Period) -> Text {
       ["share of all accesses", distant_share(left_alone), distant_share(balanced)],
       ["accessing memory (ms)", milliseconds(left_alone.time), milliseconds(balanced.time)],
       ["moving pages (ms)", "-", milliseconds(activity.page_time(plan.prices))],
+      ["moving tasks (ms)", "-", milliseconds(activity.task_time(plan.prices))],
       ["total (ms)", milliseconds(left_alone.time), milliseconds(total.balanced_time(plan))],
     ],
     [:left, :right, :right],

@@ -63,7 +63,7 @@ fn split_into_periods(ticks: Size) -> List<Period> {
 fn traffic(plan: Scenario, system: Kernel, bursts: [Burst]) -> Traffic {
   var total = Traffic {}
   for burst in bursts {
-    total.add(burst.traffic(plan, system.node_of(burst.task()), system.memory.homes))
+    total.add(burst.traffic(plan, system.placement.nodes[burst.task()], system.memory.homes))
   }
 
   total
@@ -84,7 +84,7 @@ pub fn Outcome.total(self) -> Period {
 
 // Returns the nanoseconds that the balanced run spent, on accesses and on moves.
 pub fn Period.balanced_time(self, plan: Scenario) -> i128 {
-  @activity.page_time(plan.prices) + @balanced.time
+  @activity.page_time(plan.prices) + @activity.task_time(plan.prices) + @balanced.time
 }
 
 // Returns the nanoseconds that balancing saved after paying for its moves, which may be negative.

@@ -1,0 +1,85 @@
+// Chooses which tasks to move or swap at the end of a tick. It's greedy: the task with the most to
+// gain goes first, and takes the best step that's open to it.
+import ./estimates { Estimates }
+import ./placement { Placement }
+import ./scenario { NodeId, TaskId }
+
+// A task's move to a free core, or its swap with a partner. `profit` is the nanoseconds that it's
+// expected to save, after paying for it.
+pub data Step { task: TaskId, from: NodeId, to: NodeId, partner: TaskId?, profit: Int }
+
+// Returns the steps that were taken. No task is in more than one.
+pub fn rebalance(edit placement: Placement, estimates: Estimates) -> List<Step> {
+  // The tasks on each node that haven't moved yet.
+  var residents = List.filled(placement.cores.size, List<TaskId>())
+  for task, node in placement.nodes { residents[node].push(TaskId(task)) }
+
+  var steps = List<Step>(), has_moved = List.filled(placement.nodes.size, false)
+  for task in keenest_first(placement, estimates) {
+    if placement.is_at_limit() { break }
+    if has_moved[task] { continue }
+    step = best_step(placement, estimates, residents, task) else continue
+    take_step(edit placement, estimates, step)
+
+    residents[step.from].retain(resident => resident != task)
+    if step.partner is some(partner) {
+      residents[step.to].retain(resident => resident != partner)
+      has_moved[partner] = true
+    }
+
+    steps.push(step)
+  }
+
+  steps
+}
+
+// Returns the tasks that would pay for their own move to some node. That misses no swap, since if
+// two tasks gain more than two moves cost, one of them gains more than one does.
+fn keenest_first(placement: Placement, estimates: Estimates) -> List<TaskId> {
+  var keen = List<(TaskId, Int)>()
+  for index, from in placement.nodes {
+    task = TaskId(index)
+    var best = 0
+    for to in 0..placement.cores.size { best = max(best, estimates.gain(task, from, NodeId(to))) }
+    if best > placement.move_price { keen.push((task, best)) }
+  }
+
+  keen.sort_by(((_, gain)) => -gain)
+  keen.map(((task, _)) => task)
+}
+
+fn best_step(
+  placement: Placement,
+  estimates: Estimates,
+  residents: [List<TaskId>],
+  task: TaskId,
+) -> Step? {
+  from = placement.nodes[task]
+  var best = Step { task, from, to: from, partner: none, profit: 0 }
+  for index, partners in residents {
+    to = NodeId(index)
+    if estimates.gain(task, from, to) <= placement.move_price { continue }
+    if placement.has_free_core(to) {
+      profit = placement.move_profit(estimates, task, to)
+      if profit > best.profit { best = Step { task, from, to, partner: none, profit } }
+    }
+
+    for partner in partners {
+      profit = placement.swap_profit(estimates, task, partner)
+      if profit > best.profit { best = Step { task, from, to, partner, profit } }
+    }
+  }
+
+  if best.profit > 0 { best } else { none }
+}
+
+fn take_step(edit placement: Placement, estimates: Estimates, step: Step) {
+  was_allowed = match step.partner {
+    some(partner) => placement.try_swap(estimates, step.task, partner)
+    none => placement.try_move(estimates, step.task, step.to)
+  }
+
+  if not was_allowed {
+    panic("the balancer proposes only steps that the rules allow")
+  }
+}

@@ -1,0 +1,72 @@
+import ./parser
+
+// Puts the tasks on three nodes of two cores each. A move costs 10.
+fn placed(nodes: [NodeId], move_limit: Size = 9) -> Placement {
+  var text = """
+    ticks 1
+    task-move 10
+    node 0 cores 2 pages 0 distances 1 2 2
+    node 1 cores 2 pages 0 distances 2 1 2
+    node 2 cores 2 pages 0 distances 2 2 1
+    """
+  for task, node in nodes { text.add("\ntask {task} on {node}") }
+  Placement.new(parser.parse(text), move_limit)
+}
+
+fn costing(own: List<List<Int>>) -> Estimates { Estimates { own } }
+
+test "a task swaps with the partner that makes it pay best" {
+  var placement = placed([0, 1, 1])
+  expect rebalance(edit placement, costing([[100, 0, 100], [30, 0, 0], [5, 0, 0]]))
+    == [Step { task: 0, from: 0, to: 1, partner: 2, profit: 75 }]
+  expect placement.nodes == [1, 1, 0]
+}
+
+test "a task takes its second choice if nobody will give up its first" {
+  var placement = placed([0, 1, 1])
+  expect rebalance(edit placement, costing([[100, 0, 50], [99, 0, 99], [99, 0, 99]]))
+    == [Step { task: 0, from: 0, to: 2, partner: none, profit: 40 }]
+}
+
+test "the limit goes to the task with the most to gain, and to the earlier of equals" {
+  var placement = placed([0, 0, 1], move_limit: 1)
+  _ = rebalance(edit placement, costing([[50, 50, 0], [90, 90, 0], [90, 90, 0]]))
+  expect placement.nodes == [0, 2, 1]
+}
+
+data Sketch { node: Three, costs: [u8; 3] }
+type Three = u8 where it < 3
+
+test "each step lowers the total by its profit, and one is taken if any would pay" (
+  sketches: List<Sketch>,
+) {
+  var nodes = List<NodeId>(), own = List<List<Int>>()
+  for sketch in sketches {
+    if nodes.count(node => node == sketch.node) == 2 { continue }
+    nodes.push(sketch.node)
+    own.push(sketch.costs.map(cost => Int(cost)))
+  }
+
+  var could_gain = false
+  for a, from in nodes {
+    for to in 0..3 {
+      gain = own[a][from] - own[a][to]
+      if nodes.count(node => node == to) < 2 and gain > 10 { could_gain = true }
+      for b, node in nodes {
+        if node == to and gain + own[b][to] - own[b][from] > 20 { could_gain = true }
+      }
+    }
+  }
+
+  var placement = placed(nodes)
+  steps = rebalance(edit placement, costing(own))
+  expect steps.is_empty() == (not could_gain)
+
+  var saved = 0
+  for task, from in nodes {
+    to = placement.nodes[task]
+    if to != from { saved += own[task][from] - own[task][to] - 10 }
+  }
+
+  expect saved == steps.sum(step => step.profit)
+}

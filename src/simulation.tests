@@ -1,0 +1,47 @@
+import ./parser
+import ./kernel { Positive }
+
+const usual = Tuning { sample_every: 8, half_life: 4, page_limit: 1000, task_limit: 4 }
+
+fn two_nodes(cores: Int, pages: Int, rest: Str) -> Scenario {
+  parser.parse("""
+    ticks 20
+    node a cores {cores} pages {pages} distances 100 300
+    node b cores {cores} pages {pages} distances 300 100
+    {rest}
+    """)
+}
+
+test "two tasks that are each beside the other's full bank swap once" {
+  plan = two_nodes(cores: 1, pages: 100, rest: """
+    region left pages 100 on a
+    region right pages 100 on b
+    task t on a
+      touch right 5000 random
+    task u on b
+      touch left 5000 scan
+    """)
+  outcome = run(plan, usual, seed: 1)
+  total = outcome.total()
+  expect outcome.kernel.placement.nodes == [1, 0]
+  expect total.activity.swaps == 1 and total.activity.page_moves == 0
+  expect total.balanced.distant == 10_000
+  expect total.net_saving(plan) == 19 * 10_000 * 200 - 2 * 500_000
+}
+
+test "a task follows a change in its work sooner when counts decay faster" {
+  plan = two_nodes(cores: 1, pages: 100, rest: """
+    region left pages 100 on a
+    region right pages 100 on b
+    task t on a
+      touch left 8000 scan from 1 to 8
+      touch right 8000 scan from 9 to 20
+    """)
+
+  // The first eight ticks leave 996, 3,000 or 8,000 samples. Each later tick adds 1,000, and it
+  // takes a lead of 313 to pay for a move.
+  for (half_life, distant_ticks) in [(Positive(1), 2), (4, 4), (1000, 9)] {
+    total = run(plan, Tuning { ..usual, half_life }, seed: 1).total()
+    expect total.activity.task_moves == 1 and total.balanced.distant == 8000 * distant_ticks
+  }
+}
