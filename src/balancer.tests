@@ -1,3 +1,4 @@
+import ./helpers { costing }
 import ./parser
 
 // Puts the tasks on three nodes of two cores each. A move costs 10.
@@ -12,8 +13,6 @@ fn placed(nodes: [NodeId], move_limit: Size = 9) -> Placement {
   for task, node in nodes { text.add("\ntask {task} on {node}") }
   Placement.new(parser.parse(text), move_limit)
 }
-
-fn costing(own: List<List<Int>>) -> Estimates { Estimates { own } }
 
 test "a task swaps with the partner that makes it pay best" {
   var placement = placed([0, 1, 1])

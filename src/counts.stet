@@ -15,8 +15,13 @@ pub fn Counts.halve(edit self) {
   }
 }
 
+// Returns each task's recent accesses. Each sample stands for `sample_every` of them.
+pub fn Counts.accesses(self, sample_every: Size) -> List<Int> {
+  @by_task.map(row => row.sum() * sample_every)
+}
+
 // Returns, by task and node, the nanoseconds that the task's recent accesses would have taken from
-// that node. Each sample stands for `sample_every` accesses.
+// that node.
 pub fn Counts.costs(self, nodes: [Node], sample_every: Size) -> List<List<Int>> {
   @by_task.map(row => {
     var costs = List.filled(nodes.size, 0)
@@ -37,6 +42,7 @@ test "costs follow the counts, which decay to nothing" {
   var counts = Counts.new(tasks: 2, nodes: 2)
   for home in [NodeId(0), 1, 1, 1] { counts.record(1, home) }
   expect counts.costs(nodes, sample_every: 10) == [[0, 0], [910, 260]]
+  expect counts.accesses(sample_every: 10) == [0, 40]
   counts.halve()
   expect counts.costs(nodes, sample_every: 10) == [[0, 0], [300, 20]]
   counts.halve()

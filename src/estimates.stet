@@ -1,16 +1,73 @@
 // What the kernel expects each task to cost on each node, in nanoseconds.
-import ./scenario { NodeId, TaskId }
+//
+// A task that works alone is costed by its own recent accesses. A group's member is costed halfway
+// between its share of the group's recent accesses, and what they'd cost once the group's pages had
+// gathered on one node. The first part makes all the members want the same node, even one whose
+// private pages are elsewhere. The second ends the stalemate of a group that's evenly split.
+import ./scenario { Node, NodeId, TaskId }
 
-pub data Estimates { own: List<List<Int>> }
+// `own` and `pooled` are by task and node, and are the same for a task that works alone.
+pub type Estimates { groups: List<Size>, own: List<List<Int>>, pooled: List<List<Int>> }
 
-pub fn Estimates.cost(self, task: TaskId, node: NodeId) -> Int { @own[task][node] }
+// The members' accesses and their costs on each node are added together.
+type Group { members: List<Size>, accesses: Int, costs: List<Int> }
 
-// Returns the combined cost of two tasks that might swap.
+// `own` has the cost of each task's recent accesses, and `accesses` how many there were.
+pub fn Estimates.new(
+  nodes: [Node],
+  take own: List<List<Int>>,
+  accesses: [Int],
+  groups: [Size],
+) -> Estimates {
+  var pooled = copy own, spare_cores = nodes.map(node => node.cores)
+  for group in largest_first(own, accesses, groups) {
+    gathering = group.reserve_node(edit spare_cores)
+    for task in group.members {
+      for id, node in nodes {
+        share = Int(i128(group.costs[id]) * accesses[task] / group.accesses)
+        pooled[task][id] = (share + accesses[task] * node.distances[gathering]) / 2
+      }
+    }
+  }
+
+  Estimates { groups, own, pooled }
+}
+
+// Returns the busy groups of two or more. They aren't ordered by how busy they are, since chance
+// would reorder equals from tick to tick, and they'd keep taking each other's nodes.
+fn largest_first(own: [List<Int>], accesses: [Int], groups: [Size]) -> List<Group> {
+  var members_by_group = Map<Size, List<Size>>(), found = List<Group>()
+  for task, group in groups { members_by_group.get_or_insert(group, []).push(task) }
+  for group, members in members_by_group {
+    total = members.sum(task => accesses[task])
+    if members.size < 2 or total == 0 { continue }
+    costs = List.filled_by(own[group].size, node => members.sum(task => own[task][node]))
+    found.push(Group { members, accesses: total, costs })
+  }
+
+  found.sort_by(group => -group.members.size)
+  found
+}
+
+// Chooses the node where the group should gather: the cheapest of those that seat the most of it.
+fn Group.reserve_node(self, edit spare_cores: [Size]) -> Size {
+  ranks =
+    List.filled_by(@costs.size, node => (-min(spare_cores[node], @members.size), @costs[node]))
+  best = ranks.find_min_by(rank => rank) else panic("a machine has a node")
+  spare_cores[best] -= min(spare_cores[best], @members.size)
+  best
+}
+
+pub fn Estimates.cost(self, task: TaskId, node: NodeId) -> Int { @pooled[task][node] }
+
+// Returns the combined cost of two tasks that might swap. Swapping two members brings their group
+// no closer together, so then what counts is which of them is nearer to its own pages.
 pub fn Estimates.pair_cost(self, a: TaskId, a_node: NodeId, b: TaskId, b_node: NodeId) -> Int {
+  if @groups[a] == @groups[b] { return @own[a][a_node] + @own[b][b_node] }
   @cost(a, a_node) + @cost(b, b_node)
 }
 
-// Returns the most that a task could gain by leaving one node for another.
+// Returns the most that a task could gain by leaving one node for another, in a move or any swap.
 pub fn Estimates.gain(self, task: TaskId, from: NodeId, to: NodeId) -> Int {
-  @cost(task, from) - @cost(task, to)
+  max(@cost(task, from) - @cost(task, to), @own[task][from] - @own[task][to])
 }

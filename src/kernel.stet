@@ -5,6 +5,7 @@ import ./estimates { Estimates }
 import ./memory { Memory }
 import ./placement { Placement }
 import ./scenario { Prices, Scenario }
+import ./sharing { Sharing }
 import ./workload { Sample }
 
 pub type Positive = Int where 1 <= it <= 1_000_000_000
@@ -44,6 +45,7 @@ pub type Kernel {
   pub readonly memory: Memory,
   pub readonly placement: Placement,
   counts: Counts,
+  pub readonly sharing: Sharing,
   tick: Size = 1,
   activity: Activity = Activity {},
 }
@@ -55,6 +57,7 @@ pub fn Kernel.new(plan: Scenario, tuning: Tuning) -> Kernel {
     memory: Memory.new(plan, tuning.page_limit),
     placement: Placement.new(plan, tuning.task_limit),
     counts: Counts.new(plan.tasks.size, plan.nodes.size),
+    sharing: Sharing.new(plan.page_count(), plan.tasks.size),
   }
 }
 
@@ -70,17 +73,23 @@ pub fn Kernel.handle_samples(edit self, samples: [Sample]) {
 
     // A page that has just moved counts at its new home, or the task would chase its old one.
     @counts.record(sample.task, @memory.homes[sample.page])
+    @sharing.record(sample.task, sample.page)
   }
 }
 
 // Moves and swaps tasks, and returns all that the kernel did in the tick.
 pub fn Kernel.end_tick(edit self) -> Activity {
-  estimates = Estimates { own: @counts.costs(@plan.nodes, @tuning.sample_every) }
+  own_costs = @counts.costs(@plan.nodes, @tuning.sample_every)
+  accesses = @counts.accesses(@tuning.sample_every)
+  estimates = Estimates.new(@plan.nodes, own_costs, accesses, @sharing.groups())
   for step in balancer.rebalance(edit @placement, estimates) {
     if step.partner is none { @activity.task_moves += 1 } else { @activity.swaps += 1 }
   }
 
-  if @tick % @tuning.half_life == 0 { @counts.halve() }
+  if @tick % @tuning.half_life == 0 {
+    @counts.halve()
+    @sharing.halve()
+  }
 
   @tick += 1
   @memory.start_tick()

@@ -1,3 +1,4 @@
+import ./helpers { costing }
 import ./parser
 
 // Tasks 0 and 1 fill node 0. Task 2 is on node 1, beside a free core. A move costs 10.
@@ -13,8 +14,6 @@ fn three_tasks(move_limit: Size) -> Placement {
     """)
   Placement.new(plan, move_limit)
 }
-
-fn costing(own: List<List<Int>>) -> Estimates { Estimates { own } }
 
 test "a move needs a free core, and has to save more than it costs" {
   var placement = three_tasks(move_limit: 9)

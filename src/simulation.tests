@@ -45,3 +45,27 @@ test "a task follows a change in its work sooner when counts decay faster" {
     expect total.activity.task_moves == 1 and total.balanced.distant == 8000 * distant_ticks
   }
 }
+
+// Two teams of four start evenly split between the nodes, and so does their shared data. Each
+// task's own pages are near it, so no task would gain by moving if it were costed by itself.
+fn two_teams() -> Scenario {
+  var text = ""
+  for team in ["x", "y"] {
+    text.add("region {team} pages 200 on a b\n")
+    for member, node in ["a", "b", "a", "b"] {
+      name = "{team}{member}"
+      text.add("region {name} pages 20 on {node}\ntask {name} on {node}\n")
+      text.add("touch {team} 4000 random\ntouch {name} 1000 scan\n")
+    }
+  }
+
+  two_nodes(cores: 4, pages: 400, rest: "task-move 50000\n" + text)
+}
+
+test "teams are found, and each gathers on a node with all of its pages" {
+  outcome = run(two_teams(), usual, seed: u64(each(1..=5)))
+  expect outcome.kernel.sharing.groups() == [0, 0, 0, 0, 4, 4, 4, 4]
+  nodes = outcome.kernel.placement.nodes
+  expect nodes == [0, 0, 0, 0, 1, 1, 1, 1] or nodes == [1, 1, 1, 1, 0, 0, 0, 0]
+  expect outcome.periods[9].balanced.distant == 0
+}

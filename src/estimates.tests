@@ -1,0 +1,25 @@
+fn two_nodes(cores: Size) -> List<Node> {
+  [
+    Node { name: "a", cores, capacity: 0, distances: [10, 30] },
+    Node { name: "b", cores, capacity: 0, distances: [30, 10] },
+  ]
+}
+
+test "members are costed by their group, unless they swap with each other" {
+  own: List<List<Int>> = [[10, 30], [90, 30], [70, 130], [0, 0]]
+  estimates = Estimates.new(two_nodes(4), own, accesses: [1, 3, 5, 0], groups: [0, 0, 2, 3])
+
+  // Each access of the group costs 25 or 15 now, and 30 or 10 once its pages are on node b.
+  expect estimates.pooled == [[27, 12], [82, 37], [70, 130], [0, 0]]
+  expect estimates.pair_cost(0, 0, 2, 1) == 27 + 130
+  expect estimates.pair_cost(0, 0, 1, 1) == 10 + 30
+  expect estimates.gain(0, from: 0, to: 1) == 15 and estimates.gain(0, from: 1, to: 0) == 20
+}
+
+test "evenly split groups gather on different nodes if one can't seat both" {
+  own: List<List<Int>> = List.filled(5, [20, 20])
+  tight = Estimates.new(two_nodes(3), own, accesses: [1; 5], groups: [0, 0, 2, 2, 2])
+  expect tight.pooled == [[25, 15], [25, 15], [15, 25], [15, 25], [15, 25]]
+  roomy = Estimates.new(two_nodes(5), own, accesses: [1; 5], groups: [0, 0, 2, 2, 2])
+  expect roomy.pooled.all(costs => costs == [15, 25])
+}

@@ -1,0 +1,61 @@
+// Infers which tasks work together. A page remembers the task that it was last sampled for, and a
+// sample for a different task is evidence that the two share data.
+import graph
+import ./scenario { PageId, TaskId, max_tasks }
+
+const never_sampled: u16 = max_tasks
+
+// A task works with others if at least one of its samples in this many followed another task's.
+const sharing_ratio = 8
+
+// Fewer samples than this between two tasks may be chance.
+const min_evidence = 4
+
+// A task's recent samples, and how many of them followed each other task's on the same page.
+type Evidence { samples: Size = 0, followed: Map<TaskId, Int> = Map() }
+
+pub type Sharing { last_sampled_for: List<u16>, by_task: List<Evidence> }
+
+pub fn Sharing.new(pages: Size, tasks: Size) -> Sharing {
+  Sharing {
+    last_sampled_for: List.filled(pages, never_sampled),
+    by_task: List.filled(tasks, Evidence {}),
+  }
+}
+
+pub fn Sharing.record(edit self, task: TaskId, page: PageId) {
+  previous = replace(edit @last_sampled_for[page], task)
+  edit evidence = @by_task[task]
+  evidence.samples += 1
+  if previous != task and previous != never_sampled { evidence.followed.increment(previous) }
+}
+
+pub fn Sharing.halve(edit self) {
+  for edit evidence in @by_task {
+    evidence.samples /= 2
+    for _, edit count in evidence.followed { count /= 2 }
+    evidence.followed.retain((_, count) => count > 0)
+  }
+}
+
+// Returns each task's group, which is named by its first task. A task that shares with nobody is a
+// group by itself. Groups are worked out afresh each time, so they split when the evidence decays.
+pub fn Sharing.groups(self) -> List<Size> {
+  var sets = graph.UnionFind.new()
+  for task, evidence in @by_task {
+    for partner in evidence.partners() { _ = sets.union(task, partner) }
+  }
+
+  List.filled_by(@by_task.size, task => sets.find(task))
+}
+
+// A task joins only the tasks that it follows at least half as often as its closest. Otherwise a
+// table that everybody glances at would make one group of them all.
+fn Evidence.partners(self) -> List<TaskId> {
+  var shared = 0, closest = 0
+  for _, count in @followed { (shared, closest) = (shared + count, max(closest, count)) }
+  if shared * sharing_ratio < @samples { return [] }
+
+  threshold = max(closest.ceil_div(2), min_evidence)
+  @followed.filter_map((task, count) => if count >= threshold { task } else { none })
+}

@@ -1,0 +1,51 @@
+// Has the tasks take turns at a page.
+fn Sharing.take_turns(edit self, page: PageId, tasks: [TaskId], rounds: Int) {
+  for _ in 0..rounds {
+    for task in tasks { @record(task, page) }
+  }
+}
+
+test "tasks that take turns at a page are a group, and so are their partners" {
+  var sharing = Sharing.new(pages: 4, tasks: 6)
+  sharing.take_turns(0, [1, 4], rounds: 10)
+  sharing.take_turns(1, [4, 5], rounds: 10)
+  sharing.take_turns(2, [2, 0], rounds: 10)
+  sharing.take_turns(3, [3], rounds: 10)
+  expect sharing.groups() == [0, 1, 0, 3, 1, 1]
+}
+
+test "it takes four samples to join two tasks" {
+  var sharing = Sharing.new(pages: 1, tasks: 2)
+  sharing.take_turns(0, [0, 1], rounds: 3)
+  expect sharing.groups() == [0, 1]
+  sharing.take_turns(0, [0, 1], rounds: 1)
+  expect sharing.groups() == [0, 0]
+}
+
+test "tasks that mostly keep to their own pages aren't a group" {
+  var sharing = Sharing.new(pages: 3, tasks: 2)
+  sharing.take_turns(0, [0, 1], rounds: 10)
+  sharing.take_turns(1, [0], rounds: 70)
+  sharing.take_turns(2, [1], rounds: 70)
+  expect sharing.groups() == [0, 0]
+  sharing.record(1, page: 2)
+  expect sharing.groups() == [0, 1]
+}
+
+test "a table that everybody glances at doesn't merge two groups" {
+  var sharing = Sharing.new(pages: 3, tasks: 4)
+  sharing.take_turns(0, [0, 1], rounds: 40)
+  sharing.take_turns(1, [2, 3], rounds: 40)
+  sharing.take_turns(2, [0, 2, 1, 3], rounds: 19)
+  expect sharing.groups() == [0, 0, 2, 2]
+}
+
+test "a group splits when its evidence decays" {
+  var sharing = Sharing.new(pages: 1, tasks: 2)
+  sharing.take_turns(0, [0, 1], rounds: 8)
+  sharing.halve()
+  expect sharing.groups() == [0, 0]
+  for _ in 0..3 { sharing.halve() }
+  expect sharing.groups() == [0, 1]
+  expect sharing.by_task.all(evidence => evidence.followed.is_empty())
+}
