@@ -8,16 +8,27 @@ import ./scenario { NodeId, TaskId }
 // expected to save, after paying for it.
 pub data Step { task: TaskId, from: NodeId, to: NodeId, partner: TaskId?, profit: Int }
 
-// Returns the steps that were taken. No task is in more than one.
-pub fn rebalance(edit placement: Placement, estimates: Estimates) -> List<Step> {
+// No task is in more than one step. Those in `waiting` wanted one, but the rate limit had run out.
+pub data Round { steps: List<Step> = [], waiting: List<TaskId> = [] }
+
+// A task for which `stays` is true seeks no step, though another may swap with it.
+pub fn rebalance(
+  edit placement: Placement,
+  estimates: Estimates,
+  stays: fn(TaskId) -> Bool,
+) -> Round {
   // The tasks on each node that haven't moved yet.
   var residents = List.filled(placement.cores.size, List<TaskId>())
   for task, node in placement.nodes { residents[node].push(TaskId(task)) }
 
-  var steps = List<Step>(), has_moved = List.filled(placement.nodes.size, false)
+  var round = Round {}, has_moved = List.filled(placement.nodes.size, false)
   for task in keenest_first(placement, estimates) {
-    if placement.is_at_limit() { break }
-    if has_moved[task] { continue }
+    if has_moved[task] or stays(task) { continue }
+    if placement.is_at_limit() {
+      round.waiting.push(task)
+      continue
+    }
+
     step = best_step(placement, estimates, residents, task) else continue
     take_step(edit placement, estimates, step)
 
@@ -27,10 +38,10 @@ pub fn rebalance(edit placement: Placement, estimates: Estimates) -> List<Step> 
       has_moved[partner] = true
     }
 
-    steps.push(step)
+    round.steps.push(step)
   }
 
-  steps
+  round
 }
 
 // Returns the tasks that would pay for their own move to some node. That misses no swap, since if

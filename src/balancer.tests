@@ -16,21 +16,27 @@ fn placed(nodes: [NodeId], move_limit: Size = 9) -> Placement {
 
 test "a task swaps with the partner that makes it pay best" {
   var placement = placed([0, 1, 1])
-  expect rebalance(edit placement, costing([[100, 0, 100], [30, 0, 0], [5, 0, 0]]))
-    == [Step { task: 0, from: 0, to: 1, partner: 2, profit: 75 }]
+  expect rebalance(
+    edit placement,
+    costing([[100, 0, 100], [30, 0, 0], [5, 0, 0]]),
+    _ => false,
+  ).steps == [Step { task: 0, from: 0, to: 1, partner: 2, profit: 75 }]
   expect placement.nodes == [1, 1, 0]
 }
 
 test "a task takes its second choice if nobody will give up its first" {
   var placement = placed([0, 1, 1])
-  expect rebalance(edit placement, costing([[100, 0, 50], [99, 0, 99], [99, 0, 99]]))
-    == [Step { task: 0, from: 0, to: 2, partner: none, profit: 40 }]
+  expect rebalance(
+    edit placement,
+    costing([[100, 0, 50], [99, 0, 99], [99, 0, 99]]),
+    _ => false,
+  ).steps == [Step { task: 0, from: 0, to: 2, partner: none, profit: 40 }]
 }
 
 test "the limit goes to the task with the most to gain, and to the earlier of equals" {
   var placement = placed([0, 0, 1], move_limit: 1)
-  _ = rebalance(edit placement, costing([[50, 50, 0], [90, 90, 0], [90, 90, 0]]))
-  expect placement.nodes == [0, 2, 1]
+  round = rebalance(edit placement, costing([[50, 50, 0], [90, 90, 0], [90, 90, 0]]), _ => false)
+  expect placement.nodes == [0, 2, 1] and round.waiting == [2, 0]
 }
 
 data Sketch { node: Three, costs: [u8; 3] }
@@ -58,7 +64,7 @@ test "each step lowers the total by its profit, and one is taken if any would pa
   }
 
   var placement = placed(nodes)
-  steps = rebalance(edit placement, costing(own))
+  steps = rebalance(edit placement, costing(own), _ => false).steps
   expect steps.is_empty() == (not could_gain)
 
   var saved = 0

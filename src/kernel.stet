@@ -2,9 +2,10 @@
 import ./balancer
 import ./counts { Counts }
 import ./estimates { Estimates }
+import ./footprints { Footprints }
 import ./memory { Memory }
 import ./placement { Placement }
-import ./scenario { Prices, Scenario }
+import ./scenario { Prices, Scenario, TaskId }
 import ./sharing { Sharing }
 import ./workload { Sample }
 
@@ -16,6 +17,7 @@ pub data Tuning { sample_every: Positive, half_life: Positive, page_limit: Size,
 pub data Activity {
   samples: Int = 0,
   page_moves: Int = 0,
+  held: Int = 0,
   banks_full: Int = 0,
   over_limit: Int = 0,
   task_moves: Int = 0,
@@ -25,6 +27,7 @@ pub data Activity {
 pub fn Activity.add(edit self, other: Activity) {
   @samples += other.samples
   @page_moves += other.page_moves
+  @held += other.held
   @banks_full += other.banks_full
   @over_limit += other.over_limit
   @task_moves += other.task_moves
@@ -46,6 +49,10 @@ pub type Kernel {
   pub readonly placement: Placement,
   counts: Counts,
   pub readonly sharing: Sharing,
+  footprints: Footprints,
+
+  // By task. Its pages stay where they are while it may yet go to them, or they'd cross on the way.
+  holds_pages: List<Bool>,
   tick: Size = 1,
   activity: Activity = Activity {},
 }
@@ -58,34 +65,35 @@ pub fn Kernel.new(plan: Scenario, tuning: Tuning) -> Kernel {
     placement: Placement.new(plan, tuning.task_limit),
     counts: Counts.new(plan.tasks.size, plan.nodes.size),
     sharing: Sharing.new(plan.page_count(), plan.tasks.size),
+    footprints: Footprints.new(plan.tasks.size, plan.nodes.size),
+    holds_pages: List.filled(plan.tasks.size, tuning.task_limit > 0),
   }
 }
 
 pub fn Kernel.handle_samples(edit self, samples: [Sample]) {
   @activity.samples += samples.size
   for sample in samples {
-    match @memory.sample(sample.page, @placement.nodes[sample.task]) {
+    Sample { task, page } = sample
+    old_home = @memory.homes[page]
+    match @memory.sample(page, @placement.nodes[task], @holds_pages[task]) {
       :near | :unconfirmed => {}
+      :held => @activity.held += 1
       :bank_full => @activity.banks_full += 1
       :over_limit => @activity.over_limit += 1
       :moved(_) => @activity.page_moves += 1
     }
 
     // A page that has just moved counts at its new home, or the task would chase its old one.
-    @counts.record(sample.task, @memory.homes[sample.page])
-    @sharing.record(sample.task, sample.page)
+    home = @memory.homes[page]
+    @counts.record(task, home)
+    if @sharing.record(task, page) is some(previous) { @footprints.remove(previous, old_home) }
+    @footprints.add(task, home)
   }
 }
 
-// Moves and swaps tasks, and returns all that the kernel did in the tick.
+// Returns all that the kernel did in the tick.
 pub fn Kernel.end_tick(edit self) -> Activity {
-  own_costs = @counts.costs(@plan.nodes, @tuning.sample_every)
-  accesses = @counts.accesses(@tuning.sample_every)
-  estimates = Estimates.new(@plan.nodes, own_costs, accesses, @sharing.groups())
-  for step in balancer.rebalance(edit @placement, estimates) {
-    if step.partner is none { @activity.task_moves += 1 } else { @activity.swaps += 1 }
-  }
-
+  @place_tasks()
   if @tick % @tuning.half_life == 0 {
     @counts.halve()
     @sharing.halve()
@@ -95,4 +103,41 @@ pub fn Kernel.end_tick(edit self) -> Activity {
   @memory.start_tick()
   @placement.start_tick()
   replace(edit @activity, Activity {})
+}
+
+// Decides for each task whether it goes to its pages now, goes later, or has them brought to it.
+fn Kernel.place_tasks(edit self) {
+  own_costs = @counts.costs(@plan.nodes, @tuning.sample_every)
+  accesses = @counts.accesses(@tuning.sample_every)
+  groups = @sharing.groups()
+  estimates = Estimates.new(@plan.nodes, own_costs, accesses, groups)
+
+  // A group's pages can't be near all of its members until they've gathered, so members don't stay.
+  var group_sizes = List.filled(groups.size, 0)
+  for group in groups { group_sizes[group] += 1 }
+  stays = List.filled_by(
+    groups.size,
+    task => group_sizes[groups[task]] == 1 and @pages_are_cheaper(TaskId(task)),
+  )
+
+  round = balancer.rebalance(edit @placement, estimates, task => stays[task])
+  for step in round.steps {
+    if step.partner is none { @activity.task_moves += 1 } else { @activity.swaps += 1 }
+  }
+
+  // Nothing has been decided about a task that hasn't been seen, so its hold lasts.
+  for task, count in accesses {
+    if count > 0 { @holds_pages[task] = false }
+  }
+
+  for task in round.waiting { @holds_pages[task] = @tuning.task_limit > 0 }
+}
+
+// Whether a task's distant pages can all come to it, for less than it would cost to move the task.
+fn Kernel.pages_are_cheaper(self, task: TaskId) -> Bool {
+  node = @placement.nodes[task]
+  pages = @footprints.away_from(task, node)
+  bank = @memory.banks[node]
+  can_come = @tuning.page_limit > 0 and pages <= bank.capacity - bank.used
+  can_come and i128(pages) * @plan.prices.page_move < @plan.prices.task_move
 }

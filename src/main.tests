@@ -15,27 +15,29 @@ fn with_tool(scene: fn()) {
   scenarios.run(main, autostart: false, files: [("small", small)], scene)
 }
 
-// All ten pages move during the first tick, so only its 1,000 accesses are distant.
+// The first tick holds the pages, at every sample but each page's first. They move during the
+// second, so two ticks' accesses are distant.
 test "a report, worked by hand" with scenarios {
   expected = """
     2 nodes, 1 task, 10 pages, 4 ticks, 4,000 accesses
 
     samples                      4,000
     page moves                      10
+      held for a task to come      990
       refused by a full bank         0
       refused by the rate limit      0
     task moves                       0
     task swaps                       0
 
                            left alone  balanced
-    distant accesses            4,000     1,000
-    share of all accesses      100.0%     25.0%
-    accessing memory (ms)       1.200     0.600
+    distant accesses            4,000     2,000
+    share of all accesses      100.0%     50.0%
+    accessing memory (ms)       1.200     0.800
     moving pages (ms)               -     0.020
     moving tasks (ms)               -     0.000
-    total (ms)                  1.200     0.620
+    total (ms)                  1.200     0.820
 
-    Balancing saved 0.580 ms (48.3%).
+    Balancing saved 0.380 ms (31.7%).
 
     """
   with_tool(() => {
@@ -48,7 +50,7 @@ test "the report says when balancing didn't pay" with scenarios {
   with_tool(() => {
     expect run_command("small --page-limit 0").stdout.ends_with("Balancing made no difference.\n")
     expect run_command("- --sample-every 1", input: small + "\npage-move 90000").stdout
-      .ends_with("Balancing lost 0.300 ms (25.0%).\n")
+      .ends_with("Balancing lost 0.500 ms (41.7%).\n")
   })
 }
 

@@ -10,6 +10,7 @@ pub data Bank { capacity: Size, used: Size = 0 }
 pub type Verdict =
   | near         // It already lives on the sample's node.
   | unconfirmed  // Its sample before this one came from another node, or there was none.
+  | held         // Its task may come to it instead.
   | bank_full
   | over_limit
   | moved(NodeId)  // It moved to the sample's node, from this one.
@@ -72,14 +73,15 @@ pub fn Memory.start_tick(edit self) {
 }
 
 // Records that a task on `node` touched a page, and moves the page there if the rules allow it.
-pub fn Memory.sample(edit self, page: PageId, node: NodeId) -> Verdict {
+pub fn Memory.sample(edit self, page: PageId, node: NodeId, is_held: Bool = false) -> Verdict {
   require page < @homes.size, node < @banks.size
 
-  // A page moves just when this sample and its last came from the same distant node, and there's
-  // room there and in the rate limit.
+  // A page moves just when this sample and its last came from the same distant node, it isn't held,
+  // and there's room there and in the rate limit.
   claim (result is :moved(_))
     == ((old @last_sampled_from)[page] == node
       and (old @homes)[page] != node
+      and not is_held
       and (old @banks)[node].used < (old @banks)[node].capacity
       and old @moves_this_tick < @move_limit)
   claim @last_sampled_from == (old @last_sampled_from).with_item_at(page, node)
@@ -99,6 +101,7 @@ pub fn Memory.sample(edit self, page: PageId, node: NodeId) -> Verdict {
   previous = replace(edit @last_sampled_from[page], node)
   if home == node { return :near }
   if previous != node { return :unconfirmed }
+  if is_held { return :held }
   if @banks[node].used == @banks[node].capacity { return :bank_full }
   if @moves_this_tick == @move_limit { return :over_limit }
 

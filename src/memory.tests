@@ -49,3 +49,10 @@ test "the rate limit holds a page back until the next tick" {
   memory.start_tick()
   expect memory.sample(2, node: 1) == :moved(0)
 }
+
+test "a held page stays, but its samples still count" {
+  var memory = memory_with("region r pages 1 on a")
+  expect memory.sample(0, node: 1, is_held: true) == :unconfirmed
+  expect memory.sample(0, node: 1, is_held: true) == :held
+  expect memory.sample(0, node: 1) == :moved(0)
+}

@@ -31,6 +31,7 @@ fn moves(activity: Activity) -> Text {
     [
       ["samples", activity.samples.with_commas()],
       ["page moves", activity.page_moves.with_commas()],
+      ["  held for a task to come", activity.held.with_commas()],
       ["  refused by a full bank", activity.banks_full.with_commas()],
       ["  refused by the rate limit", activity.over_limit.with_commas()],
       ["task moves", activity.task_moves.with_commas()],

@@ -23,11 +23,14 @@ pub fn Sharing.new(pages: Size, tasks: Size) -> Sharing {
   }
 }
 
-pub fn Sharing.record(edit self, task: TaskId, page: PageId) {
+// Returns the task that the page was last sampled for.
+pub fn Sharing.record(edit self, task: TaskId, page: PageId) -> TaskId? {
   previous = replace(edit @last_sampled_for[page], task)
   edit evidence = @by_task[task]
   evidence.samples += 1
-  if previous != task and previous != never_sampled { evidence.followed.increment(previous) }
+  if previous == never_sampled { return none }
+  if previous != task { evidence.followed.increment(previous) }
+  previous
 }
 
 pub fn Sharing.halve(edit self) {

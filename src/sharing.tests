@@ -1,7 +1,7 @@
 // Has the tasks take turns at a page.
 fn Sharing.take_turns(edit self, page: PageId, tasks: [TaskId], rounds: Int) {
   for _ in 0..rounds {
-    for task in tasks { @record(task, page) }
+    for task in tasks { _ = @record(task, page) }
   }
 }
 
@@ -28,7 +28,7 @@ test "tasks that mostly keep to their own pages aren't a group" {
   sharing.take_turns(1, [0], rounds: 70)
   sharing.take_turns(2, [1], rounds: 70)
   expect sharing.groups() == [0, 0]
-  sharing.record(1, page: 2)
+  expect sharing.record(1, page: 2) == 1
   expect sharing.groups() == [0, 1]
 }
 

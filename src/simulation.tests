@@ -69,3 +69,42 @@ test "teams are found, and each gathers on a node with all of its pages" {
   expect nodes == [0, 0, 0, 0, 1, 1, 1, 1] or nodes == [1, 1, 1, 1, 0, 0, 0, 0]
   expect outcome.periods[9].balanced.distant == 0
 }
+
+// Returns how many tasks and pages move when a task starts far from its data, with a core free
+// there.
+fn tasks_and_pages_moved(pages: Int, filler: Int, tuning: Tuning) -> (Int, Int) {
+  plan = two_nodes(cores: 1, pages: 1000, rest: """
+    region filler pages {filler} on a
+    region data pages {pages} on b
+    task t on a
+      touch data 80000 scan
+    """)
+  activity = run(plan, tuning, seed: 1).total().activity
+  (activity.tasks_moved(), activity.page_moves)
+}
+
+// Moving the task costs as much as moving 250 pages.
+test "the task or its pages move, whichever is cheaper" {
+  expect tasks_and_pages_moved(pages: 249, filler: 1, tuning: usual) == (0, 249)
+  expect tasks_and_pages_moved(pages: 250, filler: 1, tuning: usual) == (1, 0)
+}
+
+test "if the cheaper one can't move, the other does" {
+  expect tasks_and_pages_moved(pages: 10, filler: 990, tuning: usual) == (0, 10)
+  expect tasks_and_pages_moved(pages: 10, filler: 991, tuning: usual) == (1, 0)
+  expect tasks_and_pages_moved(10, 1, Tuning { ..usual, page_limit: 0 }) == (1, 0)
+  expect tasks_and_pages_moved(900, 1, Tuning { ..usual, task_limit: 0 }) == (0, 900)
+}
+
+test "pages wait for a task that's queued behind the rate limit, or that starts late" {
+  var text = ""
+  for task, start in [1, 1, 1, 9] {
+    text.add("region {task} pages 300 on b\ntask {task} on a\n")
+    text.add("touch {task} 20000 random from {start} to 20\n")
+  }
+
+  plan = two_nodes(cores: 4, pages: 2000, rest: text)
+  total = run(plan, Tuning { ..usual, task_limit: 1 }, seed: 1).total()
+  expect total.activity.task_moves == 4 and total.activity.page_moves == 0
+  expect total.balanced.distant == (1 + 2 + 3 + 1) * 20_000
+}
