@@ -48,8 +48,11 @@ pub type Kernel {
   pub readonly memory: Memory,
   pub readonly placement: Placement,
   counts: Counts,
-  pub readonly sharing: Sharing,
+  sharing: Sharing,
   footprints: Footprints,
+
+  // By task, as they were when the last tick's decisions were made.
+  pub readonly groups: List<Size> = [],
 
   // By task. Its pages stay where they are while it may yet go to them, or they'd cross on the way.
   holds_pages: List<Bool>,
@@ -109,15 +112,15 @@ pub fn Kernel.end_tick(edit self) -> Activity {
 fn Kernel.place_tasks(edit self) {
   own_costs = @counts.costs(@plan.nodes, @tuning.sample_every)
   accesses = @counts.accesses(@tuning.sample_every)
-  groups = @sharing.groups()
-  estimates = Estimates.new(@plan.nodes, own_costs, accesses, groups)
+  @groups = @sharing.groups()
+  estimates = Estimates.new(@plan.nodes, own_costs, accesses, @groups)
 
   // A group's pages can't be near all of its members until they've gathered, so members don't stay.
-  var group_sizes = List.filled(groups.size, 0)
-  for group in groups { group_sizes[group] += 1 }
+  var group_sizes = List.filled(@groups.size, 0)
+  for group in @groups { group_sizes[group] += 1 }
   stays = List.filled_by(
-    groups.size,
-    task => group_sizes[groups[task]] == 1 and @pages_are_cheaper(TaskId(task)),
+    @groups.size,
+    task => group_sizes[@groups[task]] == 1 and @pages_are_cheaper(TaskId(task)),
   )
 
   round = balancer.rebalance(edit @placement, estimates, task => stays[task])

@@ -21,6 +21,19 @@ test "a report, worked by hand" with scenarios {
   expected = """
     2 nodes, 1 task, 10 pages, 4 ticks, 4,000 accesses
 
+    node  pages  capacity  tasks at the end
+    a        10        10  reader
+    b         0        10  -
+
+    No tasks were working together at the end.
+
+           distant if  distant when  pages  tasks   net saving
+    ticks  left alone      balanced  moved  moved  so far (ms)
+    1          100.0%        100.0%      0      0        0.000
+    2          100.0%        100.0%     10      0       -0.020
+    3          100.0%          0.0%      0      0        0.180
+    4          100.0%          0.0%      0      0        0.380
+
     samples                      4,000
     page moves                      10
       held for a task to come      990
@@ -66,5 +79,18 @@ test "each mistake has its message and exit code" with scenarios {
     scenarios.write_file("binary", [u8(255)])
     expect run_command("binary")
       == CommandResult { exit_code: 1, stderr: "numasim: the scenario isn't UTF-8\n" }
+  })
+}
+
+const forecast: [u8] = embed "../examples/forecast.numa"
+
+test "the example's teams are named in the report" with scenarios {
+  with_tool(() => {
+    scenarios.write_file("forecast", forecast)
+    stdout = run_command("forecast").stdout
+    expect stdout.contains(
+      "Working together: grocery-1 grocery-2 grocery-3\nWorking together: apparel-1 apparel-2 apparel-3\n"
+    )
+    expect stdout.contains("Balancing saved")
   })
 }

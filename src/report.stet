@@ -1,6 +1,6 @@
 // Writes up a run for a person to read.
 import unicode
-import ./kernel { Activity }
+import ./kernel { Activity, Kernel }
 import ./scenario { Scenario }
 import ./simulation { Outcome, Period }
 import ./workload { Traffic }
@@ -9,6 +9,9 @@ pub fn text(plan: Scenario, outcome: Outcome) -> Text {
   total = outcome.total()
   [
     heading(plan, total.left_alone),
+    nodes(plan, outcome.kernel),
+    groups(plan, outcome.kernel),
+    timeline(plan, outcome.periods),
     moves(total.activity),
     costs(plan, total),
     verdict(plan, total),
@@ -24,6 +27,52 @@ fn heading(plan: Scenario, traffic: Traffic) -> Text {
     counted(traffic.accesses, "access", "accesses"),
   ]
   counts.join(", ") + "\n"
+}
+
+fn nodes(plan: Scenario, system: Kernel) -> Text {
+  var names = List.filled(plan.nodes.size, List<Text>())
+  for task, node in system.placement.nodes { names[node].push(plan.tasks[task].name) }
+
+  var rows: List<List<Text>> = [["node", "pages", "capacity", "tasks at the end"]]
+  for id, bank in system.memory.banks {
+    tasks = if names[id].is_empty() { "-" } else { names[id].join(" ") }
+    rows.push([plan.nodes[id].name, bank.used.with_commas(), bank.capacity.with_commas(), tasks])
+  }
+
+  unicode.format_table(rows, [:left, :right, :right, :left])
+}
+
+fn groups(plan: Scenario, system: Kernel) -> Text {
+  var names = Map<Size, List<Text>>(), lines = ""
+  for task, group in system.groups { names.get_or_insert(group, []).push(plan.tasks[task].name) }
+  for _, members in names {
+    if members.size > 1 { lines.add("Working together: {members.join(" ")}\n") }
+  }
+
+  if lines.is_empty() { "No tasks were working together at the end.\n" } else { lines }
+}
+
+// Shows how the distant share fell, and when the moves had paid for themselves.
+fn timeline(plan: Scenario, periods: [Period]) -> Text {
+  var rows: List<List<Text>> = [
+    ["", "distant if", "distant when", "pages", "tasks", "net saving"],
+    ["ticks", "left alone", "balanced", "moved", "moved", "so far (ms)"],
+  ]
+  var saving: i128 = 0
+  for period in periods {
+    Period { first_tick, last_tick, .. } = period
+    saving += period.net_saving(plan)
+    rows.push([
+      if first_tick == last_tick { "{first_tick}" } else { "{first_tick}-{last_tick}" },
+      distant_share(period.left_alone),
+      distant_share(period.balanced),
+      period.activity.page_moves.with_commas(),
+      period.activity.tasks_moved().with_commas(),
+      milliseconds(saving),
+    ])
+  }
+
+  unicode.format_table(rows, [:left, :right, :right, :right, :right, :right])
 }
 
 fn moves(activity: Activity) -> Text {

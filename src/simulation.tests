@@ -64,7 +64,7 @@ fn two_teams() -> Scenario {
 
 test "teams are found, and each gathers on a node with all of its pages" {
   outcome = run(two_teams(), usual, seed: u64(each(1..=5)))
-  expect outcome.kernel.sharing.groups() == [0, 0, 0, 0, 4, 4, 4, 4]
+  expect outcome.kernel.groups == [0, 0, 0, 0, 4, 4, 4, 4]
   nodes = outcome.kernel.placement.nodes
   expect nodes == [0, 0, 0, 0, 1, 1, 1, 1] or nodes == [1, 1, 1, 1, 0, 0, 0, 0]
   expect outcome.periods[9].balanced.distant == 0
@@ -107,4 +107,17 @@ test "pages wait for a task that's queued behind the rate limit, or that starts 
   total = run(plan, Tuning { ..usual, task_limit: 1 }, seed: 1).total()
   expect total.activity.task_moves == 4 and total.activity.page_moves == 0
   expect total.balanced.distant == (1 + 2 + 3 + 1) * 20_000
+}
+
+test "periods cover every tick once" {
+  for ticks in 1..=45 {
+    var next = 1
+    periods = split_into_periods(ticks)
+    for period in periods {
+      expect period.first_tick == next and period.last_tick >= next
+      next = period.last_tick + 1
+    }
+
+    expect next == ticks + 1 and periods.size <= 10
+  }
 }
