@@ -5,7 +5,7 @@ import ./estimates { Estimates }
 import ./footprints { Footprints }
 import ./memory { Memory }
 import ./placement { Placement }
-import ./scenario { Prices, Scenario, TaskId }
+import ./scenario { NodeId, PageId, Prices, Scenario, TaskId }
 import ./sharing { Sharing }
 import ./workload { Sample }
 
@@ -42,6 +42,12 @@ pub fn Activity.tasks_moved(self) -> Int { @task_moves + 2 * @swaps }
 // Returns the nanoseconds that were spent on moving tasks.
 pub fn Activity.task_time(self, prices: Prices) -> i128 { i128(@tasks_moved()) * prices.task_move }
 
+// Something that the kernel saw or did.
+pub type Event =
+  | sample(task: TaskId, node: NodeId, page: PageId, home: NodeId)
+  | page_move(page: PageId, from: NodeId, to: NodeId)
+  | step(balancer.Step)
+
 pub type Kernel {
   plan: read Scenario,
   tuning: Tuning,
@@ -73,17 +79,22 @@ pub fn Kernel.new(plan: Scenario, tuning: Tuning) -> Kernel {
   }
 }
 
-pub fn Kernel.handle_samples(edit self, samples: [Sample]) {
+pub fn Kernel.handle_samples<E>(edit self, samples: [Sample], observe: fn(Event) fails E) {
   @activity.samples += samples.size
   for sample in samples {
     Sample { task, page } = sample
     old_home = @memory.homes[page]
-    match @memory.sample(page, @placement.nodes[task], @holds_pages[task]) {
+    node = @placement.nodes[task]
+    observe(:sample(task, node, page, old_home))
+    match @memory.sample(page, node, @holds_pages[task]) {
       :near | :unconfirmed => {}
       :held => @activity.held += 1
       :bank_full => @activity.banks_full += 1
       :over_limit => @activity.over_limit += 1
-      :moved(_) => @activity.page_moves += 1
+      :moved(from) => {
+        @activity.page_moves += 1
+        observe(:page_move(page, from, node))
+      }
     }
 
     // A page that has just moved counts at its new home, or the task would chase its old one.
@@ -95,8 +106,12 @@ pub fn Kernel.handle_samples(edit self, samples: [Sample]) {
 }
 
 // Returns all that the kernel did in the tick.
-pub fn Kernel.end_tick(edit self) -> Activity {
-  @place_tasks()
+pub fn Kernel.end_tick<E>(edit self, observe: fn(Event) fails E) -> Activity {
+  for step in @place_tasks() {
+    if step.partner is none { @activity.task_moves += 1 } else { @activity.swaps += 1 }
+    observe(:step(step))
+  }
+
   if @tick % @tuning.half_life == 0 {
     @counts.halve()
     @sharing.halve()
@@ -109,7 +124,7 @@ pub fn Kernel.end_tick(edit self) -> Activity {
 }
 
 // Decides for each task whether it goes to its pages now, goes later, or has them brought to it.
-fn Kernel.place_tasks(edit self) {
+fn Kernel.place_tasks(edit self) -> List<balancer.Step> {
   own_costs = @counts.costs(@plan.nodes, @tuning.sample_every)
   accesses = @counts.accesses(@tuning.sample_every)
   @groups = @sharing.groups()
@@ -124,9 +139,6 @@ fn Kernel.place_tasks(edit self) {
   )
 
   round = balancer.rebalance(edit @placement, estimates, task => stays[task])
-  for step in round.steps {
-    if step.partner is none { @activity.task_moves += 1 } else { @activity.swaps += 1 }
-  }
 
   // Nothing has been decided about a task that hasn't been seen, so its hold lasts.
   for task, count in accesses {
@@ -134,6 +146,7 @@ fn Kernel.place_tasks(edit self) {
   }
 
   for task in round.waiting { @holds_pages[task] = @tuning.task_limit > 0 }
+  round.steps
 }
 
 // Whether a task's distant pages can all come to it, for less than it would cost to move the task.

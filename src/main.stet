@@ -9,6 +9,7 @@ import ./kernel { Positive, Tuning }
 import ./parser
 import ./report
 import ./simulation
+import ./tracing
 
 // Simulates a kernel that moves tasks toward their memory and pages toward their tasks, and reports
 // whether that paid.
@@ -18,10 +19,11 @@ data Options {
   half_life: Positive = 4,      // halve the counts every N ticks
   page_limit: Size = 1_000,     // move at most N pages in a tick
   task_limit: Size = 4,         // make at most N task moves or swaps in a tick
+  trace: tracing.Detail?,       // before the report, list the moves, or the samples too
   seed: u64 = 1,                // chooses the random accesses and samples
 }
 
-Options is cli.Cli { file as "FILE" }
+Options is cli.Cli { file as "FILE", trace as "--trace" }
 
 fn Options.tuning(self) -> Tuning {
   Tuning {
@@ -44,8 +46,15 @@ fn main() -> u8 {
     return complain(1, if e.line is some(line) { "line {line}: {e.message}" } else { e.message })
   }
 
-  outcome = simulation.run(plan, options.tuning(), options.seed)
-  io.with_stdout(add => add(report.text(plan, outcome))) catch e {
+  io.with_stdout(add => {
+    outcome = simulation.run(plan, options.tuning(), options.seed, (tick, event) => {
+      if options.trace is some(detail) and detail.includes(event) {
+        add(tracing.line(plan, tick, event))
+      }
+    })
+
+    add(report.text(plan, outcome))
+  }) catch e {
     return complain(3, "the output is incomplete: {e}")
   }
 

@@ -94,3 +94,29 @@ test "the example's teams are named in the report" with scenarios {
     expect stdout.contains("Balancing saved")
   })
 }
+
+test "a trace lists the moves, or the samples too, before the report" with scenarios {
+  input = """
+    ticks 2
+    task-move 100
+    node a cores 1 pages 2 distances 100 300
+    node b cores 1 pages 2 distances 300 100
+    region left pages 1 on a
+    region right pages 1 on b
+    task t on a
+      touch right 2 scan from 1 to 1
+    """
+  with_tool(() => {
+    expect run_command("- --sample-every 1 --trace moves", input: input).stdout
+      .starts_with("tick 1: move t from a to b, expecting to save 300 ns\n2 nodes")
+    expect run_command("- --sample-every 1 --trace moves", input: input + "\ntask u on b").stdout
+      .starts_with("tick 1: swap t on a with u on b, expecting to save 200 ns\n2 nodes")
+    expect run_command("- --sample-every 1 --trace samples --task-limit 0", input: input).stdout
+      .starts_with("""
+        tick 1: sample t on a touched right:0 on b
+        tick 1: sample t on a touched right:0 on b
+        tick 1: page right:0 from b to a
+        2 nodes
+        """)
+  })
+}

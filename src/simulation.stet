@@ -1,6 +1,6 @@
 // Runs a scenario twice over the same accesses: left alone, and balanced by the kernel.
 import random
-import ./kernel { Activity, Kernel, Tuning }
+import ./kernel { Activity, Event, Kernel, Tuning }
 import ./scenario { Scenario }
 import ./workload { Burst, Sample, Traffic }
 
@@ -20,7 +20,13 @@ pub data Period {
 
 pub data Outcome { periods: List<Period>, kernel: Kernel }
 
-pub fn run(plan: Scenario, tuning: Tuning, seed: u64) -> Outcome {
+// `observe` is told of each event in the balanced run, with its tick.
+pub fn run<E>(
+  plan: Scenario,
+  tuning: Tuning,
+  seed: u64,
+  observe: fn(Size, Event) fails E,
+) -> Outcome {
   var system = Kernel.new(plan, tuning), periods = split_into_periods(plan.ticks)
   for edit period in periods {
     for tick in period.first_tick..=period.last_tick {
@@ -41,10 +47,10 @@ pub fn run(plan: Scenario, tuning: Tuning, seed: u64) -> Outcome {
         samples.clear()
         for part in parts { part.add_samples(tuning.sample_every, edit samples) }
         rng.shuffle(edit samples)
-        system.handle_samples(samples)
+        system.handle_samples(samples, event => observe(tick, event))
       }
 
-      period.activity.add(system.end_tick())
+      period.activity.add(system.end_tick(event => observe(tick, event)))
     }
   }
 

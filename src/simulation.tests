@@ -3,6 +3,10 @@ import ./kernel { Positive }
 
 const usual = Tuning { sample_every: 8, half_life: 4, page_limit: 1000, task_limit: 4 }
 
+fn simulated(plan: Scenario, tuning: Tuning, seed: u64) -> Outcome {
+  run(plan, tuning, seed, (_, _) => {})
+}
+
 fn two_nodes(cores: Int, pages: Int, rest: Str) -> Scenario {
   parser.parse("""
     ticks 20
@@ -21,7 +25,7 @@ test "two tasks that are each beside the other's full bank swap once" {
     task u on b
       touch left 5000 scan
     """)
-  outcome = run(plan, usual, seed: 1)
+  outcome = simulated(plan, usual, seed: 1)
   total = outcome.total()
   expect outcome.kernel.placement.nodes == [1, 0]
   expect total.activity.swaps == 1 and total.activity.page_moves == 0
@@ -41,7 +45,7 @@ test "a task follows a change in its work sooner when counts decay faster" {
   // The first eight ticks leave 996, 3,000 or 8,000 samples. Each later tick adds 1,000, and it
   // takes a lead of 313 to pay for a move.
   for (half_life, distant_ticks) in [(Positive(1), 2), (4, 4), (1000, 9)] {
-    total = run(plan, Tuning { ..usual, half_life }, seed: 1).total()
+    total = simulated(plan, Tuning { ..usual, half_life }, seed: 1).total()
     expect total.activity.task_moves == 1 and total.balanced.distant == 8000 * distant_ticks
   }
 }
@@ -63,7 +67,7 @@ fn two_teams() -> Scenario {
 }
 
 test "teams are found, and each gathers on a node with all of its pages" {
-  outcome = run(two_teams(), usual, seed: u64(each(1..=5)))
+  outcome = simulated(two_teams(), usual, seed: u64(each(1..=5)))
   expect outcome.kernel.groups == [0, 0, 0, 0, 4, 4, 4, 4]
   nodes = outcome.kernel.placement.nodes
   expect nodes == [0, 0, 0, 0, 1, 1, 1, 1] or nodes == [1, 1, 1, 1, 0, 0, 0, 0]
@@ -79,7 +83,7 @@ fn tasks_and_pages_moved(pages: Int, filler: Int, tuning: Tuning) -> (Int, Int) 
     task t on a
       touch data 80000 scan
     """)
-  activity = run(plan, tuning, seed: 1).total().activity
+  activity = simulated(plan, tuning, seed: 1).total().activity
   (activity.tasks_moved(), activity.page_moves)
 }
 
@@ -104,7 +108,7 @@ test "pages wait for a task that's queued behind the rate limit, or that starts 
   }
 
   plan = two_nodes(cores: 4, pages: 2000, rest: text)
-  total = run(plan, Tuning { ..usual, task_limit: 1 }, seed: 1).total()
+  total = simulated(plan, Tuning { ..usual, task_limit: 1 }, seed: 1).total()
   expect total.activity.task_moves == 4 and total.activity.page_moves == 0
   expect total.balanced.distant == (1 + 2 + 3 + 1) * 20_000
 }
