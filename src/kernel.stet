@@ -9,6 +9,9 @@ import ./scenario { NodeId, PageId, Prices, Scenario, TaskId }
 import ./sharing { Sharing }
 import ./workload { Sample }
 
+// On a large machine each sample misses the cache, so its page is fetched this many samples early.
+const lookahead = 16
+
 pub type Positive = Int where 1 <= it <= 1_000_000_000
 
 pub data Tuning { sample_every: Positive, half_life: Positive, page_limit: Size, task_limit: Size }
@@ -81,7 +84,12 @@ pub fn Kernel.new(plan: Scenario, tuning: Tuning) -> Kernel {
 
 pub fn Kernel.handle_samples<E>(edit self, samples: [Sample], observe: fn(Event) fails E) {
   @activity.samples += samples.size
-  for sample in samples {
+  for index, sample in samples {
+    if samples.get(index + lookahead) is some(later) {
+      @memory.prefetch(later.page)
+      @sharing.prefetch(later.page)
+    }
+
     Sample { task, page } = sample
     old_home = @memory.homes[page]
     node = @placement.nodes[task]

@@ -72,6 +72,11 @@ pub fn Memory.start_tick(edit self) {
   @moves_this_tick = 0
 }
 
+pub fn Memory.prefetch(self, page: PageId) {
+  @homes.prefetch(page)
+  @last_sampled_from.prefetch(page)
+}
+
 // Records that a task on `node` touched a page, and moves the page there if the rules allow it.
 pub fn Memory.sample(edit self, page: PageId, node: NodeId, is_held: Bool = false) -> Verdict {
   require page < @homes.size, node < @banks.size

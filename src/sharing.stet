@@ -23,6 +23,8 @@ pub fn Sharing.new(pages: Size, tasks: Size) -> Sharing {
   }
 }
 
+pub fn Sharing.prefetch(self, page: PageId) { @last_sampled_for.prefetch(page) }
+
 // Returns the task that the page was last sampled for.
 pub fn Sharing.record(edit self, task: TaskId, page: PageId) -> TaskId? {
   previous = replace(edit @last_sampled_for[page], task)

@@ -1,4 +1,5 @@
 // Runs a scenario twice over the same accesses: left alone, and balanced by the kernel.
+import parallel
 import random
 import ./kernel { Activity, Event, Kernel, Tuning }
 import ./scenario { Scenario }
@@ -67,9 +68,11 @@ fn split_into_periods(ticks: Size) -> List<Period> {
 
 // Returns what the bursts cost, with every task and page where it is now.
 fn traffic(plan: Scenario, system: Kernel, bursts: [Burst]) -> Traffic {
+  nodes = system.placement.nodes
+  homes = system.memory.homes
   var total = Traffic {}
-  for burst in bursts {
-    total.add(burst.traffic(plan, system.placement.nodes[burst.task()], system.memory.homes))
+  for part in parallel.map(bursts, burst => burst.traffic(plan, nodes[burst.task()], homes)) {
+    total.add(part)
   }
 
   total
