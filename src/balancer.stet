@@ -11,16 +11,17 @@ pub data Step { task: TaskId, from: NodeId, to: NodeId, partner: TaskId?, profit
 // No task is in more than one step. Those in `waiting` wanted one, but the rate limit had run out.
 pub data Round { steps: List<Step> = [], waiting: List<TaskId> = [] }
 
+// The tasks on one node that haven't moved yet. None would gain more than `best_gains[n]` by
+// leaving for node n, which spares a search of them all when none would agree to a swap.
+type Residents { tasks: List<TaskId>, best_gains: List<Int> }
+
 // A task for which `stays` is true seeks no step, though another may swap with it.
 pub fn rebalance(
   edit placement: Placement,
   estimates: Estimates,
   stays: fn(TaskId) -> Bool,
 ) -> Round {
-  // The tasks on each node that haven't moved yet.
-  var residents = List.filled(placement.cores.size, List<TaskId>())
-  for task, node in placement.nodes { residents[node].push(TaskId(task)) }
-
+  var residents = residents_by_node(placement, estimates)
   var round = Round {}, has_moved = List.filled(placement.nodes.size, false)
   for task in keenest_first(placement, estimates) {
     if has_moved[task] or stays(task) { continue }
@@ -32,9 +33,9 @@ pub fn rebalance(
     step = best_step(placement, estimates, residents, task) else continue
     take_step(edit placement, estimates, step)
 
-    residents[step.from].retain(resident => resident != task)
+    residents[step.from].tasks.retain(resident => resident != task)
     if step.partner is some(partner) {
-      residents[step.to].retain(resident => resident != partner)
+      residents[step.to].tasks.retain(resident => resident != partner)
       has_moved[partner] = true
     }
 
@@ -42,6 +43,21 @@ pub fn rebalance(
   }
 
   round
+}
+
+fn residents_by_node(placement: Placement, estimates: Estimates) -> List<Residents> {
+  nodes = placement.cores.size
+  var residents =
+    List.filled(nodes, Residents { tasks: [], best_gains: List.filled(nodes, Int.min_value()) })
+  for index, from in placement.nodes {
+    task = TaskId(index)
+    residents[from].tasks.push(task)
+    for to, edit best in residents[from].best_gains {
+      best = max(best, estimates.gain(task, from, NodeId(to)))
+    }
+  }
+
+  residents
 }
 
 // Returns the tasks that would pay for their own move to some node. That misses no swap, since if
@@ -62,20 +78,22 @@ fn keenest_first(placement: Placement, estimates: Estimates) -> List<TaskId> {
 fn best_step(
   placement: Placement,
   estimates: Estimates,
-  residents: [List<TaskId>],
+  residents: [Residents],
   task: TaskId,
 ) -> Step? {
   from = placement.nodes[task]
   var best = Step { task, from, to: from, partner: none, profit: 0 }
   for index, partners in residents {
     to = NodeId(index)
-    if estimates.gain(task, from, to) <= placement.move_price { continue }
+    gain = estimates.gain(task, from, to)
+    if gain <= placement.move_price { continue }
     if placement.has_free_core(to) {
       profit = placement.move_profit(estimates, task, to)
       if profit > best.profit { best = Step { task, from, to, partner: none, profit } }
     }
 
-    for partner in partners {
+    if partners.best_gains[from] <= best.profit + 2 * placement.move_price - gain { continue }
+    for partner in partners.tasks {
       profit = placement.swap_profit(estimates, task, partner)
       if profit > best.profit { best = Step { task, from, to, partner, profit } }
     }
