@@ -136,7 +136,15 @@ fn Kernel.place_tasks(edit self) -> List<balancer.Step> {
   own_costs = @counts.costs(@plan.nodes, @tuning.sample_every)
   accesses = @counts.accesses(@tuning.sample_every)
   @groups = @sharing.groups()
-  estimates = Estimates.new(@plan.nodes, own_costs, accesses, @groups)
+
+  // If no page can follow a group as it gathers, each task is best costed by itself.
+  costed_as = if @tuning.page_limit > 0 {
+    @groups
+  } else {
+    List.filled_by(@groups.size, task => Size(task))
+  }
+
+  estimates = Estimates.new(@plan.nodes, own_costs, accesses, costed_as)
 
   // A group's pages can't be near all of its members until they've gathered, so members don't stay.
   var group_sizes = List.filled(@groups.size, 0)

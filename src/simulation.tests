@@ -125,3 +125,9 @@ test "periods cover every tick once" {
     expect next == ticks + 1 and periods.size <= 10
   }
 }
+
+test "a team doesn't gather if no page could follow it" {
+  plan = two_teams()
+  total = simulated(plan, Tuning { ..usual, page_limit: 0 }, seed: 1).total()
+  expect total.activity.tasks_moved() == 0 and total.net_saving(plan) == 0
+}
