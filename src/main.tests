@@ -120,3 +120,38 @@ test "a trace lists the moves, or the samples too, before the report" with scena
         """)
   })
 }
+
+// Changes one byte of a valid scenario, or cuts the scenario off there.
+test "a damaged scenario is refused or run, and never crashes" (position: u16, new_byte: u8?) {
+  var input = copy small.bytes
+  index = Int(position) % input.size
+  if new_byte is some(byte) { input[index] = byte } else { input.truncate(index) }
+  plan = parser.parse(input.utf8() else return) catch _ { return }
+  tuning = Tuning { sample_every: 32, half_life: 4, page_limit: 5, task_limit: 1 }
+  expect report.text(plan, simulation.run(plan, tuning, 1, (_, _) => {})).contains("Balancing")
+}
+
+test "an idle machine, and the most extreme numbers" with scenarios {
+  most = 1 << 56
+  extreme = """
+    ticks 3
+    page-move {most}
+    task-move {most}
+    node a cores {most} pages {most} distances 1 65535
+    node b cores 1 pages 200 distances 65535 1
+    region table pages 200 on b
+    task idle on b
+    task reader on a
+      touch table 400 scan
+    """
+  with_tool(() => {
+    expect run_command("-", input: "ticks 1\nnode a cores 0 pages 0 distances 1").stdout
+      .ends_with("Balancing made no difference.\n")
+    expect run_command("- --sample-every 1000000000 --half-life 1000000000", input: extreme).stdout
+      .ends_with("Balancing made no difference.\n")
+
+    // 200 page moves at this price are more nanoseconds than an Int holds.
+    expect run_command("- --sample-every 1 --page-limit {most}", input: extreme).stdout
+      .contains("14,411,518,807,585.587")
+  })
+}

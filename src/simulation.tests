@@ -131,3 +131,21 @@ test "a team doesn't gather if no page could follow it" {
   total = simulated(plan, Tuning { ..usual, page_limit: 0 }, seed: 1).total()
   expect total.activity.tasks_moved() == 0 and total.net_saving(plan) == 0
 }
+
+// The tick has four batches. The pages all move after the first, so only its accesses are distant.
+test "a tick with many samples is handled in batches, under one rate limit" {
+  plan = parser.parse("""
+    ticks 1
+    node a cores 1 pages 8 distances 100 300
+    node b cores 0 pages 8 distances 300 100
+    region data pages 8 on b
+    task t on a
+      touch data {4 * batch_samples} scan
+    """)
+  for (page_limit, distant_eighths) in [(Size(8), 8), (6, 8 + 3 * 2)] {
+    total =
+      simulated(plan, Tuning { ..usual, sample_every: 1, page_limit, task_limit: 0 }, 1).total()
+    expect total.activity.samples == 4 * batch_samples and total.activity.page_moves == page_limit
+    expect total.balanced.distant == distant_eighths * batch_samples / 8
+  }
+}

@@ -1,0 +1,45 @@
+#!/bin/sh
+# Runs the built program, $PROGRAM, on large scenarios.
+set -eu
+
+expect_line() {
+  grep -qE -- "$1" out || { echo "expected '$1', but got:"; tail -n 30 out | cut -c 1-200; exit 1; }
+}
+
+# 67 million pages, which stand for 256 GiB. Each task starts beside the other's data.
+cat > pages <<END
+ticks 4
+node a cores 1 pages 33554432 distances 80 200
+node b cores 1 pages 33554432 distances 200 80
+region left pages 33554432 on a
+region right pages 33554432 on b
+task t on a
+  touch right 2000000 random
+task u on b
+  touch left 2000000 hot
+END
+"$PROGRAM" pages > out
+expect_line '^task swaps +1$'
+expect_line '^Balancing saved 1,439.000 ms'
+
+# The most nodes and the most tasks. Each task starts on the node after its page's.
+awk 'BEGIN {
+  print "ticks 2\ntask-move 100"
+  for (node = 0; node < 255; node++) {
+    printf "node n%d cores 300 pages 257 distances", node
+    for (other = 0; other < 255; other++) printf " %d", other == node ? 80 : 200
+    print ""
+  }
+  for (task = 0; task < 65535; task++) {
+    printf "region r%d pages 1 on n%d\n", task, task % 255
+    printf "task t%d on n%d\ntouch r%d 32 scan\n", task, (task + 1) % 255, task
+  }
+}' > tasks
+"$PROGRAM" tasks --task-limit 1000 > out
+expect_line '^255 nodes, 65,535 tasks'
+expect_line '^task moves +2,000$'
+
+# A trace goes through a pipe, and has a line for each of the report's samples.
+"$PROGRAM" - --sample-every 1000 --trace samples < pages > out
+expect_line '^samples +16,000$'
+test "$(grep -c '^tick [0-9]*: sample ' out)" = 16000
