@@ -12,16 +12,21 @@ pub type Estimates { groups: List<Size>, own: List<List<Int>>, pooled: List<List
 // The members' accesses and their costs on each node are added together.
 type Group { members: List<Size>, accesses: Int, costs: List<Int> }
 
-// `own` has the cost of each task's recent accesses, and `accesses` how many there were.
+// `own` has the cost of each task's recent accesses, `accesses` how many there were, and
+// `running_on` where each task is now.
 pub fn Estimates.new(
   nodes: [Node],
   take own: List<List<Int>>,
   accesses: [Int],
   groups: [Size],
+  running_on: [NodeId],
 ) -> Estimates {
   var pooled = copy own, spare_cores = nodes.map(node => node.cores)
   for group in largest_first(own, accesses, groups) {
-    gathering = group.reserve_node(edit spare_cores)
+    remoteness = nodes.map(
+      node => group.members.sum(task => accesses[task] * node.distances[running_on[task]])
+    )
+    gathering = group.reserve_node(edit spare_cores, remoteness)
     for task in group.members {
       for id, node in nodes {
         share = Int(i128(group.costs[id]) * accesses[task] / group.accesses)
@@ -50,9 +55,14 @@ fn largest_first(own: [List<Int>], accesses: [Int], groups: [Size]) -> List<Grou
 }
 
 // Chooses the node where the group should gather: the cheapest of those that seat the most of it.
-fn Group.reserve_node(self, edit spare_cores: [Size]) -> Size {
-  ranks =
-    List.filled_by(@costs.size, node => (-min(spare_cores[node], @members.size), @costs[node]))
+// A node's `remoteness` from where the members run counts a quarter as much as its cost. Otherwise
+// chance would decide afresh in each tick while the pages were evenly split, and the whole group
+// would keep changing sides.
+fn Group.reserve_node(self, edit spare_cores: [Size], remoteness: [Int]) -> Size {
+  ranks = List.filled_by(
+    @costs.size,
+    node => (-min(spare_cores[node], @members.size), @costs[node] + remoteness[node] / 4),
+  )
   best = ranks.find_min_by(rank => rank) else panic("a machine has a node")
   spare_cores[best] -= min(spare_cores[best], @members.size)
   best

@@ -7,7 +7,13 @@ fn two_nodes(cores: Size) -> List<Node> {
 
 test "members are costed by their group, unless they swap with each other" {
   own: List<List<Int>> = [[10, 30], [90, 30], [70, 130], [0, 0]]
-  estimates = Estimates.new(two_nodes(4), own, accesses: [1, 3, 5, 0], groups: [0, 0, 2, 3])
+  estimates = Estimates.new(
+    two_nodes(4),
+    own,
+    accesses: [1, 3, 5, 0],
+    groups: [0, 0, 2, 3],
+    running_on: [0; 4],
+  )
 
   // Each access of the group costs 25 or 15 now, and 30 or 10 once its pages are on node b.
   expect estimates.pooled == [[27, 12], [82, 37], [70, 130], [0, 0]]
@@ -18,8 +24,10 @@ test "members are costed by their group, unless they swap with each other" {
 
 test "evenly split groups gather on different nodes if one can't seat both" {
   own: List<List<Int>> = List.filled(5, [20, 20])
-  tight = Estimates.new(two_nodes(3), own, accesses: [1; 5], groups: [0, 0, 2, 2, 2])
+  tight =
+    Estimates.new(two_nodes(3), own, accesses: [1; 5], groups: [0, 0, 2, 2, 2], running_on: [0; 5])
   expect tight.pooled == [[25, 15], [25, 15], [15, 25], [15, 25], [15, 25]]
-  roomy = Estimates.new(two_nodes(5), own, accesses: [1; 5], groups: [0, 0, 2, 2, 2])
+  roomy =
+    Estimates.new(two_nodes(5), own, accesses: [1; 5], groups: [0, 0, 2, 2, 2], running_on: [0; 5])
   expect roomy.pooled.all(costs => costs == [15, 25])
 }

@@ -3,5 +3,5 @@ import ./estimates { Estimates }
 // Returns estimates, by task and node, for tasks that share nothing.
 pub fn costing(own: List<List<Int>>) -> Estimates {
   groups = List.filled_by(own.size, task => Size(task))
-  Estimates.new([], own, accesses: List.filled(own.size, 1), groups)
+  Estimates.new([], own, accesses: List.filled(own.size, 1), groups, running_on: [])
 }

@@ -144,7 +144,7 @@ fn Kernel.place_tasks(edit self) -> List<balancer.Step> {
     List.filled_by(@groups.size, task => Size(task))
   }
 
-  estimates = Estimates.new(@plan.nodes, own_costs, accesses, costed_as)
+  estimates = Estimates.new(@plan.nodes, own_costs, accesses, costed_as, @placement.nodes)
 
   // A group's pages can't be near all of its members until they've gathered, so members don't stay.
   var group_sizes = List.filled(@groups.size, 0)

@@ -52,7 +52,7 @@ test "a task follows a change in its work sooner when counts decay faster" {
 
 // Two teams of four start evenly split between the nodes, and so does their shared data. Each
 // task's own pages are near it, so no task would gain by moving if it were costed by itself.
-fn two_teams() -> Scenario {
+fn two_teams(pages: Int = 400) -> Scenario {
   var text = ""
   for team in ["x", "y"] {
     text.add("region {team} pages 200 on a b\n")
@@ -63,7 +63,7 @@ fn two_teams() -> Scenario {
     }
   }
 
-  two_nodes(cores: 4, pages: 400, rest: "task-move 50000\n" + text)
+  two_nodes(cores: 4, pages, rest: "task-move 50000\n" + text)
 }
 
 test "teams are found, and each gathers on a node with all of its pages" {
@@ -148,4 +148,11 @@ test "a tick with many samples is handled in batches, under one rate limit" {
     expect total.activity.samples == 4 * batch_samples and total.activity.page_moves == page_limit
     expect total.balanced.distant == distant_eighths * batch_samples / 8
   }
+}
+
+test "a team that has gathered stays put, even while its pages are still evenly split" {
+  full_banks = simulated(two_teams(pages: 280), usual, seed: u64(each(1..=3)))
+  expect full_banks.total().activity.tasks_moved() <= 4
+  slow_pages = simulated(two_teams(), Tuning { ..usual, page_limit: 1 }, seed: 1)
+  expect slow_pages.total().activity.tasks_moved() == 4
 }
