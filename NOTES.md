@@ -20,3 +20,29 @@ A *node* is a group of cores with its memory bank.
 6. No node runs more tasks than it has cores.
 7. The report is honest: it counts every access and charges for every move, and it compares them with
    the very same accesses on a machine where nothing moves.
+
+## Other rules
+- Any node but a task's own is distant. A node has to be strictly nearer to its own memory than to any
+  other, but distances needn't be the same both ways. A node may have no cores, or no memory.
+- A scenario whose pages or tasks don't fit where it starts them is refused, and nothing spills over.
+- A full bank evicts nothing, since the evicted page wouldn't have had its two samples.
+- A tick's accesses are priced before its samples are handled, so a move helps from the next tick. A
+  tick with more than 65,536 samples is run in equal batches, and a page's move helps from the next batch.
+- Each `touch` line is sampled once in each block of `--sample-every` accesses, at a random place. A
+  batch's samples reach the kernel in a random order.
+- A task's move has to pay for itself over the accesses that the counts still remember. A page's move
+  needn't pay.
+- The task with the most to gain goes first, and the earlier in the file wins a tie. A task moves at
+  most once in a tick, and a swap is charged as two task moves.
+- A task's pages are held until the end of the first tick in which it's sampled, and while it's waiting
+  on the task limit. With `--task-limit 0`, none are held.
+- A task joins a group when at least an eighth of its recent samples followed another task's. It joins
+  each task that it followed at least four times, and at least half as often as its closest. Groups are
+  worked out afresh in each tick, and the report names the last tick's.
+- Larger groups choose their nodes first. A group takes the cheapest of the nodes that seat the most of
+  it, leaning toward where it already runs.
+- A member's estimate is halfway between its share of the group's cost now and its cost once the pages
+  have gathered. If two members of one group swap, or with `--page-limit 0`, each is costed by its own
+  samples.
+- The report counts a hold or a refusal for each sample that would have moved a page, so one page can
+  count many times. Sampling and deciding cost nothing, and links between nodes never get congested.
