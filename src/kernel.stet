@@ -65,6 +65,9 @@ pub type Kernel {
 
   // By task. Its pages stay where they are while it may yet go to them, or they'd cross on the way.
   holds_pages: List<Bool>,
+
+  // By task. The counts can't tell, since they decay to nothing.
+  was_sampled: List<Bool>,
   tick: Size = 1,
   activity: Activity = Activity {},
 }
@@ -79,6 +82,7 @@ pub fn Kernel.new(plan: Scenario, tuning: Tuning) -> Kernel {
     sharing: Sharing.new(plan.page_count(), plan.tasks.size),
     footprints: Footprints.new(plan.tasks.size, plan.nodes.size),
     holds_pages: List.filled(plan.tasks.size, tuning.task_limit > 0),
+    was_sampled: List.filled(plan.tasks.size, false),
   }
 }
 
@@ -156,9 +160,10 @@ fn Kernel.place_tasks(edit self) -> List<balancer.Step> {
 
   round = balancer.rebalance(edit @placement, estimates, task => stays[task])
 
-  // Nothing has been decided about a task that hasn't been seen, so its hold lasts.
+  // Nothing has been decided about a task that has never been sampled, so its hold lasts.
   for task, count in accesses {
-    if count > 0 { @holds_pages[task] = false }
+    if count > 0 { @was_sampled[task] = true }
+    if @was_sampled[task] { @holds_pages[task] = false }
   }
 
   for task in round.waiting { @holds_pages[task] = @tuning.task_limit > 0 }

@@ -156,3 +156,20 @@ test "a team that has gathered stays put, even while its pages are still evenly 
   slow_pages = simulated(two_teams(), Tuning { ..usual, page_limit: 1 }, seed: 1)
   expect slow_pages.total().activity.tasks_moved() == 4
 }
+
+// `u` takes the first tick's one move, so `t` waits. Its only sample is then forgotten.
+test "a hold ends when its task stops waiting, even if the task has gone quiet" {
+  plan = two_nodes(cores: 2, pages: 2, rest: """
+    task-move 0
+    region mine pages 1 on b
+    region yours pages 1 on b
+    task t on a
+      touch mine 1 scan from 1 to 1
+      touch mine 1 scan from 3 to 3
+    task u on a
+      touch yours 5 scan from 1 to 1
+    """)
+  tuning = Tuning { sample_every: 1, half_life: 1, page_limit: 1, task_limit: 1 }
+  outcome = simulated(plan, tuning, seed: 1)
+  expect outcome.kernel.memory.homes == [0, 1] and outcome.kernel.placement.nodes == [0, 1]
+}
