@@ -35,14 +35,19 @@ A *node* is a group of cores with its memory bank.
 - The task with the most to gain goes first, and the earlier in the file wins a tie. A task moves at
   most once in a tick, and a swap is charged as two task moves.
 - A task's pages are held until the end of the first tick in which it's sampled, and while it's waiting
-  on the task limit. With `--task-limit 0`, none are held.
+  on the task limit. With `--task-limit 0`, none are held. A task waits for the next tick if the limit
+  had run out before its turn, whether or not a core or a partner was open to it.
+- A task takes the step with the most profit. Of equals, it takes the earlier node, then a free core,
+  then the earlier partner.
 - A task joins a group when at least an eighth of its recent samples followed another task's. It joins
   each task that it followed at least four times, and at least half as often as its closest. Groups are
   worked out afresh in each tick, and the report names the last tick's.
 - Larger groups choose their nodes first. A group takes the cheapest of the nodes that seat the most of
-  it, leaning toward where it already runs.
+  it, leaning toward where it already runs: a node's distance to the members counts a quarter as much
+  as its cost.
 - A member's estimate is halfway between its share of the group's cost now and its cost once the pages
   have gathered. If two members of one group swap, or with `--page-limit 0`, each is costed by its own
   samples.
 - The report counts a hold or a refusal for each sample that would have moved a page, so one page can
-  count many times. Sampling and deciding cost nothing, and links between nodes never get congested.
+  count many times. It gives the first reason that applies: held, a full bank, the rate limit.
+- Sampling and deciding cost nothing, and links between nodes never get congested.

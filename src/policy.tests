@@ -1,0 +1,308 @@
+// A slow, plain kernel for the policy in NOTES.md. It's given a run's samples, and has to predict
+// every move, the profit expected of it, and every count in the report. It calls none of the
+// kernel's code.
+import random
+import ./balancer { Step }
+import ./kernel { Activity, Event, Positive, Tuning }
+import ./parser
+import ./scenario { NodeId, PageId, Pattern, Scenario, TaskId }
+import ./simulation
+
+data Seen { task: Int, node: Int }
+
+// `last_seen` is by page, `counts` by task and home, and `followed` by task and earlier task.
+type Model {
+  plan: read Scenario,
+  tuning: Tuning,
+  homes: List<Int>,
+  nodes: List<Int>,
+  last_seen: List<Seen?>,
+  counts: List<List<Int>>,
+  samples: List<Int>,
+  followed: List<List<Int>>,
+  groups: List<Int> = [],
+  sampled: Set<Int> = Set(),
+  sampled_before_this_tick: Set<Int> = Set(),
+  waiting: List<Int> = [],
+  activity: Activity = Activity {},
+  events: List<Event> = [],
+}
+
+fn Model.new(plan: Scenario, tuning: Tuning) -> Model {
+  homes = plan.regions.flat_map(
+    region => List.filled_by(region.pages, page => Int(region.homes[page % region.homes.size]))
+  )
+  tasks = plan.tasks.size
+  Model {
+    plan,
+    tuning,
+    last_seen: List.filled(homes.size, none),
+    homes,
+    nodes: plan.tasks.map(task => Int(task.node)),
+    counts: List.filled(tasks, List.filled(plan.nodes.size, 0)),
+    samples: List.filled(tasks, 0),
+    followed: List.filled(tasks, List.filled(tasks, 0)),
+  }
+}
+
+fn up_to(count: Int) -> List<Int> { List.filled_by(count, number => number) }
+
+fn Model.tasks(self) -> List<Int> { up_to(@plan.tasks.size) }
+
+fn Model.all_nodes(self) -> List<Int> { up_to(@plan.nodes.size) }
+
+fn Model.distance(self, from: Int, to: Int) -> Int { @plan.nodes[from].distances[to] }
+
+fn Model.free_pages(self, node: Int) -> Int {
+  @plan.nodes[node].capacity - @homes.count(home => home == node)
+}
+
+fn Model.sample(edit self, task: TaskId, page: PageId) {
+  node = @nodes[task]
+  home = @homes[page]
+  previous = replace(edit @last_seen[page], Seen { task, node })
+  @events.push(:sample(task, NodeId(node), page, NodeId(home)))
+  @activity.samples += 1
+
+  if previous?.node == node and home != node {
+    is_undecided = not @sampled_before_this_tick.has(task) or @waiting.has(task)
+    if is_undecided and @tuning.task_limit > 0 {
+      @activity.held += 1
+    } else if @free_pages(node) == 0 {
+      @activity.banks_full += 1
+    } else if @activity.page_moves == @tuning.page_limit {
+      @activity.over_limit += 1
+    } else {
+      @homes[page] = node
+      @activity.page_moves += 1
+      @events.push(:page_move(page, NodeId(home), NodeId(node)))
+    }
+  }
+
+  @sampled.add(task)
+  @counts[task][@homes[page]] += 1
+  @samples[task] += 1
+  if previous is some(seen) and seen.task != task { @followed[task][seen.task] += 1 }
+}
+
+fn Model.joins(self, task: Int, other: Int) -> Bool {
+  times = @followed[task]
+  8 * times.sum() >= @samples[task]
+    and times[other] >= 4
+    and times.all(closest => 2 * times[other] >= closest)
+}
+
+// Names each task's group by its first member.
+fn Model.find_groups(self) -> List<Int> {
+  var groups = @tasks()
+  for a in @tasks() {
+    for b in @tasks().filter(b => @joins(a, b)) {
+      (low, high) = (min(groups[a], groups[b]), max(groups[a], groups[b]))
+      groups = groups.map(group => if group == high { low } else { group })
+    }
+  }
+
+  groups
+}
+
+fn Model.members(self, task: Int) -> List<Int> {
+  @tasks().filter(other => @groups[other] == @groups[task])
+}
+
+fn Model.accesses(self, task: Int) -> Int { @counts[task].sum() * @tuning.sample_every }
+
+fn Model.own_cost(self, task: Int, node: Int) -> Int {
+  @all_nodes().sum(home => @counts[task][home] * @distance(node, home)) * @tuning.sample_every
+}
+
+// Returns each task's estimated cost on each node.
+fn Model.estimates(self) -> List<List<Int>> {
+  var costs = @tasks().map(task => @all_nodes().map(node => @own_cost(task, node)))
+  if @tuning.page_limit == 0 { return costs }
+
+  var seats = @plan.nodes.map(node => Int(node.cores))
+  groups = @tasks().filter(task => @groups[task] == task).map(task => @members(task))
+  for members in groups.sorted_by(members => -members.size) {
+    accesses = members.sum(task => @accesses(task))
+    if members.size == 1 or accesses == 0 { continue }
+
+    now = @all_nodes().map(node => members.sum(task => @own_cost(task, node)))
+    lean = @all_nodes()
+      .map(node => members.sum(task => @accesses(task) * @distance(node, @nodes[task])) / 4)
+    ranked = @all_nodes().sorted_by(node => now[node] + lean[node])
+    most_seated = min(seats.max() else 0, members.size)
+    gathering = ranked.filter(node => seats[node] >= most_seated)[0]
+    seats[gathering] -= most_seated
+    for task in members {
+      for node in @all_nodes() {
+        gathered = @accesses(task) * @distance(from: node, to: gathering)
+        costs[task][node] = (now[node] * @accesses(task) / accesses + gathered) / 2
+      }
+    }
+  }
+
+  costs
+}
+
+// Whether a task works alone, and fetching its distant pages is both possible and cheaper.
+fn Model.stays(self, task: Int) -> Bool {
+  node = @nodes[task]
+  distant =
+    up_to(@homes.size).count(page => @last_seen[page]?.task == task and @homes[page] != node)
+  @members(task).size == 1
+    and @tuning.page_limit > 0
+    and distant <= @free_pages(node)
+    and distant * @plan.prices.page_move < @plan.prices.task_move
+}
+
+// Returns what a task saves by going to a node, less the price of its move.
+fn Model.profit(self, costs: [List<Int>], task: Int, to: Int, by_own_samples: Bool) -> Int {
+  from = @nodes[task]
+  saving = if by_own_samples {
+    @own_cost(task, from) - @own_cost(task, to)
+  } else {
+    costs[task][from] - costs[task][to]
+  }
+
+  saving - @plan.prices.task_move
+}
+
+fn Model.best_profit(self, costs: [List<Int>], task: Int, to: Int) -> Int {
+  max(@profit(costs, task, to, false), @profit(costs, task, to, true))
+}
+
+// Lists the steps that would pay, to the nodes that the task itself would gain by.
+fn Model.open_steps(self, costs: [List<Int>], task: TaskId, moved: [Int]) -> List<Step> {
+  var steps = List<Step>()
+  for to in @all_nodes().filter(to => @best_profit(costs, task, to) > 0) {
+    step = Step { task, from: NodeId(@nodes[task]), to: NodeId(to), partner: none, profit: 0 }
+    residents = @tasks().filter(other => @nodes[other] == to)
+    if residents.size < @plan.nodes[to].cores {
+      steps.push(Step { ..step, profit: @profit(costs, task, to, false) })
+    }
+
+    for partner in residents.filter(other => not moved.has(other)) {
+      are_mates = @groups[task] == @groups[partner]
+      profit = @profit(costs, task, to, are_mates) + @profit(costs, partner, step.from, are_mates)
+      steps.push(Step { ..step, partner: TaskId(partner), profit })
+    }
+  }
+
+  steps.filter(step => step.profit > 0)
+}
+
+fn Model.end_tick(edit self, tick: Int) {
+  @groups = @find_groups()
+  costs = @estimates()
+  keenness =
+    @tasks().map(task => @all_nodes().map(to => @best_profit(costs, task, to)).max() else 0)
+  keen = @tasks().filter(task => keenness[task] > 0 and not @stays(task))
+
+  var moved = List<Int>()
+  @waiting.clear()
+  for task in keen.sorted_by(task => -keenness[task]) {
+    if moved.has(task) { continue }
+    if @activity.task_moves + @activity.swaps == @tuning.task_limit {
+      @waiting.push(task)
+      continue
+    }
+
+    steps = @open_steps(costs, TaskId(task), moved).sorted_by(step => -step.profit)
+    step = steps.first() else continue
+    @events.push(:step(step))
+    @nodes[task] = step.to
+    moved.push(task)
+    if step.partner is some(partner) {
+      @nodes[partner] = step.from
+      moved.push(partner)
+      @activity.swaps += 1
+    } else {
+      @activity.task_moves += 1
+    }
+  }
+
+  @sampled_before_this_tick = @sampled
+  if tick % @tuning.half_life == 0 {
+    @counts = @counts.map(row => row.map(count => count / 2))
+    @followed = @followed.map(row => row.map(count => count / 2))
+    @samples = @samples.map(count => count / 2)
+  }
+}
+
+// Makes up a small machine, whose distances differ each way. Its tasks share a few regions, start
+// and stop, and have few spare cores or pages.
+fn made_up_scenario(edit rng: random.Rng) -> Scenario {
+  nodes = 2 + rng.below(3)
+  regions = 1 + rng.below(5)
+  var cores = List.filled_by(nodes, _ => rng.below(3))
+  var pages = List.filled_by(nodes, _ => rng.below(5))
+  var work = ""
+  for region in 0..regions {
+    homes = List.filled_by(1 + rng.below(2), _ => rng.below(nodes))
+    size = 1 + rng.below(6)
+    for page in 0..size { pages[homes[page % homes.size]] += 1 }
+    work.add("region {region} pages {size} on {homes.map(home => "{home}").join(" ")}\n")
+  }
+
+  for task in 0..2 + rng.below(7) {
+    node = rng.below(nodes)
+    cores[node] += 1
+    work.add("task {task} on {node}\n")
+    for _ in 0..1 + rng.below(2) {
+      first = 1 + rng.below(5)
+      last = min(first + rng.below(10), 10)
+      pattern = Pattern.all[rng.below(3)].name
+      work.add("touch {rng.below(regions)} {1 + rng.below(24)} {pattern} from {first} to {last}\n")
+    }
+  }
+
+  var machine = "ticks 10\npage-move {25 * rng.below(4)}\ntask-move {50 * rng.below(5)}\n"
+  for node in 0..nodes {
+    distances = List.filled_by(
+      nodes,
+      to => 1 + rng.below(10) + if to == node { 0 } else { 10 + rng.below(40) },
+    )
+    machine.add("node {node} cores {cores[node]} pages {pages[node]} distances ")
+    machine.add(distances.map(distance => "{distance}").join(" ") + "\n")
+  }
+
+  parser.parse(machine + work)
+}
+
+// Returns what the kernel did in the run that a seed makes up.
+fn compare_with_model(seed: u64) -> Activity {
+  var rng = random.new(seed)
+  plan = made_up_scenario(edit rng)
+  tuning = Tuning {
+    sample_every: Positive(1 + rng.below(3)),
+    half_life: Positive(1 + rng.below(4)),
+    page_limit: Size(rng.below(4)),
+    task_limit: Size(rng.below(4)),
+  }
+
+  var events = List.filled(plan.ticks + 1, List<Event>()), model = Model.new(plan, tuning)
+  outcome = simulation.run(plan, tuning, seed, (tick, event) => events[tick].push(event))
+  for tick in 1..=plan.ticks {
+    for event in events[tick] {
+      if event is :sample(task, _, page, _) { model.sample(task, page) }
+    }
+
+    model.end_tick(tick)
+    expect events[tick] == replace(edit model.events, [])
+    expect outcome.periods[tick - 1].activity == replace(edit model.activity, Activity {})
+  }
+
+  expect outcome.kernel.groups.map(group => Int(group)) == model.groups
+  expect outcome.kernel.memory.homes.map(home => Int(home)) == model.homes
+  expect outcome.kernel.placement.nodes.map(node => Int(node)) == model.nodes
+  outcome.total().activity
+}
+
+test "the kernel decides as the model does" (seed: u64) { _ = compare_with_model(seed) }
+
+test "they agree on runs that have every kind of move and refusal" {
+  runs = List.filled_by(400, seed => compare_with_model(u64(seed)))
+  expect runs.count(run => run.page_moves > 0) > 100 and runs.count(run => run.held > 0) > 100
+  expect runs.count(run => run.banks_full > 0) > 50 and runs.count(run => run.over_limit > 0) > 50
+  expect runs.count(run => run.task_moves > 0) > 100 and runs.count(run => run.swaps > 0) > 100
+}
