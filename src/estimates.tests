@@ -31,3 +31,15 @@ test "evenly split groups gather on different nodes if one can't seat both" {
     Estimates.new(two_nodes(5), own, accesses: [1; 5], groups: [0, 0, 2, 2, 2], running_on: [0; 5])
   expect roomy.pooled.all(costs => costs == [15, 25])
 }
+
+// Only node b can seat the group, and its pages are on a. Each task has made one access.
+test "a member is costed by the distance to its gathering node, and not back from it" {
+  nodes = [
+    Node { name: "a", cores: 1, capacity: 9, distances: [10, 100] },
+    Node { name: "b", cores: 2, capacity: 9, distances: [40, 20] },
+  ]
+  own: List<List<Int>> = [[10, 40], [10, 40]]
+  estimates = Estimates.new(nodes, own, accesses: [1, 1], groups: [0, 0], running_on: [0, 1])
+  expect estimates.cost(0, node: 0) == (10 + 100) / 2
+  expect estimates.cost(0, node: 1) == (40 + 20) / 2
+}

@@ -173,3 +173,33 @@ test "a hold ends when its task stops waiting, even if the task has gone quiet" 
   outcome = simulated(plan, tuning, seed: 1)
   expect outcome.kernel.memory.homes == [0, 1] and outcome.kernel.placement.nodes == [0, 1]
 }
+
+test "a group lasts as long as its work together, and not much longer" {
+  for (last_tick, groups) in [(20, [Size(0), 0]), (5, [0, 1])] {
+    plan = two_nodes(cores: 2, pages: 10, rest: """
+      region data pages 4 on a
+      task t on a
+        touch data 800 random from 1 to {last_tick}
+      task u on a
+        touch data 800 random from 1 to {last_tick}
+      """)
+    expect simulated(plan, Tuning { ..usual, half_life: 1 }, seed: 1).kernel.groups == groups
+  }
+}
+
+// Moving the task costs more than fetching one page, but less than fetching two. Its first page
+// comes in tick 2, so in tick 9 only the second is distant.
+test "a page that has come to its task no longer counts as one to fetch" {
+  plan = two_nodes(cores: 1, pages: 10, rest: """
+    task-move 3000
+    region first pages 1 on b
+    region second pages 1 on b
+    task t on a
+      touch first 100 scan from 1 to 1
+      touch first 1 scan from 2 to 2
+      touch second 1 scan from 9 to 9
+      touch second 1 scan from 20 to 20
+    """)
+  total = simulated(plan, Tuning { ..usual, sample_every: 1 }, seed: 1).total()
+  expect total.activity.page_moves == 2 and total.activity.tasks_moved() == 0
+}
