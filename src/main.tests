@@ -155,3 +155,24 @@ test "an idle machine, and the most extreme numbers" with scenarios {
       .contains("14,411,518,807,585.587")
   })
 }
+
+// Each of the eight pages is sampled twice in a tick. The first tick holds them at their second
+// samples. In the next, two move and six meet the limit. In the last, one fills the bank.
+test "the report gives each refusal its own reason" with scenarios {
+  input = """
+    ticks 3
+    node a cores 1 pages 3 distances 100 300
+    node b cores 0 pages 8 distances 300 100
+    region table pages 8 on b
+    task reader on a
+      touch table 16 scan
+    """
+  with_tool(() => {
+    expect run_command("- --sample-every 1 --page-limit 2", input: input).stdout.contains("""
+      page moves                    3
+        held for a task to come     8
+        refused by a full bank     10
+        refused by the rate limit  12
+      """)
+  })
+}
