@@ -5,7 +5,7 @@ import ./estimates { Estimates }
 import ./footprints { Footprints }
 import ./memory { Memory }
 import ./placement { Placement }
-import ./scenario { NodeId, PageId, Prices, Scenario, TaskId }
+import ./scenario { NodeId, PageId, Prices, Scenario, TaskId, are_laid_out }
 import ./sharing { Sharing }
 import ./workload { Sample }
 
@@ -73,6 +73,8 @@ pub type Kernel {
 }
 
 pub fn Kernel.new(plan: Scenario, tuning: Tuning) -> Kernel {
+  proved require are_laid_out(plan.regions)
+
   Kernel {
     plan,
     tuning,

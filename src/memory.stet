@@ -1,6 +1,6 @@
 // The page table and the memory banks. Only this module can give a page a home, and only a sample
 // can change it.
-import ./scenario { NodeId, PageId, Scenario, max_nodes }
+import ./scenario { NodeId, PageId, Region, Scenario, are_laid_out, max_nodes, pages_before }
 
 const never_sampled: u8 = max_nodes
 
@@ -37,6 +37,12 @@ pub type Memory {
 
 // Puts each page where the scenario starts it.
 pub fn Memory.new(plan: Scenario, move_limit: Size) -> Memory {
+  proved require are_laid_out(plan.regions)
+
+  // The page table has every page of the scenario and no other, at the home that it's dealt to.
+  claim result.homes.size == plan.page_count()
+  claim every region in plan.regions { is_dealt(result.homes, region, region.pages) }
+
   // No page starts with a sample to its name.
   claim every node in result.last_sampled_from { node == never_sampled }
   claim result.move_limit == move_limit
@@ -47,15 +53,32 @@ pub fn Memory.new(plan: Scenario, move_limit: Size) -> Memory {
   var memory = Memory { banks, move_limit }
   memory.homes.reserve(plan.page_count())
   memory.last_sampled_from.reserve(plan.page_count())
-  for region in plan.regions {
+  for index, region in plan.regions {
+    invariant memory.homes.size == pages_before(plan.regions, index)
+    invariant every done in plan.regions[..index] { is_dealt(memory.homes, done, done.pages) }
+
     var turn = 0
-    for _ in 0..region.pages {
+    for offset in 0..region.pages {
+      invariant memory.homes.size == region.first_page + offset
+      invariant turn == offset % region.homes.size
+      invariant every done in plan.regions[..index] { is_dealt(memory.homes, done, done.pages) }
+      invariant is_dealt(memory.homes, region, offset)
+
       memory.add_page(region.homes[turn])
       turn = if turn + 1 == region.homes.size { 0 } else { turn + 1 }
     }
   }
 
   memory
+}
+
+// Whether a region's first `count` pages are in the table, dealt to its nodes in turn.
+pub spec fn is_dealt(homes: [NodeId], region: Region, count: Int) -> Bool {
+  region.homes.size > 0
+    and region.first_page + count <= homes.size
+    and every page in region.first_page..region.first_page + count {
+      homes[page] == region.homes[(page - region.first_page) % region.homes.size]
+    }
 }
 
 fn Memory.add_page(edit self, home: NodeId) {

@@ -1,8 +1,8 @@
 // Reads a scenario from its text, and refuses one that couldn't be simulated. README.md has the
 // format.
 import ./scenario {
-  Distance, Node, NodeId, Pattern, Region, Scenario, Stream, Task, TaskId, max_accesses, max_nodes,
-  max_pages, max_tasks,
+  Distance, Node, NodeId, Pattern, Region, Scenario, Stream, Task, TaskId, are_laid_out,
+  max_accesses, max_nodes, max_pages, max_tasks,
 }
 
 // `line` is none if no one line is at fault.
@@ -33,8 +33,11 @@ type Parser {
   rooms: List<Room> = [],
   accesses: i128 = 0,
 }
+  claim are_laid_out(@scenario.regions)
 
 pub fn parse(text: Str) -> Scenario fails Invalid {
+  claim if succeeds { are_laid_out(result.regions) }
+
   var parser = Parser {}
   for index, line in text.lines() {
     parser.line = index + 1
@@ -85,6 +88,8 @@ fn Parser.add_node(edit self, name: Str, cores: Str, pages: Str, distances: [Str
 }
 
 fn Parser.add_region(edit self, name: Str, pages: Str, nodes: [Str]) {
+  require not nodes.is_empty()
+
   @check_new_name(@region_ids, name)
   first_page = @scenario.page_count()
   var region = Region { name, first_page, pages: @number(pages, 1), homes: [] }

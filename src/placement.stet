@@ -21,6 +21,9 @@ pub type Placement {
   claim @moves_this_tick <= @move_limit
 
 pub fn Placement.new(plan: Scenario, move_limit: Size) -> Placement {
+  // Every task of the scenario is placed, on the node that it's given.
+  claim result.nodes == plan.tasks.map(task => task.node)
+
   claim result.move_limit == move_limit and result.move_price == plan.prices.task_move
   claim result.cores.size == plan.nodes.size
   claim every id, node in plan.nodes { result.cores[id].count == node.cores }

@@ -57,3 +57,19 @@ pub fn Scenario.page_count(self) -> Size {
   last = @regions.last() else return 0
   last.first_page + last.pages
 }
+
+// Whether the regions number the pages from 0, with no gap or overlap, and each has somewhere to
+// start.
+pub spec fn are_laid_out(regions: [Region]) -> Bool {
+  every index, region in regions {
+    region.first_page == pages_before(regions, index) and region.homes.size > 0
+  }
+}
+
+pub spec fn pages_before(regions: [Region], index: Int) -> Int {
+  if 0 < index <= regions.size {
+    regions[index - 1].first_page + regions[index - 1].pages
+  } else {
+    0
+  }
+}

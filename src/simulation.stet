@@ -2,7 +2,7 @@
 import parallel
 import random
 import ./kernel { Activity, Event, Kernel, Tuning }
-import ./scenario { Scenario }
+import ./scenario { Scenario, are_laid_out }
 import ./workload { Burst, Sample, Traffic }
 
 // A run is reported in at most this many stretches of ticks.
@@ -28,6 +28,8 @@ pub fn run<E>(
   seed: u64,
   observe: fn(Size, Event) fails E,
 ) -> Outcome {
+  proved require are_laid_out(plan.regions)
+
   var system = Kernel.new(plan, tuning), periods = split_into_periods(plan.ticks)
   for edit period in periods {
     for tick in period.first_tick..=period.last_tick {
