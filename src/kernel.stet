@@ -3,7 +3,7 @@ import ./balancer
 import ./counts { Counts }
 import ./estimates { Estimates }
 import ./footprints { Footprints }
-import ./memory { Memory }
+import ./memory { Memory, Sighting, Verdict }
 import ./placement { Placement }
 import ./scenario { NodeId, PageId, Prices, Scenario, TaskId, are_laid_out }
 import ./sharing { Sharing }
@@ -89,38 +89,74 @@ pub fn Kernel.new(plan: Scenario, tuning: Tuning) -> Kernel {
 }
 
 pub fn Kernel.handle_samples<E>(edit self, samples: [Sample], observe: fn(Event) fails E) {
+  // The page table is told of each sample just once, in order, with the node that its task is on.
+  claim if succeeds {
+    @memory.history.size == (old @memory.history).size + samples.size
+      and (old @memory.history).is_prefix_of(@memory.history)
+      and every index, sample in samples {
+        is_sighting_of(
+          @memory.history[(old @memory.history).size + index],
+          sample,
+          @placement.nodes,
+        )
+      }
+  }
+
+  claim identical(@placement, old @placement)
+
   @activity.samples += samples.size
   for index, sample in samples {
+    invariant @memory.history.size == (old @memory.history).size + index
+    invariant (old @memory.history).is_prefix_of(@memory.history)
+    invariant every earlier in 0..index {
+      is_sighting_of(
+        @memory.history[(old @memory.history).size + earlier],
+        samples[earlier],
+        @placement.nodes,
+      )
+    }
+
     if samples.get(index + lookahead) is some(later) {
       @memory.prefetch(later.page)
       @sharing.prefetch(later.page)
     }
 
     Sample { task, page } = sample
-    old_home = @memory.homes[page]
     node = @placement.nodes[task]
-    observe(:sample(task, node, page, old_home))
-    match @memory.sample(page, node, @holds_pages[task]) {
-      :near | :unconfirmed => {}
-      :held => @activity.held += 1
-      :bank_full => @activity.banks_full += 1
-      :over_limit => @activity.over_limit += 1
-      :moved(from) => {
-        @activity.page_moves += 1
-        observe(:page_move(page, from, node))
-      }
-    }
-
-    // A page that has just moved counts at its new home, or the task would chase its old one.
-    home = @memory.homes[page]
-    @counts.record(task, home)
-    if @sharing.record(task, page) is some(previous) { @footprints.remove(previous, old_home) }
-    @footprints.add(task, home)
+    observe(:sample(task, node, page, @memory.homes[page]))
+    if @handle_sample(task, page) is :moved(from) { observe(:page_move(page, from, node)) }
   }
+}
+
+// `nodes` has the node that each task is on.
+spec fn is_sighting_of(seen: Sighting, sample: Sample, nodes: [NodeId]) -> Bool {
+  seen.page == sample.page and nodes.get(sample.task) == seen.node
+}
+
+inline fn Kernel.handle_sample(edit self, task: TaskId, page: PageId) -> Verdict {
+  old_home = @memory.homes[page]
+  verdict = @memory.sample(page, @placement.nodes[task], @holds_pages[task])
+  match verdict {
+    :near | :unconfirmed => {}
+    :held => @activity.held += 1
+    :bank_full => @activity.banks_full += 1
+    :over_limit => @activity.over_limit += 1
+    :moved(_) => @activity.page_moves += 1
+  }
+
+  // A page that has just moved counts at its new home, or the task would chase its old one.
+  home = @memory.homes[page]
+  @counts.record(task, home)
+  if @sharing.record(task, page) is some(previous) { @footprints.remove(previous, old_home) }
+  @footprints.add(task, home)
+  verdict
 }
 
 // Returns all that the kernel did in the tick.
 pub fn Kernel.end_tick<E>(edit self, observe: fn(Event) fails E) -> Activity {
+  // It makes up no sample, and moves no page.
+  claim @memory.history == old @memory.history and @memory.homes == old @memory.homes
+
   for step in @place_tasks() {
     if step.partner is none { @activity.task_moves += 1 } else { @activity.swaps += 1 }
     observe(:step(step))

@@ -15,6 +15,9 @@ pub type Verdict =
   | over_limit
   | moved(NodeId)  // It moved to the sample's node, from this one.
 
+// A task on this node was seen touching this page.
+pub data Sighting { page: PageId, node: NodeId }
+
 // The lists by page are kept apart so that `homes`, which every access reads, takes less cache.
 pub type Memory {
   pub readonly banks: List<Bank>,
@@ -22,8 +25,28 @@ pub type Memory {
   last_sampled_from: List<u8> = [],
   move_limit: Size,
   moves_this_tick: Size = 0,
+
+  // Every sample so far. It's only for proofs, and takes no memory.
+  pub readonly history: ProofOnly<List<Sighting>> = proof_only([]),
 }
+  // A page's one byte of history is enough to say where its latest sample came from.
   claim @last_sampled_from.size == @homes.size
+  claim every seen in @history { seen.page < @homes.size }
+  claim every page, node in @last_sampled_from { node == latest_node(@history, page) }
+
+  // Whatever the method, a page moves only on a new sample, and to the node that both that sample
+  // and the page's one before came from.
+  claim every method {
+    every page, home in old @homes {
+      page < @homes.size
+        and if @homes[page] != home {
+          @history.size == (old @history).size + 1
+            and @history[@history.size - 1].page == page
+            and @history[@history.size - 1].node == @homes[page]
+            and latest_node(old @history, page) == @homes[page]
+        }
+    }
+  }
 
   // Each page's one home is a bank that exists, and a bank counts just the pages that live in it.
   claim every home in @homes { home < @banks.size }
@@ -35,6 +58,14 @@ pub type Memory {
   // No tick moves more pages than the limit.
   claim @moves_this_tick <= @move_limit
 
+// Returns the node that a page's latest sample came from, or a number that's no node's.
+pub spec fn latest_node(history: [Sighting], page: Int) -> Int {
+  claim if every seen in history { seen.page != page } { result == never_sampled }
+
+  latest = history.last() else return never_sampled
+  if latest.page == page { latest.node } else { latest_node(history[..history.size - 1], page) }
+}
+
 // Puts each page where the scenario starts it.
 pub fn Memory.new(plan: Scenario, move_limit: Size) -> Memory {
   proved require are_laid_out(plan.regions)
@@ -45,6 +76,7 @@ pub fn Memory.new(plan: Scenario, move_limit: Size) -> Memory {
 
   // No page starts with a sample to its name.
   claim every node in result.last_sampled_from { node == never_sampled }
+  claim result.history.is_empty()
   claim result.move_limit == move_limit
   claim result.banks.size == plan.nodes.size
   claim every id, node in plan.nodes { result.banks[id].capacity == node.capacity }
@@ -113,6 +145,7 @@ pub fn Memory.sample(edit self, page: PageId, node: NodeId, is_held: Bool = fals
       and (old @banks)[node].used < (old @banks)[node].capacity
       and old @moves_this_tick < @move_limit)
   claim @last_sampled_from == (old @last_sampled_from).with_item_at(page, node)
+  claim @history == old @history + [Sighting { page, node }]
 
   // No other page moves, none is lost or added, and each move is reported and counted.
   claim if result is :moved(from) {
@@ -127,6 +160,7 @@ pub fn Memory.sample(edit self, page: PageId, node: NodeId, is_held: Bool = fals
 
   home = @homes[page]
   previous = replace(edit @last_sampled_from[page], node)
+  @history = proof_only(@history + [Sighting { page, node }])
   if home == node { return :near }
   if previous != node { return :unconfirmed }
   if is_held { return :held }
