@@ -21,9 +21,25 @@ pub fn rebalance(
   estimates: Estimates,
   stays: fn(TaskId) -> Bool,
 ) -> Round {
+  // Every step is counted against the limit, and a task that's in none stays where it is.
+  claim placement.moves_this_tick == old placement.moves_this_tick + result.steps.size
+  claim placement.move_limit == old placement.move_limit
+  claim placement.nodes.size == (old placement.nodes).size
+  claim every task, node in placement.nodes {
+    node == (old placement.nodes)[task]
+      or result.steps.any(step => step.task == task or step.partner == task)
+  }
+
   var residents = residents_by_node(placement, estimates)
   var round = Round {}, has_moved = List.filled(placement.nodes.size, false)
   for task in keenest_first(placement, estimates) {
+    invariant placement.moves_this_tick == old placement.moves_this_tick + round.steps.size
+    invariant placement.nodes.size == (old placement.nodes).size
+    invariant every id, node in placement.nodes {
+      node == (old placement.nodes)[id]
+        or round.steps.any(step => step.task == id or step.partner == id)
+    }
+
     if has_moved[task] or stays(task) { continue }
     if placement.is_at_limit() {
       round.waiting.push(task)

@@ -45,6 +45,11 @@ pub fn Activity.tasks_moved(self) -> Int { @task_moves + 2 * @swaps }
 // Returns the nanoseconds that were spent on moving tasks.
 pub fn Activity.task_time(self, prices: Prices) -> i128 { i128(@tasks_moved()) * prices.task_move }
 
+// Whether the moves are no more than the rate limits allow in this many ticks.
+pub spec fn Activity.is_within(self, tuning: Tuning, ticks: Int) -> Bool {
+  @page_moves <= ticks * tuning.page_limit and @task_moves + @swaps <= ticks * tuning.task_limit
+}
+
 // Something that the kernel saw or did.
 pub type Event =
   | sample(task: TaskId, node: NodeId, page: PageId, home: NodeId)
@@ -53,7 +58,7 @@ pub type Event =
 
 pub type Kernel {
   plan: read Scenario,
-  tuning: Tuning,
+  pub readonly tuning: Tuning,
   pub readonly memory: Memory,
   pub readonly placement: Placement,
   counts: Counts,
@@ -68,12 +73,17 @@ pub type Kernel {
 
   // By task. The counts can't tell, since they decay to nothing.
   was_sampled: List<Bool>,
-  tick: Size = 1,
+  pub readonly tick: Size = 1,
   activity: Activity = Activity {},
 }
+  // The limits are the user's, and a tick's activity has just the moves that count against them.
+  claim @memory.move_limit == @tuning.page_limit and @placement.move_limit == @tuning.task_limit
+  claim @activity.page_moves == @memory.moves_this_tick
+  claim @activity.task_moves + @activity.swaps == @placement.moves_this_tick
 
 pub fn Kernel.new(plan: Scenario, tuning: Tuning) -> Kernel {
   proved require are_laid_out(plan.regions)
+  claim result.tuning == tuning and result.tick == 1
 
   Kernel {
     plan,
@@ -103,6 +113,10 @@ pub fn Kernel.handle_samples<E>(edit self, samples: [Sample], observe: fn(Event)
   }
 
   claim identical(@placement, old @placement)
+
+  // The tick goes on, and its count of moves doesn't start again.
+  claim @tuning == old @tuning and @tick == old @tick
+  claim @memory.moves_this_tick >= old @memory.moves_this_tick
 
   @activity.samples += samples.size
   for index, sample in samples {
@@ -157,11 +171,15 @@ pub fn Kernel.end_tick<E>(edit self, observe: fn(Event) fails E) -> Activity {
   // It makes up no sample, and moves no page.
   claim @memory.history == old @memory.history and @memory.homes == old @memory.homes
 
-  for step in @place_tasks() {
-    if step.partner is none { @activity.task_moves += 1 } else { @activity.swaps += 1 }
-    observe(:step(step))
+  // It reports every page that moved in the tick, and the tick kept to both limits.
+  claim @tuning == old @tuning
+  claim if succeeds {
+    @tick == old @tick + 1
+      and result.page_moves == old @memory.moves_this_tick
+      and result.is_within(@tuning, ticks: 1)
   }
 
+  for step in @place_tasks() { observe(:step(step)) }
   if @tick % @tuning.half_life == 0 {
     @counts.halve()
     @sharing.halve()
@@ -197,6 +215,9 @@ fn Kernel.place_tasks(edit self) -> List<balancer.Step> {
   )
 
   round = balancer.rebalance(edit @placement, estimates, task => stays[task])
+  swaps = round.steps.count(step => step.partner is not none)
+  @activity.swaps += swaps
+  @activity.task_moves += round.steps.size - swaps
 
   // Nothing has been decided about a task that has never been sampled, so its hold lasts.
   for task, count in accesses {

@@ -23,8 +23,8 @@ pub type Memory {
   pub readonly banks: List<Bank>,
   pub readonly homes: List<NodeId> = [],
   last_sampled_from: List<u8> = [],
-  move_limit: Size,
-  moves_this_tick: Size = 0,
+  pub readonly move_limit: Size,
+  pub readonly moves_this_tick: Size = 0,
 
   // Every sample so far. It's only for proofs, and takes no memory.
   pub readonly history: ProofOnly<List<Sighting>> = proof_only([]),

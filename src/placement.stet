@@ -9,8 +9,8 @@ pub type Placement {
   pub readonly cores: List<Cores>,
   pub readonly nodes: List<NodeId> = [],
   pub readonly move_price: Size,
-  move_limit: Size,
-  moves_this_tick: Size = 0,
+  pub readonly move_limit: Size,
+  pub readonly moves_this_tick: Size = 0,
 }
   // Each task is on a node that exists, and no node runs more tasks than it has cores.
   claim every node in @nodes { node < @cores.size }

@@ -30,16 +30,37 @@ pub fn run<E>(
 ) -> Outcome {
   proved require are_laid_out(plan.regions)
 
+  // The limits start again once for each of the scenario's ticks, and every period keeps to them.
+  claim if succeeds {
+    result.kernel.tick == plan.ticks + 1 and every period in result.periods {
+      period.activity.is_within(tuning, ticks: period.last_tick - period.first_tick + 1)
+    }
+  }
+
   var system = Kernel.new(plan, tuning), periods = split_into_periods(plan.ticks)
   for edit period in periods {
+    invariant cover(periods, plan.ticks)
+    invariant every each in periods { each.activity == Activity {} }
+
     for tick in period.first_tick..=period.last_tick {
       period.left_alone.add(traffic(plan, system, workload.bursts(plan, seed, tick)))
     }
   }
 
   var rng = random.new(seed), samples = List<Sample>()
-  for edit period in periods {
-    for tick in period.first_tick..=period.last_tick {
+  for index, edit period in periods {
+    invariant cover(periods, plan.ticks) and system.tuning == tuning
+    invariant system.tick == ticks_before(periods, index) + 1
+    invariant every done in periods[..index] {
+      done.activity.is_within(tuning, done.last_tick - done.first_tick + 1)
+    }
+
+    invariant every later in periods[index..] { later.activity == Activity {} }
+
+    for tick in period.first_tick..period.last_tick + 1 {
+      invariant system.tick == tick and system.tuning == tuning
+      invariant period.activity.is_within(tuning, tick - period.first_tick)
+
       bursts = workload.bursts(plan, seed, tick)
       batches = bursts.sum(burst => burst.size()).ceil_div(tuning.sample_every * batch_samples)
       for batch in 0..batches {
@@ -60,7 +81,21 @@ pub fn run<E>(
   Outcome { periods, kernel: system }
 }
 
+// Whether the periods follow one another from the first tick to the last, and none is empty.
+spec fn cover(periods: [Period], ticks: Int) -> Bool {
+  ticks_before(periods, periods.size) == ticks and every index, period in periods {
+    period.first_tick == ticks_before(periods, index) + 1 and period.first_tick <= period.last_tick
+  }
+}
+
+spec fn ticks_before(periods: [Period], index: Int) -> Int {
+  if 0 < index <= periods.size { periods[index - 1].last_tick } else { 0 }
+}
+
 fn split_into_periods(ticks: Size) -> List<Period> {
+  claim cover(result, ticks)
+  claim every period in result { period.activity == Activity {} }
+
   length = ticks.ceil_div(max_periods)
   List.filled_by(ticks.ceil_div(length), index => Period {
     first_tick: index * length + 1,
