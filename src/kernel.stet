@@ -81,6 +81,10 @@ pub type Kernel {
   claim @activity.page_moves == @memory.moves_this_tick
   claim @activity.task_moves + @activity.swaps == @placement.moves_this_tick
 
+  // A task's footprint on a node is just the pages there that were last sampled for it.
+  claim @sharing.last_sampled_for.size == @memory.homes.size
+  claim @footprints.agree_with(@sharing.last_sampled_for, @memory.homes)
+
 pub fn Kernel.new(plan: Scenario, tuning: Tuning) -> Kernel {
   proved require are_laid_out(plan.regions)
   claim result.tuning == tuning and result.tick == 1
@@ -161,8 +165,17 @@ inline fn Kernel.handle_sample(edit self, task: TaskId, page: PageId) -> Verdict
   // A page that has just moved counts at its new home, or the task would chase its old one.
   home = @memory.homes[page]
   @counts.record(task, home)
-  if @sharing.record(task, page) is some(previous) { @footprints.remove(previous, old_home) }
-  @footprints.add(task, home)
+  previous = @sharing.record(task, page)
+  @footprints.transfer(previous, old_home, task, home)
+  proof footprints.transfer_agrees(
+    old @footprints,
+    @footprints,
+    old @sharing.last_sampled_for,
+    old @memory.homes,
+    page,
+    task,
+    home,
+  )
   verdict
 }
 

@@ -77,7 +77,7 @@ pub fn Memory.new(plan: Scenario, move_limit: Size) -> Memory {
   // No page starts with a sample to its name.
   claim every node in result.last_sampled_from { node == never_sampled }
   claim result.history.is_empty()
-  claim result.move_limit == move_limit
+  claim result.move_limit == move_limit and result.moves_this_tick == 0
   claim result.banks.size == plan.nodes.size
   claim every id, node in plan.nodes { result.banks[id].capacity == node.capacity }
 

@@ -25,6 +25,7 @@ pub fn Placement.new(plan: Scenario, move_limit: Size) -> Placement {
   claim result.nodes == plan.tasks.map(task => task.node)
 
   claim result.move_limit == move_limit and result.move_price == plan.prices.task_move
+  claim result.moves_this_tick == 0
   claim result.cores.size == plan.nodes.size
   claim every id, node in plan.nodes { result.cores[id].count == node.cores }
 

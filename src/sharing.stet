@@ -14,7 +14,7 @@ const min_evidence = 4
 // A task's recent samples, and how many of them followed each other task's on the same page.
 type Evidence { samples: Size = 0, followed: Map<TaskId, Int> = Map() }
 
-pub type Sharing { last_sampled_for: List<u16>, by_task: List<Evidence> }
+pub type Sharing { pub readonly last_sampled_for: List<u16>, by_task: List<Evidence> }
 
 pub fn Sharing.new(pages: Size, tasks: Size) -> Sharing {
   Sharing {
@@ -27,6 +27,11 @@ pub fn Sharing.prefetch(self, page: PageId) { @last_sampled_for.prefetch(page) }
 
 // Returns the task that the page was last sampled for.
 pub fn Sharing.record(edit self, task: TaskId, page: PageId) -> TaskId? {
+  spec before = (old @last_sampled_for)[page]
+  claim page < (old @last_sampled_for).size
+  claim if result is some(previous) { previous == before } else { before == never_sampled }
+  claim @last_sampled_for == (old @last_sampled_for).with_item_at(page, task)
+
   previous = replace(edit @last_sampled_for[page], task)
   edit evidence = @by_task[task]
   evidence.samples += 1
