@@ -30,10 +30,15 @@ pub fn rebalance(
       or result.steps.any(step => step.task == task or step.partner == task)
   }
 
+  // No step that's announced leaves its tasks worse off, or no better.
+  claim every step in result.steps { step.lowers_cost(estimates) }
+
   var residents = residents_by_node(placement, estimates)
   var round = Round {}, has_moved = List.filled(placement.nodes.size, false)
   for task in keenest_first(placement, estimates) {
     invariant placement.moves_this_tick == old placement.moves_this_tick + round.steps.size
+    invariant every step in round.steps { step.lowers_cost(estimates) }
+    invariant are_where_listed(residents, placement.nodes)
     invariant placement.nodes.size == (old placement.nodes).size
     invariant every id, node in placement.nodes {
       node == (old placement.nodes)[id]
@@ -61,11 +66,34 @@ pub fn rebalance(
   round
 }
 
+// Whether the step names the nodes that its tasks are on.
+spec fn Step.starts_from(self, nodes: [NodeId]) -> Bool {
+  nodes.get(@task) == @from and if @partner is some(partner) { nodes.get(partner) == @to }
+}
+
+spec fn Step.lowers_cost(self, estimates: Estimates) -> Bool {
+  match @partner {
+    some(partner) => estimates.pair_cost(@task, @to, partner, @from)
+      < estimates.pair_cost(@task, @from, partner, @to)
+    none => estimates.cost(@task, @to) < estimates.cost(@task, @from)
+  }
+}
+
+spec fn are_where_listed(residents: [Residents], nodes: [NodeId]) -> Bool {
+  every node, listed in residents {
+    every task in listed.tasks { nodes.get(task) == node }
+  }
+}
+
 fn residents_by_node(placement: Placement, estimates: Estimates) -> List<Residents> {
+  claim are_where_listed(result, placement.nodes)
+
   nodes = placement.cores.size
   var residents =
     List.filled(nodes, Residents { tasks: [], best_gains: List.filled(nodes, Int.min_value()) })
   for index, from in placement.nodes {
+    invariant are_where_listed(residents, placement.nodes)
+
     task = TaskId(index)
     residents[from].tasks.push(task)
     for to, edit best in residents[from].best_gains {
@@ -97,9 +125,14 @@ fn best_step(
   residents: [Residents],
   task: TaskId,
 ) -> Step? {
+  proved require are_where_listed(residents, placement.nodes)
+  claim if result is some(step) { step.task == task and step.starts_from(placement.nodes) }
+
   from = placement.nodes[task]
   var best = Step { task, from, to: from, partner: none, profit: 0 }
   for index, partners in residents {
+    invariant best.task == task and best.starts_from(placement.nodes)
+
     to = NodeId(index)
     gain = estimates.gain(task, from, to)
     if gain <= placement.move_price { continue }
@@ -110,6 +143,8 @@ fn best_step(
 
     if partners.best_gains[from] <= best.profit + 2 * placement.move_price - gain { continue }
     for partner in partners.tasks {
+      invariant best.task == task and best.starts_from(placement.nodes)
+
       profit = placement.swap_profit(estimates, task, partner)
       if profit > best.profit { best = Step { task, from, to, partner, profit } }
     }

@@ -23,15 +23,33 @@ pub fn Counts.accesses(self, sample_every: Size) -> List<Int> {
 // Returns, by task and node, the nanoseconds that the task's recent accesses would have taken from
 // that node.
 pub fn Counts.costs(self, nodes: [Node], sample_every: Size) -> List<List<Int>> {
+  claim result.size == @by_task.size
+  claim every task, costs in result { are_costs_of(costs, @by_task[task], nodes, sample_every) }
+
   @by_task.map(row => {
     var costs = List.filled(nodes.size, 0)
     for home, count in row {
+      invariant are_costs_of(costs, row[..home], nodes, sample_every)
+
       if count == 0 { continue }
       for id, node in nodes { costs[id] += count * sample_every * node.distances[home] }
     }
 
     costs
   })
+}
+
+// Whether each node's cost is that of the counted accesses, going from that node to their homes.
+spec fn are_costs_of(costs: [Int], counts: [Size], nodes: [Node], sample_every: Int) -> Bool {
+  costs.size == nodes.size
+    and every id, node in nodes { costs[id] == cost_from(node, counts, sample_every) }
+}
+
+spec fn cost_from(node: Node, counts: [Size], sample_every: Int) -> Int {
+  count = counts.last() else return 0
+  home = counts.size - 1
+  cost_from(node, counts[..home], sample_every)
+    + count * sample_every * (node.distances.get(home) else 0)
 }
 
 test "costs follow the counts, which decay to nothing" {

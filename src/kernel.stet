@@ -192,6 +192,12 @@ pub fn Kernel.end_tick<E>(edit self, observe: fn(Event) fails E) -> Activity {
       and result.is_within(@tuning, ticks: 1)
   }
 
+  // The counts and the evidence of sharing decay together, once in each half-life.
+  spec halvings = Int((old @tick) % (old @tuning).half_life == 0)
+  claim if succeeds {
+    Counts.halve.calls.size == halvings and Sharing.halve.calls.size == halvings
+  }
+
   for step in @place_tasks() { observe(:step(step)) }
   if @tick % @tuning.half_life == 0 {
     @counts.halve()
