@@ -21,14 +21,24 @@ pub fn Estimates.new(
   groups: [Size],
   running_on: [NodeId],
 ) -> Estimates {
+  // A task that works alone is costed by its own accesses, and by nothing else.
+  claim result.own == old own and result.groups == groups
+  claim keeps_loners(result.pooled, result.own, groups)
+
   var pooled = copy own, spare_cores = nodes.map(node => node.cores)
   for group in largest_first(own, accesses, groups) {
+    invariant keeps_loners(pooled, own, groups)
+
     remoteness = nodes.map(
       node => group.members.sum(task => accesses[task] * node.distances[running_on[task]])
     )
     gathering = group.reserve_node(edit spare_cores, remoteness)
     for task in group.members {
+      invariant keeps_loners(pooled, own, groups)
+
       for id, node in nodes {
+        invariant keeps_loners(pooled, own, groups)
+
         share = Int(i128(group.costs[id]) * accesses[task] / group.accesses)
         pooled[task][id] = (share + accesses[task] * node.distances[gathering]) / 2
       }
@@ -38,14 +48,40 @@ pub fn Estimates.new(
   Estimates { groups, own, pooled }
 }
 
+spec fn has_company(task: Int, groups: [Size]) -> Bool {
+  any other, group in groups { other != task and groups.get(task) == group }
+}
+
+spec fn keeps_loners(pooled: [List<Int>], own: [List<Int>], groups: [Size]) -> Bool {
+  pooled.size == own.size
+    and every task, costs in pooled { has_company(task, groups) or costs == own[task] }
+}
+
 // Returns the busy groups of two or more. They aren't ordered by how busy they are, since chance
 // would reorder equals from tick to tick, and they'd keep taking each other's nodes.
 fn largest_first(own: [List<Int>], accesses: [Int], groups: [Size]) -> List<Group> {
+  claim every group in result {
+    every task in group.members { has_company(task, groups) }
+  }
+
   var members_by_group = Map<Size, List<Size>>(), found = List<Group>()
-  for task, group in groups { members_by_group.get_or_insert(group, []).push(task) }
+  for task, group in groups {
+    invariant every id, members in members_by_group {
+      (every member in members { member < task and groups[member] == id })
+        and if members.size >= 2 { members[0] != members[1] }
+    }
+
+    members_by_group.get_or_insert(group, []).push(task)
+  }
+
   for group, members in members_by_group {
+    invariant every busy in found {
+      every task in busy.members { has_company(task, groups) }
+    }
+
     total = members.sum(task => accesses[task])
     if members.size < 2 or total == 0 { continue }
+    prove groups[members[0]] == group and groups[members[1]] == group
     costs = List.filled_by(own[group].size, node => members.sum(task => own[task][node]))
     found.push(Group { members, accesses: total, costs })
   }
