@@ -25,6 +25,7 @@ type Model {
   sampled_before_this_tick: Set<Int> = Set(),
   waiting: List<Int> = [],
   activity: Activity = Activity {},
+  total: Activity = Activity {},
   events: List<Event> = [],
 }
 
@@ -229,6 +230,18 @@ fn Model.end_tick(edit self, tick: Int) {
   }
 }
 
+fn sum_of(a: Activity, b: Activity) -> Activity {
+  Activity {
+    samples: a.samples + b.samples,
+    page_moves: a.page_moves + b.page_moves,
+    held: a.held + b.held,
+    banks_full: a.banks_full + b.banks_full,
+    over_limit: a.over_limit + b.over_limit,
+    task_moves: a.task_moves + b.task_moves,
+    swaps: a.swaps + b.swaps,
+  }
+}
+
 // Makes up a small machine, whose distances differ each way. Its tasks share a few regions, start
 // and stop, and have few spare cores or pages.
 fn made_up_scenario(edit rng: random.Rng) -> Scenario {
@@ -257,10 +270,13 @@ fn made_up_scenario(edit rng: random.Rng) -> Scenario {
   }
 
   var machine = "ticks 10\npage-move {25 * rng.below(4)}\ntask-move {50 * rng.below(5)}\n"
+  grain = [1, 25][rng.below(2)]  // Round distances make profits tie, with each other and with 0.
   for node in 0..nodes {
     distances = List.filled_by(
       nodes,
-      to => 1 + rng.below(10) + if to == node { 0 } else { 10 + rng.below(40) },
+      to => (if to == node { 1 + rng.below(10) } else { 10 + grain + rng.below(50) }).round_up(
+        grain
+      ),
     )
     machine.add("node {node} cores {cores[node]} pages {pages[node]} distances ")
     machine.add(distances.map(distance => "{distance}").join(" ") + "\n")
@@ -289,20 +305,22 @@ fn compare_with_model(seed: u64) -> Activity {
 
     model.end_tick(tick)
     expect events[tick] == replace(edit model.events, [])
-    expect outcome.periods[tick - 1].activity == replace(edit model.activity, Activity {})
+    expect outcome.periods[tick - 1].activity == model.activity
+    model.total = sum_of(model.total, replace(edit model.activity, Activity {}))
   }
 
   expect outcome.kernel.groups.map(group => Int(group)) == model.groups
   expect outcome.kernel.memory.homes.map(home => Int(home)) == model.homes
   expect outcome.kernel.placement.nodes.map(node => Int(node)) == model.nodes
-  outcome.total().activity
+  expect outcome.total().activity == model.total
+  model.total
 }
 
 test "the kernel decides as the model does" (seed: u64) { _ = compare_with_model(seed) }
 
 test "they agree on runs that have every kind of move and refusal" {
-  runs = List.filled_by(400, seed => compare_with_model(u64(seed)))
-  expect runs.count(run => run.page_moves > 0) > 100 and runs.count(run => run.held > 0) > 100
-  expect runs.count(run => run.banks_full > 0) > 50 and runs.count(run => run.over_limit > 0) > 50
-  expect runs.count(run => run.task_moves > 0) > 100 and runs.count(run => run.swaps > 0) > 100
+  runs = List.filled_by(1000, seed => compare_with_model(u64(seed)))
+  expect runs.count(run => run.page_moves > 0) > 250 and runs.count(run => run.held > 0) > 250
+  expect runs.count(run => run.banks_full > 0) > 125 and runs.count(run => run.over_limit > 0) > 125
+  expect runs.count(run => run.task_moves > 0) > 250 and runs.count(run => run.swaps > 0) > 250
 }
