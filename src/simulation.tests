@@ -203,3 +203,30 @@ test "a page that has come to its task no longer counts as one to fetch" {
   total = simulated(plan, Tuning { ..usual, sample_every: 1 }, seed: 1).total()
   expect total.activity.page_moves == 2 and total.activity.tasks_moved() == 0
 }
+
+// A sample that was passed on twice would confirm itself, and move its page. Nothing can move here,
+// so both runs have to cost the same.
+test "a tick's batches have each of its accesses and samples just once" {
+  plan = parser.parse("""
+    ticks 1
+    node a cores 1 pages 5000 distances 100 300
+    node b cores 1 pages 5000 distances 250 90
+    region data pages 4999 on a b b
+    task t on a
+      touch data {5 * batch_samples + 1} random
+      touch data 2 scan
+    task u on b
+      touch data {2 * batch_samples + 3} hot
+    """)
+  tuning = Tuning { ..usual, sample_every: 3, page_limit: 0, task_limit: 0 }
+  var expected = List<Sample>(), uses = [[0; 4999]; 2]
+  for burst in workload.bursts(plan, 1, tick: 1) { burst.add_samples(3, edit expected) }
+  for sample in expected { uses[sample.task][sample.page] += 1 }
+
+  total = run(plan, tuning, 1, (_, event) => {
+    if event is :sample(task, _, page, _) { uses[task][page] -= 1 }
+  }).total()
+
+  expect uses.all(row => row.all(left => left == 0))
+  expect total.balanced == total.left_alone and total.balanced.accesses == 7 * batch_samples + 6
+}
