@@ -176,3 +176,80 @@ test "the report gives each refusal its own reason" with scenarios {
       """)
   })
 }
+
+// Each option changes this report, so one that was dropped or mixed up would show.
+test "each option reaches the simulation" with scenarios {
+  input = """
+    ticks 8
+    task-move 1000
+    node a cores 2 pages 90 distances 100 300
+    node b cores 2 pages 90 distances 300 100
+    region left pages 30 on a
+    region right pages 30 on b
+    task t on a
+      touch right 2000 random from 1 to 4
+      touch left 1000 random from 5 to 8
+    task u on a
+      touch right 2000 random
+    """
+  plan = parser.parse(input)
+  usual = Tuning { sample_every: 32, half_life: 4, page_limit: 1_000, task_limit: 4 }
+  with_tool(() => {
+    var reports = Set<Text>()
+    for (options, tuning, seed) in [
+      ("", usual, 1),
+      (" --sample-every 100", Tuning { ..usual, sample_every: 100 }, 1),
+      (" --half-life 1", Tuning { ..usual, half_life: 1 }, 1),
+      (" --page-limit 3", Tuning { ..usual, page_limit: 3 }, 1),
+      (" --task-limit 1", Tuning { ..usual, task_limit: 1 }, 1),
+      (" --seed 2", usual, 2),
+    ] {
+      expected = report.text(plan, simulation.run(plan, tuning, u64(seed), (_, _) => {}))
+      expect run_command("-" + options, input: input) == CommandResult { stdout: expected }
+      reports.add(expected)
+    }
+
+    expect reports.size == 6
+  })
+}
+
+test "the defaults are the README's" with scenarios {
+  with_tool(() => {
+    help = run_command("--help").stdout.lines().map(line => copy line)
+    for (option, value) in [
+      ("--sample-every", 32),
+      ("--half-life", 4),
+      ("--page-limit", 1000),
+      ("--task-limit", 4),
+      ("--seed", 1),
+    ] {
+      expect help.any(line => line.contains(option) and line.ends_with("({value} by default)"))
+    }
+  })
+}
+
+test "the report shows where a task ended up, and a trace counts pages within their region"
+    with scenarios {
+  input = """
+    ticks 2
+    task-move 100
+    node a cores 1 pages 3 distances 100 300
+    node b cores 1 pages 2 distances 300 100
+    region left pages 3 on a
+    region right pages 2 on b
+    task t on a
+      touch right 1 scan
+    """
+  with_tool(() => {
+    expect run_command("- --sample-every 1 --trace samples", input: input).stdout.starts_with("""
+      tick 1: sample t on a touched right:0 on b
+      tick 1: move t from a to b, expecting to save 100 ns
+      tick 2: sample t on b touched right:1 on b
+      2 nodes, 1 task, 5 pages, 2 ticks, 2 accesses
+
+      node  pages  capacity  tasks at the end
+      a         3         3  -
+      b         2         2  t
+      """)
+  })
+}

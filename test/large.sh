@@ -43,3 +43,11 @@ expect_line '^task moves +2,000$'
 "$PROGRAM" - --sample-every 1000 --trace samples < pages > out
 expect_line '^samples +16,000$'
 test "$(grep -c '^tick [0-9]*: sample ' out)" = 16000
+
+# A report that can't be written isn't a success.
+if [ -w /dev/full ]; then
+  code=0
+  "$PROGRAM" pages > /dev/full 2> out || code=$?
+  test $code = 3
+  expect_line '^numasim: the output is incomplete'
+fi
