@@ -28,6 +28,7 @@ A *node* is a group of cores with its memory bank.
 - A full bank evicts nothing, since the evicted page wouldn't have had its two samples.
 - A tick's accesses are priced before its samples are handled, so a move helps from the next tick. A
   tick with more than 65,536 samples is run in equal batches, and a page's move helps from the next batch.
+- A `hot` region's first tenth is rounded up to a whole page.
 - Each `touch` line is sampled once in each block of `--sample-every` accesses, at a random place. A
   batch's samples reach the kernel in a random order.
 - A task's move has to pay for itself over the accesses that the counts still remember. A page's move

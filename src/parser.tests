@@ -1,3 +1,4 @@
+import ./memory { Memory }
 import ./scenario { Prices }
 
 const machine = """
@@ -47,6 +48,24 @@ test "a scenario can fill its banks and cores, but not overfill them" {
   expect refusal(machine + "task t on a\ntask u on a") == "5: node a has no free core for this task"
 }
 
+// The parser works out each node's share of a region. Here the pages are dealt one at a time.
+test "a region is accepted just when its pages fit, however they're dealt" {
+  for homes in [
+    "a", "b", "a b", "b a", "a a b", "a b a", "b a a", "a b b", "b b a a", "a b a b b",
+  ] {
+    nodes = homes.words().list()
+    for pages in 1..=9 {
+      on_a = List.filled_by(pages, page => nodes[page % nodes.size]).count(node => node == "a")
+      on_b = pages - on_a + 1
+      text = machine + "region first pages 1 on b\nregion r pages {pages} on {homes}"
+      expect (refusal(text) == "accepted") == (on_a <= 5 and on_b <= 4)
+      if on_a <= 5 and on_b <= 4 {
+        expect Memory.new(parse(text), 0).banks.map(bank => Int(bank.used)) == [on_a, on_b]
+      }
+    }
+  }
+}
+
 test "distances have to describe the machine" {
   expect refusal(machine + "node c cores 0 pages 0 distances 2 2 1")
     == "2: expected one distance for each node, 3 in all"
@@ -64,6 +83,8 @@ test "a mistake is explained" {
     ("region s pages 1 on", "expected: region NAME pages COUNT on NODE..."),
     ("ticks 5", "ticks is given twice"),
     ("task t on b", "the name 't' is already taken"),
+    ("region r pages 1 on b", "the name 'r' is already taken"),
+    ("node a cores 1 pages 1 distances 1", "the name 'a' is already taken"),
     ("task \u{1b} on b", "a name can't hold a control character"),
     ("task u on c", "no node named 'c' comes before this line"),
     ("touch s 1 scan", "no region named 's' comes before this line"),

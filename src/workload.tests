@@ -41,6 +41,14 @@ test "random accesses are even, and hot ones are nine in ten to the first tenth"
   }
 }
 
+test "a small region has a hot page too, since its tenth is rounded up" {
+  for (pages, hot_pages) in [(1, 1), (2, 1), (9, 1), (11, 2)] {
+    touched = bursts(two_streams(pages, 10_000, :hot), 1, tick: 2)[0].pages()
+    expect Set.of(touched) == Set.of(List.filled_by(pages, page => page))
+    expect pages == 1 or 8_800 < touched.count(page => page < hot_pages) < 9_200
+  }
+}
+
 test "each stream and each seed has its own accesses" {
   plan = two_streams(1000, 20, :random)
   first = bursts(plan, 1, tick: 2)[0].pages()
