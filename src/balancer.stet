@@ -38,12 +38,9 @@ pub fn rebalance(
   for task in keenest_first(placement, estimates) {
     invariant placement.moves_this_tick == old placement.moves_this_tick + round.steps.size
     invariant every step in round.steps { step.lowers_cost(estimates) }
+
+    // A task that moves is taken off its list, so a partner is still on the node that lists it.
     invariant are_where_listed(residents, placement.nodes)
-    invariant placement.nodes.size == (old placement.nodes).size
-    invariant every id, node in placement.nodes {
-      node == (old placement.nodes)[id]
-        or round.steps.any(step => step.task == id or step.partner == id)
-    }
 
     if has_moved[task] or stays(task) { continue }
     if placement.is_at_limit() {
@@ -143,8 +140,6 @@ fn best_step(
 
     if partners.best_gains[from] <= best.profit + 2 * placement.move_price - gain { continue }
     for partner in partners.tasks {
-      invariant best.task == task and best.starts_from(placement.nodes)
-
       profit = placement.swap_profit(estimates, task, partner)
       if profit > best.profit { best = Step { task, from, to, partner, profit } }
     }

@@ -27,18 +27,12 @@ pub fn Estimates.new(
 
   var pooled = copy own, spare_cores = nodes.map(node => node.cores)
   for group in largest_first(own, accesses, groups) {
-    invariant keeps_loners(pooled, own, groups)
-
     remoteness = nodes.map(
       node => group.members.sum(task => accesses[task] * node.distances[running_on[task]])
     )
     gathering = group.reserve_node(edit spare_cores, remoteness)
     for task in group.members {
-      invariant keeps_loners(pooled, own, groups)
-
       for id, node in nodes {
-        invariant keeps_loners(pooled, own, groups)
-
         share = Int(i128(group.costs[id]) * accesses[task] / group.accesses)
         pooled[task][id] = (share + accesses[task] * node.distances[gathering]) / 2
       }

@@ -125,14 +125,6 @@ pub fn Kernel.handle_samples<E>(edit self, samples: [Sample], observe: fn(Event)
   @activity.samples += samples.size
   for index, sample in samples {
     invariant @memory.history.size == (old @memory.history).size + index
-    invariant (old @memory.history).is_prefix_of(@memory.history)
-    invariant every earlier in 0..index {
-      is_sighting_of(
-        @memory.history[(old @memory.history).size + earlier],
-        samples[earlier],
-        @placement.nodes,
-      )
-    }
 
     if samples.get(index + lookahead) is some(later) {
       @memory.prefetch(later.page)

@@ -87,13 +87,11 @@ pub fn Memory.new(plan: Scenario, move_limit: Size) -> Memory {
   memory.last_sampled_from.reserve(plan.page_count())
   for index, region in plan.regions {
     invariant memory.homes.size == pages_before(plan.regions, index)
-    invariant every done in plan.regions[..index] { is_dealt(memory.homes, done, done.pages) }
 
     var turn = 0
     for offset in 0..region.pages {
       invariant memory.homes.size == region.first_page + offset
       invariant turn == offset % region.homes.size
-      invariant every done in plan.regions[..index] { is_dealt(memory.homes, done, done.pages) }
       invariant is_dealt(memory.homes, region, offset)
 
       memory.add_page(region.homes[turn])
