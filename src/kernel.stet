@@ -184,6 +184,11 @@ pub fn Kernel.end_tick<E>(edit self, observe: fn(Event) fails E) -> Activity {
       and result.is_within(@tuning, ticks: 1)
   }
 
+  // The count of task moves starts again just once, after the tick's last move.
+  claim if succeeds {
+    Placement.start_tick.calls.size == 1 and @placement.moves_this_tick == 0
+  }
+
   // The counts and the evidence of sharing decay together, once in each half-life.
   spec halvings = Int((old @tick) % (old @tuning).half_life == 0)
   claim if succeeds {

@@ -69,9 +69,11 @@ pub fn Placement.swap_profit(self, estimates: Estimates, a: TaskId, b: TaskId) -
 pub fn Placement.try_move(edit self, estimates: Estimates, task: TaskId, to: NodeId) -> Bool {
   require task < @nodes.size, to < @cores.size
 
-  claim if result {
-    estimates.cost(task, to) + @move_price < estimates.cost(task, (old @nodes)[task])
-  }
+  // Within the limit, it takes a free core just when its cost falls by more than moving it takes.
+  claim result
+    == (old @moves_this_tick < @move_limit
+      and (old @cores)[to].busy < (old @cores)[to].count
+      and estimates.cost(task, to) + @move_price < estimates.cost(task, (old @nodes)[task]))
 
   claim @nodes == if result { (old @nodes).with_item_at(task, to) } else { old @nodes }
   claim @moves_this_tick == old @moves_this_tick + Int(result)
