@@ -230,3 +230,27 @@ test "a tick's batches have each of its accesses and samples just once" {
   expect uses.all(row => row.all(left => left == 0))
   expect total.balanced == total.left_alone and total.balanced.accesses == 7 * batch_samples + 6
 }
+
+// `heavy` and `light` are a team. All three tasks would like one of node b's two cores.
+test "tasks whose work never changes stop swapping" {
+  plan = parser.parse("""
+    ticks 20
+    task-move 50000
+    node a cores 1 pages 10 distances 100 300
+    node b cores 2 pages 40 distances 300 100
+    region team pages 20 on b
+    region heavy pages 10 on a
+    region light pages 10 on b
+    region loner pages 10 on b
+    task heavy on a
+      touch team 4000 random
+      touch heavy 6000 scan
+    task light on b
+      touch team 1000 random
+      touch light 400 scan
+    task loner on b
+      touch loner 3000 scan
+    """)
+  outcome = simulated(plan, usual, seed: 1)
+  expect outcome.periods[5..].sum(period => period.activity.swaps) == 0
+}
