@@ -33,6 +33,10 @@ pub fn rebalance(
   // No step that's announced leaves its tasks worse off, or no better.
   claim every step in result.steps { step.lowers_cost(estimates) }
 
+  // Nor do the steps together.
+  claim result.steps.is_empty()
+    or estimates.total(placement.nodes) < estimates.total(old placement.nodes)
+
   var residents = residents_by_node(placement, estimates)
   var round = Round {}, has_moved = List.filled(placement.nodes.size, false)
   for task in keenest_first(placement, estimates) {

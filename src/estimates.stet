@@ -100,6 +100,11 @@ fn Group.reserve_node(self, edit spare_cores: [Size], remoteness: [Int]) -> Size
 
 pub fn Estimates.cost(self, task: TaskId, node: NodeId) -> Int { @pooled[task][node] }
 
+// Returns the combined cost of all the tasks, when each is on its node in `nodes`.
+pub spec fn Estimates.total(self, nodes: [NodeId]) -> Int {
+  range_list(0, nodes.size).sum(task => @pooled.get(task)?.get(nodes.get(task) else 0) else 0)
+}
+
 // Returns the combined cost of two tasks that might swap. Swapping two members brings their group
 // no closer together, so then what counts is which of them is nearer to its own pages.
 pub fn Estimates.pair_cost(self, a: TaskId, a_node: NodeId, b: TaskId, b_node: NodeId) -> Int {

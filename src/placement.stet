@@ -75,6 +75,10 @@ pub fn Placement.try_move(edit self, estimates: Estimates, task: TaskId, to: Nod
       and (old @cores)[to].busy < (old @cores)[to].count
       and estimates.cost(task, to) + @move_price < estimates.cost(task, (old @nodes)[task]))
 
+  claim if result {
+    estimates.total(@nodes) + @move_price < estimates.total(old @nodes)
+  }
+
   claim @nodes == if result { (old @nodes).with_item_at(task, to) } else { old @nodes }
   claim @moves_this_tick == old @moves_this_tick + Int(result)
   claim has_same_terms(self, old self)
@@ -104,6 +108,11 @@ pub fn Placement.try_swap(edit self, estimates: Estimates, a: TaskId, b: TaskId)
   // So no swap leaves the two worse off, even where moving is free.
   claim if @nodes != old @nodes {
     estimates.pair_cost(a, @nodes[a], b, @nodes[b]) < estimates.pair_cost(a, a_node, b, b_node)
+  }
+
+  // Every step lowers one and the same total, so the same estimates can't lead tasks in a circle.
+  claim if result {
+    estimates.total(@nodes) + 2 * @move_price < estimates.total(old @nodes)
   }
 
   claim @nodes
