@@ -13,7 +13,8 @@ A *node* is a group of cores with its memory bank.
 
 1. A page moves only after two consecutive samples of it come from the same distant node, and it
    moves to that node.
-2. Two tasks swap only when their combined estimated cost falls.
+2. Two tasks swap only when their combined estimated cost falls. In a tick, a task has one estimate for
+   each node, whoever its partner is.
 3. No memory bank holds more pages than its capacity.
 4. Every page has exactly one home.
 5. No tick moves more pages or tasks than the rate limits allow.
@@ -46,9 +47,8 @@ A *node* is a group of cores with its memory bank.
 - Larger groups choose their nodes first. A group takes the cheapest of the nodes that seat the most of
   it, leaning toward where it already runs: a node's distance to the members counts a quarter as much
   as its cost.
-- A member's estimate is halfway between its share of the group's cost now and its cost once the pages
-  have gathered. If two members of one group swap, or with `--page-limit 0`, each is costed by its own
-  samples.
+- A member's estimate is a quarter its own cost, a quarter its share of the group's, and half its cost
+  once the pages have gathered. With `--page-limit 0`, each is costed by its own samples.
 - The report counts a hold or a refusal for each sample that would have moved a page, so one page can
   count many times. It gives the first reason that applies: held, a full bank, the rate limit.
 - Sampling and deciding cost nothing, and links between nodes never get congested.

@@ -1,13 +1,14 @@
 // What the kernel expects each task to cost on each node, in nanoseconds.
 //
-// A task that works alone is costed by its own recent accesses. A group's member is costed halfway
-// between its share of the group's recent accesses, and what they'd cost once the group's pages had
-// gathered on one node. The first part makes all the members want the same node, even one whose
-// private pages are elsewhere. The second ends the stalemate of a group that's evenly split.
+// A task that works alone is costed by its own recent accesses. For a group's member, those are a
+// quarter of the cost, so that members that can't all sit together sit near their own pages. A
+// quarter is its share of the group's accesses, which draws all the members to the same node. Half
+// is what its accesses would cost once the group's pages had gathered on one node, which ends the
+// stalemate of a group that's evenly split.
 import ./scenario { Node, NodeId, TaskId }
 
-// `own` and `pooled` are by task and node, and are the same for a task that works alone.
-pub type Estimates { groups: List<Size>, own: List<List<Int>>, pooled: List<List<Int>> }
+// A task has one cost on each node, whoever its partner is, or swaps could undo each other.
+pub type Estimates { by_task: List<List<Int>> }
 
 // The members' accesses and their costs on each node are added together.
 type Group { members: List<Size>, accesses: Int, costs: List<Int> }
@@ -22,11 +23,11 @@ pub fn Estimates.new(
   running_on: [NodeId],
 ) -> Estimates {
   // A task that works alone is costed by its own accesses, and by nothing else.
-  claim result.own == old own and result.groups == groups
-  claim keeps_loners(result.pooled, result.own, groups)
+  claim keeps_loners(result.by_task, old own, groups)
 
-  var pooled = copy own, spare_cores = nodes.map(node => node.cores)
-  for group in largest_first(own, accesses, groups) {
+  busy = largest_first(own, accesses, groups)
+  var pooled = own, spare_cores = nodes.map(node => node.cores)
+  for group in busy {
     remoteness = nodes.map(
       node => group.members.sum(task => accesses[task] * node.distances[running_on[task]])
     )
@@ -34,12 +35,13 @@ pub fn Estimates.new(
     for task in group.members {
       for id, node in nodes {
         share = Int(i128(group.costs[id]) * accesses[task] / group.accesses)
-        pooled[task][id] = (share + accesses[task] * node.distances[gathering]) / 2
+        gathered = accesses[task] * node.distances[gathering]
+        pooled[task][id] = (pooled[task][id] + share + 2 * gathered) / 4
       }
     }
   }
 
-  Estimates { groups, own, pooled }
+  Estimates { by_task: pooled }
 }
 
 spec fn has_company(task: Int, groups: [Size]) -> Bool {
@@ -98,21 +100,18 @@ fn Group.reserve_node(self, edit spare_cores: [Size], remoteness: [Int]) -> Size
   best
 }
 
-pub fn Estimates.cost(self, task: TaskId, node: NodeId) -> Int { @pooled[task][node] }
+pub fn Estimates.cost(self, task: TaskId, node: NodeId) -> Int { @by_task[task][node] }
 
 // Returns the combined cost of all the tasks, when each is on its node in `nodes`.
 pub spec fn Estimates.total(self, nodes: [NodeId]) -> Int {
-  range_list(0, nodes.size).sum(task => @pooled.get(task)?.get(nodes.get(task) else 0) else 0)
+  range_list(0, nodes.size).sum(task => @by_task.get(task)?.get(nodes.get(task) else 0) else 0)
 }
 
-// Returns the combined cost of two tasks that might swap. Swapping two members brings their group
-// no closer together, so then what counts is which of them is nearer to its own pages.
 pub fn Estimates.pair_cost(self, a: TaskId, a_node: NodeId, b: TaskId, b_node: NodeId) -> Int {
-  if @groups[a] == @groups[b] { return @own[a][a_node] + @own[b][b_node] }
   @cost(a, a_node) + @cost(b, b_node)
 }
 
-// Returns the most that a task could gain by leaving one node for another, in a move or any swap.
+// Returns what a task would gain by leaving one node for another, before paying for the move.
 pub fn Estimates.gain(self, task: TaskId, from: NodeId, to: NodeId) -> Int {
-  max(@cost(task, from) - @cost(task, to), @own[task][from] - @own[task][to])
+  @cost(task, from) - @cost(task, to)
 }

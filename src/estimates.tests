@@ -5,7 +5,7 @@ fn two_nodes(cores: Size) -> List<Node> {
   ]
 }
 
-test "members are costed by their group, unless they swap with each other" {
+test "members are costed by their group and their own pages, whoever they swap with" {
   own: List<List<Int>> = [[10, 30], [90, 30], [70, 130], [0, 0]]
   estimates = Estimates.new(
     two_nodes(4),
@@ -16,20 +16,20 @@ test "members are costed by their group, unless they swap with each other" {
   )
 
   // Each access of the group costs 25 or 15 now, and 30 or 10 once its pages are on node b.
-  expect estimates.pooled == [[27, 12], [82, 37], [70, 130], [0, 0]]
-  expect estimates.pair_cost(0, 0, 2, 1) == 27 + 130
-  expect estimates.pair_cost(0, 0, 1, 1) == 10 + 30
-  expect estimates.gain(0, from: 0, to: 1) == 15 and estimates.gain(0, from: 1, to: 0) == 20
+  expect estimates.by_task == [[23, 16], [86, 33], [70, 130], [0, 0]]
+  expect estimates.pair_cost(0, 0, 2, 1) == 23 + 130
+  expect estimates.pair_cost(0, 0, 1, 1) == 23 + 33
+  expect estimates.gain(0, from: 0, to: 1) == 7 and estimates.gain(0, from: 1, to: 0) == -7
 }
 
 test "evenly split groups gather on different nodes if one can't seat both" {
   own: List<List<Int>> = List.filled(5, [20, 20])
   tight =
     Estimates.new(two_nodes(3), own, accesses: [1; 5], groups: [0, 0, 2, 2, 2], running_on: [0; 5])
-  expect tight.pooled == [[25, 15], [25, 15], [15, 25], [15, 25], [15, 25]]
+  expect tight.by_task == [[25, 15], [25, 15], [15, 25], [15, 25], [15, 25]]
   roomy =
     Estimates.new(two_nodes(5), own, accesses: [1; 5], groups: [0, 0, 2, 2, 2], running_on: [0; 5])
-  expect roomy.pooled.all(costs => costs == [15, 25])
+  expect roomy.by_task.all(costs => costs == [15, 25])
 }
 
 // Only node b can seat the group, and its pages are on a. Each task has made one access.

@@ -137,7 +137,8 @@ fn Model.estimates(self) -> List<List<Int>> {
     for task in members {
       for node in @all_nodes() {
         gathered = @accesses(task) * @distance(from: node, to: gathering)
-        costs[task][node] = (now[node] * @accesses(task) / accesses + gathered) / 2
+        share = now[node] * @accesses(task) / accesses
+        costs[task][node] = (@own_cost(task, node) + share + 2 * gathered) / 4
       }
     }
   }
@@ -157,34 +158,22 @@ fn Model.stays(self, task: Int) -> Bool {
 }
 
 // Returns what a task saves by going to a node, less the price of its move.
-fn Model.profit(self, costs: [List<Int>], task: Int, to: Int, by_own_samples: Bool) -> Int {
-  from = @nodes[task]
-  saving = if by_own_samples {
-    @own_cost(task, from) - @own_cost(task, to)
-  } else {
-    costs[task][from] - costs[task][to]
-  }
-
-  saving - @plan.prices.task_move
-}
-
-fn Model.best_profit(self, costs: [List<Int>], task: Int, to: Int) -> Int {
-  max(@profit(costs, task, to, false), @profit(costs, task, to, true))
+fn Model.profit(self, costs: [List<Int>], task: Int, to: Int) -> Int {
+  costs[task][@nodes[task]] - costs[task][to] - @plan.prices.task_move
 }
 
 // Lists the steps that would pay, to the nodes that the task itself would gain by.
 fn Model.open_steps(self, costs: [List<Int>], task: TaskId, moved: [Int]) -> List<Step> {
   var steps = List<Step>()
-  for to in @all_nodes().filter(to => @best_profit(costs, task, to) > 0) {
+  for to in @all_nodes().filter(to => @profit(costs, task, to) > 0) {
     step = Step { task, from: NodeId(@nodes[task]), to: NodeId(to), partner: none, profit: 0 }
     residents = @tasks().filter(other => @nodes[other] == to)
     if residents.size < @plan.nodes[to].cores {
-      steps.push(Step { ..step, profit: @profit(costs, task, to, false) })
+      steps.push(Step { ..step, profit: @profit(costs, task, to) })
     }
 
     for partner in residents.filter(other => not moved.has(other)) {
-      are_mates = @groups[task] == @groups[partner]
-      profit = @profit(costs, task, to, are_mates) + @profit(costs, partner, step.from, are_mates)
+      profit = @profit(costs, task, to) + @profit(costs, partner, step.from)
       steps.push(Step { ..step, partner: TaskId(partner), profit })
     }
   }
@@ -195,8 +184,7 @@ fn Model.open_steps(self, costs: [List<Int>], task: TaskId, moved: [Int]) -> Lis
 fn Model.end_tick(edit self, tick: Int) {
   @groups = @find_groups()
   costs = @estimates()
-  keenness =
-    @tasks().map(task => @all_nodes().map(to => @best_profit(costs, task, to)).max() else 0)
+  keenness = @tasks().map(task => @all_nodes().map(to => @profit(costs, task, to)).max() else 0)
   keen = @tasks().filter(task => keenness[task] > 0 and not @stays(task))
 
   var moved = List<Int>()
