@@ -254,3 +254,20 @@ test "tasks whose work never changes stop swapping" {
   outcome = simulated(plan, usual, seed: 1)
   expect outcome.periods[5..].sum(period => period.activity.swaps) == 0
 }
+
+// Only node c can seat the whole team, and it has no memory.
+test "a team doesn't leave its pages for a node that can't take them" {
+  var text = """
+    ticks 20
+    task-move 50000
+    node a cores 2 pages 100 distances 80 120 300
+    node b cores 2 pages 100 distances 120 80 300
+    node c cores 4 pages 0 distances 300 300 80
+    region data pages 40 on a b
+    """
+  for task, node in ["a", "a", "b", "b"] {
+    text.add("\ntask {task} on {node}\ntouch data 8000 random")
+  }
+
+  expect not simulated(parser.parse(text), usual, seed: 1).kernel.placement.nodes.has(2)
+}
