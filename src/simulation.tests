@@ -271,3 +271,48 @@ test "a team doesn't leave its pages for a node that can't take them" {
 
   expect not simulated(parser.parse(text), usual, seed: 1).kernel.placement.nodes.has(2)
 }
+
+type Few = Int where 0 <= it <= 3
+
+// Node c is far off, and alone can seat the team. Its bank has room for less than half of the
+// team's pages. Any others there are idle, or are used by one task or by a second team.
+test "no team goes where most of its pages could never follow" (
+  more_members: Few,
+  spare: Few,
+  more_pages: Few,
+  tenants: Few?,
+  seed: u64,
+) {
+  filler = if tenants is none { 0 } else { 30 }
+  var text = """
+    ticks 6
+    task-move 100
+    node a cores {1 + more_members} pages 100 distances 80 120 300
+    node b cores 1 pages 100 distances 120 80 300
+    node c cores 9 pages {filler + spare} distances 300 300 80
+    region data pages {2 * spare + 1 + more_pages} on a b
+    """
+  for task in 0..2 + more_members {
+    text.add("\ntask {task} on {if task == 0 { "b" } else { "a" }}\ntouch data 100 scan")
+  }
+
+  if tenants is some(count) {
+    text.add("\nregion filler pages {filler} on c")
+    for task in 0..count { text.add("\ntask tenant{task} on c\ntouch filler 100 scan") }
+  }
+
+  var arrivals = 0
+  _ = run(parser.parse(text), Tuning { ..usual, sample_every: 1 }, seed, (_, event) => {
+    if event is :step(step) and step.to == 2 { arrivals += 1 }
+  })
+
+  expect arrivals == 0
+}
+
+test "with every bank full, tasks move as if pages weren't allowed to" (seed: u64) {
+  plan = two_teams(pages: 280)
+  allowed = simulated(plan, usual, seed)
+  forbidden = simulated(plan, Tuning { ..usual, page_limit: 0 }, seed)
+  expect allowed.kernel.placement.nodes == forbidden.kernel.placement.nodes
+  expect allowed.total().net_saving(plan) == forbidden.total().net_saving(plan)
+}
