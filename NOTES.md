@@ -48,7 +48,10 @@ A *node* is a group of cores with its memory bank.
   it, leaning toward where it already runs: a node's distance to the members counts a quarter as much
   as its cost.
 - A member's estimate is a quarter its own cost, a quarter its share of the group's, and half its cost
-  once the pages have gathered. With `--page-limit 0`, each is costed by its own samples.
+  once the pages have gathered.
+- A group doesn't gather, and each member is costed by its own samples, with `--page-limit 0`, if every
+  bank is full, or if its node couldn't hold half of its sampled pages. A page there counts as room if
+  it was last sampled for a recently busy member of any group that runs on another node.
 - The report counts a hold or a refusal for each sample that would have moved a page, so one page can
   count many times. It gives the first reason that applies: held, a full bank, the rate limit.
 - Sampling and deciding cost nothing, and links between nodes never get congested.

@@ -14,13 +14,15 @@ pub type Estimates { by_task: List<List<Int>> }
 type Group { members: List<Size>, accesses: Int, costs: List<Int> }
 
 // `own` has the cost of each task's recent accesses, `accesses` how many there were, and
-// `running_on` where each task is now.
+// `running_on` where each task is now. `can_gather` is asked about a group's members and its node,
+// and if it says no, they're costed as if they worked alone.
 pub fn Estimates.new(
   nodes: [Node],
   take own: List<List<Int>>,
   accesses: [Int],
   groups: [Size],
   running_on: [NodeId],
+  can_gather: fn([Size], NodeId) -> Bool,
 ) -> Estimates {
   // A task that works alone is costed by its own accesses, and by nothing else.
   claim keeps_loners(result.by_task, old own, groups)
@@ -31,7 +33,10 @@ pub fn Estimates.new(
     remoteness = nodes.map(
       node => group.members.sum(task => accesses[task] * node.distances[running_on[task]])
     )
-    gathering = group.reserve_node(edit spare_cores, remoteness)
+    gathering = group.best_node(spare_cores, remoteness)
+    if not can_gather(group.members, NodeId(gathering)) { continue }
+
+    spare_cores[gathering] -= min(spare_cores[gathering], group.members.size)
     for task in group.members {
       for id, node in nodes {
         share = Int(i128(group.costs[id]) * accesses[task] / group.accesses)
@@ -90,14 +95,12 @@ fn largest_first(own: [List<Int>], accesses: [Int], groups: [Size]) -> List<Grou
 // A node's `remoteness` from where the members run counts a quarter as much as its cost. Otherwise
 // chance would decide afresh in each tick while the pages were evenly split, and the whole group
 // would keep changing sides.
-fn Group.reserve_node(self, edit spare_cores: [Size], remoteness: [Int]) -> Size {
+fn Group.best_node(self, spare_cores: [Size], remoteness: [Int]) -> Size {
   ranks = List.filled_by(
     @costs.size,
     node => (-min(spare_cores[node], @members.size), @costs[node] + remoteness[node] / 4),
   )
-  best = ranks.find_min_by(rank => rank) else panic("a machine has a node")
-  spare_cores[best] -= min(spare_cores[best], @members.size)
-  best
+  ranks.find_min_by(rank => rank) else panic("a machine has a node")
 }
 
 pub fn Estimates.cost(self, task: TaskId, node: NodeId) -> Int { @by_task[task][node] }

@@ -13,6 +13,7 @@ test "members are costed by their group and their own pages, whoever they swap w
     accesses: [1, 3, 5, 0],
     groups: [0, 0, 2, 3],
     running_on: [0; 4],
+    can_gather: (_, _) => true,
   )
 
   // Each access of the group costs 25 or 15 now, and 30 or 10 once its pages are on node b.
@@ -24,11 +25,23 @@ test "members are costed by their group and their own pages, whoever they swap w
 
 test "evenly split groups gather on different nodes if one can't seat both" {
   own: List<List<Int>> = List.filled(5, [20, 20])
-  tight =
-    Estimates.new(two_nodes(3), own, accesses: [1; 5], groups: [0, 0, 2, 2, 2], running_on: [0; 5])
+  tight = Estimates.new(
+    two_nodes(3),
+    own,
+    accesses: [1; 5],
+    groups: [0, 0, 2, 2, 2],
+    running_on: [0; 5],
+    can_gather: (_, _) => true,
+  )
   expect tight.by_task == [[25, 15], [25, 15], [15, 25], [15, 25], [15, 25]]
-  roomy =
-    Estimates.new(two_nodes(5), own, accesses: [1; 5], groups: [0, 0, 2, 2, 2], running_on: [0; 5])
+  roomy = Estimates.new(
+    two_nodes(5),
+    own,
+    accesses: [1; 5],
+    groups: [0, 0, 2, 2, 2],
+    running_on: [0; 5],
+    can_gather: (_, _) => true,
+  )
   expect roomy.by_task.all(costs => costs == [15, 25])
 }
 
@@ -39,7 +52,14 @@ test "a member is costed by the distance to its gathering node, and not back fro
     Node { name: "b", cores: 2, capacity: 9, distances: [40, 20] },
   ]
   own: List<List<Int>> = [[10, 40], [10, 40]]
-  estimates = Estimates.new(nodes, own, accesses: [1, 1], groups: [0, 0], running_on: [0, 1])
+  estimates = Estimates.new(
+    nodes,
+    own,
+    accesses: [1, 1],
+    groups: [0, 0],
+    running_on: [0, 1],
+    can_gather: (_, _) => true,
+  )
   expect estimates.cost(0, node: 0) == (10 + 100) / 2
   expect estimates.cost(0, node: 1) == (40 + 20) / 2
 }

@@ -26,6 +26,8 @@ pub fn Footprints.transfer(
   @by_task[task][home] += 1
 }
 
+pub fn Footprints.on(self, task: TaskId, node: NodeId) -> Int { @by_task[task][node] }
+
 pub fn Footprints.away_from(self, task: TaskId, node: NodeId) -> Int {
   @by_task[task].sum() - @by_task[task][node]
 }

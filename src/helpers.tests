@@ -3,5 +3,12 @@ import ./estimates { Estimates }
 // Returns estimates, by task and node, for tasks that share nothing.
 pub fn costing(own: List<List<Int>>) -> Estimates {
   groups = List.filled_by(own.size, task => Size(task))
-  Estimates.new([], own, accesses: List.filled(own.size, 1), groups, running_on: [])
+  Estimates.new(
+    [],
+    own,
+    accesses: List.filled(own.size, 1),
+    groups,
+    running_on: [],
+    can_gather: (_, _) => true,
+  )
 }

@@ -213,22 +213,24 @@ fn Kernel.place_tasks(edit self) -> List<balancer.Step> {
   accesses = @counts.accesses(@tuning.sample_every)
   @groups = @sharing.groups()
 
-  // If no page can follow a group as it gathers, each task is best costed by itself.
-  costed_as = if @tuning.page_limit > 0 {
-    @groups
-  } else {
-    List.filled_by(@groups.size, task => Size(task))
-  }
-
-  estimates = Estimates.new(@plan.nodes, own_costs, accesses, costed_as, @placement.nodes)
-
-  // A group's pages can't be near all of its members until they've gathered, so members don't stay.
   var group_sizes = List.filled(@groups.size, 0)
   for group in @groups { group_sizes[group] += 1 }
-  stays = List.filled_by(
-    @groups.size,
-    task => group_sizes[@groups[task]] == 1 and @pages_are_cheaper(TaskId(task)),
+  is_member = @groups.map(group => group_sizes[group] > 1)
+
+  room = @room_for_groups(task => is_member[task] and accesses[task] > 0)
+  pages_can_move = @tuning.page_limit > 0 and @memory.banks.any(bank => bank.free() > 0)
+  estimates = Estimates.new(
+    @plan.nodes,
+    own_costs,
+    accesses,
+    @groups,
+    @placement.nodes,
+    (members, node) => pages_can_move and @could_hold_half(members, node, room[node]),
   )
+
+  // A group's pages can't be near all of its members until they've gathered, so members don't stay.
+  stays =
+    List.filled_by(@groups.size, task => not is_member[task] and @pages_are_cheaper(TaskId(task)))
 
   round = balancer.rebalance(edit @placement, estimates, task => stays[task])
   swaps = round.steps.count(step => step.partner is not none)
@@ -245,11 +247,37 @@ fn Kernel.place_tasks(edit self) -> List<balancer.Step> {
   round.steps
 }
 
+// Returns how many more pages each bank could take. Groups make room for each other as they gather,
+// so a page counts as free if a busy member on another node would fetch it.
+fn Kernel.room_for_groups(self, is_busy_member: fn(Size) -> Bool) -> List<Int> {
+  var room = @memory.banks.map(bank => bank.free())
+  for task, node in @placement.nodes {
+    if not is_busy_member(task) { continue }
+    for home, edit pages in room {
+      if home != node { pages += @footprints.on(TaskId(task), NodeId(home)) }
+    }
+  }
+
+  room
+}
+
+// Whether at least half of a group's pages could be on a node. Asking for them all would keep apart
+// a group whose busiest pages fit. `room` already has those of the members that run elsewhere.
+fn Kernel.could_hold_half(self, members: [Size], node: NodeId, room: Int) -> Bool {
+  var pages = 0, settled = 0
+  for task in members {
+    here = @footprints.on(TaskId(task), node)
+    pages += here + @footprints.away_from(TaskId(task), node)
+    if @placement.nodes[task] == node { settled += here }
+  }
+
+  2 * (settled + room) >= pages
+}
+
 // Whether a task's distant pages can all come to it, for less than it would cost to move the task.
 fn Kernel.pages_are_cheaper(self, task: TaskId) -> Bool {
   node = @placement.nodes[task]
   pages = @footprints.away_from(task, node)
-  bank = @memory.banks[node]
-  can_come = @tuning.page_limit > 0 and pages <= bank.capacity - bank.used
+  can_come = @tuning.page_limit > 0 and pages <= @memory.banks[node].free()
   can_come and i128(pages) * @plan.prices.page_move < @plan.prices.task_move
 }

@@ -6,6 +6,8 @@ const never_sampled: u8 = max_nodes
 
 pub data Bank { capacity: Size, used: Size = 0 }
 
+pub fn Bank.free(self) -> Int { @capacity - @used }
+
 // What became of a sampled page.
 pub type Verdict =
   | near         // It already lives on the sample's node.

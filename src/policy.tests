@@ -116,10 +116,23 @@ fn Model.own_cost(self, task: Int, node: Int) -> Int {
   @all_nodes().sum(home => @counts[task][home] * @distance(node, home)) * @tuning.sample_every
 }
 
+fn Model.can_gather(self, members: [Int], node: Int) -> Bool {
+  var pages = 0, room = @free_pages(node)
+  for page, last in @last_seen {
+    owner = last?.task else continue
+    pages += Int(members.has(owner))
+    may_leave = @members(owner).size > 1 and @accesses(owner) > 0 and @nodes[owner] != node
+    is_settled = members.has(owner) and @nodes[owner] == node
+    if @homes[page] == node and (may_leave or is_settled) { room += 1 }
+  }
+
+  2 * room >= pages
+}
+
 // Returns each task's estimated cost on each node.
 fn Model.estimates(self) -> List<List<Int>> {
   var costs = @tasks().map(task => @all_nodes().map(node => @own_cost(task, node)))
-  if @tuning.page_limit == 0 { return costs }
+  if @tuning.page_limit == 0 or @all_nodes().all(node => @free_pages(node) == 0) { return costs }
 
   var seats = @plan.nodes.map(node => Int(node.cores))
   groups = @tasks().filter(task => @groups[task] == task).map(task => @members(task))
@@ -133,6 +146,7 @@ fn Model.estimates(self) -> List<List<Int>> {
     ranked = @all_nodes().sorted_by(node => now[node] + lean[node])
     most_seated = min(seats.max() else 0, members.size)
     gathering = ranked.filter(node => seats[node] >= most_seated)[0]
+    if not @can_gather(members, gathering) { continue }
     seats[gathering] -= most_seated
     for task in members {
       for node in @all_nodes() {

@@ -316,3 +316,18 @@ test "with every bank full, tasks move as if pages weren't allowed to" (seed: u6
   expect allowed.kernel.placement.nodes == forbidden.kernel.placement.nodes
   expect allowed.total().net_saving(plan) == forbidden.total().net_saving(plan)
 }
+
+test "teams still gather if they can trade pages, or if just their busiest pages fit" {
+  expect simulated(two_teams(pages: 290), usual, seed: 1).periods[9].balanced.distant == 0
+
+  plan = two_nodes(cores: 2, pages: 60, rest: """
+    task-move 50000
+    region data pages 100 on a b
+    task t on a
+      touch data 20000 hot
+    task u on b
+      touch data 20000 hot
+    """)
+  last = simulated(plan, usual, seed: 1).periods[9].balanced
+  expect last.distant < last.accesses / 10
+}
