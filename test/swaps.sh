@@ -23,3 +23,15 @@ awk 'BEGIN {
   }
 }' > few_partners
 expect_swaps 99 few_partners --sample-every 1 --half-life 1
+
+# Each task's page is on the other node in every tick, and the limit lets them all swap.
+awk 'BEGIN {
+  print "ticks 60\ntask-move 1"
+  print "node a cores 32767 pages 65534 distances 80 200"
+  print "node b cores 32767 pages 65534 distances 200 80"
+  for (i = 1; i <= 32767; i++) {
+    printf "region t%d pages 2 on b a\ntask t%d on a\ntouch t%d 1 scan\n", i, i, i
+    printf "region u%d pages 2 on a b\ntask u%d on b\ntouch u%d 1 scan\n", i, i, i
+  }
+}' > all_partners
+expect_swaps 1,966,020 all_partners --sample-every 1 --half-life 1 --task-limit 65535
