@@ -11,9 +11,10 @@ pub data Step { task: TaskId, from: NodeId, to: NodeId, partner: TaskId?, profit
 // No task is in more than one step. Those in `waiting` wanted one, but the rate limit had run out.
 pub data Round { steps: List<Step> = [], waiting: List<TaskId> = [] }
 
-// The tasks on one node that haven't moved yet. None would gain more than `best_gains[n]` by
-// leaving for node n, which spares a search of them all when none would agree to a swap.
-type Residents { tasks: List<TaskId>, best_gains: List<Int> }
+// `residents` has the tasks that began the round on each node. A queue has those of one node, in
+// order of what they'd gain by leaving for another, with the keenest last. It's made when first
+// needed.
+type Partners { residents: List<List<TaskId>>, queues: Map<(NodeId, NodeId), List<TaskId>> = Map() }
 
 // A task for which `stays` is true seeks no step, though another may swap with it.
 pub fn rebalance(
@@ -37,14 +38,11 @@ pub fn rebalance(
   claim result.steps.is_empty()
     or estimates.total(placement.nodes) < estimates.total(old placement.nodes)
 
-  var residents = residents_by_node(placement, estimates)
+  var partners = Partners.new(placement)
   var round = Round {}, has_moved = List.filled(placement.nodes.size, false)
   for task in keenest_first(placement, estimates) {
     invariant placement.moves_this_tick == old placement.moves_this_tick + round.steps.size
     invariant every step in round.steps { step.lowers_cost(estimates) }
-
-    // A task that moves is taken off its list, so a partner is still on the node that lists it.
-    invariant are_where_listed(residents, placement.nodes)
 
     if has_moved[task] or stays(task) { continue }
     if placement.is_at_limit() {
@@ -52,15 +50,9 @@ pub fn rebalance(
       continue
     }
 
-    step = best_step(placement, estimates, residents, task) else continue
+    step = best_step(placement, estimates, edit partners, task) else continue
     take_step(edit placement, estimates, step)
-
-    residents[step.from].tasks.retain(resident => resident != task)
-    if step.partner is some(partner) {
-      residents[step.to].tasks.retain(resident => resident != partner)
-      has_moved[partner] = true
-    }
-
+    if step.partner is some(partner) { has_moved[partner] = true }
     round.steps.push(step)
   }
 
@@ -80,29 +72,34 @@ spec fn Step.lowers_cost(self, estimates: Estimates) -> Bool {
   }
 }
 
-spec fn are_where_listed(residents: [Residents], nodes: [NodeId]) -> Bool {
-  every node, listed in residents {
-    every task in listed.tasks { nodes.get(task) == node }
-  }
+fn Partners.new(placement: Placement) -> Partners {
+  nodes = placement.cores.size
+  var residents = List.filled(nodes, List<TaskId>())
+  for task, node in placement.nodes { residents[node].push(TaskId(task)) }
+  Partners { residents }
 }
 
-fn residents_by_node(placement: Placement, estimates: Estimates) -> List<Residents> {
-  claim are_where_listed(result, placement.nodes)
+// Returns the task that would gain most by leaving `from` for `to`, of those that haven't moved
+// yet. `nodes` has the node that each task is on now.
+fn Partners.keenest(
+  edit self,
+  estimates: Estimates,
+  nodes: [NodeId],
+  from: NodeId,
+  to: NodeId,
+) -> TaskId? {
+  claim if result is some(task) { nodes.get(task) == from }
 
-  nodes = placement.cores.size
-  var residents =
-    List.filled(nodes, Residents { tasks: [], best_gains: List.filled(nodes, Int.min_value()) })
-  for index, from in placement.nodes {
-    invariant are_where_listed(residents, placement.nodes)
-
-    task = TaskId(index)
-    residents[from].tasks.push(task)
-    for to, edit best in residents[from].best_gains {
-      best = max(best, estimates.gain(task, from, NodeId(to)))
-    }
+  edit queue = @queues.get_or_insert_by(
+    (from, to),
+    () => @residents[from].sorted_by(task => (estimates.gain(task, from, to), -Int(task))),
+  )
+  while queue.last() is some(task) {
+    if nodes[task] == from { return task }
+    _ = queue.pop()
   }
 
-  residents
+  none
 }
 
 // Returns the tasks that would pay for their own move to some node. That misses no swap, since if
@@ -123,15 +120,14 @@ fn keenest_first(placement: Placement, estimates: Estimates) -> List<TaskId> {
 fn best_step(
   placement: Placement,
   estimates: Estimates,
-  residents: [Residents],
+  edit partners: Partners,
   task: TaskId,
 ) -> Step? {
-  proved require are_where_listed(residents, placement.nodes)
   claim if result is some(step) { step.task == task and step.starts_from(placement.nodes) }
 
   from = placement.nodes[task]
   var best = Step { task, from, to: from, partner: none, profit: 0 }
-  for index, partners in residents {
+  for index in 0..placement.cores.size {
     invariant best.task == task and best.starts_from(placement.nodes)
 
     to = NodeId(index)
@@ -142,11 +138,9 @@ fn best_step(
       if profit > best.profit { best = Step { task, from, to, partner: none, profit } }
     }
 
-    if partners.best_gains[from] <= best.profit + 2 * placement.move_price - gain { continue }
-    for partner in partners.tasks {
-      profit = placement.swap_profit(estimates, task, partner)
-      if profit > best.profit { best = Step { task, from, to, partner, profit } }
-    }
+    partner = partners.keenest(estimates, placement.nodes, from: to, to: from) else continue
+    profit = placement.swap_profit(estimates, task, partner)
+    if profit > best.profit { best = Step { task, from, to, partner, profit } }
   }
 
   if best.profit > 0 { best } else { none }
