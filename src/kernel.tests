@@ -28,3 +28,9 @@ test "an estimate may be more nanoseconds than an Int holds" {
   steps = steps_after_rare_samples(tasks: 1, samples: 141_000)
   expect steps.map(step => "{step.profit}") == ["9240294000000000000"]
 }
+
+test "no part of an estimate overflows, for a task alone or in a group" {
+  tasks = Size(each(1..=3))
+  steps = steps_after_rare_samples(tasks, samples: each(80_000, 140_000, 600_000))
+  expect steps.size == tasks and steps.all(step => step.to == 1)
+}
