@@ -2,11 +2,11 @@
 // gain goes first, and takes the best step that's open to it.
 import ./estimates { Estimates }
 import ./placement { Placement }
-import ./scenario { NodeId, TaskId }
+import ./scenario { Cost, NodeId, TaskId }
 
 // A task's move to a free core, or its swap with a partner. `profit` is the nanoseconds that it's
 // expected to save, after paying for it.
-pub data Step { task: TaskId, from: NodeId, to: NodeId, partner: TaskId?, profit: Int }
+pub data Step { task: TaskId, from: NodeId, to: NodeId, partner: TaskId?, profit: Cost }
 
 // No task is in more than one step. Those in `waiting` wanted one, but the rate limit had run out.
 pub data Round { steps: List<Step> = [], waiting: List<TaskId> = [] }
@@ -105,10 +105,10 @@ fn Partners.keenest(
 // Returns the tasks that would pay for their own move to some node. That misses no swap, since if
 // two tasks gain more than two moves cost, one of them gains more than one does.
 fn keenest_first(placement: Placement, estimates: Estimates) -> List<TaskId> {
-  var keen = List<(TaskId, Int)>()
+  var keen = List<(TaskId, Cost)>()
   for index, from in placement.nodes {
     task = TaskId(index)
-    var best = 0
+    var best: Cost = 0
     for to in 0..placement.cores.size { best = max(best, estimates.gain(task, from, NodeId(to))) }
     if best > placement.move_price { keen.push((task, best)) }
   }

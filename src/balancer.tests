@@ -45,11 +45,11 @@ type Three = u8 where it < 3
 test "each step lowers the total by its profit, and one is taken if any would pay" (
   sketches: List<Sketch>,
 ) {
-  var nodes = List<NodeId>(), own = List<List<Int>>()
+  var nodes = List<NodeId>(), own = List<List<Cost>>()
   for sketch in sketches {
     if nodes.count(node => node == sketch.node) == 2 { continue }
     nodes.push(sketch.node)
-    own.push(sketch.costs.map(cost => Int(cost)))
+    own.push(sketch.costs.map(cost => Cost(cost)))
   }
 
   var could_gain = false
@@ -67,7 +67,7 @@ test "each step lowers the total by its profit, and one is taken if any would pa
   steps = rebalance(edit placement, costing(own), _ => false).steps
   expect steps.is_empty() == (not could_gain)
 
-  var saved = 0
+  var saved: Cost = 0
   for task, from in nodes {
     to = placement.nodes[task]
     if to != from { saved += own[task][from] - own[task][to] - 10 }

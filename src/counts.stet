@@ -1,5 +1,5 @@
 // How often each task was recently seen touching each node's memory.
-import ./scenario { Node, NodeId, TaskId }
+import ./scenario { Cost, Node, NodeId, TaskId }
 
 pub type Counts { by_task: List<List<Size>> }
 
@@ -22,17 +22,19 @@ pub fn Counts.accesses(self, sample_every: Size) -> List<Int> {
 
 // Returns, by task and node, the nanoseconds that the task's recent accesses would have taken from
 // that node.
-pub fn Counts.costs(self, nodes: [Node], sample_every: Size) -> List<List<Int>> {
+pub fn Counts.costs(self, nodes: [Node], sample_every: Size) -> List<List<Cost>> {
   claim result.size == @by_task.size
   claim every task, costs in result { are_costs_of(costs, @by_task[task], nodes, sample_every) }
 
   @by_task.map(row => {
-    var costs = List.filled(nodes.size, 0)
+    var costs = List.filled(nodes.size, Cost(0))
     for home, count in row {
       invariant are_costs_of(costs, row[..home], nodes, sample_every)
 
       if count == 0 { continue }
-      for id, node in nodes { costs[id] += count * sample_every * node.distances[home] }
+      for id, node in nodes {
+        costs[id] += Cost(count) * sample_every * node.distances[home]
+      }
     }
 
     costs
@@ -40,7 +42,7 @@ pub fn Counts.costs(self, nodes: [Node], sample_every: Size) -> List<List<Int>> 
 }
 
 // Whether each node's cost is that of the counted accesses, going from that node to their homes.
-spec fn are_costs_of(costs: [Int], counts: [Size], nodes: [Node], sample_every: Int) -> Bool {
+spec fn are_costs_of(costs: [Cost], counts: [Size], nodes: [Node], sample_every: Int) -> Bool {
   costs.size == nodes.size
     and every id, node in nodes { costs[id] == cost_from(node, counts, sample_every) }
 }

@@ -5,20 +5,20 @@
 // quarter is its share of the group's accesses, which draws all the members to the same node. Half
 // is what its accesses would cost once the group's pages had gathered on one node, which ends the
 // stalemate of a group that's evenly split.
-import ./scenario { Node, NodeId, TaskId }
+import ./scenario { Cost, Node, NodeId, TaskId }
 
 // A task has one cost on each node, whoever its partner is, or swaps could undo each other.
-pub type Estimates { by_task: List<List<Int>> }
+pub type Estimates { by_task: List<List<Cost>> }
 
 // The members' accesses and their costs on each node are added together.
-type Group { members: List<Size>, accesses: Int, costs: List<Int> }
+type Group { members: List<Size>, accesses: Int, costs: List<Cost> }
 
 // `own` has the cost of each task's recent accesses, `accesses` how many there were, and
 // `running_on` where each task is now. `can_gather` is asked about a group's members and its node,
 // and if it says no, they're costed as if they worked alone.
 pub fn Estimates.new(
   nodes: [Node],
-  take own: List<List<Int>>,
+  take own: List<List<Cost>>,
   accesses: [Int],
   groups: [Size],
   running_on: [NodeId],
@@ -31,7 +31,7 @@ pub fn Estimates.new(
   var pooled = own, spare_cores = nodes.map(node => node.cores)
   for group in busy {
     remoteness = nodes.map(
-      node => group.members.sum(task => accesses[task] * node.distances[running_on[task]])
+      node => group.members.sum(task => Cost(accesses[task]) * node.distances[running_on[task]])
     )
     gathering = group.best_node(spare_cores, remoteness)
     if not can_gather(group.members, NodeId(gathering)) { continue }
@@ -39,8 +39,8 @@ pub fn Estimates.new(
     spare_cores[gathering] -= min(spare_cores[gathering], group.members.size)
     for task in group.members {
       for id, node in nodes {
-        share = Int(i128(group.costs[id]) * accesses[task] / group.accesses)
-        gathered = accesses[task] * node.distances[gathering]
+        share = group.costs[id] * accesses[task] / group.accesses
+        gathered = Cost(accesses[task]) * node.distances[gathering]
         pooled[task][id] = (pooled[task][id] + share + 2 * gathered) / 4
       }
     }
@@ -53,14 +53,14 @@ spec fn has_company(task: Int, groups: [Size]) -> Bool {
   any other, group in groups { other != task and groups.get(task) == group }
 }
 
-spec fn keeps_loners(pooled: [List<Int>], own: [List<Int>], groups: [Size]) -> Bool {
+spec fn keeps_loners(pooled: [List<Cost>], own: [List<Cost>], groups: [Size]) -> Bool {
   pooled.size == own.size
     and every task, costs in pooled { has_company(task, groups) or costs == own[task] }
 }
 
 // Returns the busy groups of two or more. They aren't ordered by how busy they are, since chance
 // would reorder equals from tick to tick, and they'd keep taking each other's nodes.
-fn largest_first(own: [List<Int>], accesses: [Int], groups: [Size]) -> List<Group> {
+fn largest_first(own: [List<Cost>], accesses: [Int], groups: [Size]) -> List<Group> {
   claim every group in result {
     every task in group.members { has_company(task, groups) }
   }
@@ -95,7 +95,7 @@ fn largest_first(own: [List<Int>], accesses: [Int], groups: [Size]) -> List<Grou
 // A node's `remoteness` from where the members run counts a quarter as much as its cost. Otherwise
 // chance would decide afresh in each tick while the pages were evenly split, and the whole group
 // would keep changing sides.
-fn Group.best_node(self, spare_cores: [Size], remoteness: [Int]) -> Size {
+fn Group.best_node(self, spare_cores: [Size], remoteness: [Cost]) -> Size {
   ranks = List.filled_by(
     @costs.size,
     node => (-min(spare_cores[node], @members.size), @costs[node] + remoteness[node] / 4),
@@ -103,18 +103,18 @@ fn Group.best_node(self, spare_cores: [Size], remoteness: [Int]) -> Size {
   ranks.find_min_by(rank => rank) else panic("a machine has a node")
 }
 
-pub fn Estimates.cost(self, task: TaskId, node: NodeId) -> Int { @by_task[task][node] }
+pub fn Estimates.cost(self, task: TaskId, node: NodeId) -> Cost { @by_task[task][node] }
 
 // Returns the combined cost of all the tasks, when each is on its node in `nodes`.
 pub spec fn Estimates.total(self, nodes: [NodeId]) -> Int {
   range_list(0, nodes.size).sum(task => @by_task.get(task)?.get(nodes.get(task) else 0) else 0)
 }
 
-pub fn Estimates.pair_cost(self, a: TaskId, a_node: NodeId, b: TaskId, b_node: NodeId) -> Int {
+pub fn Estimates.pair_cost(self, a: TaskId, a_node: NodeId, b: TaskId, b_node: NodeId) -> Cost {
   @cost(a, a_node) + @cost(b, b_node)
 }
 
 // Returns what a task would gain by leaving one node for another, before paying for the move.
-pub fn Estimates.gain(self, task: TaskId, from: NodeId, to: NodeId) -> Int {
+pub fn Estimates.gain(self, task: TaskId, from: NodeId, to: NodeId) -> Cost {
   @cost(task, from) - @cost(task, to)
 }

@@ -6,7 +6,7 @@ fn two_nodes(cores: Size) -> List<Node> {
 }
 
 test "members are costed by their group and their own pages, whoever they swap with" {
-  own: List<List<Int>> = [[10, 30], [90, 30], [70, 130], [0, 0]]
+  own: List<List<Cost>> = [[10, 30], [90, 30], [70, 130], [0, 0]]
   estimates = Estimates.new(
     two_nodes(4),
     own,
@@ -24,7 +24,7 @@ test "members are costed by their group and their own pages, whoever they swap w
 }
 
 test "evenly split groups gather on different nodes if one can't seat both" {
-  own: List<List<Int>> = List.filled(5, [20, 20])
+  own: List<List<Cost>> = List.filled(5, [20, 20])
   tight = Estimates.new(
     two_nodes(3),
     own,
@@ -51,7 +51,7 @@ test "a member is costed by the distance to its gathering node, and not back fro
     Node { name: "a", cores: 1, capacity: 9, distances: [10, 100] },
     Node { name: "b", cores: 2, capacity: 9, distances: [40, 20] },
   ]
-  own: List<List<Int>> = [[10, 40], [10, 40]]
+  own: List<List<Cost>> = [[10, 40], [10, 40]]
   estimates = Estimates.new(
     nodes,
     own,

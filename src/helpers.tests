@@ -1,7 +1,8 @@
 import ./estimates { Estimates }
+import ./scenario { Cost }
 
 // Returns estimates, by task and node, for tasks that share nothing.
-pub fn costing(own: List<List<Int>>) -> Estimates {
+pub fn costing(own: List<List<Cost>>) -> Estimates {
   groups = List.filled_by(own.size, task => Size(task))
   Estimates.new(
     [],

@@ -1,7 +1,7 @@
 // Which node each task runs on. The balancer proposes moves and swaps, and only this module can
 // make them, so the rules hold whatever is proposed.
 import ./estimates { Estimates }
-import ./scenario { NodeId, Scenario, TaskId }
+import ./scenario { Cost, NodeId, Scenario, TaskId }
 
 pub data Cores { count: Size, busy: Size = 0 }
 
@@ -55,12 +55,12 @@ pub fn Placement.start_tick(edit self) {
 }
 
 // Returns the nanoseconds that a move is expected to save, after paying for it.
-pub fn Placement.move_profit(self, estimates: Estimates, task: TaskId, to: NodeId) -> Int {
+pub fn Placement.move_profit(self, estimates: Estimates, task: TaskId, to: NodeId) -> Cost {
   estimates.cost(task, @nodes[task]) - estimates.cost(task, to) - @move_price
 }
 
 // Returns the nanoseconds that a swap is expected to save, after paying to move both tasks.
-pub fn Placement.swap_profit(self, estimates: Estimates, a: TaskId, b: TaskId) -> Int {
+pub fn Placement.swap_profit(self, estimates: Estimates, a: TaskId, b: TaskId) -> Cost {
   before = estimates.pair_cost(a, @nodes[a], b, @nodes[b])
   before - estimates.pair_cost(a, @nodes[b], b, @nodes[a]) - 2 * @move_price
 }

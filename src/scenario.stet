@@ -8,7 +8,7 @@ pub const max_tasks = 65_535
 // A sample holds its page's number in 32 bits.
 pub const max_pages = 1 << 32
 
-// With this many accesses at the greatest distance, sums of costs still fit in an Int.
+// With this many accesses at the greatest distance, a run's time still fits in an Int.
 pub const max_accesses = 10_000_000_000_000
 
 pub type NodeId = u8 where it < max_nodes
@@ -17,6 +17,9 @@ pub type PageId = u32
 
 // The nanoseconds that one access takes.
 pub type Distance = Int where 1 <= it <= 65_535
+
+// Estimated nanoseconds. Samples can stand for more accesses than were made, so an Int won't do.
+pub type Cost = i128
 
 // A group of cores with its memory bank. `distances` go from these cores to each node's bank.
 pub data Node { name: Text, cores: Size, capacity: Size, distances: List<Distance> }
