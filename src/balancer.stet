@@ -1,7 +1,7 @@
 // Chooses which tasks to move or swap at the end of a tick. It's greedy: the task with the most to
 // gain goes first, and takes the best step that's open to it.
 import ./estimates { Estimates }
-import ./placement { Placement }
+import ./placement { Placement, has_same_terms }
 import ./scenario { Cost, NodeId, TaskId }
 
 // A task's move to a free core, or its swap with a partner. `profit` is the nanoseconds that it's
@@ -24,7 +24,7 @@ pub fn rebalance(
 ) -> Round {
   // Every step is counted against the limit, and a task that's in none stays where it is.
   claim placement.moves_this_tick == old placement.moves_this_tick + result.steps.size
-  claim placement.move_limit == old placement.move_limit
+  claim has_same_terms(placement, old placement)
   claim placement.nodes.size == (old placement.nodes).size
   claim every task, node in placement.nodes {
     node == (old placement.nodes)[task]

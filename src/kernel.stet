@@ -5,7 +5,7 @@ import ./estimates { Estimates }
 import ./footprints { Footprints }
 import ./memory { Memory, Sighting, Verdict }
 import ./placement { Placement }
-import ./scenario { NodeId, PageId, Prices, Scenario, TaskId, are_laid_out }
+import ./scenario { NodeId, PageId, Prices, Scenario, TaskId, are_laid_out, pages_before }
 import ./sharing { Sharing }
 import ./workload { Sample }
 
@@ -76,6 +76,18 @@ pub type Kernel {
   pub readonly tick: Size = 1,
   activity: Activity = Activity {},
 }
+  // The capacities, the cores and the price of a task's move are always the scenario's.
+  claim @memory.banks.size == @plan.nodes.size and @placement.cores.size == @plan.nodes.size
+  claim every id, node in @plan.nodes {
+    @memory.banks[id].capacity == node.capacity and @placement.cores[id].count == node.cores
+  }
+
+  claim @placement.move_price == @plan.prices.task_move
+
+  // No page or task is ever added or lost.
+  claim @memory.homes.size == pages_before(@plan.regions, @plan.regions.size)
+  claim @placement.nodes.size == @plan.tasks.size
+
   // The limits are the user's, and a tick's activity has just the moves that count against them.
   claim @memory.move_limit == @tuning.page_limit and @placement.move_limit == @tuning.task_limit
   claim @activity.page_moves == @memory.moves_this_tick
@@ -87,7 +99,7 @@ pub type Kernel {
 
 pub fn Kernel.new(plan: Scenario, tuning: Tuning) -> Kernel {
   proved require are_laid_out(plan.regions)
-  claim result.tuning == tuning and result.tick == 1
+  claim identical(result.plan, plan) and result.tuning == tuning and result.tick == 1
 
   Kernel {
     plan,

@@ -133,7 +133,7 @@ pub fn Placement.try_swap(edit self, estimates: Estimates, a: TaskId, b: TaskId)
 }
 
 // Whether the price, the limit and the number of cores on each node are the same.
-spec fn has_same_terms(a: Placement, b: Placement) -> Bool {
+pub spec fn has_same_terms(a: Placement, b: Placement) -> Bool {
   a.move_price == b.move_price
     and a.move_limit == b.move_limit
     and a.cores.size == b.cores.size
