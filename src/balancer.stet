@@ -31,6 +31,9 @@ pub fn rebalance(
       or result.steps.any(step => step.task == task or step.partner == task)
   }
 
+  // The steps that are announced are the ones that were made.
+  claim placement.nodes == after_steps(old placement.nodes, result.steps)
+
   // No step that's announced leaves its tasks worse off, or no better.
   claim every step in result.steps { step.lowers_cost(estimates) }
 
@@ -42,6 +45,7 @@ pub fn rebalance(
   var round = Round {}, has_moved = List.filled(placement.nodes.size, false)
   for task in keenest_first(placement, estimates) {
     invariant placement.moves_this_tick == old placement.moves_this_tick + round.steps.size
+    invariant placement.nodes == after_steps(old placement.nodes, round.steps)
     invariant every step in round.steps { step.lowers_cost(estimates) }
 
     if has_moved[task] or stays(task) { continue }
@@ -62,6 +66,17 @@ pub fn rebalance(
 // Whether the step names the nodes that its tasks are on.
 spec fn Step.starts_from(self, nodes: [NodeId]) -> Bool {
   nodes.get(@task) == @from and if @partner is some(partner) { nodes.get(partner) == @to }
+}
+
+// Returns the node that each task is on, once the steps have been taken in order.
+spec fn after_steps(nodes: [NodeId], steps: [Step]) -> [NodeId] {
+  step = steps.last() else return nodes
+  moved = with_task_on(after_steps(nodes, steps[..steps.size - 1]), step.task, step.to)
+  if step.partner is some(partner) { with_task_on(moved, partner, step.from) } else { moved }
+}
+
+spec fn with_task_on(nodes: [NodeId], task: TaskId, node: NodeId) -> [NodeId] {
+  if task < nodes.size { nodes.with_item_at(task, node) } else { nodes }
 }
 
 spec fn Step.lowers_cost(self, estimates: Estimates) -> Bool {
