@@ -7,9 +7,25 @@ pub fn Counts.new(tasks: Size, nodes: Size) -> Counts {
   Counts { by_task: List.filled(tasks, List.filled(nodes, Size(0))) }
 }
 
-pub fn Counts.record(edit self, task: TaskId, home: NodeId) { @by_task[task][home] += 1 }
+pub fn Counts.record(edit self, task: TaskId, home: NodeId) {
+  claim @by_task.size == (old @by_task).size
+  claim every id, row in old @by_task {
+    @by_task[id].size == row.size and every node, count in row {
+      @by_task[id][node] == count + Int(id == task and node == home)
+    }
+  }
+
+  @by_task[task][home] += 1
+}
 
 pub fn Counts.halve(edit self) {
+  // No count is missed, and each is rounded down, so that an idle task's fall to nothing.
+  claim @by_task.size == (old @by_task).size
+  claim every task, row in old @by_task {
+    @by_task[task].size == row.size
+      and every node, count in row { @by_task[task][node] == count / 2 }
+  }
+
   for edit row in @by_task {
     for edit count in row { count /= 2 }
   }
