@@ -39,6 +39,14 @@ test "the limit goes to the task with the most to gain, and to the earlier of eq
   expect placement.nodes == [0, 2, 1] and round.waiting == [2, 0]
 }
 
+// Task 0 is the keenest, but nobody will give up node 2. On node 1 it would just break even.
+test "a task doesn't seek a swap that only its partner would profit by" {
+  var placement = placed([0, 0, 1, 2, 2])
+  estimates = costing([[100, 90, 0], [0, 999, 999], [0, 50, 50], [999, 999, 0], [999, 999, 0]])
+  expect rebalance(edit placement, estimates, _ => false).steps
+    == [Step { task: 2, from: 1, to: 0, partner: 0, profit: 40 }]
+}
+
 data Sketch { node: Three, costs: [u8; 3] }
 type Three = u8 where it < 3
 
