@@ -1,7 +1,7 @@
 // numasim [OPTIONS] FILE
 //
 // Exits with 1 for a mistake in the scenario, with 2 for a wrong option or a file that can't be
-// read, and with 3 if output was lost.
+// read, with 3 if output was lost, and with 141 if its reader closed the pipe.
 import cli
 import io
 import system

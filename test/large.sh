@@ -51,3 +51,12 @@ if [ -w /dev/full ]; then
   test $code = 3
   expect_line '^numasim: the output is incomplete'
 fi
+
+# Nor is one whose reader has gone, but that ends the run quietly, as it does other commands.
+{
+  code=0
+  "$PROGRAM" pages --trace samples 2> errors || code=$?
+  echo $code > out
+} | head -n 1 > /dev/null
+expect_line '^141$'
+test ! -s errors
