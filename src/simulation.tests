@@ -4,6 +4,8 @@ import ./kernel { Positive }
 const usual = Tuning { sample_every: 8, half_life: 4, page_limit: 1000, task_limit: 4 }
 
 fn simulated(plan: Scenario, tuning: Tuning, seed: u64) -> Outcome {
+  proved require are_laid_out(plan.regions)
+
   run(plan, tuning, seed, (_, _) => {})
 }
 
