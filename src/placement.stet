@@ -75,8 +75,11 @@ pub fn Placement.try_move(edit self, estimates: Estimates, task: TaskId, to: Nod
       and (old @cores)[to].busy < (old @cores)[to].count
       and estimates.cost(task, to) + @move_price < estimates.cost(task, (old @nodes)[task]))
 
-  claim if result {
-    estimates.total(@nodes) + @move_price < estimates.total(old @nodes)
+  // The total of all the tasks' estimates says the same.
+  claim if old @moves_this_tick < @move_limit and (old @cores)[to].busy < (old @cores)[to].count {
+    result
+      == (estimates.total((old @nodes).with_item_at(task, to)) + @move_price
+        < estimates.total(old @nodes))
   }
 
   claim @nodes == if result { (old @nodes).with_item_at(task, to) } else { old @nodes }
@@ -111,17 +114,12 @@ pub fn Placement.try_swap(edit self, estimates: Estimates, a: TaskId, b: TaskId)
   }
 
   // Every step lowers one and the same total, so the same estimates can't lead tasks in a circle.
-  claim if result {
-    estimates.total(@nodes) + 2 * @move_price < estimates.total(old @nodes)
-  }
+  spec swapped = (old @nodes).with_item_at(a, b_node).with_item_at(b, a_node)
+  claim result
+    == (old @moves_this_tick < @move_limit
+      and estimates.total(swapped) + 2 * @move_price < estimates.total(old @nodes))
 
-  claim @nodes
-    == if result {
-      (old @nodes).with_item_at(a, b_node).with_item_at(b, a_node)
-    } else {
-      old @nodes
-    }
-
+  claim @nodes == if result { swapped } else { old @nodes }
   claim @moves_this_tick == old @moves_this_tick + Int(result)
   claim has_same_terms(self, old self)
 
