@@ -7,6 +7,19 @@
   whichever tasks, as long as both ran on the same node.
 - "A few bytes per page" is read as four. That allows 255 nodes and 65,535 tasks, and a scenario with
   more is refused.
+- Should what's kept for each task count as bookkeeping? It doesn't, and the evidence of sharing grows
+  with the pairs of tasks that share: on 100 pages, 512 tasks take 17 MB and 16,384 take 1 GB. Thousands
+  on one region are also split into many groups. Keeping a few partners for each task would bound the
+  memory, but change the groups.
+- Should one task be able to join two teams? It can: add to the example a task that reads only
+  `calendar`, and both teams become one group, which halves the saving. The alternative is to require
+  that each of two tasks follows the other.
+- Do tasks share data if they use it at different times? They do, since a page remembers its last task
+  for good, so a reader is grouped with a loader that finished long ago. The alternative is to group
+  only tasks with recent samples.
+- When is a group worth gathering? It's taken to be when its node could hold half of its pages. Near
+  that line, a group can still lose, or keep changing sides. Requiring room for them all would keep apart
+  groups that gain a lot because their busiest pages fit.
 
 ## Rules that must always hold
 A *node* is a group of cores with its memory bank.
