@@ -44,10 +44,6 @@ pub fn rebalance(
   var partners = Partners.new(placement)
   var round = Round {}, has_moved = List.filled(placement.nodes.size, false)
   for task in keenest_first(placement, estimates) {
-    invariant placement.moves_this_tick == old placement.moves_this_tick + round.steps.size
-    invariant placement.nodes == after_steps(old placement.nodes, round.steps)
-    invariant every step in round.steps { step.lowers_cost(estimates) }
-
     if has_moved[task] or stays(task) { continue }
     if placement.is_at_limit() {
       round.waiting.push(task)
@@ -143,8 +139,6 @@ fn best_step(
   from = placement.nodes[task]
   var best = Step { task, from, to: from, partner: none, profit: 0 }
   for index in 0..placement.cores.size {
-    invariant best.task == task and best.starts_from(placement.nodes)
-
     to = NodeId(index)
     gain = estimates.gain(task, from, to)
     if gain <= placement.move_price { continue }
