@@ -253,3 +253,29 @@ test "the report shows where a task ended up, and a trace counts pages within th
       """)
   })
 }
+
+const case_files = embed "../test/cases/"
+
+fn case_file(name: Str) -> Text {
+  (_, contents) = case_files.first_where(file => file.0 == name) else panic("there's no such case")
+  contents.utf8_lossy()
+}
+
+// Runs NAME.numa with every access sampled, and expects just NAME.report.
+fn expect_report(name: Str, options: Str = "") {
+  with_tool(() => {
+    expect run_command("- --sample-every 1 {options}".trim(), input: case_file("{name}.numa"))
+      == CommandResult { stdout: case_file("{name}.report") }
+  })
+}
+
+test "the example's whole report" with scenarios {
+  with_tool(() => {
+    scenarios.write_file("forecast", forecast)
+    expect run_command("forecast") == CommandResult { stdout: case_file("forecast.report") }
+  })
+}
+
+test "a chain of tasks that follow each other is one group" with scenarios {
+  expect_report("chain")
+}
