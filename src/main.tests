@@ -279,3 +279,18 @@ test "the example's whole report" with scenarios {
 test "a chain of tasks that follow each other is one group" with scenarios {
   expect_report("chain")
 }
+
+test "a bystander doesn't merge two teams" with scenarios { expect_report("bystander") }
+
+test "a task that only reads the calendar doesn't spoil the example" with scenarios {
+  with_tool(() => {
+    input = forecast.utf8_lossy() + "task clock on west\n  touch calendar 500 random\n"
+    stdout = run_command("-", input: input).stdout
+    expect stdout.lines().filter(line => line.starts_with("Working together")) == [
+      "Working together: grocery-1 grocery-2 grocery-3",
+      "Working together: apparel-1 apparel-2 apparel-3",
+    ]
+    percent = stdout.cut_last('(').1?.trim_suffix("%).\n").to_float()
+    expect stdout.contains("Balancing saved") and percent?.round() == 35.0
+  })
+}
