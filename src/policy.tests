@@ -86,24 +86,28 @@ fn Model.sample(edit self, task: TaskId, page: PageId) {
   if previous is some(seen) and seen.task != task { @followed[task][seen.task] += 1 }
 }
 
-fn Model.joins(self, task: Int, other: Int) -> Bool {
+fn Model.links(self, task: Int, other: Int) -> Bool {
   times = @followed[task]
   8 * times.sum() >= @samples[task]
     and times[other] >= 4
     and times.all(closest => 2 * times[other] >= closest)
 }
 
-// Names each task's group by its first member.
-fn Model.find_groups(self) -> List<Int> {
-  var groups = @tasks()
-  for a in @tasks() {
-    for b in @tasks().filter(b => @joins(a, b)) {
-      (low, high) = (min(groups[a], groups[b]), max(groups[a], groups[b]))
-      groups = groups.map(group => if group == high { low } else { group })
-    }
+// Returns the task itself, and all that links lead to from it.
+fn Model.reached_from(self, task: Int) -> List<Int> {
+  var reached: List<Int> = [task], done = 0
+  while reached.get(done) is some(from) {
+    for to in @tasks().filter(to => @links(from, to)) { reached.push_unique(to) }
+    done += 1
   }
 
-  groups
+  reached
+}
+
+// Names each task's group by its first member.
+fn Model.find_groups(self) -> List<Int> {
+  reached = @tasks().map(task => @reached_from(task))
+  @tasks().map(a => @tasks().filter(b => reached[a].has(b) and reached[b].has(a))[0])
 }
 
 fn Model.members(self, task: Int) -> List<Int> {

@@ -49,3 +49,49 @@ test "a group splits when its evidence decays" {
   expect sharing.groups() == [0, 1]
   expect sharing.by_task.all(evidence => evidence.followed.is_empty())
 }
+
+type Member = Int where 0 <= it < 7
+
+// Has the first task of each link follow the second on four fresh pages, which is evidence in that
+// direction alone. Expects two tasks to be in one group just when links lead both ways.
+fn expect_groups_of(links: Set<(Member, Member)>) {
+  var sharing = Sharing.new(pages: 4 * links.size, tasks: 7), leads = [[false; 7]; 7]
+  for index, (task, followed) in links.keys() {
+    leads[task][followed] = true
+    for page in 4 * index..4 * (index + 1) {
+      sharing.take_turns(PageId(page), [TaskId(followed), TaskId(task)], rounds: 1)
+    }
+  }
+
+  for via in 0..7 {
+    for from in 0..7 {
+      for to in 0..7 {
+        if leads[from][via] and leads[via][to] { leads[from][to] = true }
+      }
+    }
+  }
+
+  groups = sharing.groups()
+  for a in 0..7 {
+    expect groups.find(groups[a]) == groups[a]
+    for b in 0..a {
+      expect (groups[a] == groups[b]) == (leads[a][b] and leads[b][a])
+    }
+  }
+}
+
+test "tasks are one group just when links lead both ways" (links: List<(Member, Member)>) {
+  expect_groups_of(Set.of(links))
+}
+
+test "that holds for every way to link four tasks" {
+  for choice in 0..1 << 12 {
+    var links = Set<(Member, Member)>()
+    for bit in 0..12 {
+      task = bit / 3
+      if ((choice >> bit) & 1) == 1 { links.add((Member(task), Member((task + 1 + bit % 3) % 4))) }
+    }
+
+    expect_groups_of(links)
+  }
+}
