@@ -11,9 +11,6 @@
   with the pairs of tasks that share: on 100 pages, 512 tasks take 17 MB and 16,384 take 1 GB. Thousands
   on one region are also split into many groups. Keeping a few partners for each task would bound the
   memory, but change the groups.
-- Should one task be able to join two teams? It can: add to the example a task that reads only
-  `calendar`, and both teams become one group, which halves the saving. The alternative is to require
-  that each of two tasks follows the other.
 - Do tasks share data if they use it at different times? They do, since a page remembers its last task
   for good, so a reader is grouped with a loader that finished long ago. The alternative is to group
   only tasks with recent samples.
@@ -34,6 +31,7 @@ A *node* is a group of cores with its memory bank.
 6. No node runs more tasks than it has cores.
 7. The report is honest: it counts every access and charges for every move, and it compares them with
    the very same accesses on a machine where nothing moves.
+8. No task is grouped with another unless the evidence of sharing leads both ways between them.
 
 ## Other rules
 - Any node but a task's own is distant. A node has to be strictly nearer to its own memory than to any
@@ -54,9 +52,10 @@ A *node* is a group of cores with its memory bank.
   had run out before its turn, whether or not a core or a partner was open to it.
 - A task takes the step with the most profit. Of equals, it takes the earlier node, then a free core,
   then the earlier partner.
-- A task joins a group when at least an eighth of its recent samples followed another task's. It joins
-  each task that it followed at least four times, and at least half as often as its closest. Groups are
-  worked out afresh in each tick, and the report names the last tick's.
+- A task has *links* when at least an eighth of its recent samples followed another task's. It links to
+  each task that it followed at least four times, and at least half as often as its closest.
+- Two tasks are in one group just when links lead from each to the other, directly or through other
+  tasks. Groups are worked out afresh in each tick, and the report names the last tick's.
 - Larger groups choose their nodes first. A group takes the cheapest of the nodes that seat the most of
   it, leaning toward where it already runs: a node's distance to the members counts a quarter as much
   as its cost.

@@ -48,20 +48,23 @@ pub fn Sharing.halve(edit self) {
   }
 }
 
-// Returns each task's group, which is named by its first task. A task that shares with nobody is a
-// group by itself. Groups are worked out afresh each time, so they split when the evidence decays.
+// Returns each task's group, which is named by its first task. Two tasks are in one group if links
+// lead from each to the other, so a task to which nobody links is a group by itself. Groups are
+// worked out afresh each time, so they split when the evidence decays.
 pub fn Sharing.groups(self) -> List<Size> {
-  var sets = graph.UnionFind.new()
-  for task, evidence in @by_task {
-    for partner in evidence.partners() { _ = sets.union(task, partner) }
-  }
+  links = graph.Graph.of(@by_task, (edges, evidence) => {
+    for task in evidence.links() { edges.add(task) }
+  })
 
-  List.filled_by(@by_task.size, task => sets.find(task))
+  labels = links.strongly_connected_components().labels
+  var first_tasks = List.filled(labels.size, Size(0))
+  for task, label in reverse labels { first_tasks[label] = task }
+  labels.map(label => first_tasks[label])
 }
 
-// A task joins only the tasks that it follows at least half as often as its closest. Otherwise a
+// A task links only to the tasks that it follows at least half as often as its closest. Otherwise a
 // table that everybody glances at would make one group of them all.
-fn Evidence.partners(self) -> List<TaskId> {
+fn Evidence.links(self) -> List<TaskId> {
   var shared = 0, closest = 0
   for _, count in @followed { (shared, closest) = (shared + count, max(closest, count)) }
   if shared * sharing_ratio < @samples { return [] }

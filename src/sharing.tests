@@ -14,18 +14,21 @@ test "tasks that take turns at a page are a group, and so are their partners" {
   expect sharing.groups() == [0, 1, 0, 3, 1, 1]
 }
 
-test "it takes four samples to join two tasks" {
+test "it takes four samples each way to join two tasks" {
   var sharing = Sharing.new(pages: 1, tasks: 2)
   sharing.take_turns(0, [0, 1], rounds: 3)
   expect sharing.groups() == [0, 1]
   sharing.take_turns(0, [0, 1], rounds: 1)
+  expect sharing.groups() == [0, 1]
+  expect sharing.record(0, page: 0) == 1
   expect sharing.groups() == [0, 0]
 }
 
+// Task 0 follows in 9 samples of 72, and task 1 in 10 of 80.
 test "tasks that mostly keep to their own pages aren't a group" {
   var sharing = Sharing.new(pages: 3, tasks: 2)
   sharing.take_turns(0, [0, 1], rounds: 10)
-  sharing.take_turns(1, [0], rounds: 70)
+  sharing.take_turns(1, [0], rounds: 62)
   sharing.take_turns(2, [1], rounds: 70)
   expect sharing.groups() == [0, 0]
   expect sharing.record(1, page: 2) == 1
@@ -42,7 +45,7 @@ test "a table that everybody glances at doesn't merge two groups" {
 
 test "a group splits when its evidence decays" {
   var sharing = Sharing.new(pages: 1, tasks: 2)
-  sharing.take_turns(0, [0, 1], rounds: 8)
+  sharing.take_turns(0, [0, 1], rounds: 9)
   sharing.halve()
   expect sharing.groups() == [0, 0]
   for _ in 0..3 { sharing.halve() }
