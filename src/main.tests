@@ -294,3 +294,9 @@ test "a task that only reads the calendar doesn't spoil the example" with scenar
     expect stdout.contains("Balancing saved") and percent?.round() == 35.0
   })
 }
+
+test "a finished loader doesn't bind strangers" with scenarios { expect_report("loader") }
+
+test "a task leaves its group after a whole half-life without a sample" with scenarios {
+  expect_report(each("nearly-idle", "just-idle"))
+}

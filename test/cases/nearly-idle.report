@@ -1,0 +1,34 @@
+2 nodes, 2 tasks, 4 pages, 6 ticks, 3,600 accesses
+
+node  pages  capacity  tasks at the end
+west      4        10  a b
+east      0        10  -
+
+Working together: a b
+
+       distant if  distant when  pages  tasks   net saving
+ticks  left alone      balanced  moved  moved  so far (ms)
+1            0.0%          0.0%      0      0        0.000
+2            0.0%          0.0%      0      0        0.000
+3            0.0%          0.0%      0      0        0.000
+4            0.0%          0.0%      0      0        0.000
+5            0.0%          0.0%      0      0        0.000
+6            0.0%          0.0%      0      0        0.000
+
+samples                      3,600
+page moves                       0
+  held for a task to come        0
+  refused by a full bank         0
+  refused by the rate limit      0
+task moves                       0
+task swaps                       0
+
+                       left alone  balanced
+distant accesses                0         0
+share of all accesses        0.0%      0.0%
+accessing memory (ms)       0.288     0.288
+moving pages (ms)               -     0.000
+moving tasks (ms)               -     0.000
+total (ms)                  0.288     0.288
+
+Balancing made no difference.
