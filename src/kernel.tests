@@ -34,3 +34,53 @@ test "no part of an estimate overflows, for a task alone or in a group" {
   steps = steps_after_rare_samples(tasks, samples: each(80_000, 140_000, 600_000))
   expect steps.size == tasks and steps.all(step => step.to == 1)
 }
+
+type Member = Int where 0 <= it < 4
+type Tick = Int where 1 <= it <= 6
+
+// Two tasks take turns at a page that's just theirs, or one task uses it alone.
+data Meeting { tick: Tick, tasks: [Member; 2] }
+type Meetings = List<Meeting> where it.size <= 12
+
+// Whether the meetings lead from one task to another, by way of `allowed` tasks alone.
+fn are_acquainted(from: Int, to: Int, meetings: [Meeting], allowed: [Bool]) -> Bool {
+  var reached = List.filled_by(4, task => task == from and allowed[task])
+  for _ in 0..3 {
+    for meeting in meetings {
+      if not meeting.tasks.any(task => reached[task]) { continue }
+      for task in meeting.tasks { reached[task] = allowed[task] }
+    }
+  }
+
+  reached[to]
+}
+
+test "in every tick, a group is held together just by tasks with recent samples" (
+  meetings: Meetings,
+  half_life: Tick,
+) {
+  var text = "ticks 12\nnode a cores 4 pages 12 distances 1\nregion data pages 12 on a"
+  for task in 0..4 { text.add("\ntask {task} on a") }
+
+  plan = parser.parse(text)
+  var system = Kernel.new(plan, Tuning { sample_every: 1, half_life, page_limit: 1, task_limit: 1 })
+  for tick in 1..=plan.ticks {
+    for page, meeting in meetings {
+      if meeting.tick != tick { continue }
+      turn = meeting.tasks.map(task => Sample { task: TaskId(task), page: PageId(page) })
+      for _ in 0..100 {
+        system.handle_samples(turn, _ => {})
+      }
+    }
+
+    _ = system.end_tick(_ => {})
+    past = meetings.filter(meeting => meeting.tick <= tick)
+    recent = past.filter(meeting => meeting.tick > tick - half_life)
+    is_awake = List.filled_by(4, task => recent.any(meeting => meeting.tasks.has(Member(task))))
+    for task, group in system.groups {
+      for other in 0..task {
+        if system.groups[other] == group { expect are_acquainted(task, other, past, is_awake) }
+      }
+    }
+  }
+}

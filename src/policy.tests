@@ -3,14 +3,16 @@
 // kernel's code.
 import random
 import ./balancer { Step }
-import ./kernel { Activity, Event, Positive, Tuning }
+import ./kernel { Activity, Event, Kernel, Positive, Tuning }
 import ./parser
 import ./scenario { NodeId, PageId, Pattern, Scenario, TaskId }
 import ./simulation
+import ./workload { Sample }
 
 data Seen { task: Int, node: Int }
 
 // `last_seen` is by page, `counts` by task and home, and `followed` by task and earlier task.
+// `sampled_by_tick` has the tasks that were sampled in each tick that has ended.
 type Model {
   plan: read Scenario,
   tuning: Tuning,
@@ -21,8 +23,8 @@ type Model {
   samples: List<Int>,
   followed: List<List<Int>>,
   groups: List<Int> = [],
-  sampled: Set<Int> = Set(),
-  sampled_before_this_tick: Set<Int> = Set(),
+  sampled_this_tick: Set<Int> = Set(),
+  sampled_by_tick: List<Set<Int>> = [],
   waiting: List<Int> = [],
   activity: Activity = Activity {},
   total: Activity = Activity {},
@@ -66,7 +68,7 @@ fn Model.sample(edit self, task: TaskId, page: PageId) {
   @activity.samples += 1
 
   if previous?.node == node and home != node {
-    is_undecided = not @sampled_before_this_tick.has(task) or @waiting.has(task)
+    is_undecided = not @sampled_by_tick.any(tasks => tasks.has(task)) or @waiting.has(task)
     if is_undecided and @tuning.task_limit > 0 {
       @activity.held += 1
     } else if @free_pages(node) == 0 {
@@ -80,15 +82,20 @@ fn Model.sample(edit self, task: TaskId, page: PageId) {
     }
   }
 
-  @sampled.add(task)
+  @sampled_this_tick.add(task)
   @counts[task][@homes[page]] += 1
   @samples[task] += 1
   if previous is some(seen) and seen.task != task { @followed[task][seen.task] += 1 }
 }
 
+fn Model.is_idle(self, task: Int) -> Bool {
+  not @sampled_by_tick.last_items(@tuning.half_life).any(tasks => tasks.has(task))
+}
+
 fn Model.links(self, task: Int, other: Int) -> Bool {
-  times = @followed[task]
-  8 * times.sum() >= @samples[task]
+  times = @tasks().map(earlier => if @is_idle(earlier) { 0 } else { @followed[task][earlier] })
+  not @is_idle(task)
+    and 8 * times.sum() >= @samples[task]
     and times[other] >= 4
     and times.all(closest => 2 * times[other] >= closest)
 }
@@ -200,6 +207,7 @@ fn Model.open_steps(self, costs: [List<Int>], task: TaskId, moved: [Int]) -> Lis
 }
 
 fn Model.end_tick(edit self, tick: Int) {
+  @sampled_by_tick.push(replace(edit @sampled_this_tick, Set()))
   @groups = @find_groups()
   costs = @estimates()
   keenness = @tasks().map(task => @all_nodes().map(to => @profit(costs, task, to)).max() else 0)
@@ -228,7 +236,6 @@ fn Model.end_tick(edit self, tick: Int) {
     }
   }
 
-  @sampled_before_this_tick = @sampled
   if tick % @tuning.half_life == 0 {
     @counts = @counts.map(row => row.map(count => count / 2))
     @followed = @followed.map(row => row.map(count => count / 2))
@@ -304,12 +311,19 @@ fn compare_with_model(seed: u64) -> Activity {
 
   var events = List.filled(plan.ticks + 1, List<Event>()), model = Model.new(plan, tuning)
   outcome = simulation.run(plan, tuning, seed, (tick, event) => events[tick].push(event))
+
+  // The outcome has only the last tick's groups, so a second kernel is given the same samples.
+  var system = Kernel.new(plan, tuning)
   for tick in 1..=plan.ticks {
     for event in events[tick] {
-      if event is :sample(task, _, page, _) { model.sample(task, page) }
+      :sample(task, _, page, _) = event else continue
+      model.sample(task, page)
+      system.handle_samples([Sample { task, page }], _ => {})
     }
 
     model.end_tick(tick)
+    _ = system.end_tick(_ => {})
+    expect system.groups.map(group => Int(group)) == model.groups
     expect events[tick] == replace(edit model.events, [])
     expect outcome.periods[tick - 1].activity == model.activity
     model.total = sum_of(model.total, replace(edit model.activity, Activity {}))
