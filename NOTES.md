@@ -11,9 +11,6 @@
   with the pairs of tasks that share: on 100 pages, 512 tasks take 17 MB and 16,384 take 1 GB. Thousands
   on one region are also split into many groups. Keeping a few partners for each task would bound the
   memory, but change the groups.
-- Do tasks share data if they use it at different times? They do, since a page remembers its last task
-  for good, so a reader is grouped with a loader that finished long ago. The alternative is to group
-  only tasks with recent samples.
 - When is a group worth gathering? It's taken to be when its node could hold half of its pages. Near
   that line, a group can still lose, or keep changing sides. Requiring room for them all would keep apart
   groups that gain a lot because their busiest pages fit.
@@ -32,6 +29,7 @@ A *node* is a group of cores with its memory bank.
 7. The report is honest: it counts every access and charges for every move, and it compares them with
    the very same accesses on a machine where nothing moves.
 8. No task is grouped with another unless the evidence of sharing leads both ways between them.
+9. An idle task is in no group, and holds no group together.
 
 ## Other rules
 - Any node but a task's own is distant. A node has to be strictly nearer to its own memory than to any
@@ -56,6 +54,10 @@ A *node* is a group of cores with its memory bank.
   each task that it followed at least four times, and at least half as often as its closest.
 - Two tasks are in one group just when links lead from each to the other, directly or through other
   tasks. Groups are worked out afresh in each tick, and the report names the last tick's.
+- A task is *idle* if it had no sample in the last `--half-life` ticks, counting the one whose groups are
+  being worked out. It works alone. Samples that followed it count as following nobody, for the eighth
+  and for the closest, but still count among the follower's samples. The evidence is kept and decays as
+  usual, so what's left of it counts again if the task wakes.
 - Larger groups choose their nodes first. A group takes the cheapest of the nodes that seat the most of
   it, leaning toward where it already runs: a node's distance to the members counts a quarter as much
   as its cost.

@@ -71,8 +71,8 @@ pub type Kernel {
   // By task. Its pages stay where they are while it may yet go to them, or they'd cross on the way.
   holds_pages: List<Bool>,
 
-  // By task. The counts can't tell, since they decay to nothing.
-  was_sampled: List<Bool>,
+  // By task, the tick of its latest sample. The counts can't tell, since they decay.
+  last_sampled_in: List<Size?>,
   pub readonly tick: Size = 1,
   activity: Activity = Activity {},
 }
@@ -110,7 +110,7 @@ pub fn Kernel.new(plan: Scenario, tuning: Tuning) -> Kernel {
     sharing: Sharing.new(plan.page_count(), plan.tasks.size),
     footprints: Footprints.new(plan.tasks.size, plan.nodes.size),
     holds_pages: List.filled(plan.tasks.size, tuning.task_limit > 0),
-    was_sampled: List.filled(plan.tasks.size, false),
+    last_sampled_in: List.filled(plan.tasks.size, none),
   }
 }
 
@@ -169,6 +169,7 @@ inline fn Kernel.handle_sample(edit self, task: TaskId, page: PageId) -> Verdict
   // A page that has just moved counts at its new home, or the task would chase its old one.
   home = @memory.homes[page]
   @counts.record(task, home)
+  @last_sampled_in[task] = @tick
   previous = @sharing.record(task, page)
   @footprints.transfer(previous, old_home, task, home)
   proof footprints.transfer_agrees(
@@ -223,7 +224,7 @@ pub fn Kernel.end_tick<E>(edit self, observe: fn(Event) fails E) -> Activity {
 fn Kernel.place_tasks(edit self) -> List<balancer.Step> {
   own_costs = @counts.costs(@plan.nodes, @tuning.sample_every)
   accesses = @counts.accesses(@tuning.sample_every)
-  @groups = @sharing.groups()
+  @groups = @sharing.groups(@idle_tasks())
 
   var group_sizes = List.filled(@groups.size, 0)
   for group in @groups { group_sizes[group] += 1 }
@@ -250,13 +251,21 @@ fn Kernel.place_tasks(edit self) -> List<balancer.Step> {
   @activity.task_moves += round.steps.size - swaps
 
   // Nothing has been decided about a task that has never been sampled, so its hold lasts.
-  for task, count in accesses {
-    if count > 0 { @was_sampled[task] = true }
-    if @was_sampled[task] { @holds_pages[task] = false }
+  for task, tick in @last_sampled_in {
+    if tick is not none { @holds_pages[task] = false }
   }
 
   for task in round.waiting { @holds_pages[task] = @tuning.task_limit > 0 }
   round.steps
+}
+
+// Returns, by task, whether it had no sample in the last half-life, counting this tick.
+fn Kernel.idle_tasks(self) -> List<Bool> {
+  @last_sampled_in.map(latest => if latest is some(tick) {
+    @tick - tick >= @tuning.half_life
+  } else {
+    true
+  })
 }
 
 // Returns how many more pages each bank could take. Groups make room for each other as they gather,

@@ -51,9 +51,9 @@ pub fn Sharing.halve(edit self) {
 // Returns each task's group, which is named by its first task. Two tasks are in one group if links
 // lead from each to the other, so a task to which nobody links is a group by itself. Groups are
 // worked out afresh each time, so they split when the evidence decays.
-pub fn Sharing.groups(self) -> List<Size> {
+pub fn Sharing.groups(self, is_idle: [Bool]) -> List<Size> {
   links = graph.Graph.of(@by_task, (edges, evidence) => {
-    for task in evidence.links() { edges.add(task) }
+    for task in evidence.links(is_idle) { edges.add(task) }
   })
 
   labels = links.strongly_connected_components().labels
@@ -63,12 +63,23 @@ pub fn Sharing.groups(self) -> List<Size> {
 }
 
 // A task links only to the tasks that it follows at least half as often as its closest. Otherwise a
-// table that everybody glances at would make one group of them all.
-fn Evidence.links(self) -> List<TaskId> {
+// table that everybody glances at would make one group of them all. A sample that followed an idle
+// task counts as following nobody, but its evidence is kept in case that task wakes.
+fn Evidence.links(self, is_idle: [Bool]) -> List<TaskId> {
+  // Nobody links to an idle task, so no links lead back to one, or through one.
+  claim every task in result { is_idle.get(task) == false }
+
   var shared = 0, closest = 0
-  for _, count in @followed { (shared, closest) = (shared + count, max(closest, count)) }
+  for task, count in @followed {
+    if not is_idle[task] { (shared, closest) = (shared + count, max(closest, count)) }
+  }
+
   if shared * sharing_ratio < @samples { return [] }
 
   threshold = max(closest.ceil_div(2), min_evidence)
-  @followed.filter_map((task, count) => if count >= threshold { task } else { none })
+  @followed.filter_map((task, count) => if count >= threshold and not is_idle[task] {
+    task
+  } else {
+    none
+  })
 }

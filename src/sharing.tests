@@ -5,23 +5,27 @@ fn Sharing.take_turns(edit self, page: PageId, tasks: [TaskId], rounds: Int) {
   }
 }
 
+fn Sharing.groups_with(self, idle: [Int]) -> List<Size> {
+  @groups(List.filled_by(@by_task.size, task => idle.has(task)))
+}
+
 test "tasks that take turns at a page are a group, and so are their partners" {
   var sharing = Sharing.new(pages: 4, tasks: 6)
   sharing.take_turns(0, [1, 4], rounds: 10)
   sharing.take_turns(1, [4, 5], rounds: 10)
   sharing.take_turns(2, [2, 0], rounds: 10)
   sharing.take_turns(3, [3], rounds: 10)
-  expect sharing.groups() == [0, 1, 0, 3, 1, 1]
+  expect sharing.groups_with(idle: []) == [0, 1, 0, 3, 1, 1]
 }
 
 test "it takes four samples each way to join two tasks" {
   var sharing = Sharing.new(pages: 1, tasks: 2)
   sharing.take_turns(0, [0, 1], rounds: 3)
-  expect sharing.groups() == [0, 1]
+  expect sharing.groups_with(idle: []) == [0, 1]
   sharing.take_turns(0, [0, 1], rounds: 1)
-  expect sharing.groups() == [0, 1]
+  expect sharing.groups_with(idle: []) == [0, 1]
   expect sharing.record(0, page: 0) == 1
-  expect sharing.groups() == [0, 0]
+  expect sharing.groups_with(idle: []) == [0, 0]
 }
 
 // Task 0 follows in 9 samples of 72, and task 1 in 10 of 80.
@@ -30,9 +34,9 @@ test "tasks that mostly keep to their own pages aren't a group" {
   sharing.take_turns(0, [0, 1], rounds: 10)
   sharing.take_turns(1, [0], rounds: 62)
   sharing.take_turns(2, [1], rounds: 70)
-  expect sharing.groups() == [0, 0]
+  expect sharing.groups_with(idle: []) == [0, 0]
   expect sharing.record(1, page: 2) == 1
-  expect sharing.groups() == [0, 1]
+  expect sharing.groups_with(idle: []) == [0, 1]
 }
 
 test "a table that everybody glances at doesn't merge two groups" {
@@ -40,17 +44,44 @@ test "a table that everybody glances at doesn't merge two groups" {
   sharing.take_turns(0, [0, 1], rounds: 40)
   sharing.take_turns(1, [2, 3], rounds: 40)
   sharing.take_turns(2, [0, 2, 1, 3], rounds: 19)
-  expect sharing.groups() == [0, 0, 2, 2]
+  expect sharing.groups_with(idle: []) == [0, 0, 2, 2]
 }
 
 test "a group splits when its evidence decays" {
   var sharing = Sharing.new(pages: 1, tasks: 2)
   sharing.take_turns(0, [0, 1], rounds: 9)
   sharing.halve()
-  expect sharing.groups() == [0, 0]
+  expect sharing.groups_with(idle: []) == [0, 0]
   for _ in 0..3 { sharing.halve() }
-  expect sharing.groups() == [0, 1]
+  expect sharing.groups_with(idle: []) == [0, 1]
   expect sharing.by_task.all(evidence => evidence.followed.is_empty())
+}
+
+test "an idle task breaks a chain, and what's left of its evidence counts when it wakes" {
+  var sharing = Sharing.new(pages: 2, tasks: 3)
+  sharing.take_turns(0, [0, 1], rounds: 10)
+  sharing.take_turns(1, [1, 2], rounds: 10)
+  expect sharing.groups_with(idle: [1]) == [0, 1, 2]
+  sharing.halve()
+  expect sharing.groups_with(idle: []) == [0, 0, 0]
+}
+
+test "an idle task is nobody's closest" {
+  var sharing = Sharing.new(pages: 2, tasks: 3)
+  sharing.take_turns(0, [0, 1], rounds: 10)
+  sharing.take_turns(1, [1, 2], rounds: 30)
+  expect sharing.groups_with(idle: []) == [0, 1, 1]
+  expect sharing.groups_with(idle: [2]) == [0, 0, 2]
+}
+
+// Task 1 follows task 0 in 10 samples of 80.
+test "samples that followed an idle task count against the eighth, and not toward it" {
+  var sharing = Sharing.new(pages: 2, tasks: 3)
+  sharing.take_turns(0, [0, 1], rounds: 10)
+  sharing.take_turns(1, [2, 1], rounds: 70)
+  expect sharing.groups_with(idle: [2]) == [0, 0, 2]
+  sharing.take_turns(1, [2, 1], rounds: 1)
+  expect sharing.groups_with(idle: [2]) == [0, 1, 2]
 }
 
 type Member = Int where 0 <= it < 7
@@ -74,7 +105,7 @@ fn expect_groups_of(links: Set<(Member, Member)>) {
     }
   }
 
-  groups = sharing.groups()
+  groups = sharing.groups_with(idle: [])
   for a in 0..7 {
     expect groups.find(groups[a]) == groups[a]
     for b in 0..a {
