@@ -300,3 +300,12 @@ test "a finished loader doesn't bind strangers" with scenarios { expect_report("
 test "a task leaves its group after a whole half-life without a sample" with scenarios {
   expect_report(each("nearly-idle", "just-idle"))
 }
+
+test "a well-placed team doesn't gather where its pages don't fit" with scenarios {
+  expect_report("well-placed", "--page-limit 4")
+}
+
+// Three quarters of the accesses are near, and a bank holds 12 or 11 of the 16 pages.
+test "a team gathers if the shares are equal, but not with room for a page less" with scenarios {
+  expect_report(each("equal-shares", "one-page-short"), "--page-limit 4")
+}
