@@ -137,7 +137,9 @@ fn Model.can_gather(self, members: [Int], node: Int) -> Bool {
     if @homes[page] == node and (may_leave or is_settled) { room += 1 }
   }
 
-  2 * room >= pages
+  near = members.sum(task => @counts[task][@nodes[task]])
+  counted = members.sum(task => @counts[task].sum())
+  2 * room >= pages and room * counted >= near * pages
 }
 
 // Returns each task's estimated cost on each node.

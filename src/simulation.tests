@@ -333,3 +333,44 @@ test "teams still gather if they can trade pages, or if just their busiest pages
   last = simulated(plan, usual, seed: 1).periods[9].balanced
   expect last.distant < last.accesses / 10
 }
+
+type Several = Int where 1 <= it <= 6
+
+// In a tick, it scans its own pages and its team's table this many times each, in twenties.
+data Teammate { own_pages: Several, own_scans: Several, table_scans: Several }
+type Team = List<Teammate> where 2 <= it.size <= 4
+
+// The members are dealt to the nodes, each beside its own pages, and the table is evenly split. So
+// no task would move for its own sake. The banks are the same size, and hold only the team's pages.
+test "a team gathers just when a bank could hold as large a share as is near already" (
+  team: Team,
+  spare: Several,
+  seed: u64,
+) {
+  var text = "region table pages 4 on a b", pages = [2, 2], near = 0, distant = 0
+  for task, member in team {
+    node = ["a", "b"][task % 2]
+    own = 20 * member.own_scans * member.own_pages
+    half_of_table = 20 * member.table_scans * 2
+    text.add("\nregion {task} pages {member.own_pages} on {node}\ntask {task} on {node}")
+    text.add("\ntouch {task} {own} scan\ntouch table {2 * half_of_table} scan")
+    pages[task % 2] += member.own_pages
+    near += own + half_of_table
+    distant += half_of_table
+  }
+
+  for capacity in [max(pages[0], pages[1]) + spare, 1 << 56] {
+    plan = parser.parse("""
+      ticks 1
+      task-move 0
+      node a cores 4 pages {capacity} distances 100 300
+      node b cores 4 pages {capacity} distances 300 100
+      {text}
+      """)
+    outcome = simulated(plan, Tuning { ..usual, sample_every: 1 }, seed)
+    if outcome.kernel.groups.all(group => group == 0) {
+      fits = i128(capacity) * (near + distant) >= near * pages.sum()
+      expect (outcome.total().activity.tasks_moved() > 0) == fits
+    }
+  }
+}
