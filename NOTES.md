@@ -11,9 +11,6 @@
   with the pairs of tasks that share: on 100 pages, 512 tasks take 17 MB and 16,384 take 1 GB. Thousands
   on one region are also split into many groups. Keeping a few partners for each task would bound the
   memory, but change the groups.
-- When is a group worth gathering? It's taken to be when its node could hold half of its pages. Near
-  that line, a group can still lose, or keep changing sides. Requiring room for them all would keep apart
-  groups that gain a lot because their busiest pages fit.
 
 ## Rules that must always hold
 A *node* is a group of cores with its memory bank.
@@ -30,6 +27,8 @@ A *node* is a group of cores with its memory bank.
    the very same accesses on a machine where nothing moves.
 8. No task is grouped with another unless the evidence of sharing leads both ways between them.
 9. An idle task is in no group, and holds no group together.
+10. No group is drawn to a node that could hold a smaller share of its pages than the share of its
+    accesses that are near already.
 
 ## Other rules
 - Any node but a task's own is distant. A node has to be strictly nearer to its own memory than to any
@@ -66,6 +65,9 @@ A *node* is a group of cores with its memory bank.
 - A group doesn't gather, and each member is costed by its own samples, with `--page-limit 0`, if every
   bank is full, or if its node couldn't hold half of its sampled pages. A page there counts as room if
   it was last sampled for a recently busy member of any group that runs on another node.
+- Nor does it gather if that share of its pages is less than the share of its accesses that are near:
+  each member's count for the node that it runs on, added up, over all of the members' counts. They're
+  compared exactly, and equal shares gather. If no page was last sampled for a member, both tests pass.
 - The report counts a hold or a refusal for each sample that would have moved a page, so one page can
   count many times. It gives the first reason that applies: held, a full bank, the rate limit.
 - Sampling and deciding cost nothing, and links between nodes never get congested.

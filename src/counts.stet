@@ -31,6 +31,10 @@ pub fn Counts.halve(edit self) {
   }
 }
 
+pub fn Counts.on(self, task: TaskId, home: NodeId) -> Int { @by_task[task][home] }
+
+pub fn Counts.total(self, task: TaskId) -> Int { @by_task[task].sum() }
+
 // Returns each task's recent accesses. Each sample stands for `sample_every` of them.
 pub fn Counts.accesses(self, sample_every: Size) -> List<Int> {
   @by_task.map(row => row.sum() * sample_every)

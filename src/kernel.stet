@@ -238,7 +238,7 @@ fn Kernel.place_tasks(edit self) -> List<balancer.Step> {
     accesses,
     @groups,
     @placement.nodes,
-    (members, node) => pages_can_move and @could_hold_half(members, node, room[node]),
+    (members, node) => pages_can_move and @could_hold_enough(members, node, room[node]),
   )
 
   // A group's pages can't be near all of its members until they've gathered, so members don't stay.
@@ -282,17 +282,22 @@ fn Kernel.room_for_groups(self, is_busy_member: fn(Size) -> Bool) -> List<Int> {
   room
 }
 
-// Whether at least half of a group's pages could be on a node. Asking for them all would keep apart
-// a group whose busiest pages fit. `room` already has those of the members that run elsewhere.
-fn Kernel.could_hold_half(self, members: [Size], node: NodeId, room: Int) -> Bool {
-  var pages = 0, settled = 0
-  for task in members {
-    here = @footprints.on(TaskId(task), node)
-    pages += here + @footprints.away_from(TaskId(task), node)
-    if @placement.nodes[task] == node { settled += here }
+// Whether the share of a group's pages that could be on a node is at least half, and at least the
+// share of its accesses that are near already. Asking for them all would keep apart a group whose
+// busiest pages fit. `room` already has those of the members that run elsewhere.
+fn Kernel.could_hold_enough(self, members: [Size], node: NodeId, room: Int) -> Bool {
+  var pages = 0, could_hold = room, samples = 0, near = 0
+  for member in members {
+    task = TaskId(member)
+    here = @footprints.on(task, node)
+    pages += here + @footprints.away_from(task, node)
+    if @placement.nodes[task] == node { could_hold += here }
+
+    samples += @counts.total(task)
+    near += @counts.on(task, @placement.nodes[task])
   }
 
-  2 * (settled + room) >= pages
+  2 * could_hold >= pages and i128(could_hold) * samples >= i128(near) * pages
 }
 
 // Whether a task's distant pages can all come to it, for less than it would cost to move the task.
