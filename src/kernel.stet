@@ -130,6 +130,18 @@ pub fn Kernel.handle_samples<E>(edit self, samples: [Sample], observe: fn(Event)
 
   claim identical(@placement, old @placement)
 
+  // A task is woken by a sample of its own, and by no other.
+  claim @last_sampled_in.size == (old @last_sampled_in).size
+  claim if succeeds {
+    every task, tick in @last_sampled_in {
+      if samples.any(sample => sample.task == task) {
+        tick == @tick
+      } else {
+        tick == (old @last_sampled_in)[task]
+      }
+    }
+  }
+
   // The tick goes on, and its count of moves doesn't start again.
   claim @tuning == old @tuning and @tick == old @tick
   claim @memory.moves_this_tick >= old @memory.moves_this_tick
@@ -188,6 +200,7 @@ inline fn Kernel.handle_sample(edit self, task: TaskId, page: PageId) -> Verdict
 pub fn Kernel.end_tick<E>(edit self, observe: fn(Event) fails E) -> Activity {
   // It makes up no sample, and moves no page.
   claim @memory.history == old @memory.history and @memory.homes == old @memory.homes
+  claim @last_sampled_in == old @last_sampled_in
 
   // It reports every page that moved in the tick, and the tick kept to both limits.
   claim @tuning == old @tuning
