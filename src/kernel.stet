@@ -146,6 +146,9 @@ pub fn Kernel.handle_samples<E>(edit self, samples: [Sample], observe: fn(Event)
   claim @tuning == old @tuning and @tick == old @tick
   claim @memory.moves_this_tick >= old @memory.moves_this_tick
 
+  // Inside the next loop, this made runs with thousands of tasks that share a fifth slower.
+  for sample in samples { @last_sampled_in[sample.task] = @tick }
+
   @activity.samples += samples.size
   for index, sample in samples {
     invariant @memory.history.size == (old @memory.history).size + index
@@ -181,7 +184,6 @@ inline fn Kernel.handle_sample(edit self, task: TaskId, page: PageId) -> Verdict
   // A page that has just moved counts at its new home, or the task would chase its old one.
   home = @memory.homes[page]
   @counts.record(task, home)
-  @last_sampled_in[task] = @tick
   previous = @sharing.record(task, page)
   @footprints.transfer(previous, old_home, task, home)
   proof footprints.transfer_agrees(
