@@ -39,6 +39,17 @@ awk 'BEGIN {
 expect_line '^255 nodes, 65,535 tasks'
 expect_line '^task moves +2,000$'
 
+# The most tasks, in a ring. Each shares a page with the next, so they're all one group.
+awk 'BEGIN {
+  print "ticks 1\nnode a cores 65535 pages 65535 distances 80"
+  for (task = 0; task < 65535; task++) printf "region r%d pages 1 on a\n", task
+  for (task = 0; task < 65535; task++) {
+    printf "task t%d on a\ntouch r%d 100 scan\ntouch r%d 100 scan\n", task, task, (task + 1) % 65535
+  }
+}' > ring
+"$PROGRAM" ring --sample-every 1 > out
+test "$(awk '/^Working together:/ { print NF - 2 }' out)" = 65535
+
 # A trace goes through a pipe, and has a line for each of the report's samples.
 "$PROGRAM" - --sample-every 1000 --trace samples < pages > out
 expect_line '^samples +16,000$'
