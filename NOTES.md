@@ -1,16 +1,7 @@
 # Notes
 
 ## Open questions
-- The spec doesn't say what the rate limit counts. Pages and tasks each get a limit for every tick,
-  and a swap counts as one task move, so that a limit of 1 doesn't rule swaps out.
-- "Two consecutive samples" is read as two samples of that page, however long apart and from
-  whichever tasks, as long as both ran on the same node.
-- "A few bytes per page" is read as four. That allows 255 nodes and 65,535 tasks, and a scenario with
-  more is refused.
-- Should what's kept for each task count as bookkeeping? It doesn't, and the evidence of sharing grows
-  with the pairs of tasks that share: on 100 pages, 512 tasks take 17 MB and 16,384 take 1 GB. Thousands
-  on one region are also split into many groups. Keeping a few partners for each task would bound the
-  memory, but change the groups.
+None. The owner has settled how the spec is read, as the first four of the other rules say.
 
 ## Rules that must always hold
 A *node* is a group of cores with its memory bank.
@@ -31,6 +22,12 @@ A *node* is a group of cores with its memory bank.
     accesses that are near already.
 
 ## Other rules
+- Pages and tasks each have a rate limit for every tick, and a swap counts once against the tasks'.
+- "Two consecutive samples" are two samples of that page from one node, however long apart and from
+  whichever tasks.
+- "A few bytes per page" is four. That allows 255 nodes and 65,535 tasks, and a scenario with more is
+  refused.
+- What's kept for each task isn't part of those four bytes.
 - Any node but a task's own is distant. A node has to be strictly nearer to its own memory than to any
   other, but distances needn't be the same both ways. A node may have no cores, or no memory.
 - A scenario whose pages or tasks don't fit where it starts them is refused, and nothing spills over.
@@ -67,7 +64,7 @@ A *node* is a group of cores with its memory bank.
   it was last sampled for a recently busy member of any group that runs on another node.
 - Nor does it gather if that share of its pages is less than the share of its accesses that are near:
   each member's count for the node that it runs on, added up, over all of the members' counts. They're
-  compared exactly, and equal shares gather. If no page was last sampled for a member, both tests pass.
+  compared exactly, and equal shares gather. If no page was last sampled for a member, any node has room.
 - The report counts a hold or a refusal for each sample that would have moved a page, so one page can
   count many times. It gives the first reason that applies: held, a full bank, the rate limit.
 - Sampling and deciding cost nothing, and links between nodes never get congested.
