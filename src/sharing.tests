@@ -92,6 +92,9 @@ fn expect_groups_of(links: Set<(Member, Member)>) {
   var sharing = Sharing.new(pages: 4 * links.size, tasks: 7), leads = [[false; 7]; 7]
   for index, (task, followed) in links.keys() {
     leads[task][followed] = true
+
+    // A task needs no samples to lead to itself, and they could take it below the eighth.
+    if task == followed { continue }
     for page in 4 * index..4 * (index + 1) {
       sharing.take_turns(PageId(page), [TaskId(followed), TaskId(task)], rounds: 1)
     }
@@ -128,4 +131,9 @@ test "that holds for every way to link four tasks" {
 
     expect_groups_of(links)
   }
+}
+
+test "a task that everybody follows joins just the one that it follows back" {
+  links: List<(Member, Member)> = [(6, 6), (0, 6), (1, 6), (6, 0), (5, 6), (3, 6), (2, 6), (4, 6)]
+  expect_groups_of(Set.of(links))
 }
