@@ -1,17 +1,22 @@
 # Notes
 
 ## Open questions
-None. The owner has settled how the spec is read, as the first four of the other rules say.
+- Should a group whose sampled pages have all been freed gather with `--page-limit 0`, or while every
+  bank is full? It "still has room anywhere", which is read as lifting only the two tests of room. So it
+  doesn't.
+
+The owner has settled how the rest of the spec is read, as the first four of the other rules say.
 
 ## Rules that must always hold
-A *node* is a group of cores with its memory bank.
+A *node* is a group of cores with its memory bank. Rules 3, 4, 6, 11 and 12 hold in every tick, on both
+the left-alone machine and the balanced one.
 
 1. A page moves only after two consecutive samples of it come from the same distant node, and it
    moves to that node.
 2. Two tasks swap only when their combined estimated cost falls. In a tick, a task has one estimate for
    each node, whoever its partner is.
 3. No memory bank holds more pages than its capacity.
-4. Every page has exactly one home.
+4. Every page that exists has exactly one home.
 5. No tick moves more pages or tasks than the rate limits allow.
 6. No node runs more tasks than it has cores.
 7. The report is honest: it counts every access and charges for every move, and it compares them with
@@ -20,6 +25,8 @@ A *node* is a group of cores with its memory bank.
 9. An idle task is in no group, and holds no group together.
 10. No group is drawn to a node that could hold a smaller share of its pages than the share of its
     accesses that are near already.
+11. Outside its ticks, a task or page takes no room, and is never accessed, moved or charged for.
+12. Whatever the kernel has moved, everything in an accepted scenario finds a place.
 
 ## Other rules
 - Pages and tasks each have a rate limit for every tick, and a swap counts once against the tasks'.
@@ -30,7 +37,22 @@ A *node* is a group of cores with its memory bank.
 - What's kept for each task isn't part of those four bytes.
 - Any node but a task's own is distant. A node has to be strictly nearer to its own memory than to any
   other, but distances needn't be the same both ways. A node may have no cores, or no memory.
-- A scenario whose pages or tasks don't fit where it starts them is refused, and nothing spills over.
+- A scenario is refused if anything in tick 1 doesn't fit where it wants to be. A later tick is refused
+  only if it has more tasks or pages than the whole machine holds. The message names the first such tick,
+  and its tasks if it has too many of both. A mistake on a line is reported before that.
+- Placing what arrives is no move. It's free, counts against no limit, and displaces nothing.
+- A task or region leaves after its last tick's samples, and before that tick's groups and task moves,
+  which can use the room. Nothing leaves in the run's last tick.
+- A freed page is no longer among any task's sampled pages. The counts and the evidence of sharing that
+  it gave decay as usual, and so do those of a task that has left.
+- A `touch` follows the latest `task` line, even after a region that's `beside` another task.
+- A `touch` draws the same samples over the same ticks, whether it gives them or takes them from its task
+  and region.
+- The heading, the limits and the four bytes a page count every declared task and page. The table of nodes
+  has what's there at the end.
+- A trace has the balanced machine's arrivals after tick 1 and its departures: tasks before regions, each
+  in the file's order. `allocate` lists the nodes that got pages, in the nodes' order. Like the trace's
+  other numbers, its counts have no commas.
 - A full bank evicts nothing, since the evicted page wouldn't have had its two samples.
 - A tick's accesses are priced before its samples are handled, so a move helps from the next tick. A
   tick with more than 65,536 samples is run in equal batches, and a page's move helps from the next batch.
@@ -51,9 +73,9 @@ A *node* is a group of cores with its memory bank.
 - Two tasks are in one group just when links lead from each to the other, directly or through other
   tasks. Groups are worked out afresh in each tick, and the report names the last tick's.
 - A task is *idle* if it had no sample in the last `--half-life` ticks, counting the one whose groups are
-  being worked out. It works alone. Samples that followed it count as following nobody, for the eighth
-  and for the closest, but still count among the follower's samples. The evidence is kept and decays as
-  usual, so what's left of it counts again if the task wakes.
+  being worked out, or if it has left. It works alone. Samples that followed it count as following nobody,
+  for the eighth and for the closest, but still count among the follower's samples. The evidence is kept
+  and decays as usual, so what's left of it counts again if the task wakes.
 - Larger groups choose their nodes first. A group takes the cheapest of the nodes that seat the most of
   it, leaning toward where it already runs: a node's distance to the members counts a quarter as much
   as its cost.
@@ -64,7 +86,8 @@ A *node* is a group of cores with its memory bank.
   it was last sampled for a recently busy member of any group that runs on another node.
 - Nor does it gather if that share of its pages is less than the share of its accesses that are near:
   each member's count for the node that it runs on, added up, over all of the members' counts. They're
-  compared exactly, and equal shares gather. If no page was last sampled for a member, any node has room.
+  compared exactly, and equal shares gather. If no page that exists was last sampled for a member, any
+  node has room.
 - The report counts a hold or a refusal for each sample that would have moved a page, so one page can
   count many times. It gives the first reason that applies: held, a full bank, the rate limit.
 - Sampling and deciding cost nothing, and links between nodes never get congested.
