@@ -146,7 +146,8 @@ fn audit(sketch: Sketch, shares: Bool, sample_every: Few) -> (Int, Int) {
 
   // Nothing moved without an event.
   expect outcome.kernel.memory.homes.map(home => Int(home)) == model.homes
-  expect outcome.kernel.placement.nodes.map(node => Int(node)) == model.nodes
+  expect outcome.kernel.placement.nodes.map(node => Int(node else panic("every task runs")))
+    == model.nodes
 
   total = outcome.total()
   accesses = workers.sum(worker => worker.touches.sum(touch => 4 * touch.count * (9 - touch.from)))

@@ -1,7 +1,7 @@
 // Chooses which tasks to move or swap at the end of a tick. It's greedy: the task with the most to
 // gain goes first, and takes the best step that's open to it.
 import ./estimates { Estimates }
-import ./placement { Placement, has_same_terms }
+import ./placement { Placement, has_same_terms, runs_on }
 import ./scenario { Cost, NodeId, TaskId }
 
 // A task's move to a free core, or its swap with a partner. `profit` is the nanoseconds that it's
@@ -60,18 +60,18 @@ pub fn rebalance(
 }
 
 // Whether the step names the nodes that its tasks are on.
-spec fn Step.starts_from(self, nodes: [NodeId]) -> Bool {
-  nodes.get(@task) == @from and if @partner is some(partner) { nodes.get(partner) == @to }
+spec fn Step.starts_from(self, nodes: [NodeId?]) -> Bool {
+  runs_on(nodes, @task, @from) and if @partner is some(partner) { runs_on(nodes, partner, @to) }
 }
 
 // Returns the node that each task is on, once the steps have been taken in order.
-spec fn after_steps(nodes: [NodeId], steps: [Step]) -> [NodeId] {
+spec fn after_steps(nodes: [NodeId?], steps: [Step]) -> [NodeId?] {
   step = steps.last() else return nodes
   moved = with_task_on(after_steps(nodes, steps[..steps.size - 1]), step.task, step.to)
   if step.partner is some(partner) { with_task_on(moved, partner, step.from) } else { moved }
 }
 
-spec fn with_task_on(nodes: [NodeId], task: TaskId, node: NodeId) -> [NodeId] {
+spec fn with_task_on(nodes: [NodeId?], task: TaskId, node: NodeId) -> [NodeId?] {
   if task < nodes.size { nodes.with_item_at(task, node) } else { nodes }
 }
 
@@ -86,7 +86,10 @@ spec fn Step.lowers_cost(self, estimates: Estimates) -> Bool {
 fn Partners.new(placement: Placement) -> Partners {
   nodes = placement.cores.size
   var residents = List.filled(nodes, List<TaskId>())
-  for task, node in placement.nodes { residents[node].push(TaskId(task)) }
+  for task, place in placement.nodes {
+    if place is some(node) { residents[node].push(TaskId(task)) }
+  }
+
   Partners { residents }
 }
 
@@ -95,11 +98,11 @@ fn Partners.new(placement: Placement) -> Partners {
 fn Partners.keenest(
   edit self,
   estimates: Estimates,
-  nodes: [NodeId],
+  nodes: [NodeId?],
   from: NodeId,
   to: NodeId,
 ) -> TaskId? {
-  claim if result is some(task) { nodes.get(task) == from }
+  claim if result is some(task) { runs_on(nodes, task, from) }
 
   edit queue = @queues.get_or_insert_by(
     (from, to),
@@ -117,7 +120,8 @@ fn Partners.keenest(
 // two tasks gain more than two moves cost, one of them gains more than one does.
 fn keenest_first(placement: Placement, estimates: Estimates) -> List<TaskId> {
   var keen = List<(TaskId, Cost)>()
-  for index, from in placement.nodes {
+  for index, place in placement.nodes {
+    from = place else continue
     task = TaskId(index)
     var best: Cost = 0
     for to in 0..placement.cores.size { best = max(best, estimates.gain(task, from, NodeId(to))) }
@@ -136,7 +140,7 @@ fn best_step(
 ) -> Step? {
   claim if result is some(step) { step.task == task and step.starts_from(placement.nodes) }
 
-  from = placement.nodes[task]
+  from = placement.node_of(task)
   var best = Step { task, from, to: from, partner: none, profit: 0 }
   for index in 0..placement.cores.size {
     to = NodeId(index)

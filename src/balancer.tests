@@ -77,7 +77,7 @@ test "each step lowers the total by its profit, and one is taken if any would pa
 
   var saved: Cost = 0
   for task, from in nodes {
-    to = placement.nodes[task]
+    to = placement.node_of(TaskId(task))
     if to != from { saved += own[task][from] - own[task][to] - 10 }
   }
 

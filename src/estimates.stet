@@ -21,7 +21,7 @@ pub fn Estimates.new(
   take own: List<List<Cost>>,
   accesses: [Int],
   groups: [Size],
-  running_on: [NodeId],
+  running_on: [NodeId?],
   can_gather: fn([Size], NodeId) -> Bool,
 ) -> Estimates {
   // A task that works alone is costed by its own accesses, and by nothing else.
@@ -30,9 +30,14 @@ pub fn Estimates.new(
   busy = largest_first(own, accesses, groups)
   var pooled = own, spare_cores = nodes.map(node => node.cores)
   for group in busy {
-    remoteness = nodes.map(
-      node => group.members.sum(task => Cost(accesses[task]) * node.distances[running_on[task]])
-    )
+    var remoteness = List.filled(nodes.size, Cost(0))
+    for task in group.members {
+      place = running_on[task] else panic("a task that isn't running is in no group")
+      for id, node in nodes {
+        remoteness[id] += Cost(accesses[task]) * node.distances[place]
+      }
+    }
+
     gathering = group.best_node(spare_cores, remoteness)
     if not can_gather(group.members, NodeId(gathering)) { continue }
 
@@ -105,9 +110,14 @@ fn Group.best_node(self, spare_cores: [Size], remoteness: [Cost]) -> Size {
 
 pub fn Estimates.cost(self, task: TaskId, node: NodeId) -> Cost { @by_task[task][node] }
 
-// Returns the combined cost of all the tasks, when each is on its node in `nodes`.
-pub spec fn Estimates.total(self, nodes: [NodeId]) -> Int {
-  range_list(0, nodes.size).sum(task => @by_task.get(task)?.get(nodes.get(task) else 0) else 0)
+// Returns the combined cost of all the tasks that run, when each is on its node in `nodes`.
+pub spec fn Estimates.total(self, nodes: [NodeId?]) -> Int {
+  range_list(0, nodes.size).sum(task => @cost_at(task, nodes.get(task) else none))
+}
+
+spec fn Estimates.cost_at(self, task: Int, place: NodeId?) -> Int {
+  node = place else return 0
+  @by_task.get(task)?.get(node) else 0
 }
 
 pub fn Estimates.pair_cost(self, a: TaskId, a_node: NodeId, b: TaskId, b_node: NodeId) -> Cost {

@@ -4,7 +4,7 @@ import ./counts { Counts }
 import ./estimates { Estimates }
 import ./footprints { Footprints }
 import ./memory { Memory, Sighting, Verdict }
-import ./placement { Placement }
+import ./placement { Placement, runs_on }
 import ./scenario { NodeId, PageId, Prices, Scenario, TaskId, are_laid_out, pages_before }
 import ./sharing { Sharing }
 import ./workload { Sample }
@@ -159,20 +159,20 @@ pub fn Kernel.handle_samples<E>(edit self, samples: [Sample], observe: fn(Event)
     }
 
     Sample { task, page } = sample
-    node = @placement.nodes[task]
+    node = @placement.node_of(task)
     observe(:sample(task, node, page, @memory.homes[page]))
     if @handle_sample(task, page) is :moved(from) { observe(:page_move(page, from, node)) }
   }
 }
 
 // `nodes` has the node that each task is on.
-spec fn is_sighting_of(seen: Sighting, sample: Sample, nodes: [NodeId]) -> Bool {
-  seen.page == sample.page and nodes.get(sample.task) == seen.node
+spec fn is_sighting_of(seen: Sighting, sample: Sample, nodes: [NodeId?]) -> Bool {
+  seen.page == sample.page and runs_on(nodes, sample.task, seen.node)
 }
 
 inline fn Kernel.handle_sample(edit self, task: TaskId, page: PageId) -> Verdict {
   old_home = @memory.homes[page]
-  verdict = @memory.sample(page, @placement.nodes[task], @holds_pages[task])
+  verdict = @memory.sample(page, @placement.node_of(task), @holds_pages[task])
   match verdict {
     :near | :unconfirmed => {}
     :held => @activity.held += 1
@@ -287,8 +287,9 @@ fn Kernel.idle_tasks(self) -> List<Bool> {
 // so a page counts as free if a busy member on another node would fetch it.
 fn Kernel.room_for_groups(self, is_busy_member: fn(Size) -> Bool) -> List<Int> {
   var room = @memory.banks.map(bank => bank.free())
-  for task, node in @placement.nodes {
+  for task in 0..@placement.nodes.size {
     if not is_busy_member(task) { continue }
+    node = @placement.node_of(TaskId(task))
     for home, edit pages in room {
       if home != node { pages += @footprints.on(TaskId(task), NodeId(home)) }
     }
@@ -309,7 +310,7 @@ fn Kernel.could_hold_enough(self, members: [Size], node: NodeId, room: Int) -> B
     if @placement.nodes[task] == node { could_hold += here }
 
     samples += @counts.total(task)
-    near += @counts.on(task, @placement.nodes[task])
+    near += @counts.on(task, @placement.node_of(task))
   }
 
   2 * could_hold >= pages and i128(could_hold) * samples >= i128(near) * pages
@@ -317,7 +318,7 @@ fn Kernel.could_hold_enough(self, members: [Size], node: NodeId, room: Int) -> B
 
 // Whether a task's distant pages can all come to it, for less than it would cost to move the task.
 fn Kernel.pages_are_cheaper(self, task: TaskId) -> Bool {
-  node = @placement.nodes[task]
+  node = @placement.node_of(task)
   pages = @footprints.away_from(task, node)
   can_come = @tuning.page_limit > 0 and pages <= @memory.banks[node].free()
   can_come and i128(pages) * @plan.prices.page_move < @plan.prices.task_move

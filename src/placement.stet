@@ -7,13 +7,18 @@ pub data Cores { count: Size, busy: Size = 0 }
 
 pub type Placement {
   pub readonly cores: List<Cores>,
-  pub readonly nodes: List<NodeId> = [],
+
+  // By task. It's none before the task starts, and after it ends.
+  pub readonly nodes: List<NodeId?>,
   pub readonly move_price: Size,
   pub readonly move_limit: Size,
   pub readonly moves_this_tick: Size = 0,
 }
-  // Each task is on a node that exists, and no node runs more tasks than it has cores.
-  claim every node in @nodes { node < @cores.size }
+  // Each task that runs is on a node that exists, and no node runs more tasks than it has cores.
+  claim every place in @nodes {
+    if place is some(node) { node < @cores.size }
+  }
+
   claim every id, cores in @cores { cores.busy == @nodes.count(node => node == id) }
   claim every cores in @cores { cores.busy <= cores.count }
 
@@ -22,7 +27,8 @@ pub type Placement {
 
 pub fn Placement.new(plan: Scenario, move_limit: Size) -> Placement {
   // Every task of the scenario is placed, on the node that it's given.
-  claim result.nodes == plan.tasks.map(task => task.node)
+  claim result.nodes.size == plan.tasks.size
+  claim every id, task in plan.tasks { result.nodes[id] == task.node }
 
   claim result.move_limit == move_limit and result.move_price == plan.prices.task_move
   claim result.moves_this_tick == 0
@@ -30,16 +36,34 @@ pub fn Placement.new(plan: Scenario, move_limit: Size) -> Placement {
   claim every id, node in plan.nodes { result.cores[id].count == node.cores }
 
   cores = plan.nodes.map(node => Cores { count: node.cores })
-  var placement = Placement { cores, move_price: plan.prices.task_move, move_limit }
-  for task in plan.tasks { placement.add_task(task.node) }
+  nodes = List.filled<NodeId?>(plan.tasks.size, none)
+  var placement = Placement { cores, nodes, move_price: plan.prices.task_move, move_limit }
+  for id, task in plan.tasks { placement.seat(TaskId(id), task.node) }
   placement
 }
 
-fn Placement.add_task(edit self, node: NodeId) {
+// Starts a task on its given node, or as near to that as a core is free. Returns where it runs.
+pub fn Placement.start_task(edit self, plan: Scenario, task: TaskId) -> NodeId {
+  node = plan.node_for(plan.tasks[task].node, node => @has_free_core(node))
+  @seat(task, node)
+  node
+}
+
+fn Placement.seat(edit self, task: TaskId, node: NodeId) {
+  require task < @nodes.size, @nodes[task] is none
   require node < @cores.size, @has_free_core(node)
 
   @cores[node].busy += 1
-  @nodes.push(node)
+  @nodes[task] = node
+}
+
+pub fn Placement.end_task(edit self, task: TaskId) {
+  @cores[@node_of(task)].busy -= 1
+  @nodes[task] = none
+}
+
+pub fn Placement.node_of(self, task: TaskId) -> NodeId {
+  @nodes[task] else panic("a task is only used while it runs")
 }
 
 pub fn Placement.has_free_core(self, node: NodeId) -> Bool {
@@ -56,24 +80,25 @@ pub fn Placement.start_tick(edit self) {
 
 // Returns the nanoseconds that a move is expected to save, after paying for it.
 pub fn Placement.move_profit(self, estimates: Estimates, task: TaskId, to: NodeId) -> Cost {
-  estimates.cost(task, @nodes[task]) - estimates.cost(task, to) - @move_price
+  estimates.cost(task, @node_of(task)) - estimates.cost(task, to) - @move_price
 }
 
 // Returns the nanoseconds that a swap is expected to save, after paying to move both tasks.
 pub fn Placement.swap_profit(self, estimates: Estimates, a: TaskId, b: TaskId) -> Cost {
-  before = estimates.pair_cost(a, @nodes[a], b, @nodes[b])
-  before - estimates.pair_cost(a, @nodes[b], b, @nodes[a]) - 2 * @move_price
+  (a_node, b_node) = (@node_of(a), @node_of(b))
+  before = estimates.pair_cost(a, a_node, b, b_node)
+  before - estimates.pair_cost(a, b_node, b, a_node) - 2 * @move_price
 }
 
 // Moves a task to a free core, unless that wouldn't pay or the limit has been reached.
 pub fn Placement.try_move(edit self, estimates: Estimates, task: TaskId, to: NodeId) -> Bool {
-  require task < @nodes.size, to < @cores.size
+  require task < @nodes.size, @nodes[task] is not none, to < @cores.size
 
   // Within the limit, it takes a free core just when its cost falls by more than moving it takes.
   claim result
     == (old @moves_this_tick < @move_limit
       and (old @cores)[to].busy < (old @cores)[to].count
-      and estimates.cost(task, to) + @move_price < estimates.cost(task, (old @nodes)[task]))
+      and estimates.cost(task, to) + @move_price < estimates.cost(task, (old self).node_of(task)))
 
   // The total of all the tasks' estimates says the same.
   claim if old @moves_this_tick < @move_limit and (old @cores)[to].busy < (old @cores)[to].count {
@@ -89,20 +114,20 @@ pub fn Placement.try_move(edit self, estimates: Estimates, task: TaskId, to: Nod
   if @is_at_limit() or not @has_free_core(to) { return false }
   if @move_profit(estimates, task, to) <= 0 { return false }
 
-  from = replace(edit @nodes[task], to)
-  @cores[from].busy -= 1
+  @cores[@node_of(task)].busy -= 1
   @cores[to].busy += 1
+  @nodes[task] = to
   @moves_this_tick += 1
   true
 }
 
 // Swaps two tasks, unless that wouldn't pay or the limit has been reached.
 pub fn Placement.try_swap(edit self, estimates: Estimates, a: TaskId, b: TaskId) -> Bool {
-  require a < @nodes.size, b < @nodes.size
+  require a < @nodes.size, b < @nodes.size, @nodes[a] is not none, @nodes[b] is not none
 
   // Within the limit, they swap just when their combined cost falls by more than moving both takes.
-  spec a_node = (old @nodes)[a]
-  spec b_node = (old @nodes)[b]
+  spec a_node = (old self).node_of(a)
+  spec b_node = (old self).node_of(b)
   claim result
     == (old @moves_this_tick < @move_limit
       and estimates.pair_cost(a, b_node, b, a_node) + 2 * @move_price
@@ -110,7 +135,7 @@ pub fn Placement.try_swap(edit self, estimates: Estimates, a: TaskId, b: TaskId)
 
   // So no swap leaves the two worse off, even where moving is free.
   claim if @nodes != old @nodes {
-    estimates.pair_cost(a, @nodes[a], b, @nodes[b]) < estimates.pair_cost(a, a_node, b, b_node)
+    estimates.pair_cost(a, @node_of(a), b, @node_of(b)) < estimates.pair_cost(a, a_node, b, b_node)
   }
 
   // Every step lowers one and the same total, so the same estimates can't lead tasks in a circle.
@@ -136,4 +161,8 @@ pub spec fn has_same_terms(a: Placement, b: Placement) -> Bool {
     and a.move_limit == b.move_limit
     and a.cores.size == b.cores.size
     and every id, cores in a.cores { cores.count == b.cores[id].count }
+}
+
+pub spec fn runs_on(nodes: [NodeId?], task: Int, node: Int) -> Bool {
+  0 <= task < nodes.size and nodes[task] is some(place) and place == node
 }

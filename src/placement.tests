@@ -43,3 +43,29 @@ test "moves and swaps share one limit for each tick" {
   placement.start_tick()
   expect placement.try_move(estimates, 1, to: 1)
 }
+
+test "a task that ends frees its core, even at the limit on moves" {
+  var placement = three_tasks(move_limit: 0)
+  placement.end_task(1)
+  expect placement.nodes == [0, none, 1] and placement.has_free_core(0)
+}
+
+// From a, nodes c and d are equally near, and b is far. From the others, b would seem nearest.
+test "a task starts on its own node, or on the nearest with a free core, and that's no move" {
+  plan = parser.parse("""
+    ticks 1
+    node a cores 1 pages 0 distances 1 9 5 5
+    node b cores 1 pages 0 distances 2 1 9 9
+    node c cores 1 pages 0 distances 9 2 1 9
+    node d cores 1 pages 0 distances 8 2 9 1
+    task 0 on a
+    task 1 on b
+    task 2 on c
+    task 3 on d
+    """)
+  crowded = Scenario { ..plan, tasks: List.filled(4, plan.tasks[0]) }
+  var placement = Placement.new(plan, move_limit: 0)
+  for task in 0..4 { placement.end_task(TaskId(task)) }
+  for task in 0..4 { _ = placement.start_task(crowded, TaskId(task)) }
+  expect placement.nodes == [0, 2, 3, 1] and placement.moves_this_tick == 0
+}

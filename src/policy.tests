@@ -333,7 +333,8 @@ fn compare_with_model(seed: u64) -> Activity {
 
   expect outcome.kernel.groups.map(group => Int(group)) == model.groups
   expect outcome.kernel.memory.homes.map(home => Int(home)) == model.homes
-  expect outcome.kernel.placement.nodes.map(node => Int(node)) == model.nodes
+  expect outcome.kernel.placement.nodes.map(node => Int(node else panic("every task runs")))
+    == model.nodes
   expect outcome.total().activity == model.total
   model.total
 }

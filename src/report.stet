@@ -31,7 +31,9 @@ fn heading(plan: Scenario, traffic: Traffic) -> Text {
 
 fn nodes(plan: Scenario, system: Kernel) -> Text {
   var names = List.filled(plan.nodes.size, List<Text>())
-  for task, node in system.placement.nodes { names[node].push(plan.tasks[task].name) }
+  for task, place in system.placement.nodes {
+    if place is some(node) { names[node].push(plan.tasks[task].name) }
+  }
 
   var rows: List<List<Text>> = [["node", "pages", "capacity", "tasks at the end"]]
   for id, bank in system.memory.banks {

@@ -61,6 +61,23 @@ pub fn Scenario.page_count(self) -> Size {
   last.first_page + last.pages
 }
 
+// Returns the node for a task or a page that arrives. That's the one it wants, or else the nearest
+// to that one with room, and the earlier of equals.
+pub fn Scenario.node_for(self, wanted: NodeId, has_room: fn(NodeId) -> Bool) -> NodeId {
+  if has_room(wanted) { return wanted }
+
+  distances = @nodes[wanted].distances
+  var nearest: NodeId? = none
+  for index in 0..@nodes.size {
+    node = NodeId(index)
+    if not has_room(node) { continue }
+    if nearest is some(best) and distances[best] <= distances[node] { continue }
+    nearest = node
+  }
+
+  nearest else panic("no tick has more than the whole machine holds")
+}
+
 // Whether the regions number the pages from 0, with no gap or overlap, and each has somewhere to
 // start.
 pub spec fn are_laid_out(regions: [Region]) -> Bool {

@@ -105,13 +105,11 @@ fn split_into_periods(ticks: Size) -> List<Period> {
 
 // Returns what the bursts cost, with every task and page where it is now.
 fn traffic(plan: Scenario, system: Kernel, bursts: [Burst]) -> Traffic {
-  nodes = system.placement.nodes
+  placement = system.placement
   homes = system.memory.homes
   var total = Traffic {}
-  for part in parallel.map(bursts, burst => burst.traffic(plan, nodes[burst.task()], homes)) {
-    total.add(part)
-  }
-
+  parts = parallel.map(bursts, burst => burst.traffic(plan, placement.node_of(burst.task()), homes))
+  for part in parts { total.add(part) }
   total
 }
 
