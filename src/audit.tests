@@ -134,6 +134,7 @@ fn audit(sketch: Sketch, shares: Bool, sample_every: Few) -> (Int, Int) {
           profit = model.take_step(step, sample_every)
           if not shares { expect step.profit == profit }
         }
+        :start(..) | :end(_) => panic("nothing comes or goes in these runs")
       }
     }
 

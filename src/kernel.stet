@@ -7,6 +7,7 @@ import ./memory { Memory, Sighting, Verdict }
 import ./placement { Placement, runs_on }
 import ./scenario { NodeId, PageId, Prices, Scenario, TaskId, are_laid_out, pages_before }
 import ./sharing { Sharing }
+import ./timetable { Timetable }
 import ./workload { Sample }
 
 // On a large machine each sample misses the cache, so its page is fetched this many samples early.
@@ -50,11 +51,16 @@ pub spec fn Activity.is_within(self, tuning: Tuning, ticks: Int) -> Bool {
   @page_moves <= ticks * tuning.page_limit and @task_moves + @swaps <= ticks * tuning.task_limit
 }
 
+// How many arrivals didn't get the node that they wanted.
+pub data Elsewhere { pages: Int = 0, tasks: Int = 0 }
+
 // Something that the kernel saw or did.
 pub type Event =
   | sample(task: TaskId, node: NodeId, page: PageId, home: NodeId)
   | page_move(page: PageId, from: NodeId, to: NodeId)
   | step(balancer.Step)
+  | start(task: TaskId, node: NodeId)
+  | end(task: TaskId)
 
 pub type Kernel {
   plan: read Scenario,
@@ -64,6 +70,8 @@ pub type Kernel {
   counts: Counts,
   sharing: Sharing,
   footprints: Footprints,
+  task_times: Timetable,
+  pub readonly placed_elsewhere: Elsewhere = Elsewhere {},
 
   // By task, as they were when the last tick's decisions were made.
   pub readonly groups: List<Size> = [],
@@ -84,7 +92,7 @@ pub type Kernel {
 
   claim @placement.move_price == @plan.prices.task_move
 
-  // No page or task is ever added or lost.
+  // Every declared page and task has an entry, whether or not it exists just now.
   claim @memory.homes.size == pages_before(@plan.regions, @plan.regions.size)
   claim @placement.nodes.size == @plan.tasks.size
 
@@ -109,8 +117,29 @@ pub fn Kernel.new(plan: Scenario, tuning: Tuning) -> Kernel {
     counts: Counts.new(plan.tasks.size, plan.nodes.size),
     sharing: Sharing.new(plan.page_count(), plan.tasks.size),
     footprints: Footprints.new(plan.tasks.size, plan.nodes.size),
+    task_times: Timetable.new(plan.tasks.map(task => task.life), plan.ticks),
     holds_pages: List.filled(plan.tasks.size, tuning.task_limit > 0),
     last_sampled_in: List.filled(plan.tasks.size, none),
+  }
+}
+
+// Whether anything arrives or leaves during the run.
+pub fn Kernel.has_turnover(self) -> Bool { not @task_times.is_empty() }
+
+// Places what arrives at the start of a tick.
+pub fn Kernel.admit<E>(edit self, tick: Size, observe: fn(Event) fails E) {
+  for id in @task_times.arriving(tick) {
+    node = @placement.start_task(@plan, TaskId(id))
+    @placed_elsewhere.tasks += Int(node != @plan.tasks[id].node)
+    observe(:start(TaskId(id), node))
+  }
+}
+
+// Takes away what leaves after a tick's samples.
+pub fn Kernel.release<E>(edit self, tick: Size, observe: fn(Event) fails E) {
+  for id in @task_times.leaving(tick) {
+    @placement.end_task(TaskId(id))
+    observe(:end(TaskId(id)))
   }
 }
 
@@ -257,8 +286,11 @@ fn Kernel.place_tasks(edit self) -> List<balancer.Step> {
   )
 
   // A group's pages can't be near all of its members until they've gathered, so members don't stay.
-  stays =
-    List.filled_by(@groups.size, task => not is_member[task] and @pages_are_cheaper(TaskId(task)))
+  stays = List.filled_by(
+    @groups.size,
+    task => @placement.nodes[task] is none
+      or (not is_member[task] and @pages_are_cheaper(TaskId(task))),
+  )
 
   round = balancer.rebalance(edit @placement, estimates, task => stays[task])
   swaps = round.steps.count(step => step.partner is not none)
@@ -274,10 +306,11 @@ fn Kernel.place_tasks(edit self) -> List<balancer.Step> {
   round.steps
 }
 
-// Returns, by task, whether it had no sample in the last half-life, counting this tick.
+// Returns, by task, whether it has left, or had no sample in the last half-life, counting this
+// tick.
 fn Kernel.idle_tasks(self) -> List<Bool> {
-  @last_sampled_in.map(latest => if latest is some(tick) {
-    @tick - tick >= @tuning.half_life
+  List.filled_by(@last_sampled_in.size, task => if @last_sampled_in[task] is some(tick) {
+    @placement.nodes[task] is none or @tick - tick >= @tuning.half_life
   } else {
     true
   })

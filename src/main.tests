@@ -69,8 +69,11 @@ test "the report says when balancing didn't pay" with scenarios {
 
 test "each mistake has its message and exit code" with scenarios {
   with_tool(() => {
-    expect run_command("-", input: "ticks 1\ntask t")
-      == CommandResult { exit_code: 1, stderr: "numasim: line 2: expected: task NAME on NODE\n" }
+    expect run_command("-", input: "ticks 1\ntask t") == CommandResult {
+      exit_code: 1,
+      stderr: "numasim: line 2: expected: task NAME [from TICK to TICK] on NODE\n",
+    }
+
     expect run_command("-", input: "")
       == CommandResult { exit_code: 1, stderr: "numasim: there's no ticks line\n" }
     expect run_command("x")
@@ -308,4 +311,12 @@ test "a well-placed team doesn't gather where its pages don't fit" with scenario
 // Three quarters of the accesses are near, and a bank holds 12 or 11 of the 16 pages.
 test "a team gathers if the shares are equal, but not with room for a page less" with scenarios {
   expect_report(each("equal-shares", "one-page-short"), "--page-limit 4")
+}
+
+test "a task can move to a core in the tick that it's freed" with scenarios {
+  expect_report("freed-core", "--trace moves")
+}
+
+test "a task that has left is idle at once" with scenarios {
+  expect_report("broken-chain", "--page-limit 0 --trace moves")
 }

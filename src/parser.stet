@@ -1,8 +1,8 @@
 // Reads a scenario from its text, and refuses one that couldn't be simulated. README.md has the
 // format.
 import ./scenario {
-  Distance, Node, NodeId, Pattern, Region, Scenario, Stream, Task, TaskId, are_laid_out,
-  max_accesses, max_nodes, max_pages, max_tasks,
+  Distance, Lifetime, Node, NodeId, Pattern, Region, Scenario, Stream, Task, TaskId, are_laid_out,
+  max_accesses, max_nodes, max_number, max_pages, max_tasks,
 }
 
 // `line` is none if no one line is at fault.
@@ -14,13 +14,11 @@ table Keyword | word: Str   | operands: Str {
   task_move   | "task-move" | "NANOSECONDS"
   node        | "node"      | "NAME cores COUNT pages COUNT distances NANOSECONDS..."
   region      | "region"    | "NAME pages COUNT on NODE..."
-  task        | "task"      | "NAME on NODE"
+  task        | "task"      | "NAME [from TICK to TICK] on NODE"
   touch       | "touch"     | "REGION COUNT random|scan|hot [from TICK to TICK]"
 }
 
-const max_number = 1 << 56
-
-// What a node has left to give to later lines, and the line that declared it.
+// What a node has left to give to later lines in tick 1, and the line that declared it.
 type Room { line: Int, cores: Int, pages: Int }
 
 type Parser {
@@ -46,6 +44,7 @@ pub fn parse(text: Str) -> Scenario fails Invalid {
   }
 
   parser.check_whole()
+  check_ticks_fit(parser.scenario)
   take parser.scenario
 }
 
@@ -62,7 +61,9 @@ fn Parser.read_line(edit self, words: [Str]) {
     (:node, [name, "cores", cores, "pages", pages, "distances", _, ..]) =>
       @add_node(name, cores, pages, distances: words[7..])
     (:region, [name, "pages", pages, "on", _, ..]) => @add_region(name, pages, nodes: words[5..])
-    (:task, [name, "on", node]) => @add_task(name, node)
+    (:task, [name, "on", node]) => @add_task(name, Lifetime {}, node)
+    (:task, [name, "from", first, "to", last, "on", node]) =>
+      @add_task(name, @lifetime(first, last), node)
     (:touch, [region, count, pattern]) => @add_stream(region, count, pattern, during: none)
     (:touch, [region, count, pattern, "from", first, "to", last]) =>
       @add_stream(region, count, pattern, during: (first, last))
@@ -111,37 +112,43 @@ fn Parser.add_region(edit self, name: Str, pages: Str, nodes: [Str]) {
   @scenario.regions.push(region)
 }
 
-fn Parser.add_task(edit self, name: Str, node_name: Str) {
+fn Parser.add_task(edit self, name: Str, life: Lifetime, node_name: Str) {
   if @task_ids.size == max_tasks {
     fail @invalid("there are more than {max_tasks.with_commas()} tasks")
   }
 
   @check_new_name(@task_ids, name)
   node = @find(@node_ids, "node", node_name)
-  if @rooms[node].cores == 0 {
-    fail @invalid("node {node_name} has no free core for this task")
+  if life.has(1) {
+    if @rooms[node].cores == 0 {
+      fail @invalid("node {node_name} has no free core for this task")
+    }
+
+    @rooms[node].cores -= 1
   }
 
-  @rooms[node].cores -= 1
   @task_ids[name] = @scenario.tasks.size
-  @scenario.tasks.push(Task { name, node: NodeId(node) })
+  @scenario.tasks.push(Task { name, node: NodeId(node), life })
 }
 
 fn Parser.add_stream(edit self, region: Str, count: Str, pattern: Str, during: (Str, Str)?) {
   if @scenario.tasks.is_empty() { fail @invalid("a touch has to follow its task") }
   if @scenario.ticks == 0 { fail @invalid("ticks has to come before the first touch") }
+  task = @scenario.tasks[@scenario.tasks.size - 1]
   var stream = Stream {
     task: TaskId(@scenario.tasks.size - 1),
     region: @find(@region_ids, "region", region),
     per_tick: @number(count, 1),
     pattern: Pattern.from_name(pattern) else fail @invalid("'{pattern}' isn't random, scan or hot"),
-    first_tick: 1,
-    last_tick: @scenario.ticks,
+    first_tick: task.life.first_tick,
+    last_tick: min(task.life.last_tick, @scenario.ticks),
   }
 
   if during is some((first, last)) {
-    stream.first_tick = @number(first, 1, @scenario.ticks)
-    stream.last_tick = @number(last, stream.first_tick, @scenario.ticks)
+    given = @lifetime(first, last)
+    (stream.first_tick, stream.last_tick) = (given.first_tick, given.last_tick)
+    @check_exists("task", task.name, task.life, stream.first_tick)
+    @check_exists("task", task.name, task.life, stream.last_tick)
   }
 
   @accesses += i128(stream.per_tick) * (stream.last_tick - stream.first_tick + 1)
@@ -170,6 +177,34 @@ fn Parser.check_whole(self) {
       fail Invalid { line, message: "a node has to be nearer to its own memory than to any other" }
     }
   }
+}
+
+// Refuses the first tick that has more than the whole machine holds.
+fn check_ticks_fit(plan: Scenario) {
+  var changes = Map<Int, Int>()
+  for task in plan.tasks {
+    changes.get_or_insert(task.life.first_tick, 0) += 1
+    changes.get_or_insert(task.life.last_tick + 1, 0) -= 1
+  }
+
+  cores = plan.nodes.sum(node => i128(node.cores))
+  var tasks = 0
+  for tick in changes.keys().sorted() {
+    tasks += changes[tick]
+    if tasks > cores {
+      fail Invalid { line: none, message: "tick {tick} has more tasks than the machine has cores" }
+    }
+  }
+}
+
+fn Parser.lifetime(self, first: Str, last: Str) -> Lifetime {
+  if @scenario.ticks == 0 { fail @invalid("ticks has to come before the first lifetime") }
+  first_tick = @number(first, 1, @scenario.ticks)
+  Lifetime { first_tick, last_tick: @number(last, first_tick, @scenario.ticks) }
+}
+
+fn Parser.check_exists(self, kind: Str, name: Str, life: Lifetime, tick: Size) {
+  if not life.has(tick) { fail @invalid("{kind} {name} doesn't exist in tick {tick}") }
 }
 
 fn Parser.check_new_name(self, ids: Map<Text, Size>, name: Str) {

@@ -79,7 +79,7 @@ test "a mistake is explained" {
   start = machine + "region r pages 1 on a\ntask t on a\n"
   for (line, message) in [
     ("tasks u", "'tasks' isn't one of ticks, page-move, task-move, node, region, task, touch"),
-    ("task u", "expected: task NAME on NODE"),
+    ("task u", "expected: task NAME [from TICK to TICK] on NODE"),
     ("region s pages 1 on", "expected: region NAME pages COUNT on NODE..."),
     ("ticks 5", "ticks is given twice"),
     ("task t on b", "the name 't' is already taken"),
@@ -112,4 +112,37 @@ test "each limit can be reached, but not passed" {
     == "65539: there are more than 65,535 tasks"
   expect refusal(List.filled_by(256, i => "node n{i} cores 1 pages 1 distances 1").join("\n"))
     == "256: there are more than 255 nodes"
+}
+
+test "a task's ticks are checked as a touch's are" {
+  expect parse(machine + "task t from 2 to 10 on b").tasks
+    == [Task { name: "t", node: 1, life: Lifetime { first_tick: 2, last_tick: 10 } }]
+  for (ticks, message) in [
+    ("0 to 4", "expected a number from 1 to 10, but found '0'"),
+    ("5 to 4", "expected a number from 5 to 10, but found '4'"),
+    ("5 to 11", "expected a number from 5 to 10, but found '11'"),
+  ] {
+    expect refusal(machine + "task t from {ticks} on a") == "4: {message}"
+  }
+
+  late_ticks = machine.replace("ticks 10", "") + "task t from 1 to 1 on a\nticks 10"
+  expect refusal(late_ticks) == "4: ticks has to come before the first lifetime"
+  expect refusal(late_ticks.replace("from 1 to 1", "")) == "accepted"
+}
+
+test "a touch keeps within its task's ticks" {
+  start = machine + "region r pages 1 on a\ntask t from 3 to 6 on a\ntouch r 1 scan"
+  expect parse(start).streams == parse(start + " from 3 to 6").streams
+  expect refusal(start + " from 2 to 6") == "6: task t doesn't exist in tick 2"
+  expect refusal(start + " from 3 to 7") == "6: task t doesn't exist in tick 7"
+}
+
+test "only in tick 1 does a task need a core on its own node" {
+  expect refusal(machine + "task t on a\ntask u from 1 to 1 on a")
+    == "5: node a has no free core for this task"
+
+  full = machine + "task t on a\ntask u from 2 to 4 on a\ntask v from 2 to 9 on a\n"
+  expect refusal(full + "task w from 5 to 9 on a") == "accepted"
+  expect refusal(full + "task w from 8 to 9 on a\ntask x from 4 to 9 on b")
+    == "0: tick 4 has more tasks than the machine has cores"
 }

@@ -26,9 +26,11 @@ pub type Placement {
   claim @moves_this_tick <= @move_limit
 
 pub fn Placement.new(plan: Scenario, move_limit: Size) -> Placement {
-  // Every task of the scenario is placed, on the node that it's given.
+  // Just the tasks of tick 1 are placed, each on the node that it's given.
   claim result.nodes.size == plan.tasks.size
-  claim every id, task in plan.tasks { result.nodes[id] == task.node }
+  claim every id, task in plan.tasks {
+    if task.life.has(1) { result.nodes[id] == task.node } else { result.nodes[id] is none }
+  }
 
   claim result.move_limit == move_limit and result.move_price == plan.prices.task_move
   claim result.moves_this_tick == 0
@@ -38,7 +40,10 @@ pub fn Placement.new(plan: Scenario, move_limit: Size) -> Placement {
   cores = plan.nodes.map(node => Cores { count: node.cores })
   nodes = List.filled<NodeId?>(plan.tasks.size, none)
   var placement = Placement { cores, nodes, move_price: plan.prices.task_move, move_limit }
-  for id, task in plan.tasks { placement.seat(TaskId(id), task.node) }
+  for id, task in plan.tasks {
+    if task.life.has(1) { placement.seat(TaskId(id), task.node) }
+  }
+
   placement
 }
 

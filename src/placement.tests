@@ -53,19 +53,17 @@ test "a task that ends frees its core, even at the limit on moves" {
 // From a, nodes c and d are equally near, and b is far. From the others, b would seem nearest.
 test "a task starts on its own node, or on the nearest with a free core, and that's no move" {
   plan = parser.parse("""
-    ticks 1
+    ticks 2
     node a cores 1 pages 0 distances 1 9 5 5
     node b cores 1 pages 0 distances 2 1 9 9
     node c cores 1 pages 0 distances 9 2 1 9
     node d cores 1 pages 0 distances 8 2 9 1
-    task 0 on a
-    task 1 on b
-    task 2 on c
-    task 3 on d
+    task 0 from 2 to 2 on a
+    task 1 from 2 to 2 on a
+    task 2 from 2 to 2 on a
+    task 3 from 2 to 2 on a
     """)
-  crowded = Scenario { ..plan, tasks: List.filled(4, plan.tasks[0]) }
   var placement = Placement.new(plan, move_limit: 0)
-  for task in 0..4 { placement.end_task(TaskId(task)) }
-  for task in 0..4 { _ = placement.start_task(crowded, TaskId(task)) }
+  for task in 0..4 { _ = placement.start_task(plan, TaskId(task)) }
   expect placement.nodes == [0, 2, 3, 1] and placement.moves_this_tick == 0
 }

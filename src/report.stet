@@ -1,21 +1,25 @@
 // Writes up a run for a person to read.
 import unicode
-import ./kernel { Activity, Kernel }
+import ./kernel { Activity, Elsewhere, Kernel }
 import ./scenario { Scenario }
 import ./simulation { Outcome, Period }
 import ./workload { Traffic }
 
 pub fn text(plan: Scenario, outcome: Outcome) -> Text {
   total = outcome.total()
-  [
+  var parts: List<Text> = [
     heading(plan, total.left_alone),
     nodes(plan, outcome.kernel),
     groups(plan, outcome.kernel),
     timeline(plan, outcome.periods),
     moves(total.activity),
-    costs(plan, total),
-    verdict(plan, total),
-  ].join("\n")
+  ]
+  if plan.has_arrivals() {
+    parts.push(arrivals(outcome.left_alone_elsewhere, outcome.kernel.placed_elsewhere))
+  }
+
+  parts.append([costs(plan, total), verdict(plan, total)])
+  parts.join("\n")
 }
 
 fn heading(plan: Scenario, traffic: Traffic) -> Text {
@@ -89,6 +93,17 @@ fn moves(activity: Activity) -> Text {
       ["task swaps", activity.swaps.with_commas()],
     ],
     [:left, :right],
+  )
+}
+
+fn arrivals(left_alone: Elsewhere, balanced: Elsewhere) -> Text {
+  unicode.format_table(
+    [
+      ["", "left alone", "balanced"],
+      ["pages placed elsewhere", left_alone.pages.with_commas(), balanced.pages.with_commas()],
+      ["tasks placed elsewhere", left_alone.tasks.with_commas(), balanced.tasks.with_commas()],
+    ],
+    [:left, :right, :right],
   )
 }
 

@@ -57,3 +57,12 @@ test "the timeline keeps a running total, through a period that loses" {
 
     """
 }
+
+test "what was placed elsewhere is counted for each machine" {
+  expect arrivals(Elsewhere { pages: 1_200, tasks: 3 }, Elsewhere { pages: 45, tasks: 6 }) == """
+                            left alone  balanced
+    pages placed elsewhere       1,200        45
+    tasks placed elsewhere           3         6
+
+    """
+}

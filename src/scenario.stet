@@ -11,6 +11,9 @@ pub const max_pages = 1 << 32
 // With this many accesses at the greatest distance, a run's time still fits in an Int.
 pub const max_accesses = 10_000_000_000_000
 
+// The largest number that a scenario can give.
+pub const max_number = 1 << 56
+
 pub type NodeId = u8 where it < max_nodes
 pub type TaskId = u16 where it < max_tasks
 pub type PageId = u32
@@ -27,10 +30,16 @@ pub data Node { name: Text, cores: Size, capacity: Size, distances: List<Distanc
 // The nanoseconds that it takes to move one page, and one task.
 pub data Prices { page_move: Size = 2_000, task_move: Size = 500_000 }
 
+// The ticks in which a task or a region exists. Both ends are included, and by default it lasts
+// however long the run is.
+pub data Lifetime { first_tick: Size = 1, last_tick: Size = max_number }
+
+pub fn Lifetime.has(self, tick: Int) -> Bool { @first_tick <= tick <= @last_tick }
+
 // A run of pages, which start out dealt in turn to the nodes in `homes`.
 pub data Region { name: Text, first_page: Size, pages: Size, homes: List<NodeId> }
 
-pub data Task { name: Text, node: NodeId }
+pub data Task { name: Text, node: NodeId, life: Lifetime = Lifetime {} }
 
 pub type Pattern =
   | random  // Every page is as likely as any other.
@@ -60,6 +69,8 @@ pub fn Scenario.page_count(self) -> Size {
   last = @regions.last() else return 0
   last.first_page + last.pages
 }
+
+pub fn Scenario.has_arrivals(self) -> Bool { @tasks.any(task => task.life.first_tick > 1) }
 
 // Returns the node for a task or a page that arrives. That's the one it wants, or else the nearest
 // to that one with room, and the earlier of equals.

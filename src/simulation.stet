@@ -1,7 +1,7 @@
 // Runs a scenario twice over the same accesses: left alone, and balanced by the kernel.
 import parallel
 import random
-import ./kernel { Activity, Event, Kernel, Tuning }
+import ./kernel { Activity, Elsewhere, Event, Kernel, Tuning }
 import ./scenario { Scenario, are_laid_out }
 import ./workload { Burst, Sample, Traffic }
 
@@ -19,7 +19,8 @@ pub data Period {
   activity: Activity = Activity {},
 }
 
-pub data Outcome { periods: List<Period>, kernel: Kernel }
+// `kernel` is the balanced machine, as the run left it.
+pub data Outcome { periods: List<Period>, kernel: Kernel, left_alone_elsewhere: Elsewhere }
 
 // `observe` is told of each event in the balanced run, with its tick.
 pub fn run<E>(
@@ -43,8 +44,17 @@ pub fn run<E>(
     invariant every each in periods { each.activity == Activity {} }
 
     for tick in period.first_tick..=period.last_tick {
+      system.admit(tick, _ => {})
       period.left_alone.add(traffic(plan, system, workload.bursts(plan, seed, tick)))
+      system.release(tick, _ => {})
     }
+  }
+
+  // The first machine goes before the second is made, or a page would take eight bytes.
+  left_alone_elsewhere = system.placed_elsewhere
+  if system.has_turnover() {
+    drop(system)
+    system = Kernel.new(plan, tuning)
   }
 
   var rng = random.new(seed), samples = List<Sample>()
@@ -61,6 +71,7 @@ pub fn run<E>(
       invariant system.tick == tick and system.tuning == tuning
       invariant period.activity.is_within(tuning, tick - period.first_tick)
 
+      system.admit(tick, event => observe(tick, event))
       bursts = workload.bursts(plan, seed, tick)
       batches = bursts.sum(burst => burst.size()).ceil_div(tuning.sample_every * batch_samples)
       for batch in 0..batches {
@@ -74,11 +85,12 @@ pub fn run<E>(
         system.handle_samples(samples, event => observe(tick, event))
       }
 
+      system.release(tick, event => observe(tick, event))
       period.activity.add(system.end_tick(event => observe(tick, event)))
     }
   }
 
-  Outcome { periods, kernel: system }
+  Outcome { periods, kernel: system, left_alone_elsewhere }
 }
 
 // Whether the periods follow one another from the first tick to the last, and none is empty.

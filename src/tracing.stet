@@ -12,6 +12,8 @@ pub fn line(plan: Scenario, tick: Size, event: Event) -> Text {
     :sample(task, node, page, home) => "sample {tasks[task].name} on {nodes[node].name} touched {page_name(plan, page)} on {nodes[home].name}"
     :page_move(page, from, to) =>
       "page {page_name(plan, page)} from {nodes[from].name} to {nodes[to].name}"
+    :start(task, node) => "start {tasks[task].name} on {nodes[node].name}"
+    :end(task) => "end {tasks[task].name}"
     :step(step) => {
       task = tasks[step.task].name
       from = nodes[step.from].name

@@ -1,0 +1,25 @@
+// Says which tasks, or which regions, come and go in a tick, without a look at all the others.
+import ./scenario { Lifetime }
+
+// Each list has positions among the lifetimes, in order.
+pub type Timetable {
+  arrivals: Map<Size, List<Size>> = Map(),
+  departures: Map<Size, List<Size>> = Map(),
+}
+
+// What exists in tick 1 is there from the start, and nothing leaves in the run's last tick.
+pub fn Timetable.new(lifetimes: [Lifetime], ticks: Size) -> Timetable {
+  var times = Timetable {}
+  for id, life in lifetimes {
+    if life.first_tick > 1 { times.arrivals.get_or_insert(life.first_tick, []).push(id) }
+    if life.last_tick < ticks { times.departures.get_or_insert(life.last_tick, []).push(id) }
+  }
+
+  times
+}
+
+pub fn Timetable.arriving(self, tick: Size) -> [Size] { @arrivals.get(tick) else [] }
+
+pub fn Timetable.leaving(self, tick: Size) -> [Size] { @departures.get(tick) else [] }
+
+pub fn Timetable.is_empty(self) -> Bool { @arrivals.is_empty() and @departures.is_empty() }
