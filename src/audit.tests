@@ -134,7 +134,8 @@ fn audit(sketch: Sketch, shares: Bool, sample_every: Few) -> (Int, Int) {
           profit = model.take_step(step, sample_every)
           if not shares { expect step.profit == profit }
         }
-        :start(..) | :end(_) => panic("nothing comes or goes in these runs")
+        :start(..) | :end(_) | :allocate(..) | :free(_) =>
+          panic("nothing comes or goes in these runs")
       }
     }
 

@@ -26,6 +26,11 @@ pub fn Footprints.transfer(
   @by_task[task][home] += 1
 }
 
+// Stops counting a page that has been freed.
+pub fn Footprints.remove(edit self, owner: TaskId?, home: NodeId) {
+  if owner is some(task) { @by_task[task][home] -= 1 }
+}
+
 pub fn Footprints.on(self, task: TaskId, node: NodeId) -> Int { @by_task[task][node] }
 
 pub fn Footprints.away_from(self, task: TaskId, node: NodeId) -> Int {
@@ -33,13 +38,13 @@ pub fn Footprints.away_from(self, task: TaskId, node: NodeId) -> Int {
 }
 
 // Whether every count is right, given each page's owner and home.
-pub spec fn Footprints.agree_with(self, owners: [u16], homes: [NodeId]) -> Bool {
+pub spec fn Footprints.agree_with(self, owners: [u16], homes: [u8]) -> Bool {
   every task, row in @by_task {
     every node, pages in row { pages == footprint(owners, homes, task, node) }
   }
 }
 
-spec fn footprint(owners: [u16], homes: [NodeId], task: Int, node: Int) -> Int {
+spec fn footprint(owners: [u16], homes: [u8], task: Int, node: Int) -> Int {
   range_list(0, homes.size).count(page => owners.get(page) == task and homes.get(page) == node)
 }
 
@@ -62,7 +67,7 @@ pub proof fn transfer_agrees(
   before: Footprints,
   after: Footprints,
   owners: [u16],
-  homes: [NodeId],
+  homes: [u8],
   page: PageId,
   owner: TaskId,
   home: NodeId,

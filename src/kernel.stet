@@ -5,7 +5,7 @@ import ./estimates { Estimates }
 import ./footprints { Footprints }
 import ./memory { Memory, Sighting, Verdict }
 import ./placement { Placement, runs_on }
-import ./scenario { NodeId, PageId, Prices, Scenario, TaskId, are_laid_out, pages_before }
+import ./scenario { NodeId, PageId, Prices, Region, Scenario, TaskId, are_laid_out, pages_before }
 import ./sharing { Sharing }
 import ./timetable { Timetable }
 import ./workload { Sample }
@@ -61,6 +61,8 @@ pub type Event =
   | step(balancer.Step)
   | start(task: TaskId, node: NodeId)
   | end(task: TaskId)
+  | allocate(region: Size, pages_by_node: List<Size>)
+  | free(region: Size)
 
 pub type Kernel {
   plan: read Scenario,
@@ -71,6 +73,7 @@ pub type Kernel {
   sharing: Sharing,
   footprints: Footprints,
   task_times: Timetable,
+  region_times: Timetable,
   pub readonly placed_elsewhere: Elsewhere = Elsewhere {},
 
   // By task, as they were when the last tick's decisions were made.
@@ -118,13 +121,16 @@ pub fn Kernel.new(plan: Scenario, tuning: Tuning) -> Kernel {
     sharing: Sharing.new(plan.page_count(), plan.tasks.size),
     footprints: Footprints.new(plan.tasks.size, plan.nodes.size),
     task_times: Timetable.new(plan.tasks.map(task => task.life), plan.ticks),
+    region_times: Timetable.new(plan.regions.map(region => region.life), plan.ticks),
     holds_pages: List.filled(plan.tasks.size, tuning.task_limit > 0),
     last_sampled_in: List.filled(plan.tasks.size, none),
   }
 }
 
 // Whether anything arrives or leaves during the run.
-pub fn Kernel.has_turnover(self) -> Bool { not @task_times.is_empty() }
+pub fn Kernel.has_turnover(self) -> Bool {
+  not (@task_times.is_empty() and @region_times.is_empty())
+}
 
 // Places what arrives at the start of a tick.
 pub fn Kernel.admit<E>(edit self, tick: Size, observe: fn(Event) fails E) {
@@ -132,6 +138,13 @@ pub fn Kernel.admit<E>(edit self, tick: Size, observe: fn(Event) fails E) {
     node = @placement.start_task(@plan, TaskId(id))
     @placed_elsewhere.tasks += Int(node != @plan.tasks[id].node)
     observe(:start(TaskId(id), node))
+  }
+
+  for id in @region_times.arriving(tick) {
+    region = @plan.regions[id]
+    allocation = @memory.allocate(@plan, region, wanted: region.homes)
+    @placed_elsewhere.pages += allocation.elsewhere
+    observe(:allocate(id, allocation.by_node))
   }
 }
 
@@ -141,6 +154,17 @@ pub fn Kernel.release<E>(edit self, tick: Size, observe: fn(Event) fails E) {
     @placement.end_task(TaskId(id))
     observe(:end(TaskId(id)))
   }
+
+  for id in copy @region_times.leaving(tick) {
+    Region { first_page, pages, .. } = @plan.regions[id]
+    for page in first_page..first_page + pages { @free_page(PageId(page)) }
+    observe(:free(id))
+  }
+}
+
+inline fn Kernel.free_page(edit self, page: PageId) {
+  home = @memory.free(page)
+  @footprints.remove(@sharing.forget(page), home)
 }
 
 pub fn Kernel.handle_samples<E>(edit self, samples: [Sample], observe: fn(Event) fails E) {
@@ -189,7 +213,7 @@ pub fn Kernel.handle_samples<E>(edit self, samples: [Sample], observe: fn(Event)
 
     Sample { task, page } = sample
     node = @placement.node_of(task)
-    observe(:sample(task, node, page, @memory.homes[page]))
+    observe(:sample(task, node, page, @memory.home_of(page)))
     if @handle_sample(task, page) is :moved(from) { observe(:page_move(page, from, node)) }
   }
 }
@@ -200,7 +224,7 @@ spec fn is_sighting_of(seen: Sighting, sample: Sample, nodes: [NodeId?]) -> Bool
 }
 
 inline fn Kernel.handle_sample(edit self, task: TaskId, page: PageId) -> Verdict {
-  old_home = @memory.homes[page]
+  old_home = @memory.home_of(page)
   verdict = @memory.sample(page, @placement.node_of(task), @holds_pages[task])
   match verdict {
     :near | :unconfirmed => {}
@@ -211,7 +235,7 @@ inline fn Kernel.handle_sample(edit self, task: TaskId, page: PageId) -> Verdict
   }
 
   // A page that has just moved counts at its new home, or the task would chase its old one.
-  home = @memory.homes[page]
+  home = @memory.home_of(page)
   @counts.record(task, home)
   previous = @sharing.record(task, page)
   @footprints.transfer(previous, old_home, task, home)

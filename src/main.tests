@@ -320,3 +320,23 @@ test "a task can move to a core in the tick that it's freed" with scenarios {
 test "a task that has left is idle at once" with scenarios {
   expect_report("broken-chain", "--page-limit 0 --trace moves")
 }
+
+test "what arrives at a full node takes the nearest with room" with scenarios {
+  expect_report("nearest", "--page-limit 0 --task-limit 0 --trace moves")
+}
+
+test "a task doesn't go to pages that have been freed" with scenarios {
+  expect_report("freed-pages", "--trace moves")
+}
+
+test "a tick that asks too much is refused, and so is a touch of what has gone" with scenarios {
+  with_tool(() => {
+    for (name, message) in [
+      ("overfull", "tick 4 has more pages than all the banks hold"),
+      ("late-touch", "line 6: region sales doesn't exist in tick 5"),
+    ] {
+      expect run_command("- --trace samples", input: case_file("{name}.numa"))
+        == CommandResult { exit_code: 1, stderr: "numasim: {message}\n" }
+    }
+  })
+}

@@ -4,6 +4,9 @@ import ./scenario { NodeId, PageId, Region, Scenario, are_laid_out, max_nodes, p
 
 const never_sampled: u8 = max_nodes
 
+// What `homes` has for a page that hasn't arrived yet, or has been freed.
+pub const nowhere: u8 = max_nodes
+
 pub data Bank { capacity: Size, used: Size = 0 }
 
 pub fn Bank.free(self) -> Int { @capacity - @used }
@@ -17,13 +20,16 @@ pub type Verdict =
   | over_limit
   | moved(NodeId)  // It moved to the sample's node, from this one.
 
+// How many of a region's pages each node got, and how many weren't put where they wanted to be.
+pub data Allocation { by_node: List<Size>, elsewhere: Size = 0 }
+
 // A task on this node was seen touching this page.
 pub data Sighting { page: PageId, node: NodeId }
 
 // The lists by page are kept apart so that `homes`, which every access reads, takes less cache.
 pub type Memory {
   pub readonly banks: List<Bank>,
-  pub readonly homes: List<NodeId> = [],
+  pub readonly homes: List<u8> = [],
   last_sampled_from: List<u8> = [],
   pub readonly move_limit: Size,
   pub readonly moves_this_tick: Size = 0,
@@ -37,11 +43,11 @@ pub type Memory {
   claim every page, node in @last_sampled_from { node == latest_node(@history, page) }
 
   // Whatever the method, a page moves only on a new sample, and to the node that both that sample
-  // and the page's one before came from.
+  // and the page's one before came from. Being placed or freed is no move.
   claim every method {
     every page, home in old @homes {
       page < @homes.size
-        and if @homes[page] != home {
+        and if @homes[page] != home and home != nowhere and @homes[page] != nowhere {
           @history.size == (old @history).size + 1
             and @history[@history.size - 1].page == page
             and @history[@history.size - 1].node == @homes[page]
@@ -50,8 +56,9 @@ pub type Memory {
     }
   }
 
-  // Each page's one home is a bank that exists, and a bank counts just the pages that live in it.
-  claim every home in @homes { home < @banks.size }
+  // A page's one home is a bank that exists, and a bank counts just the pages that live in it.
+  claim every home in @homes { home == nowhere or home < @banks.size }
+  claim @banks.size <= max_nodes
   claim every node, bank in @banks { bank.used == @homes.count(home => home == node) }
 
   // No bank exceeds its capacity.
@@ -68,13 +75,21 @@ pub spec fn latest_node(history: [Sighting], page: Int) -> Int {
   if latest.page == page { latest.node } else { latest_node(history[..history.size - 1], page) }
 }
 
-// Puts each page where the scenario starts it.
+// Puts each page of tick 1 where the scenario starts it.
 pub fn Memory.new(plan: Scenario, move_limit: Size) -> Memory {
+  require plan.nodes.size <= max_nodes
   proved require are_laid_out(plan.regions)
 
-  // The page table has every page of the scenario and no other, at the home that it's dealt to.
+  // The page table has every page of the scenario and no other. Those of tick 1 are at the homes
+  // that they're dealt to, and the rest have none.
   claim result.homes.size == plan.page_count()
-  claim every region in plan.regions { is_dealt(result.homes, region, region.pages) }
+  claim every region in plan.regions {
+    if region.life.has(1) {
+      is_dealt(result.homes, region, region.pages)
+    } else {
+      is_housed(result.homes, region, false)
+    }
+  }
 
   // No page starts with a sample to its name.
   claim every node in result.last_sampled_from { node == never_sampled }
@@ -89,6 +104,12 @@ pub fn Memory.new(plan: Scenario, move_limit: Size) -> Memory {
   memory.last_sampled_from.reserve(plan.page_count())
   for index, region in plan.regions {
     invariant memory.homes.size == pages_before(plan.regions, index)
+
+    if not region.life.has(1) {
+      memory.homes.grow_by(region.pages, nowhere)
+      memory.last_sampled_from.grow_by(region.pages, never_sampled)
+      continue
+    }
 
     var turn = 0
     for offset in 0..region.pages {
@@ -105,11 +126,19 @@ pub fn Memory.new(plan: Scenario, move_limit: Size) -> Memory {
 }
 
 // Whether a region's first `count` pages are in the table, dealt to its nodes in turn.
-pub spec fn is_dealt(homes: [NodeId], region: Region, count: Int) -> Bool {
+pub spec fn is_dealt(homes: [u8], region: Region, count: Int) -> Bool {
   region.homes.size > 0
     and region.first_page + count <= homes.size
     and every page in region.first_page..region.first_page + count {
       homes[page] == region.homes[(page - region.first_page) % region.homes.size]
+    }
+}
+
+// Whether all of a region's pages have homes or, if `exists` is false, none has.
+pub spec fn is_housed(homes: [u8], region: Region, exists: Bool) -> Bool {
+  region.first_page + region.pages <= homes.size
+    and every page in region.first_page..region.first_page + region.pages {
+      (homes[page] != nowhere) == exists
     }
 }
 
@@ -119,6 +148,46 @@ fn Memory.add_page(edit self, home: NodeId) {
   @banks[home].used += 1
   @homes.push(home)
   @last_sampled_from.push(never_sampled)
+}
+
+// Places a region that arrives, page by page. Its pages want the nodes in `wanted`, in turn.
+pub fn Memory.allocate(edit self, plan: Scenario, region: Region, wanted: [NodeId]) -> Allocation {
+  // Banks only fill meanwhile, so the choice for a turn stands until the chosen bank is full.
+  var chosen = copy wanted, turn = 0
+  var allocation = Allocation { by_node: List.filled(@banks.size, Size(0)) }
+  for page in region.first_page..region.first_page + region.pages {
+    if @banks[chosen[turn]].free() == 0 {
+      chosen[turn] = plan.node_for(wanted[turn], node => @banks[node].free() > 0)
+    }
+
+    home = chosen[turn]
+    @place(PageId(page), home)
+    allocation.by_node[home] += 1
+    allocation.elsewhere += Int(home != wanted[turn])
+    turn = if turn + 1 == wanted.size { 0 } else { turn + 1 }
+  }
+
+  allocation
+}
+
+fn Memory.place(edit self, page: PageId, home: NodeId) {
+  require page < @homes.size, @homes[page] == nowhere
+  require home < @banks.size, @banks[home].used < @banks[home].capacity
+
+  @banks[home].used += 1
+  @homes[page] = home
+}
+
+// Returns the home that the page had.
+pub fn Memory.free(edit self, page: PageId) -> NodeId {
+  home = @home_of(page)
+  @banks[home].used -= 1
+  @homes[page] = nowhere
+  home
+}
+
+pub fn Memory.home_of(self, page: PageId) -> NodeId {
+  NodeId.of(@homes[page]) else panic("a page is only used while it exists")
 }
 
 pub fn Memory.start_tick(edit self) {
@@ -158,7 +227,7 @@ pub fn Memory.sample(edit self, page: PageId, node: NodeId, is_held: Bool = fals
   claim @move_limit == old @move_limit and @banks.size == (old @banks).size
   claim every id, bank in @banks { bank.capacity == (old @banks)[id].capacity }
 
-  home = @homes[page]
+  home = @home_of(page)
   previous = replace(edit @last_sampled_from[page], node)
   @history = proof_only(@history + [Sighting { page, node }])
   if home == node { return :near }

@@ -1,17 +1,16 @@
 import ./parser
 
-fn memory_with(regions: Str) -> Memory {
-  Memory.new(
-    parser.parse("""
-      ticks 1
+fn plan_with(regions: Str) -> Scenario {
+  parser.parse("""
+      ticks 2
       node a cores 1 pages 4 distances 1 2 2
       node b cores 1 pages 3 distances 2 1 2
       node c cores 1 pages 2 distances 2 2 1
       {regions}
-      """),
-    move_limit: 2,
-  )
+      """)
 }
+
+fn memory_with(regions: Str) -> Memory { Memory.new(plan_with(regions), move_limit: 2) }
 
 test "a region's pages are dealt to its nodes in turn" {
   memory = memory_with("region r pages 5 on b a\nregion s pages 1 on c")
@@ -55,4 +54,21 @@ test "a held page stays, but its samples still count" {
   expect memory.sample(0, node: 1, is_held: true) == :unconfirmed
   expect memory.sample(0, node: 1, is_held: true) == :held
   expect memory.sample(0, node: 1) == :moved(0)
+}
+
+// Pages that want c spill to a, and take the room that the last page wanted there.
+test "a region is placed page by page, and that's no move" {
+  plan = plan_with("region r pages 1 on a\nregion s pages 8 from 2 to 2 on c c c a")
+  var memory = Memory.new(plan, move_limit: 0)
+  expect memory.homes == [0] + List.filled(8, nowhere)
+  expect memory.allocate(plan, plan.regions[1], plan.regions[1].homes)
+    == Allocation { by_node: [3, 3, 2], elsewhere: 5 }
+  expect memory.homes == [0, 2, 2, 0, 0, 0, 1, 1, 1] and memory.moves_this_tick == 0
+}
+
+test "a page that's freed leaves room in the bank that it had moved to" {
+  var memory = memory_with("region r pages 2 on a")
+  for page in [PageId(0), 0] { _ = memory.sample(page, node: 1) }
+  expect memory.free(0) == 1
+  expect memory.homes == [nowhere, 0] and memory.banks.map(bank => bank.used) == [1, 0, 0]
 }

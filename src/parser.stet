@@ -13,13 +13,16 @@ table Keyword | word: Str   | operands: Str {
   page_move   | "page-move" | "NANOSECONDS"
   task_move   | "task-move" | "NANOSECONDS"
   node        | "node"      | "NAME cores COUNT pages COUNT distances NANOSECONDS..."
-  region      | "region"    | "NAME pages COUNT on NODE..."
+  region      | "region"    | "NAME pages COUNT [from TICK to TICK] on NODE..."
   task        | "task"      | "NAME [from TICK to TICK] on NODE"
   touch       | "touch"     | "REGION COUNT random|scan|hot [from TICK to TICK]"
 }
 
 // What a node has left to give to later lines in tick 1, and the line that declared it.
 type Room { line: Int, cores: Int, pages: Int }
+
+// What a tick asks of the whole machine, or how that differs from the tick before.
+type Load { tasks: Int = 0, pages: Int = 0 }
 
 type Parser {
   scenario: Scenario = Scenario {},
@@ -60,7 +63,10 @@ fn Parser.read_line(edit self, words: [Str]) {
     (:task_move, [price]) => @scenario.prices.task_move = @setting(keyword, price, low: 0)
     (:node, [name, "cores", cores, "pages", pages, "distances", _, ..]) =>
       @add_node(name, cores, pages, distances: words[7..])
-    (:region, [name, "pages", pages, "on", _, ..]) => @add_region(name, pages, nodes: words[5..])
+    (:region, [name, "pages", pages, "on", _, ..]) =>
+      @add_region(name, pages, Lifetime {}, nodes: words[5..])
+    (:region, [name, "pages", pages, "from", first, "to", last, "on", _, ..]) =>
+      @add_region(name, pages, @lifetime(first, last), nodes: words[9..])
     (:task, [name, "on", node]) => @add_task(name, Lifetime {}, node)
     (:task, [name, "from", first, "to", last, "on", node]) =>
       @add_task(name, @lifetime(first, last), node)
@@ -88,24 +94,25 @@ fn Parser.add_node(edit self, name: Str, cores: Str, pages: Str, distances: [Str
   @scenario.nodes.push(node)
 }
 
-fn Parser.add_region(edit self, name: Str, pages: Str, nodes: [Str]) {
+fn Parser.add_region(edit self, name: Str, pages: Str, life: Lifetime, nodes: [Str]) {
   require not nodes.is_empty()
 
   @check_new_name(@region_ids, name)
   first_page = @scenario.page_count()
-  var region = Region { name, first_page, pages: @number(pages, 1), homes: [] }
+  var region = Region { name, first_page, pages: @number(pages, 1), homes: [], life }
   if first_page + region.pages > max_pages {
     fail @invalid("there are more than {max_pages.with_commas()} pages")
   }
 
   for turn, node_name in nodes {
     node = @find(@node_ids, "node", node_name)
+    region.homes.push(NodeId(node))
+    if not life.has(1) { continue }
+
     @rooms[node].pages -= region.pages / nodes.size + Int(turn < region.pages % nodes.size)
     if @rooms[node].pages < 0 {
       fail @invalid("node {node_name} has no room for these pages")
     }
-
-    region.homes.push(NodeId(node))
   }
 
   @region_ids[name] = @scenario.regions.size
@@ -131,24 +138,27 @@ fn Parser.add_task(edit self, name: Str, life: Lifetime, node_name: Str) {
   @scenario.tasks.push(Task { name, node: NodeId(node), life })
 }
 
-fn Parser.add_stream(edit self, region: Str, count: Str, pattern: Str, during: (Str, Str)?) {
-  if @scenario.tasks.is_empty() { fail @invalid("a touch has to follow its task") }
+fn Parser.add_stream(edit self, region_name: Str, count: Str, pattern: Str, during: (Str, Str)?) {
+  task = @scenario.tasks.last() else fail @invalid("a touch has to follow its task")
   if @scenario.ticks == 0 { fail @invalid("ticks has to come before the first touch") }
-  task = @scenario.tasks[@scenario.tasks.size - 1]
+  region_id = @find(@region_ids, "region", region_name)
+  region = @scenario.regions[region_id]
   var stream = Stream {
     task: TaskId(@scenario.tasks.size - 1),
-    region: @find(@region_ids, "region", region),
+    region: region_id,
     per_tick: @number(count, 1),
     pattern: Pattern.from_name(pattern) else fail @invalid("'{pattern}' isn't random, scan or hot"),
-    first_tick: task.life.first_tick,
-    last_tick: min(task.life.last_tick, @scenario.ticks),
+    first_tick: max(task.life.first_tick, region.life.first_tick),
+    last_tick: min(min(task.life.last_tick, region.life.last_tick), @scenario.ticks),
   }
 
   if during is some((first, last)) {
     given = @lifetime(first, last)
     (stream.first_tick, stream.last_tick) = (given.first_tick, given.last_tick)
-    @check_exists("task", task.name, task.life, stream.first_tick)
-    @check_exists("task", task.name, task.life, stream.last_tick)
+    @check_exists("task {task.name}", task.life, given)
+    @check_exists("region {region.name}", region.life, given)
+  } else if stream.first_tick > stream.last_tick {
+    fail @invalid("task {task.name} and region {region.name} never exist in the same tick")
   }
 
   @accesses += i128(stream.per_tick) * (stream.last_tick - stream.first_tick + 1)
@@ -181,18 +191,29 @@ fn Parser.check_whole(self) {
 
 // Refuses the first tick that has more than the whole machine holds.
 fn check_ticks_fit(plan: Scenario) {
-  var changes = Map<Int, Int>()
+  var changes = Map<Int, Load>()
   for task in plan.tasks {
-    changes.get_or_insert(task.life.first_tick, 0) += 1
-    changes.get_or_insert(task.life.last_tick + 1, 0) -= 1
+    changes.get_or_insert(task.life.first_tick, Load {}).tasks += 1
+    changes.get_or_insert(task.life.last_tick + 1, Load {}).tasks -= 1
+  }
+
+  for region in plan.regions {
+    changes.get_or_insert(region.life.first_tick, Load {}).pages += region.pages
+    changes.get_or_insert(region.life.last_tick + 1, Load {}).pages -= region.pages
   }
 
   cores = plan.nodes.sum(node => i128(node.cores))
-  var tasks = 0
+  capacity = plan.nodes.sum(node => i128(node.capacity))
+  var load = Load {}
   for tick in changes.keys().sorted() {
-    tasks += changes[tick]
-    if tasks > cores {
+    load.tasks += changes[tick].tasks
+    load.pages += changes[tick].pages
+    if load.tasks > cores {
       fail Invalid { line: none, message: "tick {tick} has more tasks than the machine has cores" }
+    }
+
+    if load.pages > capacity {
+      fail Invalid { line: none, message: "tick {tick} has more pages than all the banks hold" }
     }
   }
 }
@@ -203,8 +224,10 @@ fn Parser.lifetime(self, first: Str, last: Str) -> Lifetime {
   Lifetime { first_tick, last_tick: @number(last, first_tick, @scenario.ticks) }
 }
 
-fn Parser.check_exists(self, kind: Str, name: Str, life: Lifetime, tick: Size) {
-  if not life.has(tick) { fail @invalid("{kind} {name} doesn't exist in tick {tick}") }
+fn Parser.check_exists(self, what: Str, life: Lifetime, needed: Lifetime) {
+  for tick in [needed.first_tick, needed.last_tick] {
+    if not life.has(tick) { fail @invalid("{what} doesn't exist in tick {tick}") }
+  }
 }
 
 fn Parser.check_new_name(self, ids: Map<Text, Size>, name: Str) {

@@ -80,7 +80,7 @@ test "a mistake is explained" {
   for (line, message) in [
     ("tasks u", "'tasks' isn't one of ticks, page-move, task-move, node, region, task, touch"),
     ("task u", "expected: task NAME [from TICK to TICK] on NODE"),
-    ("region s pages 1 on", "expected: region NAME pages COUNT on NODE..."),
+    ("region s pages 1 on", "expected: region NAME pages COUNT [from TICK to TICK] on NODE..."),
     ("ticks 5", "ticks is given twice"),
     ("task t on b", "the name 't' is already taken"),
     ("region r pages 1 on b", "the name 'r' is already taken"),
@@ -145,4 +145,37 @@ test "only in tick 1 does a task need a core on its own node" {
   expect refusal(full + "task w from 5 to 9 on a") == "accepted"
   expect refusal(full + "task w from 8 to 9 on a\ntask x from 4 to 9 on b")
     == "0: tick 4 has more tasks than the machine has cores"
+}
+
+test "a touch keeps within the ticks that its task and its region share" {
+  start = machine + "region r pages 1 from 4 to 8 on a\ntask t from 2 to 6 on a\ntouch r 1 scan"
+  expect parse(start).streams == parse(start + " from 4 to 6").streams
+  expect refusal(start + " from 3 to 6") == "6: region r doesn't exist in tick 3"
+  expect refusal(start.replace("2 to 6", "2 to 4")) == "accepted"
+  expect refusal(start.replace("2 to 6", each("2 to 3", "9 to 9")))
+    == "6: task t and region r never exist in the same tick"
+}
+
+test "only in tick 1 does a page need room on its own node" {
+  expect refusal(machine + "region r pages 6 from 1 to 1 on a")
+    == "4: node a has no room for these pages"
+
+  full = machine + "region r pages 9 from 2 to 3 on a\n"
+  expect refusal(full + "region s pages 9 from 4 to 10 on b") == "accepted"
+  expect refusal(full + "region s pages 1 from 3 to 10 on b")
+    == "0: tick 3 has more pages than all the banks hold"
+}
+
+test "the limits count all that's declared, and a machine may hold more than an Int" {
+  most = 1 << 56
+  var text = "ticks {most}\n"
+  for node in 0..255 {
+    distances = List.filled_by(255, to => if to == node { "1" } else { "2" }).join(" ")
+    text.add("node {node} cores {most} pages {most} distances {distances}\n")
+  }
+
+  text.add("region r pages 4294967296 from {most} to {most} on 0\ntask t on 0\ntouch r 9 hot\n")
+  expect refusal(text) == "accepted"
+  expect refusal(text + "region s pages 1 from 1 to 1 on 0")
+    == "260: there are more than 4,294,967,296 pages"
 }

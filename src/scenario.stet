@@ -37,7 +37,13 @@ pub data Lifetime { first_tick: Size = 1, last_tick: Size = max_number }
 pub fn Lifetime.has(self, tick: Int) -> Bool { @first_tick <= tick <= @last_tick }
 
 // A run of pages, which start out dealt in turn to the nodes in `homes`.
-pub data Region { name: Text, first_page: Size, pages: Size, homes: List<NodeId> }
+pub data Region {
+  name: Text,
+  first_page: Size,
+  pages: Size,
+  homes: List<NodeId>,
+  life: Lifetime = Lifetime {},
+}
 
 pub data Task { name: Text, node: NodeId, life: Lifetime = Lifetime {} }
 
@@ -70,7 +76,9 @@ pub fn Scenario.page_count(self) -> Size {
   last.first_page + last.pages
 }
 
-pub fn Scenario.has_arrivals(self) -> Bool { @tasks.any(task => task.life.first_tick > 1) }
+pub fn Scenario.has_arrivals(self) -> Bool {
+  @tasks.any(task => task.life.first_tick > 1) or @regions.any(region => region.life.first_tick > 1)
+}
 
 // Returns the node for a task or a page that arrives. That's the one it wants, or else the nearest
 // to that one with room, and the earlier of equals.

@@ -40,6 +40,12 @@ pub fn Sharing.record(edit self, task: TaskId, page: PageId) -> TaskId? {
   previous
 }
 
+// Has a page count as never sampled, and keeps the evidence that it gave. Returns the task that it
+// was last sampled for.
+pub fn Sharing.forget(edit self, page: PageId) -> TaskId? {
+  TaskId.of(replace(edit @last_sampled_for[page], never_sampled))
+}
+
 pub fn Sharing.halve(edit self) {
   for edit evidence in @by_task {
     evidence.samples /= 2

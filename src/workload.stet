@@ -63,7 +63,7 @@ pub fn Burst.add_samples(self, interval: Size, edit samples: List<Sample>) {
 }
 
 // Returns what the burst costs a task on `node`, while the pages are at `homes`.
-pub fn Burst.traffic(self, plan: Scenario, node: NodeId, homes: [NodeId]) -> Traffic {
+pub fn Burst.traffic(self, plan: Scenario, node: NodeId, homes: [u8]) -> Traffic {
   var distances = [u16(0); 256]
   for home, distance in plan.nodes[node].distances { distances[home] = u16(distance) }
   region_homes = homes[@region.first_page..][..@region.pages]

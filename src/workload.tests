@@ -64,7 +64,7 @@ test "traffic prices each access by its page's home" (
 ) {
   if on_b.is_empty() { return }
   plan = two_streams(on_b.size, Int(count) + 1, pattern)
-  var homes: List<NodeId> = [0, 0, 0]
+  var homes: List<u8> = [0, 0, 0]
   for is_on_b in on_b {
     homes.push(if is_on_b { 1 } else { 0 })
   }
