@@ -142,7 +142,13 @@ pub fn Kernel.admit<E>(edit self, tick: Size, observe: fn(Event) fails E) {
 
   for id in @region_times.arriving(tick) {
     region = @plan.regions[id]
-    allocation = @memory.allocate(@plan, region, wanted: region.homes)
+    wanted: List<NodeId> = if region.beside is some(task) {
+      [@placement.node_of(task)]
+    } else {
+      region.homes
+    }
+
+    allocation = @memory.allocate(@plan, region, wanted)
     @placed_elsewhere.pages += allocation.elsewhere
     observe(:allocate(id, allocation.by_node))
   }

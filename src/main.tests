@@ -340,3 +340,37 @@ test "a tick that asks too much is refused, and so is a touch of what has gone" 
     }
   })
 }
+
+test "a job takes the core and the memory that another has freed" with scenarios {
+  expect_report("handover", "--trace moves")
+}
+
+test "each machine places what arrives by its own state" with scenarios {
+  expect_report("own-state", "--trace moves")
+}
+
+test "a trace of samples has the arrivals and departures too, as they happen" with scenarios {
+  input = """
+    ticks 3
+    node a cores 1 pages 1000 distances 100 300
+    node b cores 1 pages 1000 distances 300 100
+    region early pages 1001 from 2 to 2 on b
+    task t from 2 to 2 on a
+    region late pages 1 beside t
+      touch late 1 scan
+    task u from 2 to 3 on a
+    """
+  with_tool(() => {
+    expect run_command("- --sample-every 1 --trace samples", input: input).stdout.starts_with("""
+      tick 2: start t on a
+      tick 2: start u on b
+      tick 2: allocate early, 1 on a, 1000 on b
+      tick 2: allocate late, 1 on a
+      tick 2: sample t on a touched late:0 on a
+      tick 2: end t
+      tick 2: free early
+      tick 2: free late
+      2 nodes, 2 tasks, 1,002 pages, 3 ticks, 1 access
+      """)
+  })
+}

@@ -13,7 +13,7 @@ table Keyword | word: Str   | operands: Str {
   page_move   | "page-move" | "NANOSECONDS"
   task_move   | "task-move" | "NANOSECONDS"
   node        | "node"      | "NAME cores COUNT pages COUNT distances NANOSECONDS..."
-  region      | "region"    | "NAME pages COUNT [from TICK to TICK] on NODE..."
+  region      | "region"    | "NAME pages COUNT [from TICK to TICK] on NODE...|beside TASK"
   task        | "task"      | "NAME [from TICK to TICK] on NODE"
   touch       | "touch"     | "REGION COUNT random|scan|hot [from TICK to TICK]"
 }
@@ -67,6 +67,9 @@ fn Parser.read_line(edit self, words: [Str]) {
       @add_region(name, pages, Lifetime {}, nodes: words[5..])
     (:region, [name, "pages", pages, "from", first, "to", last, "on", _, ..]) =>
       @add_region(name, pages, @lifetime(first, last), nodes: words[9..])
+    (:region, [name, "pages", pages, "beside", task]) => @add_beside(name, pages, none, task)
+    (:region, [name, "pages", pages, "from", first, "to", last, "beside", task]) =>
+      @add_beside(name, pages, @lifetime(first, last), task)
     (:task, [name, "on", node]) => @add_task(name, Lifetime {}, node)
     (:task, [name, "from", first, "to", last, "on", node]) =>
       @add_task(name, @lifetime(first, last), node)
@@ -94,12 +97,19 @@ fn Parser.add_node(edit self, name: Str, cores: Str, pages: Str, distances: [Str
   @scenario.nodes.push(node)
 }
 
-fn Parser.add_region(edit self, name: Str, pages: Str, life: Lifetime, nodes: [Str]) {
+fn Parser.add_region(
+  edit self,
+  name: Str,
+  pages: Str,
+  life: Lifetime,
+  nodes: [Str],
+  beside: TaskId? = none,
+) {
   require not nodes.is_empty()
 
   @check_new_name(@region_ids, name)
   first_page = @scenario.page_count()
-  var region = Region { name, first_page, pages: @number(pages, 1), homes: [], life }
+  var region = Region { name, first_page, pages: @number(pages, 1), homes: [], life, beside }
   if first_page + region.pages > max_pages {
     fail @invalid("there are more than {max_pages.with_commas()} pages")
   }
@@ -117,6 +127,15 @@ fn Parser.add_region(edit self, name: Str, pages: Str, life: Lifetime, nodes: [S
 
   @region_ids[name] = @scenario.regions.size
   @scenario.regions.push(region)
+}
+
+fn Parser.add_beside(edit self, name: Str, pages: Str, given: Lifetime?, task_name: Str) {
+  id = @find(@task_ids, "task", task_name)
+  task = @scenario.tasks[id]
+  life = given else task.life
+  @check_exists("task {task_name}", task.life, [life.first_tick])
+  node_name = copy @scenario.nodes[task.node].name
+  @add_region(name, pages, life, nodes: [node_name], beside: TaskId(id))
 }
 
 fn Parser.add_task(edit self, name: Str, life: Lifetime, node_name: Str) {
@@ -155,8 +174,8 @@ fn Parser.add_stream(edit self, region_name: Str, count: Str, pattern: Str, duri
   if during is some((first, last)) {
     given = @lifetime(first, last)
     (stream.first_tick, stream.last_tick) = (given.first_tick, given.last_tick)
-    @check_exists("task {task.name}", task.life, given)
-    @check_exists("region {region.name}", region.life, given)
+    @check_exists("task {task.name}", task.life, [given.first_tick, given.last_tick])
+    @check_exists("region {region.name}", region.life, [given.first_tick, given.last_tick])
   } else if stream.first_tick > stream.last_tick {
     fail @invalid("task {task.name} and region {region.name} never exist in the same tick")
   }
@@ -224,8 +243,8 @@ fn Parser.lifetime(self, first: Str, last: Str) -> Lifetime {
   Lifetime { first_tick, last_tick: @number(last, first_tick, @scenario.ticks) }
 }
 
-fn Parser.check_exists(self, what: Str, life: Lifetime, needed: Lifetime) {
-  for tick in [needed.first_tick, needed.last_tick] {
+fn Parser.check_exists(self, what: Str, life: Lifetime, ticks: [Size]) {
+  for tick in ticks {
     if not life.has(tick) { fail @invalid("{what} doesn't exist in tick {tick}") }
   }
 }

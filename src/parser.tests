@@ -80,7 +80,10 @@ test "a mistake is explained" {
   for (line, message) in [
     ("tasks u", "'tasks' isn't one of ticks, page-move, task-move, node, region, task, touch"),
     ("task u", "expected: task NAME [from TICK to TICK] on NODE"),
-    ("region s pages 1 on", "expected: region NAME pages COUNT [from TICK to TICK] on NODE..."),
+    (
+      "region s pages 1 on",
+      "expected: region NAME pages COUNT [from TICK to TICK] on NODE...|beside TASK",
+    ),
     ("ticks 5", "ticks is given twice"),
     ("task t on b", "the name 't' is already taken"),
     ("region r pages 1 on b", "the name 'r' is already taken"),
@@ -178,4 +181,25 @@ test "the limits count all that's declared, and a machine may hold more than an 
   expect refusal(text) == "accepted"
   expect refusal(text + "region s pages 1 from 1 to 1 on 0")
     == "260: there are more than 4,294,967,296 pages"
+}
+
+test "a region beside a task takes its ticks, or has its own and may outlast it" {
+  start = machine + "task t from 3 to 6 on b\nregion r pages 1 "
+  expect parse(start + "beside t").regions[0].life == Lifetime { first_tick: 3, last_tick: 6 }
+  expect parse(start + "from 6 to 9 beside t").regions[0].life
+    == Lifetime { first_tick: 6, last_tick: 9 }
+  expect refusal(start + "from 2 to 6 beside t") == "5: task t doesn't exist in tick 2"
+  expect refusal(start + "from 7 to 9 beside t") == "5: task t doesn't exist in tick 7"
+  expect refusal(start + "beside u\ntask u on a") == "5: no task named 'u' comes before this line"
+}
+
+test "in tick 1, a region has to fit beside its task" {
+  start = machine.replace("ticks 10", "") + "task t on b\nregion r pages "
+  expect Memory.new(parse(start + "4 beside t\nticks 3"), 0).homes == [1, 1, 1, 1]
+  expect refusal(start + "5 beside t\nticks 3") == "5: node b has no room for these pages"
+}
+
+test "a touch is the latest task's, whichever task its region is beside" {
+  plan = parse(machine + "task t on a\ntask u on b\nregion r pages 1 beside t\ntouch r 1 scan")
+  expect plan.streams[0].task == 1
 }

@@ -36,13 +36,15 @@ pub data Lifetime { first_tick: Size = 1, last_tick: Size = max_number }
 
 pub fn Lifetime.has(self, tick: Int) -> Bool { @first_tick <= tick <= @last_tick }
 
-// A run of pages, which start out dealt in turn to the nodes in `homes`.
+// A run of pages, which start out dealt in turn to the nodes in `homes`. One that's `beside` a
+// task has that task's given node there, but arrives wherever the task runs by then.
 pub data Region {
   name: Text,
   first_page: Size,
   pages: Size,
   homes: List<NodeId>,
   life: Lifetime = Lifetime {},
+  beside: TaskId? = none,
 }
 
 pub data Task { name: Text, node: NodeId, life: Lifetime = Lifetime {} }
