@@ -1,23 +1,24 @@
 // A slow, plain kernel for the policy in NOTES.md. It's given a run's samples, and has to predict
-// every move, the profit expected of it, and every count in the report. It calls none of the
-// kernel's code.
+// where everything arrives, every move, the profit expected of it, and every count in the report.
+// It calls none of the kernel's code.
 import random
 import ./balancer { Step }
-import ./kernel { Activity, Event, Kernel, Positive, Tuning }
+import ./kernel { Activity, Elsewhere, Event, Kernel, Positive, Tuning }
 import ./parser
 import ./scenario { NodeId, PageId, Pattern, Scenario, TaskId }
 import ./simulation
-import ./workload { Sample }
+import ./workload { Sample, Traffic }
 
 data Seen { task: Int, node: Int }
 
 // `last_seen` is by page, `counts` by task and home, and `followed` by task and earlier task.
-// `sampled_by_tick` has the tasks that were sampled in each tick that has ended.
+// `sampled_by_tick` has the tasks that were sampled in each tick that has ended. A page or task
+// that doesn't exist has none in `homes` or `nodes`.
 type Model {
   plan: read Scenario,
   tuning: Tuning,
-  homes: List<Int>,
-  nodes: List<Int>,
+  homes: List<Int?>,
+  nodes: List<Int?>,
   last_seen: List<Seen?>,
   counts: List<List<Int>>,
   samples: List<Int>,
@@ -28,20 +29,19 @@ type Model {
   waiting: List<Int> = [],
   activity: Activity = Activity {},
   total: Activity = Activity {},
+  elsewhere: Elsewhere = Elsewhere {},
   events: List<Event> = [],
 }
 
 fn Model.new(plan: Scenario, tuning: Tuning) -> Model {
-  homes = plan.regions.flat_map(
-    region => List.filled_by(region.pages, page => Int(region.homes[page % region.homes.size]))
-  )
+  pages = plan.regions.sum(region => region.pages)
   tasks = plan.tasks.size
   Model {
     plan,
     tuning,
-    last_seen: List.filled(homes.size, none),
-    homes,
-    nodes: plan.tasks.map(task => Int(task.node)),
+    last_seen: List.filled(pages, none),
+    homes: List.filled(pages, none),
+    nodes: List.filled(tasks, none),
     counts: List.filled(tasks, List.filled(plan.nodes.size, 0)),
     samples: List.filled(tasks, 0),
     followed: List.filled(tasks, List.filled(tasks, 0)),
@@ -60,9 +60,76 @@ fn Model.free_pages(self, node: Int) -> Int {
   @plan.nodes[node].capacity - @homes.count(home => home == node)
 }
 
+fn Model.free_cores(self, node: Int) -> Int {
+  @plan.nodes[node].cores - @nodes.count(place => place == node)
+}
+
+fn Model.node(self, task: Int) -> Int { @nodes[task] else panic("the task doesn't exist") }
+
+fn Model.home(self, page: Int) -> Int { @homes[page] else panic("the page doesn't exist") }
+
+// A node is nearer to itself than to any other, and the sort keeps equals in order.
+fn Model.nearest_first(self, wanted: Int) -> List<Int> {
+  @all_nodes().sorted_by(node => @distance(from: wanted, to: node))
+}
+
+fn Model.arrive(edit self, tick: Int) {
+  plan = @plan
+  for id, task in plan.tasks {
+    if task.life.first_tick != tick { continue }
+    node = @nearest_first(task.node).filter(node => @free_cores(node) > 0)[0]
+    @nodes[id] = node
+    @elsewhere.tasks += Int(node != task.node)
+    if tick > 1 { @events.push(:start(TaskId(id), NodeId(node))) }
+  }
+
+  for id, region in plan.regions {
+    if region.life.first_tick != tick { continue }
+    var got = List.filled(plan.nodes.size, Size(0))
+    for page in 0..region.pages {
+      dealt = Int(region.homes[page % region.homes.size])
+      wanted = if region.beside is some(task) { @node(task) } else { dealt }
+      home = @nearest_first(wanted).filter(node => @free_pages(node) > 0)[0]
+      @homes[region.first_page + page] = home
+      @elsewhere.pages += Int(home != wanted)
+      got[home] += 1
+    }
+
+    if tick > 1 { @events.push(:allocate(id, got)) }
+  }
+}
+
+fn Model.leave(edit self, tick: Int) {
+  plan = @plan
+  if tick == plan.ticks { return }
+  for id, task in plan.tasks {
+    if task.life.last_tick != tick { continue }
+    @nodes[id] = none
+    @events.push(:end(TaskId(id)))
+  }
+
+  for id, region in plan.regions {
+    if region.life.last_tick != tick { continue }
+    for page in region.first_page..region.first_page + region.pages {
+      (@homes[page], @last_seen[page]) = (none, none)
+    }
+
+    @events.push(:free(id))
+  }
+}
+
+// Returns what the sampled accesses cost, with every task and page where it is now.
+fn Model.traffic(self, samples: [Sample]) -> Traffic {
+  Traffic {
+    accesses: samples.size,
+    distant: samples.count(sample => @node(sample.task) != @home(sample.page)),
+    time: samples.sum(sample => @distance(@node(sample.task), @home(sample.page))),
+  }
+}
+
 fn Model.sample(edit self, task: TaskId, page: PageId) {
-  node = @nodes[task]
-  home = @homes[page]
+  node = @node(task)
+  home = @home(page)
   previous = replace(edit @last_seen[page], Seen { task, node })
   @events.push(:sample(task, NodeId(node), page, NodeId(home)))
   @activity.samples += 1
@@ -83,13 +150,14 @@ fn Model.sample(edit self, task: TaskId, page: PageId) {
   }
 
   @sampled_this_tick.add(task)
-  @counts[task][@homes[page]] += 1
+  @counts[task][@home(page)] += 1
   @samples[task] += 1
   if previous is some(seen) and seen.task != task { @followed[task][seen.task] += 1 }
 }
 
 fn Model.is_idle(self, task: Int) -> Bool {
-  not @sampled_by_tick.last_items(@tuning.half_life).any(tasks => tasks.has(task))
+  @nodes[task] is none
+    or not @sampled_by_tick.last_items(@tuning.half_life).any(tasks => tasks.has(task))
 }
 
 fn Model.links(self, task: Int, other: Int) -> Bool {
@@ -137,7 +205,7 @@ fn Model.can_gather(self, members: [Int], node: Int) -> Bool {
     if @homes[page] == node and (may_leave or is_settled) { room += 1 }
   }
 
-  near = members.sum(task => @counts[task][@nodes[task]])
+  near = members.sum(task => @counts[task][@node(task)])
   counted = members.sum(task => @counts[task].sum())
   2 * room >= pages and room * counted >= near * pages
 }
@@ -155,7 +223,7 @@ fn Model.estimates(self) -> List<List<Int>> {
 
     now = @all_nodes().map(node => members.sum(task => @own_cost(task, node)))
     lean = @all_nodes()
-      .map(node => members.sum(task => @accesses(task) * @distance(node, @nodes[task])) / 4)
+      .map(node => members.sum(task => @accesses(task) * @distance(node, @node(task))) / 4)
     ranked = @all_nodes().sorted_by(node => now[node] + lean[node])
     most_seated = min(seats.max() else 0, members.size)
     gathering = ranked.filter(node => seats[node] >= most_seated)[0]
@@ -175,7 +243,7 @@ fn Model.estimates(self) -> List<List<Int>> {
 
 // Whether a task works alone, and fetching its distant pages is both possible and cheaper.
 fn Model.stays(self, task: Int) -> Bool {
-  node = @nodes[task]
+  node = @node(task)
   distant =
     up_to(@homes.size).count(page => @last_seen[page]?.task == task and @homes[page] != node)
   @members(task).size == 1
@@ -186,14 +254,14 @@ fn Model.stays(self, task: Int) -> Bool {
 
 // Returns what a task saves by going to a node, less the price of its move.
 fn Model.profit(self, costs: [List<Int>], task: Int, to: Int) -> Int {
-  costs[task][@nodes[task]] - costs[task][to] - @plan.prices.task_move
+  costs[task][@node(task)] - costs[task][to] - @plan.prices.task_move
 }
 
 // Lists the steps that would pay, to the nodes that the task itself would gain by.
 fn Model.open_steps(self, costs: [List<Int>], task: TaskId, moved: [Int]) -> List<Step> {
   var steps = List<Step>()
   for to in @all_nodes().filter(to => @profit(costs, task, to) > 0) {
-    step = Step { task, from: NodeId(@nodes[task]), to: NodeId(to), partner: none, profit: 0 }
+    step = Step { task, from: NodeId(@node(task)), to: NodeId(to), partner: none, profit: 0 }
     residents = @tasks().filter(other => @nodes[other] == to)
     if residents.size < @plan.nodes[to].cores {
       steps.push(Step { ..step, profit: @profit(costs, task, to) })
@@ -212,8 +280,10 @@ fn Model.end_tick(edit self, tick: Int) {
   @sampled_by_tick.push(replace(edit @sampled_this_tick, Set()))
   @groups = @find_groups()
   costs = @estimates()
-  keenness = @tasks().map(task => @all_nodes().map(to => @profit(costs, task, to)).max() else 0)
-  keen = @tasks().filter(task => keenness[task] > 0 and not @stays(task))
+  running = @tasks().filter(task => @nodes[task] is not none)
+  keenness =
+    Map.of(running, task => (task, @all_nodes().map(to => @profit(costs, task, to)).max() else 0))
+  keen = running.filter(task => keenness[task] > 0 and not @stays(task))
 
   var moved = List<Int>()
   @waiting.clear()
@@ -284,6 +354,62 @@ fn made_up_scenario(edit rng: random.Rng) -> Scenario {
     }
   }
 
+  parser.parse(made_up_machine(edit rng, cores, pages) + work)
+}
+
+// Makes up jobs that come and go. Tick 1's fit where they want to be, and the machine has little or
+// no room beyond what its busiest ticks need.
+fn made_up_night(edit rng: random.Rng) -> Scenario {
+  nodes = 2 + rng.below(3)
+  var cores = List.filled(nodes, 0), pages = List.filled(nodes, 0)
+  var tasks_by_tick = [0; 11], pages_by_tick = [0; 11]
+  var work = "", regions = List<(Int, Int)>()
+  for task in 0..2 + rng.below(7) {
+    node = rng.below(nodes)
+    (first, last) = made_up_life(edit rng, max(1, rng.below(12) - 3))
+    work.add("task {task} from {first} to {last} on {node}\n")
+    cores[node] += Int(first == 1)
+    for tick in first..=last { tasks_by_tick[tick] += 1 }
+
+    for _ in 0..rng.below(3) {
+      size = 1 + rng.below(6)
+      var (from, to) = made_up_life(edit rng, max(1, rng.below(12) - 3))
+      var homes = List.filled_by(1 + rng.below(3), _ => rng.below(nodes))
+      var place = "from {from} to {to} on {homes.map(home => "{home}").join(" ")}"
+      match rng.below(4) {
+        0 => (from, to, homes, place) = (first, last, [node], "beside {task}")
+        1 => {
+          (from, to) = made_up_life(edit rng, first + rng.below(last - first + 1))
+          (homes, place) = ([node], "from {from} to {to} beside {task}")
+        }
+        else => {}
+      }
+
+      work.add("region {regions.size} pages {size} {place}\n")
+      regions.push((from, to))
+      for page in 0..size { pages[homes[page % homes.size]] += Int(from == 1) }
+      for tick in from..=to { pages_by_tick[tick] += size }
+    }
+
+    for region, (from, to) in regions {
+      if from > last or to < first or rng.below(3) == 0 { continue }
+      work.add("touch {region} {1 + rng.below(24)} {Pattern.all[rng.below(3)].name}\n")
+    }
+  }
+
+  most_tasks = (tasks_by_tick.max() else 0) + rng.below(2)
+  most_pages = (pages_by_tick.max() else 0) + rng.below(4)
+  while cores.sum() < most_tasks { cores[rng.below(nodes)] += 1 }
+  while pages.sum() < most_pages { pages[rng.below(nodes)] += 1 }
+  parser.parse(made_up_machine(edit rng, cores, pages) + work)
+}
+
+fn made_up_life(edit rng: random.Rng, first: Int) -> (Int, Int) {
+  (first, min(first + rng.below(10), 10))
+}
+
+fn made_up_machine(edit rng: random.Rng, cores: [Int], pages: [Int]) -> Text {
+  nodes = cores.size
   var machine = "ticks 10\npage-move {25 * rng.below(4)}\ntask-move {50 * rng.below(5)}\n"
   grain = [1, 25][rng.below(2)]  // Round distances make profits tie, with each other and with 0.
   for node in 0..nodes {
@@ -297,13 +423,14 @@ fn made_up_scenario(edit rng: random.Rng) -> Scenario {
     machine.add(distances.map(distance => "{distance}").join(" ") + "\n")
   }
 
-  parser.parse(machine + work)
+  machine
 }
 
-// Returns what the kernel did in the run that a seed makes up.
-fn compare_with_model(seed: u64) -> Activity {
+// Returns what the kernel did in the run that a seed makes up, and what was placed elsewhere on the
+// left-alone machine and on the balanced one.
+fn compare_with_model(seed: u64, is_night: Bool) -> (Activity, Elsewhere, Elsewhere) {
   var rng = random.new(seed)
-  plan = made_up_scenario(edit rng)
+  plan = if is_night { made_up_night(edit rng) } else { made_up_scenario(edit rng) }
   tuning = Tuning {
     sample_every: Positive(1 + rng.below(3)),
     half_life: Positive(1 + rng.below(4)),
@@ -315,14 +442,28 @@ fn compare_with_model(seed: u64) -> Activity {
   outcome = simulation.run(plan, tuning, seed, (tick, event) => events[tick].push(event))
 
   // The outcome has only the last tick's groups, so a second kernel is given the same samples.
-  var system = Kernel.new(plan, tuning)
+  var system = Kernel.new(plan, tuning), left_alone = Model.new(plan, tuning)
   for tick in 1..=plan.ticks {
-    for event in events[tick] {
-      :sample(task, _, page, _) = event else continue
-      model.sample(task, page)
-      system.handle_samples([Sample { task, page }], _ => {})
+    samples = events[tick].filter_map(event => if event is :sample(task, _, page, _) {
+      Sample { task, page }
+    } else {
+      none
+    })
+
+    left_alone.arrive(tick)
+    model.arrive(tick)
+    system.admit(tick, _ => {})
+    if tuning.sample_every == 1 {
+      expect outcome.periods[tick - 1].left_alone == left_alone.traffic(samples)
+      expect outcome.periods[tick - 1].balanced == model.traffic(samples)
     }
 
+    for sample in samples { model.sample(sample.task, sample.page) }
+    system.handle_samples(samples, _ => {})
+
+    left_alone.leave(tick)
+    model.leave(tick)
+    system.release(tick, _ => {})
     model.end_tick(tick)
     _ = system.end_tick(_ => {})
     expect system.groups.map(group => Int(group)) == model.groups
@@ -332,18 +473,31 @@ fn compare_with_model(seed: u64) -> Activity {
   }
 
   expect outcome.kernel.groups.map(group => Int(group)) == model.groups
-  expect outcome.kernel.memory.homes.map(home => Int(home)) == model.homes
-  expect outcome.kernel.placement.nodes.map(node => Int(node else panic("every task runs")))
-    == model.nodes
+  expect outcome.kernel.memory.homes.map(home => NodeId.of(home).map(node => Int(node)))
+    == model.homes
+  expect outcome.kernel.placement.nodes.map(place => place.map(node => Int(node))) == model.nodes
+  expect outcome.left_alone_elsewhere == left_alone.elsewhere
+  expect outcome.kernel.placed_elsewhere == model.elsewhere
   expect outcome.total().activity == model.total
-  model.total
+  (model.total, left_alone.elsewhere, model.elsewhere)
 }
 
-test "the kernel decides as the model does" (seed: u64) { _ = compare_with_model(seed) }
+test "the kernel decides as the model does" (seed: u64) {
+  _ = compare_with_model(seed, is_night: false)
+}
 
 test "they agree on runs that have every kind of move and refusal" {
-  runs = List.filled_by(1000, seed => compare_with_model(u64(seed)))
+  runs = List.filled_by(1000, seed => compare_with_model(u64(seed), is_night: false).0)
   expect runs.count(run => run.page_moves > 0) > 250 and runs.count(run => run.held > 0) > 250
   expect runs.count(run => run.banks_full > 0) > 125 and runs.count(run => run.over_limit > 0) > 125
   expect runs.count(run => run.task_moves > 0) > 250 and runs.count(run => run.swaps > 0) > 250
+}
+
+test "it does so as jobs come and go" (seed: u64) { _ = compare_with_model(seed, is_night: true) }
+
+test "they agree on nights in which moves change where things arrive" {
+  runs = List.filled_by(1000, seed => compare_with_model(u64(seed), is_night: true))
+  expect runs.count(((run, _, _)) => run.page_moves > 0 and run.tasks_moved() > 0) > 250
+  expect runs.count(((_, alone, balanced)) => alone.pages != balanced.pages) > 125
+  expect runs.count(((_, alone, balanced)) => alone.tasks != balanced.tasks) > 125
 }
