@@ -374,3 +374,28 @@ test "a team gathers just when a bank could hold as large a share as is near alr
     }
   }
 }
+
+// Either bank holds only half of the pages, and over half of the accesses are near. Once the pages
+// are freed, the counts still draw the team together.
+test "a team whose pages have all been freed has room anywhere" {
+  for (last_tick, tasks_moved) in [(2, 0), (1, 1)] {
+    plan = parser.parse("""
+      ticks 2
+      task-move 0
+      node a cores 2 pages 3 distances 100 300 300
+      node b cores 2 pages 3 distances 300 100 300
+      node c cores 0 pages 1 distances 300 300 100
+      region table pages 4 from 1 to {last_tick} on a b
+      task t on a
+      region mine pages 1 from 1 to {last_tick} beside t
+        touch table 400 scan
+        touch mine 100 scan
+      task u on b
+      region yours pages 1 from 1 to {last_tick} beside u
+        touch table 400 scan
+        touch yours 100 scan
+      """)
+    outcome = simulated(plan, Tuning { ..usual, sample_every: 1 }, seed: 1)
+    expect outcome.periods[0].activity.tasks_moved() == tasks_moved
+  }
+}
