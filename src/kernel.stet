@@ -134,6 +134,8 @@ pub fn Kernel.has_turnover(self) -> Bool {
 
 // Places what arrives at the start of a tick.
 pub fn Kernel.admit<E>(edit self, tick: Size, observe: fn(Event) fails E) {
+  if not @has_turnover() { return }
+
   for id in @task_times.arriving(tick) {
     node = @placement.start_task(@plan, TaskId(id))
     @placed_elsewhere.tasks += Int(node != @plan.tasks[id].node)
@@ -156,6 +158,8 @@ pub fn Kernel.admit<E>(edit self, tick: Size, observe: fn(Event) fails E) {
 
 // Takes away what leaves after a tick's samples.
 pub fn Kernel.release<E>(edit self, tick: Size, observe: fn(Event) fails E) {
+  if not @has_turnover() { return }
+
   for id in @task_times.leaving(tick) {
     @placement.end_task(TaskId(id))
     observe(:end(TaskId(id)))
