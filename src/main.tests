@@ -374,3 +374,12 @@ test "a trace of samples has the arrivals and departures too, as they happen" wi
       """)
   })
 }
+
+const night: [u8] = embed "../examples/night.numa"
+
+test "the night's twelve jobs share four cores" with scenarios {
+  with_tool(() => {
+    scenarios.write_file("night", night)
+    expect run_command("night") == CommandResult { stdout: case_file("night.report") }
+  })
+}

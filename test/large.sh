@@ -50,6 +50,33 @@ awk 'BEGIN {
 "$PROGRAM" ring --sample-every 1 > out
 test "$(awk '/^Working together:/ { print NF - 2 }' out)" = 65535
 
+# The most nodes and tasks, in waves that fill the machine. All want one node, so nearly all spill.
+awk 'BEGIN {
+  print "ticks 5"
+  for (node = 0; node < 255; node++) {
+    printf "node n%d cores 52 pages 13260 distances", node
+    for (other = 0; other < 255; other++) printf " %d", other == node ? 80 : 200
+    print ""
+  }
+  for (task = 0; task < 65535; task++) {
+    wave = 1 + int(task / 13260)
+    printf "task t%d from %d to %d on n%d\n", task, wave, wave, wave == 1 ? task % 255 : 0
+    printf "region r%d pages 255 beside t%d\ntouch r%d 32 scan\n", task, task, task
+  }
+}' > waves
+"$PROGRAM" waves > out
+expect_line '^255 nodes, 65,535 tasks, 16,711,425 pages'
+expect_line '^tasks placed elsewhere +52,067 +52,067$'
+expect_line '^distant accesses +0 +0$'
+
+# One region fills every bank in turn, without a search of the nodes for each page.
+{
+  grep -v -e '^task' -e '^region' -e '^touch' waves | sed 's/pages 13260/pages 262144/'
+  echo "region all pages 66846720 from 2 to 3 on n0"
+} > spill
+timeout 30 "$PROGRAM" spill > out
+expect_line '^pages placed elsewhere +66,584,576 +66,584,576$'
+
 # A trace goes through a pipe, and has a line for each of the report's samples.
 "$PROGRAM" - --sample-every 1000 --trace samples < pages > out
 expect_line '^samples +16,000$'
