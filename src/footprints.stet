@@ -1,5 +1,6 @@
 // How many pages each task is known to use on each node. A page counts for the task that it was
 // last sampled for, which is called its owner here.
+import ./memory { nowhere }
 import ./scenario { NodeId, PageId, TaskId, max_tasks }
 
 pub type Footprints { by_task: List<List<Size>> }
@@ -28,6 +29,8 @@ pub fn Footprints.transfer(
 
 // Stops counting a page that has been freed.
 pub fn Footprints.remove(edit self, owner: TaskId?, home: NodeId) {
+  claim is_transfer(old self, self, (owner else max_tasks, home), (max_tasks, nowhere))
+
   if owner is some(task) { @by_task[task][home] -= 1 }
 }
 
@@ -69,8 +72,8 @@ pub proof fn transfer_agrees(
   owners: [u16],
   homes: [u8],
   page: PageId,
-  owner: TaskId,
-  home: NodeId,
+  owner: u16,
+  home: u8,
 ) {
   require page < homes.size, owners.size == homes.size, before.agree_with(owners, homes)
   require is_transfer(before, after, (owners[page], homes[page]), (owner, home))
@@ -86,5 +89,18 @@ pub proof fn transfer_agrees(
       == footprint(owners, homes, task, node)
         - Int(task == owners[page] and node == homes[page])
         + Int(task == owner and node == home)
+  }
+}
+
+// The counts stay right when only pages that have no owner get new homes.
+pub proof fn placing_agrees(counts: Footprints, owners: [u16], before: [u8], after: [u8]) {
+  require owners.size == before.size, after.size == before.size, counts.agree_with(owners, before)
+  require every page, owner in owners { owner == max_tasks or after[page] == before[page] }
+  claim counts.agree_with(owners, after)
+
+  prove every task, row in counts.by_task {
+    every node, pages in row { pages == footprint(owners, after, task, node) }
+  } by {
+    prove footprint(owners, after, task, node) == footprint(owners, before, task, node)
   }
 }

@@ -3,9 +3,11 @@ import ./balancer
 import ./counts { Counts }
 import ./estimates { Estimates }
 import ./footprints { Footprints }
-import ./memory { Memory, Sighting, Verdict }
+import ./memory { Memory, Sighting, Verdict, nowhere }
 import ./placement { Placement, runs_on }
-import ./scenario { NodeId, PageId, Prices, Region, Scenario, TaskId, are_laid_out, pages_before }
+import ./scenario {
+  NodeId, PageId, Prices, Region, Scenario, TaskId, are_laid_out, max_tasks, pages_before,
+}
 import ./sharing { Sharing }
 import ./timetable { Timetable }
 import ./workload { Sample }
@@ -108,6 +110,11 @@ pub type Kernel {
   claim @sharing.last_sampled_for.size == @memory.homes.size
   claim @footprints.agree_with(@sharing.last_sampled_for, @memory.homes)
 
+  // A page that doesn't exist is among no task's sampled pages.
+  claim every page, home in @memory.homes {
+    home != nowhere or @sharing.last_sampled_for[page] == max_tasks
+  }
+
 pub fn Kernel.new(plan: Scenario, tuning: Tuning) -> Kernel {
   proved require are_laid_out(plan.regions)
   claim identical(result.plan, plan) and result.tuning == tuning and result.tick == 1
@@ -136,24 +143,33 @@ pub fn Kernel.has_turnover(self) -> Bool {
 pub fn Kernel.admit<E>(edit self, tick: Size, observe: fn(Event) fails E) {
   if not @has_turnover() { return }
 
-  for id in @task_times.arriving(tick) {
-    node = @placement.start_task(@plan, TaskId(id))
-    @placed_elsewhere.tasks += Int(node != @plan.tasks[id].node)
-    observe(:start(TaskId(id), node))
+  for id in copy @task_times.arriving(tick) { observe(@start_task(TaskId(id))) }
+  for id in copy @region_times.arriving(tick) { observe(@allocate(id)) }
+}
+
+fn Kernel.start_task(edit self, task: TaskId) -> Event {
+  node = @placement.start_task(@plan, task)
+  @placed_elsewhere.tasks += Int(node != @plan.tasks[task].node)
+  :start(task, node)
+}
+
+fn Kernel.allocate(edit self, id: Size) -> Event {
+  region = @plan.regions[id]
+  wanted: List<NodeId> = if region.beside is some(task) {
+    [@placement.node_of(task)]
+  } else {
+    region.homes
   }
 
-  for id in @region_times.arriving(tick) {
-    region = @plan.regions[id]
-    wanted: List<NodeId> = if region.beside is some(task) {
-      [@placement.node_of(task)]
-    } else {
-      region.homes
-    }
-
-    allocation = @memory.allocate(@plan, region, wanted)
-    @placed_elsewhere.pages += allocation.elsewhere
-    observe(:allocate(id, allocation.by_node))
-  }
+  allocation = @memory.allocate(@plan, region, wanted)
+  proof footprints.placing_agrees(
+    @footprints,
+    @sharing.last_sampled_for,
+    old @memory.homes,
+    @memory.homes,
+  )
+  @placed_elsewhere.pages += allocation.elsewhere
+  :allocate(id, allocation.by_node)
 }
 
 // Takes away what leaves after a tick's samples.
@@ -175,6 +191,15 @@ pub fn Kernel.release<E>(edit self, tick: Size, observe: fn(Event) fails E) {
 inline fn Kernel.free_page(edit self, page: PageId) {
   home = @memory.free(page)
   @footprints.remove(@sharing.forget(page), home)
+  proof footprints.transfer_agrees(
+    old @footprints,
+    @footprints,
+    old @sharing.last_sampled_for,
+    old @memory.homes,
+    page,
+    max_tasks,
+    nowhere,
+  )
 }
 
 pub fn Kernel.handle_samples<E>(edit self, samples: [Sample], observe: fn(Event) fails E) {

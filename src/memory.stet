@@ -152,10 +152,32 @@ fn Memory.add_page(edit self, home: NodeId) {
 
 // Places a region that arrives, page by page. Its pages want the nodes in `wanted`, in turn.
 pub fn Memory.allocate(edit self, plan: Scenario, region: Region, wanted: [NodeId]) -> Allocation {
+  // It gives a home to each of the region's pages, which had none, and it displaces no other page.
+  claim @homes.size == (old @homes).size
+  claim every page, home in old @homes {
+    if region.has_page(page) {
+      home == nowhere and @homes[page] != nowhere
+    } else {
+      @homes[page] == home
+    }
+  }
+
+  // It's no move, and no sample.
+  claim has_same_terms(self, old self)
+
   // Banks only fill meanwhile, so the choice for a turn stands until the chosen bank is full.
   var chosen = copy wanted, turn = 0
   var allocation = Allocation { by_node: List.filled(@banks.size, Size(0)) }
   for page in region.first_page..region.first_page + region.pages {
+    invariant @homes.size == (old @homes).size and has_same_terms(self, old self)
+    invariant every other, home in old @homes {
+      if region.first_page <= other < page {
+        home == nowhere and @homes[other] != nowhere
+      } else {
+        @homes[other] == home
+      }
+    }
+
     if @banks[chosen[turn]].free() == 0 {
       chosen[turn] = plan.node_for(wanted[turn], node => @banks[node].free() > 0)
     }
@@ -180,10 +202,23 @@ fn Memory.place(edit self, page: PageId, home: NodeId) {
 
 // Returns the home that the page had.
 pub fn Memory.free(edit self, page: PageId) -> NodeId {
+  claim page < (old @homes).size and result == (old @homes)[page]
+  claim @homes == (old @homes).with_item_at(page, nowhere)
+  claim has_same_terms(self, old self)
+
   home = @home_of(page)
   @banks[home].used -= 1
   @homes[page] = nowhere
   home
+}
+
+// Whether the samples, the limit, the count of moves and each bank's capacity are the same.
+pub spec fn has_same_terms(a: Memory, b: Memory) -> Bool {
+  a.history == b.history
+    and a.move_limit == b.move_limit
+    and a.moves_this_tick == b.moves_this_tick
+    and a.banks.size == b.banks.size
+    and every id, bank in a.banks { bank.capacity == b.banks[id].capacity }
 }
 
 pub fn Memory.home_of(self, page: PageId) -> NodeId {

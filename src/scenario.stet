@@ -47,6 +47,8 @@ pub data Region {
   beside: TaskId? = none,
 }
 
+pub spec fn Region.has_page(self, page: Int) -> Bool { @first_page <= page < @first_page + @pages }
+
 pub data Task { name: Text, node: NodeId, life: Lifetime = Lifetime {} }
 
 pub type Pattern =

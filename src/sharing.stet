@@ -43,6 +43,11 @@ pub fn Sharing.record(edit self, task: TaskId, page: PageId) -> TaskId? {
 // Has a page count as never sampled, and keeps the evidence that it gave. Returns the task that it
 // was last sampled for.
 pub fn Sharing.forget(edit self, page: PageId) -> TaskId? {
+  spec before = (old @last_sampled_for)[page]
+  claim page < (old @last_sampled_for).size
+  claim if result is some(previous) { previous == before } else { before == never_sampled }
+  claim @last_sampled_for == (old @last_sampled_for).with_item_at(page, never_sampled)
+
   TaskId.of(replace(edit @last_sampled_for[page], never_sampled))
 }
 
