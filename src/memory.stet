@@ -152,6 +152,13 @@ fn Memory.add_page(edit self, home: NodeId) {
 
 // Places a region that arrives, page by page. Its pages want the nodes in `wanted`, in turn.
 pub fn Memory.allocate(edit self, plan: Scenario, region: Region, wanted: [NodeId]) -> Allocation {
+  require plan.nodes.size == @banks.size, not wanted.is_empty()
+
+  // A page passes over only banks that end up full.
+  claim every page in region.first_page..region.first_page + region.pages {
+    are_full_before(@banks, plan, wanted[(page - region.first_page) % wanted.size], @homes[page])
+  }
+
   // It gives a home to each of the region's pages, which had none, and it displaces no other page.
   claim @homes.size == (old @homes).size
   claim every page, home in old @homes {
@@ -169,6 +176,13 @@ pub fn Memory.allocate(edit self, plan: Scenario, region: Region, wanted: [NodeI
   var chosen = copy wanted, turn = 0
   var allocation = Allocation { by_node: List.filled(@banks.size, Size(0)) }
   for page in region.first_page..region.first_page + region.pages {
+    invariant chosen.size == wanted.size and turn == (page - region.first_page) % wanted.size
+    invariant every each, node in chosen { are_full_before(@banks, plan, wanted[each], node) }
+    invariant page <= @homes.size or page == region.first_page
+    invariant every done in region.first_page..page {
+      are_full_before(@banks, plan, wanted[(done - region.first_page) % wanted.size], @homes[done])
+    }
+
     invariant @homes.size == (old @homes).size and has_same_terms(self, old self)
     invariant every other, home in old @homes {
       if region.first_page <= other < page {
@@ -190,6 +204,13 @@ pub fn Memory.allocate(edit self, plan: Scenario, region: Region, wanted: [NodeI
   }
 
   allocation
+}
+
+// Whether a page that wants one node would find no room before it came to `home`.
+pub spec fn are_full_before(banks: [Bank], plan: Scenario, wanted: Int, home: Int) -> Bool {
+  every node, bank in banks {
+    if plan.comes_before(wanted, node, home) { bank.used == bank.capacity }
+  }
 }
 
 fn Memory.place(edit self, page: PageId, home: NodeId) {

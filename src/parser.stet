@@ -35,9 +35,13 @@ type Parser {
   accesses: i128 = 0,
 }
   claim are_laid_out(@scenario.regions)
+  claim touch_only_what_exists(@scenario.streams, @scenario.tasks, @scenario.regions)
 
 pub fn parse(text: Str) -> Scenario fails Invalid {
   claim if succeeds { are_laid_out(result.regions) }
+  claim if succeeds {
+    touch_only_what_exists(result.streams, result.tasks, result.regions)
+  }
 
   var parser = Parser {}
   for index, line in text.lines() {
@@ -49,6 +53,17 @@ pub fn parse(text: Str) -> Scenario fails Invalid {
   parser.check_whole()
   check_ticks_fit(parser.scenario)
   take parser.scenario
+}
+
+// Whether each stream covers a tick, and none in which its task or its region doesn't exist.
+pub spec fn touch_only_what_exists(streams: [Stream], tasks: [Task], regions: [Region]) -> Bool {
+  every stream in streams {
+    stream.first_tick <= stream.last_tick
+      and stream.task < tasks.size
+      and tasks[stream.task].life.spans(stream.first_tick, stream.last_tick)
+      and stream.region < regions.size
+      and regions[stream.region].life.spans(stream.first_tick, stream.last_tick)
+  }
 }
 
 fn Parser.read_line(edit self, words: [Str]) {

@@ -1,7 +1,7 @@
 // Which node each task runs on. The balancer proposes moves and swaps, and only this module can
 // make them, so the rules hold whatever is proposed.
 import ./estimates { Estimates }
-import ./scenario { Cost, NodeId, Scenario, TaskId }
+import ./scenario { Cost, NodeId, Scenario, TaskId, max_nodes }
 
 pub data Cores { count: Size, busy: Size = 0 }
 
@@ -49,6 +49,18 @@ pub fn Placement.new(plan: Scenario, move_limit: Size) -> Placement {
 
 // Starts a task on its given node, or as near to that as a core is free. Returns where it runs.
 pub fn Placement.start_task(edit self, plan: Scenario, task: TaskId) -> NodeId {
+  require plan.nodes.size == @cores.size, @cores.size <= max_nodes
+
+  // It passes over only nodes that have no free core.
+  claim every node, cores in old @cores {
+    if plan.comes_before(plan.tasks[task].node, node, result) { cores.busy == cores.count }
+  }
+
+  // It displaces no task, and it's no move.
+  claim task < (old @nodes).size and (old @nodes)[task] is none
+  claim @nodes == (old @nodes).with_item_at(task, result)
+  claim @moves_this_tick == old @moves_this_tick and has_same_terms(self, old self)
+
   node = plan.node_for(plan.tasks[task].node, node => @has_free_core(node))
   @seat(task, node)
   node
@@ -63,6 +75,9 @@ fn Placement.seat(edit self, task: TaskId, node: NodeId) {
 }
 
 pub fn Placement.end_task(edit self, task: TaskId) {
+  claim task < (old @nodes).size and @nodes == (old @nodes).with_item_at(task, none)
+  claim @moves_this_tick == old @moves_this_tick and has_same_terms(self, old self)
+
   @cores[@node_of(task)].busy -= 1
   @nodes[task] = none
 }

@@ -36,6 +36,10 @@ pub data Lifetime { first_tick: Size = 1, last_tick: Size = max_number }
 
 pub fn Lifetime.has(self, tick: Int) -> Bool { @first_tick <= tick <= @last_tick }
 
+pub spec fn Lifetime.spans(self, from: Int, to: Int) -> Bool {
+  @first_tick <= from and to <= @last_tick
+}
+
 // A run of pages, which start out dealt in turn to the nodes in `homes`. One that's `beside` a
 // task has that task's given node there, but arrives wherever the task runs by then.
 pub data Region {
@@ -87,11 +91,23 @@ pub fn Scenario.has_arrivals(self) -> Bool {
 // Returns the node for a task or a page that arrives. That's the one it wants, or else the nearest
 // to that one with room, and the earlier of equals.
 pub fn Scenario.node_for(self, wanted: NodeId, has_room: fn(NodeId) -> Bool) -> NodeId {
+  claim has_room(result)
+  claim every node: NodeId {
+    if node < @nodes.size and @comes_before(wanted, node, result) { not has_room(node) }
+  }
+
   if has_room(wanted) { return wanted }
 
   distances = @nodes[wanted].distances
   var nearest: NodeId? = none
   for index in 0..@nodes.size {
+    invariant if nearest is some(best) { best < index and has_room(best) }
+    invariant every other: NodeId {
+      if other < index and has_room(other) {
+        nearest is some(best) and not @comes_before(wanted, other, best)
+      }
+    }
+
     node = NodeId(index)
     if not has_room(node) { continue }
     if nearest is some(best) and distances[best] <= distances[node] { continue }
@@ -99,6 +115,13 @@ pub fn Scenario.node_for(self, wanted: NodeId, has_room: fn(NodeId) -> Bool) -> 
   }
 
   nearest else panic("no tick has more than the whole machine holds")
+}
+
+// Whether something that wants one node has to try node `a` before node `b`.
+pub spec fn Scenario.comes_before(self, wanted: Int, a: Int, b: Int) -> Bool {
+  to_a = @nodes.get(wanted)?.distances.get(a) else 0
+  to_b = @nodes.get(wanted)?.distances.get(b) else 0
+  b != wanted and (a == wanted or to_a < to_b or (to_a == to_b and a < b))
 }
 
 // Whether the regions number the pages from 0, with no gap or overlap, and each has somewhere to
