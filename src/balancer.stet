@@ -31,6 +31,11 @@ pub fn rebalance(
       or result.steps.any(step => step.task == task or step.partner == task)
   }
 
+  // No task that isn't running is given a core, and none that runs loses its own.
+  claim every task, node in placement.nodes {
+    (node is none) == ((old placement.nodes)[task] is none)
+  }
+
   // The steps that are announced are the ones that were made.
   claim placement.nodes == after_steps(old placement.nodes, result.steps)
 

@@ -3,10 +3,10 @@ import ./balancer
 import ./counts { Counts }
 import ./estimates { Estimates }
 import ./footprints { Footprints }
-import ./memory { Memory, Sighting, Verdict, nowhere }
+import ./memory { Memory, Sighting, Verdict, is_housed, nowhere }
 import ./placement { Placement, runs_on }
 import ./scenario {
-  NodeId, PageId, Prices, Region, Scenario, TaskId, are_laid_out, max_tasks, pages_before,
+  NodeId, PageId, Prices, Region, Scenario, Task, TaskId, are_laid_out, max_tasks, pages_before,
 }
 import ./sharing { Sharing }
 import ./timetable { Timetable }
@@ -67,7 +67,7 @@ pub type Event =
   | free(region: Size)
 
 pub type Kernel {
-  plan: read Scenario,
+  pub readonly plan: read Scenario,
   pub readonly tuning: Tuning,
   pub readonly memory: Memory,
   pub readonly placement: Placement,
@@ -101,6 +101,12 @@ pub type Kernel {
   claim @memory.homes.size == pages_before(@plan.regions, @plan.regions.size)
   claim @placement.nodes.size == @plan.tasks.size
 
+  claim are_laid_out(@plan.regions)
+
+  // The timetables are the scenario's.
+  claim @task_times.lists(@plan.tasks.map(task => task.life), @plan.ticks)
+  claim @region_times.lists(@plan.regions.map(region => region.life), @plan.ticks)
+
   // The limits are the user's, and a tick's activity has just the moves that count against them.
   claim @memory.move_limit == @tuning.page_limit and @placement.move_limit == @tuning.task_limit
   claim @activity.page_moves == @memory.moves_this_tick
@@ -118,6 +124,7 @@ pub type Kernel {
 pub fn Kernel.new(plan: Scenario, tuning: Tuning) -> Kernel {
   proved require are_laid_out(plan.regions)
   claim identical(result.plan, plan) and result.tuning == tuning and result.tick == 1
+  claim result.holds_just(from: 1, to: 1)
 
   Kernel {
     plan,
@@ -134,6 +141,22 @@ pub fn Kernel.new(plan: Scenario, tuning: Tuning) -> Kernel {
   }
 }
 
+// Whether the tasks that have cores, and the pages that have homes, are just those that exist in
+// both of two ticks.
+pub spec fn Kernel.holds_just(self, from: Int, to: Int) -> Bool {
+  runs_just(@placement.nodes, @plan.tasks, from, to)
+    and houses_just(@memory.homes, @plan.regions, from, to)
+}
+
+spec fn runs_just(nodes: [NodeId?], tasks: [Task], from: Int, to: Int) -> Bool {
+  nodes.size == tasks.size
+    and every id, task in tasks { (nodes[id] is not none) == task.life.spans(from, to) }
+}
+
+spec fn houses_just(homes: [u8], regions: [Region], from: Int, to: Int) -> Bool {
+  every region in regions { is_housed(homes, region, region.life.spans(from, to)) }
+}
+
 // Whether anything arrives or leaves during the run.
 pub fn Kernel.has_turnover(self) -> Bool {
   not (@task_times.is_empty() and @region_times.is_empty())
@@ -141,10 +164,46 @@ pub fn Kernel.has_turnover(self) -> Bool {
 
 // Places what arrives at the start of a tick.
 pub fn Kernel.admit<E>(edit self, tick: Size, observe: fn(Event) fails E) {
+  proved require 1 <= tick <= @plan.ticks, @holds_just(from: max(tick - 1, 1), to: tick)
+  claim if succeeds { @holds_just(from: tick, to: tick) }
+  claim has_same_course(self, old self)
+
   if not @has_turnover() { return }
 
-  for id in copy @task_times.arriving(tick) { observe(@start_task(TaskId(id))) }
-  for id in copy @region_times.arriving(tick) { observe(@allocate(id)) }
+  tasks = copy @task_times.arriving(tick)
+  for done, id in tasks {
+    invariant has_same_course(self, old self) and @memory.homes == old @memory.homes
+    invariant every other, node in @placement.nodes {
+      (node is not none)
+        == ((old @placement.nodes)[other] is not none or tasks[..done].any(each => each == other))
+    }
+
+    observe(@start_task(TaskId(id)))
+  }
+
+  regions = copy @region_times.arriving(tick)
+  for done, id in regions {
+    invariant has_same_course(self, old self)
+      and runs_just(@placement.nodes, @plan.tasks, tick, tick)
+    invariant every other, region in @plan.regions {
+      is_housed(
+        @memory.homes,
+        region,
+        region.life.spans(max(tick - 1, 1), tick) or regions[..done].any(each => each == other),
+      )
+    }
+
+    observe(@allocate(id))
+  }
+}
+
+// Whether the scenario and the tick are the same, and no sample or move has been counted.
+pub spec fn has_same_course(a: Kernel, b: Kernel) -> Bool {
+  identical(a.plan, b.plan)
+    and a.tuning == b.tuning
+    and a.tick == b.tick
+    and a.activity == b.activity
+    and a.memory.history == b.memory.history
 }
 
 fn Kernel.start_task(edit self, task: TaskId) -> Event {
@@ -154,6 +213,10 @@ fn Kernel.start_task(edit self, task: TaskId) -> Event {
 }
 
 fn Kernel.allocate(edit self, id: Size) -> Event {
+  require id < @plan.regions.size
+  claim has_same_course(self, old self) and identical(@placement, old @placement)
+  claim changes_just(old @memory.homes, @memory.homes, @plan.regions, id, exists: true)
+
   region = @plan.regions[id]
   wanted: List<NodeId> = if region.beside is some(task) {
     [@placement.node_of(task)]
@@ -168,23 +231,99 @@ fn Kernel.allocate(edit self, id: Size) -> Event {
     old @memory.homes,
     @memory.homes,
   )
+  proof region_changes_alone(old @memory.homes, @memory.homes, @plan.regions, id, exists: true)
   @placed_elsewhere.pages += allocation.elsewhere
   :allocate(id, allocation.by_node)
 }
 
 // Takes away what leaves after a tick's samples.
 pub fn Kernel.release<E>(edit self, tick: Size, observe: fn(Event) fails E) {
+  proved require 1 <= tick <= @plan.ticks, @holds_just(from: tick, to: tick)
+  claim if succeeds { @holds_just(from: tick, to: min(tick + 1, @plan.ticks)) }
+  claim has_same_course(self, old self)
+
   if not @has_turnover() { return }
 
-  for id in @task_times.leaving(tick) {
+  tasks = copy @task_times.leaving(tick)
+  for done, id in tasks {
+    invariant has_same_course(self, old self) and @memory.homes == old @memory.homes
+    invariant every other, node in @placement.nodes {
+      (node is none)
+        == ((old @placement.nodes)[other] is none or tasks[..done].any(each => each == other))
+    }
+
     @placement.end_task(TaskId(id))
     observe(:end(TaskId(id)))
   }
 
-  for id in copy @region_times.leaving(tick) {
-    Region { first_page, pages, .. } = @plan.regions[id]
-    for page in first_page..first_page + pages { @free_page(PageId(page)) }
+  regions = copy @region_times.leaving(tick)
+  for done, id in regions {
+    invariant has_same_course(self, old self)
+    invariant runs_just(@placement.nodes, @plan.tasks, tick, min(tick + 1, @plan.ticks))
+    invariant every other, region in @plan.regions {
+      is_housed(
+        @memory.homes,
+        region,
+        region.life.spans(tick, tick) and not regions[..done].any(each => each == other),
+      )
+    }
+
+    @free(id)
     observe(:free(id))
+  }
+}
+
+fn Kernel.free(edit self, id: Size) {
+  require id < @plan.regions.size
+  claim has_same_course(self, old self) and identical(@placement, old @placement)
+  claim changes_just(old @memory.homes, @memory.homes, @plan.regions, id, exists: false)
+
+  Region { first_page, pages, .. } = @plan.regions[id]
+  for page in first_page..first_page + pages {
+    invariant has_same_course(self, old self) and identical(@placement, old @placement)
+    invariant every other, home in old @memory.homes {
+      @memory.homes[other] == if first_page <= other < page { nowhere } else { home }
+    }
+
+    @free_page(PageId(page))
+  }
+
+  proof region_changes_alone(old @memory.homes, @memory.homes, @plan.regions, id, exists: false)
+}
+
+// Whether one region's pages now all have homes, or none has, and every other region's are where
+// they were.
+spec fn changes_just(before: [u8], after: [u8], regions: [Region], id: Int, exists: Bool) -> Bool {
+  after.size == before.size and every other, region in regions {
+    if other == id {
+      is_housed(after, region, exists)
+    } else {
+      region.first_page + region.pages <= after.size
+        and every page in region.first_page..region.first_page + region.pages {
+          after[page] == before[page]
+        }
+    }
+  }
+}
+
+proof fn region_changes_alone(before: [u8], after: [u8], regions: [Region], id: Int, exists: Bool) {
+  require are_laid_out(regions), 0 <= id < regions.size
+  require before.size == pages_before(regions, regions.size), after.size == before.size
+  require every page, home in after {
+    if regions[id].has_page(page) { (home != nowhere) == exists } else { home == before[page] }
+  }
+
+  claim changes_just(before, after, regions, id, exists)
+
+  prove every other, region in regions {
+    region.first_page + region.pages <= after.size
+      and (other >= id or region.first_page + region.pages <= regions[id].first_page)
+      and (other <= id or regions[id].first_page + regions[id].pages <= region.first_page)
+  } by {
+    scenario.regions_are_apart(regions, other, regions.size)
+    if other != id {
+      scenario.regions_are_apart(regions, min(other, id), max(other, id))
+    }
   }
 }
 
@@ -216,7 +355,12 @@ pub fn Kernel.handle_samples<E>(edit self, samples: [Sample], observe: fn(Event)
       }
   }
 
-  claim identical(@placement, old @placement)
+  claim identical(@placement, old @placement) and identical(@plan, old @plan)
+
+  // No page gains a home that had none, or loses its own.
+  claim every page, home in @memory.homes {
+    (home == nowhere) == ((old @memory.homes)[page] == nowhere)
+  }
 
   // A task is woken by a sample of its own, and by no other.
   claim @last_sampled_in.size == (old @last_sampled_in).size
@@ -291,6 +435,12 @@ pub fn Kernel.end_tick<E>(edit self, observe: fn(Event) fails E) -> Activity {
   // It makes up no sample, and moves no page.
   claim @memory.history == old @memory.history and @memory.homes == old @memory.homes
   claim @last_sampled_in == old @last_sampled_in
+
+  // It starts no task, and ends none.
+  claim identical(@plan, old @plan)
+  claim every task, node in @placement.nodes {
+    (node is none) == ((old @placement.nodes)[task] is none)
+  }
 
   // It reports every page that moved in the tick, and the tick kept to both limits.
   claim @tuning == old @tuning

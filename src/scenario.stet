@@ -33,6 +33,7 @@ pub data Prices { page_move: Size = 2_000, task_move: Size = 500_000 }
 // The ticks in which a task or a region exists. Both ends are included, and by default it lasts
 // however long the run is.
 pub data Lifetime { first_tick: Size = 1, last_tick: Size = max_number }
+  where first_tick <= last_tick
 
 pub fn Lifetime.has(self, tick: Int) -> Bool { @first_tick <= tick <= @last_tick }
 
@@ -138,4 +139,13 @@ pub spec fn pages_before(regions: [Region], index: Int) -> Int {
   } else {
     0
   }
+}
+
+// No page is in two regions.
+pub proof fn regions_are_apart(regions: [Region], a: Int, b: Int) {
+  require are_laid_out(regions), 0 <= a < b <= regions.size
+  decreases b
+  claim regions[a].first_page + regions[a].pages <= pages_before(regions, b)
+
+  if a < b - 1 { regions_are_apart(regions, a, b - 1) }
 }

@@ -39,13 +39,17 @@ pub fn run<E>(
   }
 
   var system = Kernel.new(plan, tuning), periods = split_into_periods(plan.ticks)
-  for edit period in periods {
+  for index, edit period in periods {
     invariant cover(periods, plan.ticks)
     invariant every each in periods { each.activity == Activity {} }
+    invariant is_ready(system, plan, ticks_before(periods, index) + 1)
+    invariant system.tick == 1 and system.tuning == tuning
 
-    for tick in period.first_tick..=period.last_tick {
+    for tick in period.first_tick..period.last_tick + 1 {
+      invariant is_ready(system, plan, tick) and system.tick == 1 and system.tuning == tuning
+
       system.admit(tick, _ => {})
-      period.left_alone.add(traffic(plan, system, workload.bursts(plan, seed, tick)))
+      period.left_alone.add(traffic(plan, system, tick, workload.bursts(plan, seed, tick)))
       system.release(tick, _ => {})
     }
   }
@@ -61,6 +65,7 @@ pub fn run<E>(
   for index, edit period in periods {
     invariant cover(periods, plan.ticks) and system.tuning == tuning
     invariant system.tick == ticks_before(periods, index) + 1
+      and is_ready(system, plan, system.tick)
     invariant every done in periods[..index] {
       done.activity.is_within(tuning, done.last_tick - done.first_tick + 1)
     }
@@ -68,15 +73,17 @@ pub fn run<E>(
     invariant every later in periods[index..] { later.activity == Activity {} }
 
     for tick in period.first_tick..period.last_tick + 1 {
-      invariant system.tick == tick and system.tuning == tuning
+      invariant system.tick == tick and system.tuning == tuning and is_ready(system, plan, tick)
       invariant period.activity.is_within(tuning, tick - period.first_tick)
 
       system.admit(tick, event => observe(tick, event))
       bursts = workload.bursts(plan, seed, tick)
       batches = bursts.sum(burst => burst.size()).ceil_div(tuning.sample_every * batch_samples)
       for batch in 0..batches {
+        invariant identical(system.plan, plan) and system.holds_just(from: tick, to: tick)
+
         parts = bursts.map(burst => burst.part(batch, batches))
-        period.balanced.add(traffic(plan, system, parts))
+        period.balanced.add(traffic(plan, system, tick, parts))
 
         // The tasks run at the same time, so their samples reach the kernel mixed together.
         samples.clear()
@@ -91,6 +98,12 @@ pub fn run<E>(
   }
 
   Outcome { periods, kernel: system, left_alone_elsewhere }
+}
+
+// Whether a machine has just what lasts from the tick before into this one.
+spec fn is_ready(system: Kernel, plan: Scenario, tick: Int) -> Bool {
+  identical(system.plan, plan)
+    and system.holds_just(from: max(tick - 1, 1), to: min(tick, plan.ticks))
 }
 
 // Whether the periods follow one another from the first tick to the last, and none is empty.
@@ -116,7 +129,10 @@ fn split_into_periods(ticks: Size) -> List<Period> {
 }
 
 // Returns what the bursts cost, with every task and page where it is now.
-fn traffic(plan: Scenario, system: Kernel, bursts: [Burst]) -> Traffic {
+fn traffic(plan: Scenario, system: Kernel, tick: Size, bursts: [Burst]) -> Traffic {
+  // On either machine, all that exists in the tick has a place, and nothing else has.
+  proved require system.holds_just(from: tick, to: tick)
+
   placement = system.placement
   homes = system.memory.homes
   var total = Traffic {}
