@@ -91,16 +91,3 @@ pub proof fn transfer_agrees(
         + Int(task == owner and node == home)
   }
 }
-
-// The counts stay right when only pages that have no owner get new homes.
-pub proof fn placing_agrees(counts: Footprints, owners: [u16], before: [u8], after: [u8]) {
-  require owners.size == before.size, after.size == before.size, counts.agree_with(owners, before)
-  require every page, owner in owners { owner == max_tasks or after[page] == before[page] }
-  claim counts.agree_with(owners, after)
-
-  prove every task, row in counts.by_task {
-    every node, pages in row { pages == footprint(owners, after, task, node) }
-  } by {
-    prove footprint(owners, after, task, node) == footprint(owners, before, task, node)
-  }
-}

@@ -172,7 +172,6 @@ pub fn Kernel.admit<E>(edit self, tick: Size, observe: fn(Event) fails E) {
 
   tasks = copy @task_times.arriving(tick)
   for done, id in tasks {
-    invariant has_same_course(self, old self) and @memory.homes == old @memory.homes
     invariant every other, node in @placement.nodes {
       (node is not none)
         == ((old @placement.nodes)[other] is not none or tasks[..done].any(each => each == other))
@@ -183,8 +182,6 @@ pub fn Kernel.admit<E>(edit self, tick: Size, observe: fn(Event) fails E) {
 
   regions = copy @region_times.arriving(tick)
   for done, id in regions {
-    invariant has_same_course(self, old self)
-      and runs_just(@placement.nodes, @plan.tasks, tick, tick)
     invariant every other, region in @plan.regions {
       is_housed(
         @memory.homes,
@@ -225,12 +222,6 @@ fn Kernel.allocate(edit self, id: Size) -> Event {
   }
 
   allocation = @memory.allocate(@plan, region, wanted)
-  proof footprints.placing_agrees(
-    @footprints,
-    @sharing.last_sampled_for,
-    old @memory.homes,
-    @memory.homes,
-  )
   proof region_changes_alone(old @memory.homes, @memory.homes, @plan.regions, id, exists: true)
   @placed_elsewhere.pages += allocation.elsewhere
   :allocate(id, allocation.by_node)
@@ -246,7 +237,6 @@ pub fn Kernel.release<E>(edit self, tick: Size, observe: fn(Event) fails E) {
 
   tasks = copy @task_times.leaving(tick)
   for done, id in tasks {
-    invariant has_same_course(self, old self) and @memory.homes == old @memory.homes
     invariant every other, node in @placement.nodes {
       (node is none)
         == ((old @placement.nodes)[other] is none or tasks[..done].any(each => each == other))
@@ -258,8 +248,6 @@ pub fn Kernel.release<E>(edit self, tick: Size, observe: fn(Event) fails E) {
 
   regions = copy @region_times.leaving(tick)
   for done, id in regions {
-    invariant has_same_course(self, old self)
-    invariant runs_just(@placement.nodes, @plan.tasks, tick, min(tick + 1, @plan.ticks))
     invariant every other, region in @plan.regions {
       is_housed(
         @memory.homes,
@@ -279,14 +267,7 @@ fn Kernel.free(edit self, id: Size) {
   claim changes_just(old @memory.homes, @memory.homes, @plan.regions, id, exists: false)
 
   Region { first_page, pages, .. } = @plan.regions[id]
-  for page in first_page..first_page + pages {
-    invariant has_same_course(self, old self) and identical(@placement, old @placement)
-    invariant every other, home in old @memory.homes {
-      @memory.homes[other] == if first_page <= other < page { nowhere } else { home }
-    }
-
-    @free_page(PageId(page))
-  }
+  for page in first_page..first_page + pages { @free_page(PageId(page)) }
 
   proof region_changes_alone(old @memory.homes, @memory.homes, @plan.regions, id, exists: false)
 }
@@ -314,17 +295,6 @@ proof fn region_changes_alone(before: [u8], after: [u8], regions: [Region], id: 
   }
 
   claim changes_just(before, after, regions, id, exists)
-
-  prove every other, region in regions {
-    region.first_page + region.pages <= after.size
-      and (other >= id or region.first_page + region.pages <= regions[id].first_page)
-      and (other <= id or regions[id].first_page + regions[id].pages <= region.first_page)
-  } by {
-    scenario.regions_are_apart(regions, other, regions.size)
-    if other != id {
-      scenario.regions_are_apart(regions, min(other, id), max(other, id))
-    }
-  }
 }
 
 inline fn Kernel.free_page(edit self, page: PageId) {

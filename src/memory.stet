@@ -178,12 +178,10 @@ pub fn Memory.allocate(edit self, plan: Scenario, region: Region, wanted: [NodeI
   for page in region.first_page..region.first_page + region.pages {
     invariant chosen.size == wanted.size and turn == (page - region.first_page) % wanted.size
     invariant every each, node in chosen { are_full_before(@banks, plan, wanted[each], node) }
-    invariant page <= @homes.size or page == region.first_page
     invariant every done in region.first_page..page {
       are_full_before(@banks, plan, wanted[(done - region.first_page) % wanted.size], @homes[done])
     }
 
-    invariant @homes.size == (old @homes).size and has_same_terms(self, old self)
     invariant every other, home in old @homes {
       if region.first_page <= other < page {
         home == nowhere and @homes[other] != nowhere

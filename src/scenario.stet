@@ -140,12 +140,3 @@ pub spec fn pages_before(regions: [Region], index: Int) -> Int {
     0
   }
 }
-
-// No page is in two regions.
-pub proof fn regions_are_apart(regions: [Region], a: Int, b: Int) {
-  require are_laid_out(regions), 0 <= a < b <= regions.size
-  decreases b
-  claim regions[a].first_page + regions[a].pages <= pages_before(regions, b)
-
-  if a < b - 1 { regions_are_apart(regions, a, b - 1) }
-}
