@@ -100,7 +100,6 @@ pub type Kernel {
   // Every declared page and task has an entry, whether or not it exists just now.
   claim @memory.homes.size == pages_before(@plan.regions, @plan.regions.size)
   claim @placement.nodes.size == @plan.tasks.size
-
   claim are_laid_out(@plan.regions)
 
   // The timetables are the scenario's.
@@ -166,7 +165,7 @@ pub fn Kernel.has_turnover(self) -> Bool {
 pub fn Kernel.admit<E>(edit self, tick: Size, observe: fn(Event) fails E) {
   proved require 1 <= tick <= @plan.ticks, @holds_just(from: max(tick - 1, 1), to: tick)
   claim if succeeds { @holds_just(from: tick, to: tick) }
-  claim has_same_course(self, old self)
+  claim has_same_course(self, old self) and moves_nothing(old self, self)
 
   if not @has_turnover() { return }
 
@@ -203,6 +202,22 @@ pub spec fn has_same_course(a: Kernel, b: Kernel) -> Bool {
     and a.memory.history == b.memory.history
 }
 
+// Whether each task and page that exists both before and after is still where it was.
+pub spec fn moves_nothing(before: Kernel, after: Kernel) -> Bool {
+  (every task, node in before.placement.nodes {
+    task < after.placement.nodes.size
+      and (node is none
+        or after.placement.nodes[task] is none
+        or after.placement.nodes[task] == node)
+  })
+    and every page, home in before.memory.homes {
+      page < after.memory.homes.size
+        and (home == nowhere
+          or after.memory.homes[page] == nowhere
+          or after.memory.homes[page] == home)
+    }
+}
+
 fn Kernel.start_task(edit self, task: TaskId) -> Event {
   node = @placement.start_task(@plan, task)
   @placed_elsewhere.tasks += Int(node != @plan.tasks[task].node)
@@ -231,7 +246,7 @@ fn Kernel.allocate(edit self, id: Size) -> Event {
 pub fn Kernel.release<E>(edit self, tick: Size, observe: fn(Event) fails E) {
   proved require 1 <= tick <= @plan.ticks, @holds_just(from: tick, to: tick)
   claim if succeeds { @holds_just(from: tick, to: min(tick + 1, @plan.ticks)) }
-  claim has_same_course(self, old self)
+  claim has_same_course(self, old self) and moves_nothing(old self, self)
 
   if not @has_turnover() { return }
 
@@ -248,6 +263,10 @@ pub fn Kernel.release<E>(edit self, tick: Size, observe: fn(Event) fails E) {
 
   regions = copy @region_times.leaving(tick)
   for done, id in regions {
+    invariant every page, home in @memory.homes {
+      home == nowhere or home == (old @memory.homes)[page]
+    }
+
     invariant every other, region in @plan.regions {
       is_housed(
         @memory.homes,
@@ -265,6 +284,7 @@ fn Kernel.free(edit self, id: Size) {
   require id < @plan.regions.size
   claim has_same_course(self, old self) and identical(@placement, old @placement)
   claim changes_just(old @memory.homes, @memory.homes, @plan.regions, id, exists: false)
+  claim every page, home in @memory.homes { home == nowhere or home == (old @memory.homes)[page] }
 
   Region { first_page, pages, .. } = @plan.regions[id]
   for page in first_page..first_page + pages { @free_page(PageId(page)) }
