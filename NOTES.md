@@ -1,9 +1,11 @@
 # Notes
 
 ## Open questions
-- Should a group whose sampled pages have all been freed gather with `--page-limit 0`, or while every
-  bank is full? It "still has room anywhere", which is read as lifting only the two tests of room. So it
-  doesn't.
+- What should happen when a pinned task arrives after tick 1, and its node is full? It's meant to run
+  there "from its first tick to its last", but rule 6 forbids overfilling the node, rule 11 keeping a core
+  for it, and rule 7 moving another task on the left-alone machine, while rule 12 promises it a place. So
+  it takes the nearest node with a free core, counts as placed elsewhere, and is pinned there. The kernel's
+  own moves can be what filled the node, so this can happen on just one machine.
 
 The owner has settled how the rest of the spec is read, as the first four of the other rules say.
 
@@ -27,6 +29,7 @@ the left-alone machine and the balanced one.
     accesses that are near already.
 11. Outside its ticks, a task or page takes no room, and is never accessed, moved or charged for.
 12. Whatever the kernel has moved, everything in an accepted scenario finds a place.
+13. The kernel never moves or swaps a pinned task.
 
 ## Other rules
 - Pages and tasks each have a rate limit for every tick, and a swap counts once against the tasks'.
@@ -41,6 +44,8 @@ the left-alone machine and the balanced one.
   only if it has more tasks or pages than the whole machine holds. The message names the first such tick,
   and its tasks if it has too many of both. A mistake on a line is reported before that.
 - Placing what arrives is no move. It's free, counts against no limit, and displaces nothing.
+- Of the tasks that arrive in a tick, the pinned ones have first call on their own nodes' free cores, in
+  the file's order. All the rest are then placed in the file's order.
 - A task or region leaves after its last tick's samples, and before that tick's groups and task moves,
   which can use the room. Nothing leaves in the run's last tick.
 - A freed page is no longer among any task's sampled pages. The counts and the evidence of sharing that
@@ -66,6 +71,8 @@ the left-alone machine and the balanced one.
 - A task's pages are held until the end of the first tick in which it's sampled, and while it's waiting
   on the task limit. With `--task-limit 0`, none are held. A task waits for the next tick if the limit
   had run out before its turn, whether or not a core or a partner was open to it.
+- A pinned task seeks no move, is nobody's partner and never waits. No page is held for it, even in its
+  first tick.
 - A task takes the step with the most profit. Of equals, it takes the earlier node, then a free core,
   then the earlier partner.
 - A task has *links* when at least an eighth of its recent samples followed another task's. It links to
@@ -79,6 +86,9 @@ the left-alone machine and the balanced one.
 - Larger groups choose their nodes first. A group takes the cheapest of the nodes that seat the most of
   it, leaning toward where it already runs: a node's distance to the members counts a quarter as much
   as its cost.
+- A node seats a group's pinned members that run there, plus as many unpinned members as it has spare
+  cores. A running pinned task's core is never spare, and a group that gathers uses up spare cores only
+  for its unpinned members.
 - A member's estimate is a quarter its own cost, a quarter its share of the group's, and half its cost
   once the pages have gathered.
 - A group doesn't gather, and each member is costed by its own samples, with `--page-limit 0`, if every
@@ -87,7 +97,7 @@ the left-alone machine and the balanced one.
 - Nor does it gather if that share of its pages is less than the share of its accesses that are near:
   each member's count for the node that it runs on, added up, over all of the members' counts. They're
   compared exactly, and equal shares gather. If no page that exists was last sampled for a member, any
-  node has room.
+  node has room, but the group still doesn't gather with `--page-limit 0` or while every bank is full.
 - The report counts a hold or a refusal for each sample that would have moved a page, so one page can
   count many times. It gives the first reason that applies: held, a full bank, the rate limit.
 - Sampling and deciding cost nothing, and links between nodes never get congested.
