@@ -11,12 +11,13 @@ pub data Step { task: TaskId, from: NodeId, to: NodeId, partner: TaskId?, profit
 // No task is in more than one step. Those in `waiting` wanted one, but the rate limit had run out.
 pub data Round { steps: List<Step> = [], waiting: List<TaskId> = [] }
 
-// `residents` has the tasks that began the round on each node. A queue has those of one node, in
-// order of what they'd gain by leaving for another, with the keenest last. It's made when first
-// needed.
+// `residents` has the unpinned tasks that began the round on each node. A queue has those of one
+// node, in order of what they'd gain by leaving for another, with the keenest last. It's made when
+// first needed.
 type Partners { residents: List<List<TaskId>>, queues: Map<(NodeId, NodeId), List<TaskId>> = Map() }
 
-// A task for which `stays` is true seeks no step, though another may swap with it.
+// A task for which `stays` is true seeks no step, though another may swap with it. A pinned task
+// takes no part at all.
 pub fn rebalance(
   edit placement: Placement,
   estimates: Estimates,
@@ -92,7 +93,7 @@ fn Partners.new(placement: Placement) -> Partners {
   nodes = placement.cores.size
   var residents = List.filled(nodes, List<TaskId>())
   for task, place in placement.nodes {
-    if place is some(node) { residents[node].push(TaskId(task)) }
+    if place is some(node) and not placement.is_pinned[task] { residents[node].push(TaskId(task)) }
   }
 
   Partners { residents }
@@ -121,12 +122,13 @@ fn Partners.keenest(
   none
 }
 
-// Returns the tasks that would pay for their own move to some node. That misses no swap, since if
-// two tasks gain more than two moves cost, one of them gains more than one does.
+// Returns the unpinned tasks that would pay for their own move to some node. That misses no swap,
+// since if two tasks gain more than two moves cost, one of them gains more than one does.
 fn keenest_first(placement: Placement, estimates: Estimates) -> List<TaskId> {
   var keen = List<(TaskId, Cost)>()
   for index, place in placement.nodes {
     from = place else continue
+    if placement.is_pinned[index] { continue }
     task = TaskId(index)
     var best: Cost = 0
     for to in 0..placement.cores.size { best = max(best, estimates.gain(task, from, NodeId(to))) }

@@ -135,7 +135,7 @@ pub fn Kernel.new(plan: Scenario, tuning: Tuning) -> Kernel {
     footprints: Footprints.new(plan.tasks.size, plan.nodes.size),
     task_times: Timetable.new(plan.tasks.map(task => task.life), plan.ticks),
     region_times: Timetable.new(plan.regions.map(region => region.life), plan.ticks),
-    holds_pages: List.filled(plan.tasks.size, tuning.task_limit > 0),
+    holds_pages: plan.tasks.map(task => tuning.task_limit > 0 and not task.is_pinned),
     last_sampled_in: List.filled(plan.tasks.size, none),
   }
 }

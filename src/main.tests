@@ -71,7 +71,7 @@ test "each mistake has its message and exit code" with scenarios {
   with_tool(() => {
     expect run_command("-", input: "ticks 1\ntask t") == CommandResult {
       exit_code: 1,
-      stderr: "numasim: line 2: expected: task NAME [from TICK to TICK] on NODE\n",
+      stderr: "numasim: line 2: expected: task NAME [from TICK to TICK] on NODE [pinned]\n",
     }
 
     expect run_command("-", input: "")
@@ -381,5 +381,34 @@ test "the night's twelve jobs share four cores" with scenarios {
   with_tool(() => {
     scenarios.write_file("night", night)
     expect run_command("night") == CommandResult { stdout: case_file("night.report") }
+  })
+}
+
+test "a pinned task's pages come to it, even in its first tick" with scenarios {
+  expect_report("pinned", "--trace moves")
+}
+
+test "a task whose best partner is pinned takes the best step that's left" with scenarios {
+  expect_report("pinned-partner", "--trace moves --page-limit 0")
+}
+
+test "a pinned task doesn't wait on the task limit" with scenarios {
+  expect_report("pinned-no-wait", "--trace moves --task-limit 1 --page-limit 2")
+}
+
+test "a pinned task keeps its core until it leaves" with scenarios {
+  expect_report("pinned-visit", "--trace moves --page-limit 0")
+}
+
+test "a node that's named pinned pins nothing" with scenarios {
+  expect_report("pinned-as-name", "--trace moves")
+}
+
+test "a word after pinned is refused" with scenarios {
+  with_tool(() => {
+    expect run_command("-", input: case_file("after-pinned.numa")) == CommandResult {
+      exit_code: 1,
+      stderr: "numasim: line 6: expected: task NAME [from TICK to TICK] on NODE [pinned]\n",
+    }
   })
 }

@@ -14,7 +14,7 @@ table Keyword | word: Str   | operands: Str {
   task_move   | "task-move" | "NANOSECONDS"
   node        | "node"      | "NAME cores COUNT pages COUNT distances NANOSECONDS..."
   region      | "region"    | "NAME pages COUNT [from TICK to TICK] on NODE...|beside TASK"
-  task        | "task"      | "NAME [from TICK to TICK] on NODE"
+  task        | "task"      | "NAME [from TICK to TICK] on NODE [pinned]"
   touch       | "touch"     | "REGION COUNT random|scan|hot [from TICK to TICK]"
 }
 
@@ -86,8 +86,11 @@ fn Parser.read_line(edit self, words: [Str]) {
     (:region, [name, "pages", pages, "from", first, "to", last, "beside", task]) =>
       @add_beside(name, pages, @lifetime(first, last), task)
     (:task, [name, "on", node]) => @add_task(name, Lifetime {}, node)
+    (:task, [name, "on", node, "pinned"]) => @add_task(name, Lifetime {}, node, is_pinned: true)
     (:task, [name, "from", first, "to", last, "on", node]) =>
       @add_task(name, @lifetime(first, last), node)
+    (:task, [name, "from", first, "to", last, "on", node, "pinned"]) =>
+      @add_task(name, @lifetime(first, last), node, is_pinned: true)
     (:touch, [region, count, pattern]) => @add_stream(region, count, pattern, during: none)
     (:touch, [region, count, pattern, "from", first, "to", last]) =>
       @add_stream(region, count, pattern, during: (first, last))
@@ -153,7 +156,7 @@ fn Parser.add_beside(edit self, name: Str, pages: Str, given: Lifetime?, task_na
   @add_region(name, pages, life, nodes: [node_name], beside: TaskId(id))
 }
 
-fn Parser.add_task(edit self, name: Str, life: Lifetime, node_name: Str) {
+fn Parser.add_task(edit self, name: Str, life: Lifetime, node_name: Str, is_pinned: Bool = false) {
   if @task_ids.size == max_tasks {
     fail @invalid("there are more than {max_tasks.with_commas()} tasks")
   }
@@ -169,7 +172,7 @@ fn Parser.add_task(edit self, name: Str, life: Lifetime, node_name: Str) {
   }
 
   @task_ids[name] = @scenario.tasks.size
-  @scenario.tasks.push(Task { name, node: NodeId(node), life })
+  @scenario.tasks.push(Task { name, node: NodeId(node), life, is_pinned })
 }
 
 fn Parser.add_stream(edit self, region_name: Str, count: Str, pattern: Str, during: (Str, Str)?) {

@@ -79,7 +79,7 @@ test "a mistake is explained" {
   start = machine + "region r pages 1 on a\ntask t on a\n"
   for (line, message) in [
     ("tasks u", "'tasks' isn't one of ticks, page-move, task-move, node, region, task, touch"),
-    ("task u", "expected: task NAME [from TICK to TICK] on NODE"),
+    ("task u", "expected: task NAME [from TICK to TICK] on NODE [pinned]"),
     (
       "region s pages 1 on",
       "expected: region NAME pages COUNT [from TICK to TICK] on NODE...|beside TASK",
@@ -202,4 +202,14 @@ test "in tick 1, a region has to fit beside its task" {
 test "a touch is the latest task's, whichever task its region is beside" {
   plan = parse(machine + "task t on a\ntask u on b\nregion r pages 1 beside t\ntouch r 1 scan")
   expect plan.streams[0].task == 1
+}
+
+test "only pinned can follow a task's node, and it's still a name" {
+  ticks = each("", "from 2 to 3")
+  start = machine.replace("node b", "node pinned") + "task pinned {ticks} on pinned"
+  plain = parse(start)
+  expect not plain.tasks[0].is_pinned
+  expect parse(start + " pinned").tasks == [Task { ..plain.tasks[0], is_pinned: true }]
+  expect refusal(start + each(" a", " Pinned", " pinned pinned", " pinned from 2 to 3"))
+    == "4: expected: task NAME [from TICK to TICK] on NODE [pinned]"
 }

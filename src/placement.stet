@@ -10,6 +10,9 @@ pub type Placement {
 
   // By task. It's none before the task starts, and after it ends.
   pub readonly nodes: List<NodeId?>,
+
+  // By task, whether or not it's running.
+  pub readonly is_pinned: List<Bool>,
   pub readonly move_price: Size,
   pub readonly move_limit: Size,
   pub readonly moves_this_tick: Size = 0,
@@ -21,6 +24,8 @@ pub type Placement {
 
   claim every id, cores in @cores { cores.busy == @nodes.count(node => node == id) }
   claim every cores in @cores { cores.busy <= cores.count }
+
+  claim @is_pinned.size == @nodes.size
 
   // No tick has more moves and swaps than the limit.
   claim @moves_this_tick <= @move_limit
@@ -39,7 +44,15 @@ pub fn Placement.new(plan: Scenario, move_limit: Size) -> Placement {
 
   cores = plan.nodes.map(node => Cores { count: node.cores })
   nodes = List.filled<NodeId?>(plan.tasks.size, none)
-  var placement = Placement { cores, nodes, move_price: plan.prices.task_move, move_limit }
+  is_pinned = plan.tasks.map(task => task.is_pinned)
+  var placement = Placement {
+    cores,
+    nodes,
+    is_pinned,
+    move_price: plan.prices.task_move,
+    move_limit,
+  }
+
   for id, task in plan.tasks {
     if task.life.has(1) { placement.seat(TaskId(id), task.node) }
   }
@@ -110,18 +123,21 @@ pub fn Placement.swap_profit(self, estimates: Estimates, a: TaskId, b: TaskId) -
   before - estimates.pair_cost(a, b_node, b, a_node) - 2 * @move_price
 }
 
-// Moves a task to a free core, unless that wouldn't pay or the limit has been reached.
+// Moves a task to a free core, unless it's pinned, that wouldn't pay or the limit has been reached.
 pub fn Placement.try_move(edit self, estimates: Estimates, task: TaskId, to: NodeId) -> Bool {
   require task < @nodes.size, @nodes[task] is not none, to < @cores.size
 
-  // Within the limit, it takes a free core just when its cost falls by more than moving it takes.
+  // Within the limit, an unpinned task takes a free core just when its cost falls by more than
+  // moving it takes.
+  spec may_move = old @moves_this_tick < old @move_limit
+    and not (old @is_pinned)[task]
+    and (old @cores)[to].busy < (old @cores)[to].count
   claim result
-    == (old @moves_this_tick < @move_limit
-      and (old @cores)[to].busy < (old @cores)[to].count
+    == (may_move
       and estimates.cost(task, to) + @move_price < estimates.cost(task, (old self).node_of(task)))
 
   // The total of all the tasks' estimates says the same.
-  claim if old @moves_this_tick < @move_limit and (old @cores)[to].busy < (old @cores)[to].count {
+  claim if may_move {
     result
       == (estimates.total((old @nodes).with_item_at(task, to)) + @move_price
         < estimates.total(old @nodes))
@@ -131,7 +147,7 @@ pub fn Placement.try_move(edit self, estimates: Estimates, task: TaskId, to: Nod
   claim @moves_this_tick == old @moves_this_tick + Int(result)
   claim has_same_terms(self, old self)
 
-  if @is_at_limit() or not @has_free_core(to) { return false }
+  if @is_pinned[task] or @is_at_limit() or not @has_free_core(to) { return false }
   if @move_profit(estimates, task, to) <= 0 { return false }
 
   @cores[@node_of(task)].busy -= 1
@@ -141,15 +157,18 @@ pub fn Placement.try_move(edit self, estimates: Estimates, task: TaskId, to: Nod
   true
 }
 
-// Swaps two tasks, unless that wouldn't pay or the limit has been reached.
+// Swaps two tasks, unless either is pinned, that wouldn't pay or the limit has been reached.
 pub fn Placement.try_swap(edit self, estimates: Estimates, a: TaskId, b: TaskId) -> Bool {
   require a < @nodes.size, b < @nodes.size, @nodes[a] is not none, @nodes[b] is not none
 
-  // Within the limit, they swap just when their combined cost falls by more than moving both takes.
+  // Within the limit, unpinned tasks swap just when their combined cost falls by more than moving
+  // both takes.
+  spec may_swap =
+    old @moves_this_tick < old @move_limit and not (old @is_pinned)[a] and not (old @is_pinned)[b]
   spec a_node = (old self).node_of(a)
   spec b_node = (old self).node_of(b)
   claim result
-    == (old @moves_this_tick < @move_limit
+    == (may_swap
       and estimates.pair_cost(a, b_node, b, a_node) + 2 * @move_price
         < estimates.pair_cost(a, a_node, b, b_node))
 
@@ -161,13 +180,13 @@ pub fn Placement.try_swap(edit self, estimates: Estimates, a: TaskId, b: TaskId)
   // Every step lowers one and the same total, so the same estimates can't lead tasks in a circle.
   spec swapped = (old @nodes).with_item_at(a, b_node).with_item_at(b, a_node)
   claim result
-    == (old @moves_this_tick < @move_limit
-      and estimates.total(swapped) + 2 * @move_price < estimates.total(old @nodes))
+    == (may_swap and estimates.total(swapped) + 2 * @move_price < estimates.total(old @nodes))
 
   claim @nodes == if result { swapped } else { old @nodes }
   claim @moves_this_tick == old @moves_this_tick + Int(result)
   claim has_same_terms(self, old self)
 
+  if @is_pinned[a] or @is_pinned[b] { return false }
   if @is_at_limit() or @swap_profit(estimates, a, b) <= 0 { return false }
 
   @nodes.swap(a, b)

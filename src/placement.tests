@@ -2,13 +2,13 @@ import ./helpers { costing }
 import ./parser
 
 // Tasks 0 and 1 fill node 0. Task 2 is on node 1, beside a free core. A move costs 10.
-fn three_tasks(move_limit: Size) -> Placement {
+fn three_tasks(move_limit: Size, pins_first: Bool = false) -> Placement {
   plan = parser.parse("""
     ticks 1
     task-move 10
     node a cores 2 pages 0 distances 1 2
     node b cores 2 pages 0 distances 2 1
-    task t0 on a
+    task t0 on a {if pins_first { "pinned" } else { "" }}
     task t1 on a
     task t2 on b
     """)
@@ -33,6 +33,15 @@ test "a swap may cost one task, if the other gains more than that and both moves
   expect placement.try_swap(estimates, 1, 2)
   expect not placement.try_swap(estimates, 1, 2)
   expect placement.nodes == [0, 1, 0]
+}
+
+test "a pinned task isn't moved or swapped, however well that would pay" {
+  var placement = three_tasks(move_limit: 9, pins_first: true)
+  estimates = costing([[99, 0], [99, 0], [0, 99]])
+  expect not placement.try_move(estimates, 0, to: 1)
+  expect not placement.try_swap(estimates, 0, 2) and not placement.try_swap(estimates, 2, 0)
+  expect placement.try_swap(estimates, 1, 2)
+  expect placement.nodes == [0, 1, 0] and placement.moves_this_tick == 1
 }
 
 test "moves and swaps share one limit for each tick" {

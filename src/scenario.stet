@@ -54,7 +54,8 @@ pub data Region {
 
 pub spec fn Region.has_page(self, page: Int) -> Bool { @first_page <= page < @first_page + @pages }
 
-pub data Task { name: Text, node: NodeId, life: Lifetime = Lifetime {} }
+// A pinned task stays on the node where it starts.
+pub data Task { name: Text, node: NodeId, life: Lifetime = Lifetime {}, is_pinned: Bool = false }
 
 pub type Pattern =
   | random  // Every page is as likely as any other.
