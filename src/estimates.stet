@@ -22,26 +22,30 @@ pub fn Estimates.new(
   accesses: [Int],
   groups: [Size],
   running_on: [NodeId?],
+  is_pinned: [Bool],
   can_gather: fn([Size], NodeId) -> Bool,
 ) -> Estimates {
   // A task that works alone is costed by its own accesses, and by nothing else.
   claim keeps_loners(result.by_task, old own, groups)
 
   busy = largest_first(own, accesses, groups)
-  var pooled = own, spare_cores = nodes.map(node => node.cores)
+  var pooled = own, spare_cores = unpinned_cores(nodes, running_on, is_pinned)
   for group in busy {
     var remoteness = List.filled(nodes.size, Cost(0))
+    var pinned_on = List.filled(nodes.size, 0), unpinned = 0
     for task in group.members {
       place = running_on[task] else panic("a task that isn't running is in no group")
+      if is_pinned[task] { pinned_on[place] += 1 } else { unpinned += 1 }
       for id, node in nodes {
         remoteness[id] += Cost(accesses[task]) * node.distances[place]
       }
     }
 
-    gathering = group.best_node(spare_cores, remoteness)
+    gathering =
+      group.best_node(remoteness, node => pinned_on[node] + min(spare_cores[node], unpinned))
     if not can_gather(group.members, NodeId(gathering)) { continue }
 
-    spare_cores[gathering] -= min(spare_cores[gathering], group.members.size)
+    spare_cores[gathering] -= min(spare_cores[gathering], unpinned)
     for task in group.members {
       for id, node in nodes {
         share = group.costs[id] * accesses[task] / group.accesses
@@ -52,6 +56,16 @@ pub fn Estimates.new(
   }
 
   Estimates { by_task: pooled }
+}
+
+// Returns how many of each node's cores aren't running a pinned task.
+fn unpinned_cores(nodes: [Node], running_on: [NodeId?], is_pinned: [Bool]) -> List<Size> {
+  var cores = nodes.map(node => node.cores)
+  for task, place in running_on {
+    if is_pinned[task] and place is some(node) { cores[node] -= 1 }
+  }
+
+  cores
 }
 
 spec fn has_company(task: Int, groups: [Size]) -> Bool {
@@ -100,11 +114,8 @@ fn largest_first(own: [List<Cost>], accesses: [Int], groups: [Size]) -> List<Gro
 // A node's `remoteness` from where the members run counts a quarter as much as its cost. Otherwise
 // chance would decide afresh in each tick while the pages were evenly split, and the whole group
 // would keep changing sides.
-fn Group.best_node(self, spare_cores: [Size], remoteness: [Cost]) -> Size {
-  ranks = List.filled_by(
-    @costs.size,
-    node => (-min(spare_cores[node], @members.size), @costs[node] + remoteness[node] / 4),
-  )
+fn Group.best_node(self, remoteness: [Cost], seats: fn(Size) -> Int) -> Size {
+  ranks = List.filled_by(@costs.size, node => (-seats(node), @costs[node] + remoteness[node] / 4))
   ranks.find_min_by(rank => rank) else panic("a machine has a node")
 }
 

@@ -13,6 +13,7 @@ test "members are costed by their group and their own pages, whoever they swap w
     accesses: [1, 3, 5, 0],
     groups: [0, 0, 2, 3],
     running_on: [0; 4],
+    is_pinned: [false; 4],
     can_gather: (_, _) => true,
   )
 
@@ -31,6 +32,7 @@ test "evenly split groups gather on different nodes if one can't seat both" {
     accesses: [1; 5],
     groups: [0, 0, 2, 2, 2],
     running_on: [0; 5],
+    is_pinned: [false; 5],
     can_gather: (_, _) => true,
   )
   expect tight.by_task == [[25, 15], [25, 15], [15, 25], [15, 25], [15, 25]]
@@ -40,6 +42,7 @@ test "evenly split groups gather on different nodes if one can't seat both" {
     accesses: [1; 5],
     groups: [0, 0, 2, 2, 2],
     running_on: [0; 5],
+    is_pinned: [false; 5],
     can_gather: (_, _) => true,
   )
   expect roomy.by_task.all(costs => costs == [15, 25])
@@ -58,8 +61,43 @@ test "a member is costed by the distance to its gathering node, and not back fro
     accesses: [1, 1],
     groups: [0, 0],
     running_on: [0, 1],
+    is_pinned: [false; 2],
     can_gather: (_, _) => true,
   )
   expect estimates.cost(0, node: 0) == (10 + 100) / 2
   expect estimates.cost(0, node: 1) == (40 + 20) / 2
+}
+
+// Returns the node that each task is drawn to. All of their samples favor node b a little.
+fn drawn_to(cores: Size, groups: [Size], running_on: [NodeId?], pinned: [Int]) -> Text {
+  tasks = groups.size
+  own: List<List<Cost>> = List.filled(tasks, [23, 17])
+  estimates = Estimates.new(
+    two_nodes(cores),
+    own,
+    accesses: List.filled(tasks, 1),
+    groups,
+    running_on,
+    is_pinned: List.filled_by(tasks, task => pinned.has(task)),
+    can_gather: (_, _) => true,
+  )
+  estimates.by_task.map(costs => if costs[0] < costs[1] { "a" } else { "b" }).join(" ")
+}
+
+test "a pinned member is seated only where it runs, and cost decides between equals" {
+  expect drawn_to(cores: 3, groups: [0, 0, 0], running_on: [0, 1, 1], pinned: []) == "b b b"
+  expect drawn_to(cores: 3, groups: [0, 0, 0], running_on: [0, 1, 1], pinned: [0]) == "a a a"
+  expect drawn_to(cores: 3, groups: [0, 0, 0], running_on: [0, 1, 1], pinned: [0, 1]) == "b b b"
+}
+
+test "a pinned outsider's core is spare only while it isn't running" {
+  expect drawn_to(cores: 2, groups: [0, 0, 2], running_on: [0, 0, 1], pinned: [2]) == "a a b"
+  expect drawn_to(cores: 2, groups: [0, 0, 2], running_on: [0, 0, none], pinned: [2]) == "b b b"
+}
+
+test "a group that gathers doesn't use up a second core for its pinned member" {
+  expect drawn_to(cores: 4, groups: [0, 0, 2, 2], running_on: [1, 1, 0, 0], pinned: [0])
+    == "b b b b"
+  expect drawn_to(cores: 3, groups: [0, 0, 2, 2], running_on: [1, 1, 0, 0], pinned: [0])
+    == "b b a a"
 }

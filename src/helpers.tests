@@ -10,6 +10,7 @@ pub fn costing(own: List<List<Cost>>) -> Estimates {
     accesses: List.filled(own.size, 1),
     groups,
     running_on: [],
+    is_pinned: [],
     can_gather: (_, _) => true,
   )
 }

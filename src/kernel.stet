@@ -481,6 +481,7 @@ fn Kernel.place_tasks(edit self) -> List<balancer.Step> {
     accesses,
     @groups,
     @placement.nodes,
+    @placement.is_pinned,
     (members, node) => pages_can_move and @could_hold_enough(members, node, room[node]),
   )
 

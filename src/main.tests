@@ -412,3 +412,11 @@ test "a word after pinned is refused" with scenarios {
     }
   })
 }
+
+test "a group gathers around its pinned member" with scenarios {
+  expect_report("pinned-member", "--trace moves --page-limit 1")
+}
+
+test "a group doesn't count on a pinned task's core" with scenarios {
+  expect_report("pinned-core", "--trace moves --page-limit 1")
+}
