@@ -170,13 +170,24 @@ pub fn Kernel.admit<E>(edit self, tick: Size, observe: fn(Event) fails E) {
   if not @has_turnover() { return }
 
   tasks = copy @task_times.arriving(tick)
+
+  // A pinned task mustn't lose its node to one that arrives with it.
+  for id in tasks {
+    task = @plan.tasks[id]
+    if task.is_pinned and @placement.has_free_core(task.node) {
+      _ = @placement.start_task(@plan, TaskId(id))
+    }
+  }
+
+  spec seated = @placement.nodes
   for done, id in tasks {
     invariant every other, node in @placement.nodes {
-      (node is not none)
-        == ((old @placement.nodes)[other] is not none or tasks[..done].any(each => each == other))
+      (node is not none) == (seated[other] is not none or tasks[..done].any(each => each == other))
     }
 
-    observe(@start_task(TaskId(id)))
+    node = @placement.nodes[id] else @placement.start_task(@plan, TaskId(id))
+    @placed_elsewhere.tasks += Int(node != @plan.tasks[id].node)
+    observe(:start(TaskId(id), node))
   }
 
   regions = copy @region_times.arriving(tick)
@@ -216,12 +227,6 @@ pub spec fn moves_nothing(before: Kernel, after: Kernel) -> Bool {
           or after.memory.homes[page] == nowhere
           or after.memory.homes[page] == home)
     }
-}
-
-fn Kernel.start_task(edit self, task: TaskId) -> Event {
-  node = @placement.start_task(@plan, task)
-  @placed_elsewhere.tasks += Int(node != @plan.tasks[task].node)
-  :start(task, node)
 }
 
 fn Kernel.allocate(edit self, id: Size) -> Event {

@@ -420,3 +420,28 @@ test "a group gathers around its pinned member" with scenarios {
 test "a group doesn't count on a pinned task's core" with scenarios {
   expect_report("pinned-core", "--trace moves --page-limit 1")
 }
+
+test "a pinned task has first call on its node, and the trace keeps the file's order"
+    with scenarios {
+  input = """
+    ticks 2
+    node a cores 0 pages 0 distances 1 2 3 4
+    node b cores 1 pages 0 distances 2 1 3 4
+    node c cores 1 pages 0 distances 2 2 1 2
+    node d cores 2 pages 0 distances 2 2 2 1
+    task early from 2 to 2 on b
+    task crowded-out from 2 to 2 on a pinned
+    task feed from 2 to 2 on b pinned
+    task rival from 2 to 2 on b pinned
+    """
+  with_tool(() => {
+    stdout = run_command("- --trace moves", input: input).stdout
+    expect stdout.starts_with("""
+      tick 2: start early on c
+      tick 2: start crowded-out on d
+      tick 2: start feed on b
+      tick 2: start rival on d
+      """)
+    expect stdout.contains("tasks placed elsewhere           3         3\n")
+  })
+}

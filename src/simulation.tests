@@ -399,3 +399,20 @@ test "a team whose pages have all been freed has room anywhere" {
     expect outcome.periods[0].activity.tasks_moved() == tasks_moved
   }
 }
+
+// On the balanced machine, `forecast` takes node b's only core in tick 1. Once it has left, an
+// unpinned `feed` goes there.
+test "a pinned task whose node is full takes the nearest free core, and stays there" {
+  for (ending, node) in [("pinned", scenario.NodeId(0)), ("", 1)] {
+    plan = two_nodes(cores: 1, pages: 1, rest: """
+      region sales pages 1 on b
+      task forecast from 1 to 5 on a
+        touch sales 5000 scan
+      task feed from 2 to 20 on b {ending}
+        touch sales 5000 scan
+      """)
+    outcome = simulated(plan, Tuning { ..usual, page_limit: 0 }, seed: 1)
+    expect outcome.kernel.placement.nodes == [none, node]
+    expect outcome.left_alone_elsewhere.tasks == 0 and outcome.kernel.placed_elsewhere.tasks == 1
+  }
+}
