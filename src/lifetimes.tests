@@ -18,6 +18,7 @@ data Job {
   delay: Three,
   keep: Three,
   pattern: Pattern,
+  is_pinned: Bool,
 }
 
 type Jobs = List<Job> where it.size <= 6
@@ -60,7 +61,7 @@ fn text_of(jobs: [Job], is_steady: Bool = false) -> Text {
     life = if is_steady { "" } else { words_for(job.task_ticks()) }
     region_life = if is_steady { "" } else { words_for(job.region_ticks()) }
     place = if job.home is some(home) { "on {home}" } else { "beside {id}" }
-    text.add("task {id} {life} on {job.node}\n")
+    text.add("task {id} {life} on {job.node} {if job.is_pinned { "pinned" } else { "" }}\n")
     text.add("region {id} pages {job.pages()} {region_life} {place}\n")
     for region, owner in jobs[..id + 1] {
       span = shared_ticks(job, owner) else continue
@@ -213,4 +214,52 @@ test "a touch draws the samples that it would if it gave its own ticks" (
   jobs = those_that_fit(drawn)
   expect samples_of(text_of(jobs), sample_every, seed)
     == samples_of(text_of(jobs, is_steady: true), sample_every, seed)
+}
+
+test "a pinned task never moves, and loses its node only to older or pinned tasks" (
+  drawn: Jobs,
+  page_limit: Three,
+  seed: u64,
+) {
+  jobs = those_that_fit(drawn)
+  var events = List.filled(ticks + 1, List<Event>())
+  tuning = Tuning { sample_every: 1, half_life: 2, page_limit, task_limit: 2 }
+  plan = parser.parse(text_of(jobs))
+  _ = simulation.run(plan, tuning, seed, (tick, event) => events[tick].push(event))
+
+  var nodes = jobs.map(job => Int(job.node))
+  for tick in 1..=ticks {
+    for event in events[tick] {
+      match event {
+        :start(task, node) => nodes[task] = node
+        :step(step) => {
+          expect not jobs[step.task].is_pinned
+          nodes[step.task] = step.to
+          if step.partner is some(partner) {
+            expect not jobs[partner].is_pinned
+            nodes[partner] = step.from
+          }
+        }
+        :sample(task, node, _, _) => {
+          job = jobs[task]
+          expect node == nodes[task]
+          if job.is_pinned and job.start == tick and node != job.node {
+            expect rivals_of(job, jobs, nodes) == cores[job.node]
+          }
+        }
+        else => {}
+      }
+    }
+  }
+}
+
+// Counts the tasks on a job's node in its first tick that are pinned, or that started before it.
+fn rivals_of(job: Job, jobs: [Job], nodes: [Int]) -> Int {
+  var rivals = 0
+  for id, other in jobs {
+    is_there = is_during(job.start, other.task_ticks()) and nodes[id] == job.node
+    rivals += Int(is_there and (other.is_pinned or other.start < job.start))
+  }
+
+  rivals
 }

@@ -66,6 +66,8 @@ fn Model.free_cores(self, node: Int) -> Int {
 
 fn Model.node(self, task: Int) -> Int { @nodes[task] else panic("the task doesn't exist") }
 
+fn Model.is_pinned(self, task: Int) -> Bool { @plan.tasks[task].is_pinned }
+
 fn Model.home(self, page: Int) -> Int { @homes[page] else panic("the page doesn't exist") }
 
 // A node is nearer to itself than to any other, and the sort keeps equals in order.
@@ -75,12 +77,21 @@ fn Model.nearest_first(self, wanted: Int) -> List<Int> {
 
 fn Model.arrive(edit self, tick: Int) {
   plan = @plan
-  for id, task in plan.tasks {
-    if task.life.first_tick != tick { continue }
-    node = @nearest_first(task.node).filter(node => @free_cores(node) > 0)[0]
+  arriving = @tasks().filter(id => plan.tasks[id].life.first_tick == tick)
+  favored = @all_nodes().flat_map(node => {
+    pinned = arriving.filter(id => @is_pinned(id) and plan.tasks[id].node == node)
+    copy pinned.first_items(@free_cores(node))
+  })
+
+  for id in favored + arriving.filter(id => not favored.has(id)) {
+    wanted = plan.tasks[id].node
+    node = @nearest_first(wanted).filter(node => @free_cores(node) > 0)[0]
     @nodes[id] = node
-    @elsewhere.tasks += Int(node != task.node)
-    if tick > 1 { @events.push(:start(TaskId(id), NodeId(node))) }
+    @elsewhere.tasks += Int(node != wanted)
+  }
+
+  if tick > 1 {
+    for id in arriving { @events.push(:start(TaskId(id), NodeId(@node(id)))) }
   }
 
   for id, region in plan.regions {
@@ -136,7 +147,7 @@ fn Model.sample(edit self, task: TaskId, page: PageId) {
 
   if previous?.node == node and home != node {
     is_undecided = not @sampled_by_tick.any(tasks => tasks.has(task)) or @waiting.has(task)
-    if is_undecided and @tuning.task_limit > 0 {
+    if is_undecided and @tuning.task_limit > 0 and not @is_pinned(task) {
       @activity.held += 1
     } else if @free_pages(node) == 0 {
       @activity.banks_full += 1
@@ -210,12 +221,16 @@ fn Model.can_gather(self, members: [Int], node: Int) -> Bool {
   2 * room >= pages and room * counted >= near * pages
 }
 
+fn Model.pinned_on(self, node: Int, tasks: [Int]) -> Int {
+  tasks.count(task => @is_pinned(task) and @nodes[task] == node)
+}
+
 // Returns each task's estimated cost on each node.
 fn Model.estimates(self) -> List<List<Int>> {
   var costs = @tasks().map(task => @all_nodes().map(node => @own_cost(task, node)))
   if @tuning.page_limit == 0 or @all_nodes().all(node => @free_pages(node) == 0) { return costs }
 
-  var seats = @plan.nodes.map(node => Int(node.cores))
+  var spare = @all_nodes().map(node => @plan.nodes[node].cores - @pinned_on(node, @tasks()))
   groups = @tasks().filter(task => @groups[task] == task).map(task => @members(task))
   for members in groups.sorted_by(members => -members.size) {
     accesses = members.sum(task => @accesses(task))
@@ -225,10 +240,11 @@ fn Model.estimates(self) -> List<List<Int>> {
     lean = @all_nodes()
       .map(node => members.sum(task => @accesses(task) * @distance(node, @node(task))) / 4)
     ranked = @all_nodes().sorted_by(node => now[node] + lean[node])
-    most_seated = min(seats.max() else 0, members.size)
-    gathering = ranked.filter(node => seats[node] >= most_seated)[0]
+    unpinned = members.count(task => not @is_pinned(task))
+    seats = @all_nodes().map(node => @pinned_on(node, members) + min(spare[node], unpinned))
+    gathering = ranked.filter(node => seats[node] == seats.max())[0]
     if not @can_gather(members, gathering) { continue }
-    seats[gathering] -= most_seated
+    spare[gathering] -= seats[gathering] - @pinned_on(gathering, members)
     for task in members {
       for node in @all_nodes() {
         gathered = @accesses(task) * @distance(from: node, to: gathering)
@@ -267,7 +283,7 @@ fn Model.open_steps(self, costs: [List<Int>], task: TaskId, moved: [Int]) -> Lis
       steps.push(Step { ..step, profit: @profit(costs, task, to) })
     }
 
-    for partner in residents.filter(other => not moved.has(other)) {
+    for partner in residents.filter(other => not moved.has(other) and not @is_pinned(other)) {
       profit = @profit(costs, task, to) + @profit(costs, partner, step.from)
       steps.push(Step { ..step, partner: TaskId(partner), profit })
     }
@@ -283,7 +299,7 @@ fn Model.end_tick(edit self, tick: Int) {
   running = @tasks().filter(task => @nodes[task] is not none)
   keenness =
     Map.of(running, task => (task, @all_nodes().map(to => @profit(costs, task, to)).max() else 0))
-  keen = running.filter(task => keenness[task] > 0 and not @stays(task))
+  keen = running.filter(task => keenness[task] > 0 and not @stays(task) and not @is_pinned(task))
 
   var moved = List<Int>()
   @waiting.clear()
@@ -329,7 +345,7 @@ fn sum_of(a: Activity, b: Activity) -> Activity {
 
 // Makes up a small machine, whose distances differ each way. Its tasks share a few regions, start
 // and stop, and have few spare cores or pages.
-fn made_up_scenario(edit rng: random.Rng) -> Scenario {
+fn made_up_scenario(edit rng: random.Rng) -> Text {
   nodes = 2 + rng.below(3)
   regions = 1 + rng.below(5)
   var cores = List.filled_by(nodes, _ => rng.below(3))
@@ -354,12 +370,12 @@ fn made_up_scenario(edit rng: random.Rng) -> Scenario {
     }
   }
 
-  parser.parse(made_up_machine(edit rng, cores, pages) + work)
+  made_up_machine(edit rng, cores, pages) + work
 }
 
 // Makes up jobs that come and go. Tick 1's fit where they want to be, and the machine has little or
 // no room beyond what its busiest ticks need.
-fn made_up_night(edit rng: random.Rng) -> Scenario {
+fn made_up_night(edit rng: random.Rng) -> Text {
   nodes = 2 + rng.below(3)
   var cores = List.filled(nodes, 0), pages = List.filled(nodes, 0)
   var tasks_by_tick = [0; 11], pages_by_tick = [0; 11]
@@ -401,7 +417,7 @@ fn made_up_night(edit rng: random.Rng) -> Scenario {
   most_pages = (pages_by_tick.max() else 0) + rng.below(4)
   while cores.sum() < most_tasks { cores[rng.below(nodes)] += 1 }
   while pages.sum() < most_pages { pages[rng.below(nodes)] += 1 }
-  parser.parse(made_up_machine(edit rng, cores, pages) + work)
+  made_up_machine(edit rng, cores, pages) + work
 }
 
 fn made_up_life(edit rng: random.Rng, first: Int) -> (Int, Int) {
@@ -426,11 +442,25 @@ fn made_up_machine(edit rng: random.Rng, cores: [Int], pages: [Int]) -> Text {
   machine
 }
 
+// Pins about a third of a scenario's tasks.
+fn with_pins(edit rng: random.Rng, text: Str) -> Text {
+  text.lines()
+    .map(
+      line => line + if line.starts_with("task ") and rng.below(3) == 0 { " pinned" } else { "" }
+    )
+    .join("\n")
+}
+
 // Returns what the kernel did in the run that a seed makes up, and what was placed elsewhere on the
 // left-alone machine and on the balanced one.
-fn compare_with_model(seed: u64, is_night: Bool) -> (Activity, Elsewhere, Elsewhere) {
+fn compare_with_model(
+  seed: u64,
+  is_night: Bool,
+  has_pins: Bool = false,
+) -> (Activity, Elsewhere, Elsewhere) {
   var rng = random.new(seed)
-  plan = if is_night { made_up_night(edit rng) } else { made_up_scenario(edit rng) }
+  text = if is_night { made_up_night(edit rng) } else { made_up_scenario(edit rng) }
+  plan = parser.parse(if has_pins { with_pins(edit rng, text) } else { text })
   tuning = Tuning {
     sample_every: Positive(1 + rng.below(3)),
     half_life: Positive(1 + rng.below(4)),
@@ -500,4 +530,17 @@ test "they agree on nights in which moves change where things arrive" {
   expect runs.count(((run, _, _)) => run.page_moves > 0 and run.tasks_moved() > 0) > 250
   expect runs.count(((_, alone, balanced)) => alone.pages != balanced.pages) > 125
   expect runs.count(((_, alone, balanced)) => alone.tasks != balanced.tasks) > 125
+}
+
+test "it does so when some tasks are pinned" (seed: u64, is_night: Bool) {
+  _ = compare_with_model(seed, is_night, has_pins: true)
+}
+
+test "they agree on runs in which tasks and pages move around pinned tasks" {
+  runs = List.filled_by(
+    1000,
+    seed => compare_with_model(u64(seed), is_night: seed % 2 == 0, has_pins: true).0,
+  )
+  expect runs.count(run => run.page_moves > 0) > 250 and runs.count(run => run.held > 0) > 250
+  expect runs.count(run => run.task_moves > 0) > 250 and runs.count(run => run.swaps > 0) > 125
 }
