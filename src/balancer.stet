@@ -37,6 +37,14 @@ pub fn rebalance(
     (node is none) == ((old placement.nodes)[task] is none)
   }
 
+  // A pinned task stays where it is, is in no step, and doesn't wait for one.
+  claim every task, node in placement.nodes {
+    if placement.is_pinned[task] { node == (old placement.nodes)[task] }
+  }
+
+  claim every step in result.steps { step.spares_pinned(placement.is_pinned) }
+  claim every task in result.waiting { placement.is_pinned.get(task) == false }
+
   // The steps that are announced are the ones that were made.
   claim placement.nodes == after_steps(old placement.nodes, result.steps)
 
@@ -68,6 +76,10 @@ pub fn rebalance(
 // Whether the step names the nodes that its tasks are on.
 spec fn Step.starts_from(self, nodes: [NodeId?]) -> Bool {
   runs_on(nodes, @task, @from) and if @partner is some(partner) { runs_on(nodes, partner, @to) }
+}
+
+spec fn Step.spares_pinned(self, is_pinned: [Bool]) -> Bool {
+  is_pinned.get(@task) == false and if @partner is some(partner) { is_pinned.get(partner) == false }
 }
 
 // Returns the node that each task is on, once the steps have been taken in order.
@@ -125,8 +137,12 @@ fn Partners.keenest(
 // Returns the unpinned tasks that would pay for their own move to some node. That misses no swap,
 // since if two tasks gain more than two moves cost, one of them gains more than one does.
 fn keenest_first(placement: Placement, estimates: Estimates) -> List<TaskId> {
+  claim every task in result { placement.is_pinned.get(task) == false }
+
   var keen = List<(TaskId, Cost)>()
   for index, place in placement.nodes {
+    invariant every entry in keen { placement.is_pinned.get(entry.0) == false }
+
     from = place else continue
     if placement.is_pinned[index] { continue }
     task = TaskId(index)

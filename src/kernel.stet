@@ -102,6 +102,14 @@ pub type Kernel {
   claim @placement.nodes.size == @plan.tasks.size
   claim are_laid_out(@plan.regions)
 
+  // The pins are the scenario's, and no page is held for a pinned task.
+  claim @holds_pages.size == @plan.tasks.size
+  claim every id, task in @plan.tasks { @placement.is_pinned[id] == task.is_pinned }
+  claim every id, task in @plan.tasks { not (task.is_pinned and @holds_pages[id]) }
+
+  // Nothing that the kernel does moves a pinned task.
+  claim every pub method { keeps_pins(old self, self) }
+
   // The timetables are the scenario's.
   claim @task_times.lists(@plan.tasks.map(task => task.life), @plan.ticks)
   claim @region_times.lists(@plan.regions.map(region => region.life), @plan.ticks)
@@ -156,6 +164,16 @@ spec fn houses_just(homes: [u8], regions: [Region], from: Int, to: Int) -> Bool 
   every region in regions { is_housed(homes, region, region.life.spans(from, to)) }
 }
 
+// Whether each pinned task that runs both before and after is still on the same node.
+pub spec fn keeps_pins(before: Kernel, after: Kernel) -> Bool {
+  every id, task in before.plan.tasks {
+    if task.is_pinned and before.placement.nodes[id] is some(node) {
+      id < after.placement.nodes.size
+        and (after.placement.nodes[id] is none or after.placement.nodes[id] == node)
+    }
+  }
+}
+
 // Whether anything arrives or leaves during the run.
 pub fn Kernel.has_turnover(self) -> Bool {
   not (@task_times.is_empty() and @region_times.is_empty())
@@ -166,6 +184,7 @@ pub fn Kernel.admit<E>(edit self, tick: Size, observe: fn(Event) fails E) {
   proved require 1 <= tick <= @plan.ticks, @holds_just(from: max(tick - 1, 1), to: tick)
   claim if succeeds { @holds_just(from: tick, to: tick) }
   claim has_same_course(self, old self) and moves_nothing(old self, self)
+  claim starts_where_given(@plan.tasks, old @placement, @placement)
 
   if not @has_turnover() { return }
 
@@ -173,6 +192,13 @@ pub fn Kernel.admit<E>(edit self, tick: Size, observe: fn(Event) fails E) {
 
   // A pinned task mustn't lose its node to one that arrives with it.
   for id in tasks {
+    invariant every other, node in @placement.nodes {
+      node == (old @placement.nodes)[other]
+        or ((old @placement.nodes)[other] is none
+          and node == @plan.tasks[other].node
+          and tasks.any(each => each == other))
+    }
+
     task = @plan.tasks[id]
     if task.is_pinned and @placement.has_free_core(task.node) {
       _ = @placement.start_task(@plan, TaskId(id))
@@ -181,6 +207,7 @@ pub fn Kernel.admit<E>(edit self, tick: Size, observe: fn(Event) fails E) {
 
   spec seated = @placement.nodes
   for done, id in tasks {
+    invariant starts_where_given(@plan.tasks, old @placement, @placement)
     invariant every other, node in @placement.nodes {
       (node is not none) == (seated[other] is not none or tasks[..done].any(each => each == other))
     }
@@ -201,6 +228,15 @@ pub fn Kernel.admit<E>(edit self, tick: Size, observe: fn(Event) fails E) {
     }
 
     observe(@allocate(id))
+  }
+}
+
+// Whether each task that has just started is on its given node, unless that's full.
+pub spec fn starts_where_given(tasks: [Task], before: Placement, after: Placement) -> Bool {
+  before.nodes.size == tasks.size and after.nodes.size == tasks.size and every id, task in tasks {
+    after.nodes[id] == before.nodes[id]
+      or after.nodes[id] == task.node
+      or if after.cores.get(task.node) is some(cores) { cores.busy == cores.count }
   }
 }
 

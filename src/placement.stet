@@ -37,6 +37,7 @@ pub fn Placement.new(plan: Scenario, move_limit: Size) -> Placement {
     if task.life.has(1) { result.nodes[id] == task.node } else { result.nodes[id] is none }
   }
 
+  claim every id, task in plan.tasks { result.is_pinned[id] == task.is_pinned }
   claim result.move_limit == move_limit and result.move_price == plan.prices.task_move
   claim result.moves_this_tick == 0
   claim result.cores.size == plan.nodes.size
@@ -194,10 +195,11 @@ pub fn Placement.try_swap(edit self, estimates: Estimates, a: TaskId, b: TaskId)
   true
 }
 
-// Whether the price, the limit and the number of cores on each node are the same.
+// Whether the price, the limit, the pins and the number of cores on each node are the same.
 pub spec fn has_same_terms(a: Placement, b: Placement) -> Bool {
   a.move_price == b.move_price
     and a.move_limit == b.move_limit
+    and a.is_pinned == b.is_pinned
     and a.cores.size == b.cores.size
     and every id, cores in a.cores { cores.count == b.cores[id].count }
 }
