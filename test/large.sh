@@ -39,6 +39,13 @@ awk 'BEGIN {
 expect_line '^255 nodes, 65,535 tasks'
 expect_line '^task moves +2,000$'
 
+# With all of those tasks pinned, their pages come to them instead.
+sed -e 's/^task .*/& pinned/' -e 's/pages 257/pages 514/' tasks > pinned
+"$PROGRAM" pinned --task-limit 1000 --page-limit 65535 > out
+expect_line '^task moves +0$'
+expect_line '^task swaps +0$'
+expect_line '^page moves +65,535$'
+
 # The most tasks, in a ring. Each shares a page with the next, so they're all one group.
 awk 'BEGIN {
   print "ticks 1\nnode a cores 65535 pages 65535 distances 80"
@@ -68,6 +75,10 @@ awk 'BEGIN {
 expect_line '^255 nodes, 65,535 tasks, 16,711,425 pages'
 expect_line '^tasks placed elsewhere +52,067 +52,067$'
 expect_line '^distant accesses +0 +0$'
+
+# Pinned tasks find places too, when their node is full.
+sed 's/^task .*/& pinned/' waves | "$PROGRAM" - > out
+expect_line '^tasks placed elsewhere +52,067 +52,067$'
 
 # One region fills every bank in turn, without a search of the nodes for each page.
 {
