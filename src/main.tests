@@ -445,3 +445,18 @@ test "a pinned task has first call on its node, and the trace keeps the file's o
     expect stdout.contains("tasks placed elsewhere           3         3\n")
   })
 }
+
+test "a task that shares pages with busier ones takes the free core beside them" with scenarios {
+  with_tool(() => {
+    expect run_command("- --trace moves", input: case_file("follower.numa"))
+      == CommandResult { stdout: case_file("follower.report") }
+  })
+}
+
+test "a task that links to another node seeks a swap, though nobody links back" with scenarios {
+  expect_report("follower-swap", "--trace moves")
+}
+
+test "a task that links only to its own node, or to none, has its pages fetched" with scenarios {
+  expect_report(each("near-link", "no-link"), "--trace moves")
+}
