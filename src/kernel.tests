@@ -84,3 +84,52 @@ test "in every tick, a group is held together just by tasks with recent samples"
     }
   }
 }
+
+type Three = Int where 0 <= it < 3
+
+// A task that uses four pages of its own on `home`. With a `leader`, it comes to each of them just
+// after that task, which links it to the leader and gives no link back.
+data Follower { node: Three, home: Three, leader: Member? }
+
+// Every node has room for all the tasks, and a page's move is free. One more sample on another node
+// than on its own pays for a task's move.
+test "a task passes up a move that pays just when it links to no other node" (
+  followers: [Follower; 4],
+  task_limit: Member,
+) {
+  var text = "ticks 1\npage-move 0\ntask-move 1\n"
+  for node, distances in ["1 3 3", "3 1 3", "3 3 1"] {
+    text.add("node {node} cores 4 pages 32 distances {distances}\n")
+  }
+
+  for task, follower in followers {
+    text.add("region {task} pages 4 on {follower.home}\ntask {task} on {follower.node}\n")
+  }
+
+  plan = parser.parse(text)
+  tuning = Tuning { sample_every: 1, half_life: 4, page_limit: 9, task_limit: task_limit + 1 }
+  var system = Kernel.new(plan, tuning), counts = [[0; 3]; 4], steps = List<balancer.Step>()
+  for task, follower in followers {
+    for page in 4 * task..4 * (task + 1) {
+      for user in [follower.leader else task, task] {
+        system.handle_samples([Sample { task: TaskId(user), page: PageId(page) }], _ => {})
+        counts[user][follower.home] += 1
+      }
+    }
+  }
+
+  _ = system.end_tick(event => {
+    if event is :step(step) { steps.push(step) }
+  })
+
+  for task, follower in followers {
+    // A ring of followers is a group, with other costs, and a partner needn't have sought its swap.
+    is_member = system.groups.count(group => group == system.groups[task]) > 1
+    if is_member or steps.any(step => step.partner == task) { continue }
+
+    would_pay = counts[task].any(count => count > counts[task][follower.node])
+    links_away = follower.leader is some(leader) and followers[leader].node != follower.node
+    has_sought = steps.any(step => step.task == task) or system.holds_pages[task]
+    expect has_sought == (would_pay and links_away)
+  }
+}

@@ -173,8 +173,7 @@ fn Model.is_idle(self, task: Int) -> Bool {
 
 fn Model.links(self, task: Int, other: Int) -> Bool {
   times = @tasks().map(earlier => if @is_idle(earlier) { 0 } else { @followed[task][earlier] })
-  not @is_idle(task)
-    and 8 * times.sum() >= @samples[task]
+  8 * times.sum() >= @samples[task]
     and times[other] >= 4
     and times.all(closest => 2 * times[other] >= closest)
 }
@@ -257,12 +256,14 @@ fn Model.estimates(self) -> List<List<Int>> {
   costs
 }
 
-// Whether a task works alone, and fetching its distant pages is both possible and cheaper.
+// Whether a task works alone, links to no task on another node, and fetching its distant pages is
+// both possible and cheaper.
 fn Model.stays(self, task: Int) -> Bool {
   node = @node(task)
   distant =
     up_to(@homes.size).count(page => @last_seen[page]?.task == task and @homes[page] != node)
   @members(task).size == 1
+    and not @tasks().any(other => @links(task, other) and @node(other) != node)
     and @tuning.page_limit > 0
     and distant <= @free_pages(node)
     and distant * @plan.prices.page_move < @plan.prices.task_move

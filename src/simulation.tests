@@ -416,3 +416,19 @@ test "a pinned task whose node is full takes the nearest free core, and stays th
     expect outcome.left_alone_elsewhere.tasks == 0 and outcome.kernel.placed_elsewhere.tasks == 1
   }
 }
+
+// The follower is idle in tick 2, when a core comes free, but half of its evidence is left.
+test "an idle task still seeks a move while its own links lead to another node" {
+  plan = two_nodes(cores: 2, pages: 12, rest: """
+    page-move 0
+    task-move 5000
+    region sales pages 12 on a
+    task leader on a pinned
+      touch sales 1200 random
+    task visitor from 1 to 2 on a pinned
+    task follower on b
+      touch sales 100 random from 1 to 1
+    """)
+  outcome = simulated(plan, Tuning { ..usual, sample_every: 1, half_life: 1 }, seed: 1)
+  expect outcome.kernel.placement.nodes == [0, none, 0]
+}
