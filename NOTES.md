@@ -6,6 +6,9 @@
   for it, and rule 7 moving another task on the left-alone machine, while rule 12 promises it a place. So
   it takes the nearest node with a free core, counts as placed elsewhere, and is pinned there. The kernel's
   own moves can be what filled the node, so this can happen on just one machine.
+- Do an idle task's own links count for rule 14? Nobody links to an idle task, but what's left of its
+  evidence can still link it to others, and the tick's groups are made from those links too. So they
+  count, and an idle task may seek a move that its decaying counts still pay for.
 
 The owner has settled how the rest of the spec is read, as the first four of the other rules say.
 
@@ -30,6 +33,7 @@ the left-alone machine and the balanced one.
 11. Outside its ticks, a task or page takes no room, and is never accessed, moved or charged for.
 12. Whatever the kernel has moved, everything in an accepted scenario finds a place.
 13. The kernel never moves or swaps a pinned task.
+14. A task that links to one on another node never passes up a move because its pages look cheaper to fetch.
 
 ## Other rules
 - Pages and tasks each have a rate limit for every tick, and a swap counts once against the tasks'.
@@ -77,6 +81,8 @@ the left-alone machine and the balanced one.
   then the earlier partner.
 - A task has *links* when at least an eighth of its recent samples followed another task's. It links to
   each task that it followed at least four times, and at least half as often as its closest.
+- Rule 14 goes by the links that the tick's groups are made from, and by where the tasks run before that
+  tick's moves. If such a task works alone, it's still estimated by just its own costs.
 - Two tasks are in one group just when links lead from each to the other, directly or through other
   tasks. Groups are worked out afresh in each tick, and the report names the last tick's.
 - A task is *idle* if it had no sample in the last `--half-life` ticks, counting the one whose groups are

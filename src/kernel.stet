@@ -508,7 +508,8 @@ pub fn Kernel.end_tick<E>(edit self, observe: fn(Event) fails E) -> Activity {
 fn Kernel.place_tasks(edit self) -> List<balancer.Step> {
   own_costs = @counts.costs(@plan.nodes, @tuning.sample_every)
   accesses = @counts.accesses(@tuning.sample_every)
-  @groups = @sharing.groups(@idle_tasks())
+  links = @sharing.links(@idle_tasks())
+  @groups = links.groups()
 
   var group_sizes = List.filled(@groups.size, 0)
   for group in @groups { group_sizes[group] += 1 }
@@ -527,11 +528,13 @@ fn Kernel.place_tasks(edit self) -> List<balancer.Step> {
   )
 
   // A group's pages can't be near all of its members until they've gathered, so members don't stay.
-  stays = List.filled_by(
-    @groups.size,
-    task => @placement.nodes[task] is none
-      or (not is_member[task] and @pages_are_cheaper(TaskId(task))),
-  )
+  // Nor does a task that links to another node, which would only fetch the pages back.
+  stays = List.filled_by(@groups.size, task => {
+    node = @placement.nodes[task] else return true
+    not is_member[task]
+      and links.from(task).all(other => @placement.nodes[other] == node)
+      and @pages_are_cheaper(TaskId(task))
+  })
 
   round = balancer.rebalance(edit @placement, estimates, task => stays[task])
   swaps = round.steps.count(step => step.partner is not none)

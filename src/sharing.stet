@@ -16,6 +16,9 @@ type Evidence { samples: Size = 0, followed: Map<TaskId, Int> = Map() }
 
 pub type Sharing { pub readonly last_sampled_for: List<u16>, by_task: List<Evidence> }
 
+// Which tasks each task links to. A link may lead just one way.
+pub type Links { graph: graph.Graph }
+
 pub fn Sharing.new(pages: Size, tasks: Size) -> Sharing {
   Sharing {
     last_sampled_for: List.filled(pages, never_sampled),
@@ -59,15 +62,21 @@ pub fn Sharing.halve(edit self) {
   }
 }
 
+pub fn Sharing.links(self, is_idle: [Bool]) -> Links {
+  Links {
+    graph: graph.Graph.of(@by_task, (edges, evidence) => {
+      for task in evidence.links(is_idle) { edges.add(task) }
+    }),
+  }
+}
+
+pub fn Links.from(self, task: Size) -> [u32] { @graph.successors(task) }
+
 // Returns each task's group, which is named by its first task. Two tasks are in one group if links
 // lead from each to the other, so a task to which nobody links is a group by itself. Groups are
 // worked out afresh each time, so they split when the evidence decays.
-pub fn Sharing.groups(self, is_idle: [Bool]) -> List<Size> {
-  links = graph.Graph.of(@by_task, (edges, evidence) => {
-    for task in evidence.links(is_idle) { edges.add(task) }
-  })
-
-  labels = links.strongly_connected_components().labels
+pub fn Links.groups(self) -> List<Size> {
+  labels = @graph.strongly_connected_components().labels
   var first_tasks = List.filled(labels.size, Size(0))
   for task, label in reverse labels { first_tasks[label] = task }
   labels.map(label => first_tasks[label])

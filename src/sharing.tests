@@ -6,7 +6,7 @@ fn Sharing.take_turns(edit self, page: PageId, tasks: [TaskId], rounds: Int) {
 }
 
 fn Sharing.groups_with(self, idle: [Int]) -> List<Size> {
-  @groups(List.filled_by(@by_task.size, task => idle.has(task)))
+  @links(List.filled_by(@by_task.size, task => idle.has(task))).groups()
 }
 
 test "tasks that take turns at a page are a group, and so are their partners" {
