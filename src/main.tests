@@ -460,3 +460,11 @@ test "a task that links to another node seeks a swap, though nobody links back" 
 test "a task that links only to its own node, or to none, has its pages fetched" with scenarios {
   expect_report(each("near-link", "no-link"), "--trace moves")
 }
+
+test "the report names a pinned task that missed its node" with scenarios {
+  expect_report("missed-pin", "--trace moves")
+}
+
+test "it names those of both machines in the file's order, though they've left" with scenarios {
+  expect_report("missed-pins", "--trace moves")
+}
