@@ -2,6 +2,7 @@
 // against what the parser read. It knows nothing of how a place is chosen.
 import ./kernel { Event, Tuning }
 import ./parser
+import ./report
 import ./scenario { Pattern }
 import ./simulation
 
@@ -262,4 +263,44 @@ fn rivals_of(job: Job, jobs: [Job], nodes: [Int]) -> Int {
   }
 
   rivals
+}
+
+// Returns a run's report, and the node that each task was sampled on last.
+fn report_and_nodes(jobs: [Job], tuning: Tuning, seed: u64) -> (Text, Map<Int, Int>) {
+  plan = parser.parse(text_of(jobs))
+  var nodes = Map<Int, Int>()
+  outcome = simulation.run(plan, tuning, seed, (_, event) => {
+    if event is :sample(task, node, _, _) { nodes[task] = node }
+  })
+
+  (report.text(plan, outcome), nodes)
+}
+
+// The left-alone machine has no events, so a run in which nothing may move stands in for it.
+test "the report names just the pinned tasks that ran off their nodes, on each machine" (
+  drawn: Jobs,
+  page_limit: Three,
+  seed: u64,
+) {
+  jobs = those_that_fit(drawn)
+  tuning = Tuning { sample_every: 1, half_life: 2, page_limit, task_limit: 2 }
+  (text, balanced) = report_and_nodes(jobs, tuning, seed)
+  (_, left_alone) = report_and_nodes(jobs, Tuning { ..tuning, page_limit: 0, task_limit: 0 }, seed)
+
+  var expected = List<Text>()
+  for id, job in jobs {
+    for (node, machine) in [(left_alone[id], "left alone"), (balanced[id], "balanced")] {
+      if job.is_pinned and node != job.node {
+        expected.push("{id} is pinned to {job.node}, but ran on {node} when {machine}.")
+      }
+    }
+  }
+
+  // They come between the table of what was placed elsewhere and the last two paragraphs.
+  paragraphs = text.split_text("\n\n").list()
+  expect text.count("pinned") == expected.size and not text.contains("\n\n\n")
+  if not expected.is_empty() {
+    expect paragraphs[paragraphs.size - 4].contains("tasks placed elsewhere")
+    expect paragraphs[paragraphs.size - 3] == expected.join("\n")
+  }
 }
