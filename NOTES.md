@@ -1,11 +1,6 @@
 # Notes
 
 ## Open questions
-- What should happen when a pinned task arrives after tick 1, and its node is full? It's meant to run
-  there "from its first tick to its last", but rule 6 forbids overfilling the node, rule 11 keeping a core
-  for it, and rule 7 moving another task on the left-alone machine, while rule 12 promises it a place. So
-  it takes the nearest node with a free core, counts as placed elsewhere, and is pinned there. The kernel's
-  own moves can be what filled the node, so this can happen on just one machine.
 - Do an idle task's own links count for rule 14? Nobody links to an idle task, but what's left of its
   evidence can still link it to others, and the tick's groups are made from those links too. So they
   count, and an idle task may seek a move that its decaying counts still pay for.
@@ -34,6 +29,7 @@ the left-alone machine and the balanced one.
 12. Whatever the kernel has moved, everything in an accepted scenario finds a place.
 13. The kernel never moves or swaps a pinned task.
 14. A task that links to one on another node never passes up a move because its pages look cheaper to fetch.
+15. The report names just the pinned tasks that missed their nodes.
 
 ## Other rules
 - Pages and tasks each have a rate limit for every tick, and a swap counts once against the tasks'.
@@ -50,6 +46,9 @@ the left-alone machine and the balanced one.
 - Placing what arrives is no move. It's free, counts against no limit, and displaces nothing.
 - Of the tasks that arrive in a tick, the pinned ones have first call on their own nodes' free cores, in
   the file's order. All the rest are then placed in the file's order.
+- A pinned task that arrives at a full node takes the nearest with a free core, counts as placed elsewhere,
+  and is pinned there. The kernel's own moves can be what filled the node, so this can happen on just one
+  machine.
 - A task or region leaves after its last tick's samples, and before that tick's groups and task moves,
   which can use the room. Nothing leaves in the run's last tick.
 - A freed page is no longer among any task's sampled pages. The counts and the evidence of sharing that

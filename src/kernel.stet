@@ -53,8 +53,9 @@ pub spec fn Activity.is_within(self, tuning: Tuning, ticks: Int) -> Bool {
   @page_moves <= ticks * tuning.page_limit and @task_moves + @swaps <= ticks * tuning.task_limit
 }
 
-// How many arrivals didn't get the node that they wanted.
-pub data Elsewhere { pages: Int = 0, tasks: Int = 0 }
+// How many arrivals didn't get the node that they wanted. `pinned` has the pinned tasks among them,
+// each with the node that it got.
+pub data Elsewhere { pages: Int = 0, tasks: Int = 0, pinned: Map<TaskId, NodeId> = Map() }
 
 // Something that the kernel saw or did.
 pub type Event =
@@ -213,7 +214,11 @@ pub fn Kernel.admit<E>(edit self, tick: Size, observe: fn(Event) fails E) {
     }
 
     node = @placement.nodes[id] else @placement.start_task(@plan, TaskId(id))
-    @placed_elsewhere.tasks += Int(node != @plan.tasks[id].node)
+    if node != @plan.tasks[id].node {
+      @placed_elsewhere.tasks += 1
+      if @plan.tasks[id].is_pinned { @placed_elsewhere.pinned[TaskId(id)] = node }
+    }
+
     observe(:start(TaskId(id), node))
   }
 

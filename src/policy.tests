@@ -88,6 +88,7 @@ fn Model.arrive(edit self, tick: Int) {
     node = @nearest_first(wanted).filter(node => @free_cores(node) > 0)[0]
     @nodes[id] = node
     @elsewhere.tasks += Int(node != wanted)
+    if @is_pinned(id) and node != wanted { @elsewhere.pinned[TaskId(id)] = NodeId(node) }
   }
 
   if tick > 1 {

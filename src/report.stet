@@ -1,7 +1,7 @@
 // Writes up a run for a person to read.
 import unicode
 import ./kernel { Activity, Elsewhere, Kernel }
-import ./scenario { Scenario }
+import ./scenario { Scenario, TaskId }
 import ./simulation { Outcome, Period }
 import ./workload { Traffic }
 
@@ -17,6 +17,9 @@ pub fn text(plan: Scenario, outcome: Outcome) -> Text {
   if plan.has_arrivals() {
     parts.push(arrivals(outcome.left_alone_elsewhere, outcome.kernel.placed_elsewhere))
   }
+
+  missed = missed_pins(plan, outcome.left_alone_elsewhere, outcome.kernel.placed_elsewhere)
+  if not missed.is_empty() { parts.push(missed) }
 
   parts.append([costs(plan, total), verdict(plan, total)])
   parts.join("\n")
@@ -105,6 +108,22 @@ fn arrivals(left_alone: Elsewhere, balanced: Elsewhere) -> Text {
     ],
     [:left, :right, :right],
   )
+}
+
+fn missed_pins(plan: Scenario, left_alone: Elsewhere, balanced: Elsewhere) -> Text {
+  var lines = ""
+  for id, task in plan.tasks {
+    for (machine, place) in [
+      ("left alone", left_alone.pinned.get(TaskId(id))),
+      ("balanced", balanced.pinned.get(TaskId(id))),
+    ] {
+      node = place else continue
+      lines.add("{task.name} is pinned to {plan.nodes[task.node].name}, ")
+      lines.add("but ran on {plan.nodes[node].name} when {machine}.\n")
+    }
+  }
+
+  lines
 }
 
 fn costs(plan: Scenario, total: Period) -> Text {

@@ -76,9 +76,10 @@ expect_line '^255 nodes, 65,535 tasks, 16,711,425 pages'
 expect_line '^tasks placed elsewhere +52,067 +52,067$'
 expect_line '^distant accesses +0 +0$'
 
-# Pinned tasks find places too, when their node is full.
+# Pinned tasks find places too, when their node is full, and the report names each for both machines.
 sed 's/^task .*/& pinned/' waves | "$PROGRAM" - > out
 expect_line '^tasks placed elsewhere +52,067 +52,067$'
+test "$(grep -c ' is pinned to n0, but ran on ' out)" = $((2 * 52067))
 
 # One region fills every bank in turn, without a search of the nodes for each page.
 {
