@@ -18,18 +18,38 @@ machine() {
   echo "node east cores 4 pages 5000 distances 200 80"
 }
 
-# A logged day, with a line for each task and tick.
+# A logged day, with a line for each task and tick. Each line's tick is $1 after the last one's, and
+# goes around the clock.
 day() {
   machine 86400
-  awk 'BEGIN {
+  awk -v stride="$1" 'BEGIN {
     for (task = 0; task < 8; task++) {
       printf "region r%d pages 500 on east\ntask t%d on %s\n", task, task, task % 2 ? "east" : "west"
-      for (tick = 1; tick <= 86400; tick++) {
+      for (line = 0; line < 86400; line++) {
+        tick = 1 + line * stride % 86400
         printf "touch r%d 100 random from %d to %d\n", task, tick, tick
       }
     }
   }'
 }
 
-day > day
-expect_quick '2 nodes, 8 tasks, 4,000 pages, 86,400 ticks, 69,120,000 accesses' day
+# The lines come forward, backward and scattered.
+for stride in 1 86399 53401; do
+  day $stride > day-$stride
+  expect_quick '2 nodes, 8 tasks, 4,000 pages, 86,400 ticks, 69,120,000 accesses' day-$stride
+done
+
+# These lines take their ticks from regions that come and go. They overlap, and lie between two that
+# last the whole run.
+{
+  machine 300002
+  awk 'BEGIN {
+    print "region table pages 1 on east\ntask t on west\ntouch table 1 scan"
+    for (line = 0; line < 300000; line++) {
+      tick = 1 + line * 185413 % 300000
+      printf "region r%d pages 1 from %d to %d on east\ntouch r%d 1 scan\n", line, tick, tick + 2, line
+    }
+    print "touch table 1 scan"
+  }'
+} > overlapping
+expect_quick '2 nodes, 1 task, 300,001 pages, 300,002 ticks, 1,500,004 accesses' overlapping
