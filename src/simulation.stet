@@ -39,6 +39,7 @@ pub fn run<E>(
   }
 
   var system = Kernel.new(plan, tuning), periods = split_into_periods(plan.ticks)
+  var streams = workload.stream_roster(plan)
   for index, edit period in periods {
     invariant cover(periods, plan.ticks)
     invariant every each in periods { each.activity == Activity {} }
@@ -49,8 +50,9 @@ pub fn run<E>(
       invariant is_ready(system, plan, tick) and system.tick == 1 and system.tuning == tuning
 
       system.admit(tick, _ => {})
-      period.left_alone.add(traffic(plan, system, tick, workload.bursts(plan, seed, tick)))
+      period.left_alone.add(traffic(plan, system, tick, workload.bursts(plan, seed, streams)))
       system.release(tick, _ => {})
+      streams.advance()
     }
   }
 
@@ -61,6 +63,7 @@ pub fn run<E>(
     system = Kernel.new(plan, tuning)
   }
 
+  streams = workload.stream_roster(plan)
   var rng = random.new(seed), samples = List<Sample>()
   for index, edit period in periods {
     invariant cover(periods, plan.ticks) and system.tuning == tuning
@@ -77,7 +80,7 @@ pub fn run<E>(
       invariant period.activity.is_within(tuning, tick - period.first_tick)
 
       system.admit(tick, event => observe(tick, event))
-      bursts = workload.bursts(plan, seed, tick)
+      bursts = workload.bursts(plan, seed, streams)
       batches = bursts.sum(burst => burst.size()).ceil_div(tuning.sample_every * batch_samples)
       for batch in 0..batches {
         invariant identical(system.plan, plan) and system.holds_just(from: tick, to: tick)
@@ -94,6 +97,7 @@ pub fn run<E>(
 
       system.release(tick, event => observe(tick, event))
       period.activity.add(system.end_tick(event => observe(tick, event)))
+      streams.advance()
     }
   }
 

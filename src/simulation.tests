@@ -222,7 +222,10 @@ test "a tick's batches have each of its accesses and samples just once" {
     """)
   tuning = Tuning { ..usual, sample_every: 3, page_limit: 0, task_limit: 0 }
   var expected = List<Sample>(), uses = [[0; 4999]; 2]
-  for burst in workload.bursts(plan, 1, tick: 1) { burst.add_samples(3, edit expected) }
+  for burst in workload.bursts(plan, 1, workload.stream_roster(plan)) {
+    burst.add_samples(3, edit expected)
+  }
+
   for sample in expected { uses[sample.task][sample.page] += 1 }
 
   total = run(plan, tuning, 1, (_, event) => {

@@ -1,6 +1,7 @@
 // Makes the tasks' accesses. Which page an access touches depends only on the seed, its stream and
 // its number in that stream, so every run of a scenario sees the same accesses whatever has moved.
-import ./scenario { NodeId, PageId, Pattern, Region, Scenario, Stream, TaskId }
+import ./roster { Roster }
+import ./scenario { Lifetime, NodeId, PageId, Pattern, Region, Scenario, Stream, TaskId }
 
 // A count of accesses, and the nanoseconds that they took.
 pub data Traffic { accesses: Int = 0, distant: Int = 0, time: Int = 0 }
@@ -19,18 +20,26 @@ type Walk { pattern: Pattern, pages: Size, key: u64 }
 // The accesses of one stream that are numbered from `start` up to `end`.
 pub type Burst { stream: Stream, region: read Region, walk: Walk, start: Size, end: Size }
 
-// Returns the accesses that are made in one tick.
-pub fn bursts(plan: Scenario, seed: u64, tick: Size) -> List<Burst> {
-  var found = List<Burst>()
-  for index, stream in plan.streams {
-    if not stream.first_tick <= tick <= stream.last_tick { continue }
+pub fn stream_roster(plan: Scenario) -> Roster {
+  lifetimes = plan.streams.map(stream => Lifetime {
+    first_tick: stream.first_tick,
+    last_tick: stream.last_tick,
+  })
+
+  Roster.new(lifetimes, plan.ticks)
+}
+
+// Returns the accesses that are made in the roster's tick.
+pub fn bursts(plan: Scenario, seed: u64, streams: Roster) -> List<Burst> {
+  from plan
+
+  streams.ids.map(index => {
+    stream = plan.streams[index]
     region = plan.regions[stream.region]
     walk = Walk { pattern: stream.pattern, pages: region.pages, key: noise(noise(seed, 0), index) }
-    start = (tick - stream.first_tick) * stream.per_tick
-    found.push(Burst { stream, region, walk, start, end: start + stream.per_tick })
-  }
-
-  found
+    start = (streams.tick - stream.first_tick) * stream.per_tick
+    Burst { stream, region, walk, start, end: start + stream.per_tick }
+  })
 }
 
 pub fn Burst.task(self) -> TaskId { @stream.task }

@@ -13,6 +13,12 @@ fn two_streams(pages: Int, per_tick: Int, pattern: Pattern) -> Scenario {
     """)
 }
 
+fn bursts_in(plan: Scenario, seed: u64, tick: Size) -> List<Burst> {
+  var streams = stream_roster(plan)
+  while streams.tick < tick { streams.advance() }
+  bursts(plan, seed, streams)
+}
+
 fn Burst.pages(self) -> List<Int> {
   var pages = List<Int>()
   @walk.each_page(@start, @end, page => pages.push(page))
@@ -25,15 +31,15 @@ test "noise is SplitMix64" {
 
 test "a scan goes on where the last tick left it, and wraps" {
   plan = two_streams(5, 7, :scan)
-  expect bursts(plan, 1, tick: 1).is_empty()
-  expect bursts(plan, 1, tick: 2).map(burst => burst.pages()) == [[0, 1, 2, 3, 4, 0, 1]]
-  expect bursts(plan, 1, tick: 3)[0].pages() == [2, 3, 4, 0, 1, 2, 3]
-  expect bursts(plan, 1, tick: 4).size == 1
+  expect bursts_in(plan, 1, tick: 1).is_empty()
+  expect bursts_in(plan, 1, tick: 2).map(burst => burst.pages()) == [[0, 1, 2, 3, 4, 0, 1]]
+  expect bursts_in(plan, 1, tick: 3)[0].pages() == [2, 3, 4, 0, 1, 2, 3]
+  expect bursts_in(plan, 1, tick: 4).size == 1
 }
 
 test "random accesses are even, and hot ones are nine in ten to the first tenth" {
-  even = bursts(two_streams(20, 100_000, :random), 1, tick: 2)[0].pages()
-  hot = bursts(two_streams(20, 100_000, :hot), 1, tick: 2)[0].pages()
+  even = bursts_in(two_streams(20, 100_000, :random), 1, tick: 2)[0].pages()
+  hot = bursts_in(two_streams(20, 100_000, :hot), 1, tick: 2)[0].pages()
   for page in 0..20 {
     expect 4500 < even.count(touched => touched == page) < 5500
     times = hot.count(touched => touched == page)
@@ -43,7 +49,7 @@ test "random accesses are even, and hot ones are nine in ten to the first tenth"
 
 test "a small region has a hot page too, since its tenth is rounded up" {
   for (pages, hot_pages) in [(1, 1), (2, 1), (9, 1), (11, 2)] {
-    touched = bursts(two_streams(pages, 10_000, :hot), 1, tick: 2)[0].pages()
+    touched = bursts_in(two_streams(pages, 10_000, :hot), 1, tick: 2)[0].pages()
     expect Set.of(touched) == Set.of(List.filled_by(pages, page => page))
     expect pages == 1 or 8_800 < touched.count(page => page < hot_pages) < 9_200
   }
@@ -51,9 +57,9 @@ test "a small region has a hot page too, since its tenth is rounded up" {
 
 test "each stream and each seed has its own accesses" {
   plan = two_streams(1000, 20, :random)
-  first = bursts(plan, 1, tick: 2)[0].pages()
-  expect first != bursts(plan, 2, tick: 2)[0].pages()
-  expect first != bursts(plan, 1, tick: 3)[1].pages()
+  first = bursts_in(plan, 1, tick: 2)[0].pages()
+  expect first != bursts_in(plan, 2, tick: 2)[0].pages()
+  expect first != bursts_in(plan, 1, tick: 3)[1].pages()
 }
 
 test "traffic prices each access by its page's home" (
@@ -69,7 +75,7 @@ test "traffic prices each access by its page's home" (
     homes.push(if is_on_b { 1 } else { 0 })
   }
 
-  for burst in bursts(plan, seed, tick: 3) {
+  for burst in bursts_in(plan, seed, tick: 3) {
     accesses = Int(count) + 1
     to_b = burst.pages().count(page => on_b[page])
     to_a = accesses - to_b
@@ -95,7 +101,7 @@ test "each block of accesses gives one of its pages as a sample" (
   seed: u64,
 ) {
   plan = two_streams(100, interval * blocks, pattern)
-  for burst in bursts(plan, seed, tick: 3) {
+  for burst in bursts_in(plan, seed, tick: 3) {
     samples = burst.samples(interval)
     expect samples.size == blocks
     for block, page in samples {
@@ -111,7 +117,7 @@ test "cutting a burst into parts changes neither its accesses nor its samples" (
   pattern: Pattern,
 ) {
   plan = two_streams(7, Int(count) + 1, pattern)
-  for burst in bursts(plan, 1, tick: 3) {
+  for burst in bursts_in(plan, 1, tick: 3) {
     var pages = List<Int>(), samples = List<Int>()
     for index in 0..parts {
       pages.append(burst.part(index, parts).pages())
@@ -124,5 +130,5 @@ test "cutting a burst into parts changes neither its accesses nor its samples" (
 
 test "a scan in step with the interval still shows every page" {
   plan = two_streams(8, 800, :scan)
-  expect Set.of(bursts(plan, 1, tick: 2)[0].samples(8)).size == 8
+  expect Set.of(bursts_in(plan, 1, tick: 2)[0].samples(8)).size == 8
 }

@@ -1,0 +1,11 @@
+type Tick = Int where 1 <= it <= 6
+
+test "each tick lists just what exists then, once and in order" (spans: List<(Tick, Tick)>) {
+  lifetimes = spans.map(((a, b)) => Lifetime { first_tick: min(a, b), last_tick: max(a, b) })
+  all = List.filled_by(spans.size, id => Size(id))
+  var roster = Roster.new(lifetimes, ticks: 6)
+  for tick in 1..=6 {
+    expect roster.tick == tick and roster.ids == all.filter(id => lifetimes[id].has(tick))
+    roster.advance()
+  }
+}
