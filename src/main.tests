@@ -468,3 +468,7 @@ test "the report names a pinned task that missed its node" with scenarios {
 test "it names those of both machines in the file's order, though they've left" with scenarios {
   expect_report("missed-pins", "--trace moves")
 }
+
+test "jobs and their lines needn't be declared in order" with scenarios {
+  expect_report("out-of-order", "--page-limit 2 --trace moves")
+}

@@ -53,3 +53,18 @@ done
   }'
 } > overlapping
 expect_quick '2 nodes, 1 task, 300,001 pages, 300,002 ticks, 1,500,004 accesses' overlapping
+
+# A queue of jobs of ten ticks each, which run four at a time.
+queue() {
+  machine 50000
+  awk 'BEGIN {
+    for (job = 0; job < 20000; job++) {
+      tick = 1 + 10 * int(job / 4)
+      printf "task t%d from %d to %d on %s\n", job, tick, tick + 9, job % 2 ? "east" : "west"
+      printf "region r%d pages 100 beside t%d\ntouch r%d 100 random\n", job, job, job
+    }
+  }'
+}
+
+queue > queue
+expect_quick '2 nodes, 20,000 tasks, 2,000,000 pages, 50,000 ticks, 20,000,000 accesses' queue
