@@ -54,17 +54,44 @@ done
 } > overlapping
 expect_quick '2 nodes, 1 task, 300,001 pages, 300,002 ticks, 1,500,004 accesses' overlapping
 
-# A queue of jobs of ten ticks each, which run four at a time.
+# A queue of jobs of ten ticks each, which run four at a time. Each job's place in the queue is $1
+# after the last one's, and $2 is a line to add to each.
 queue() {
   machine 50000
-  awk 'BEGIN {
-    for (job = 0; job < 20000; job++) {
+  awk -v stride="$1" -v more="$2" 'BEGIN {
+    for (line = 0; line < 20000; line++) {
+      job = line * stride % 20000
       tick = 1 + 10 * int(job / 4)
       printf "task t%d from %d to %d on %s\n", job, tick, tick + 9, job % 2 ? "east" : "west"
       printf "region r%d pages 100 beside t%d\ntouch r%d 100 random\n", job, job, job
+      print more
     }
   }'
 }
 
-queue > queue
-expect_quick '2 nodes, 20,000 tasks, 2,000,000 pages, 50,000 ticks, 20,000,000 accesses' queue
+for stride in 1 19999 12361; do
+  queue $stride "" > queue-$stride
+  expect_quick '2 nodes, 20,000 tasks, 2,000,000 pages, 50,000 ticks, 20,000,000 accesses' queue-$stride
+done
+
+# These jobs share a table, so they're grouped and moved too.
+queue 12361 "touch table 100 random" |
+  awk '{ print } NR == 3 { print "task-move 100\nregion table pages 4 on west" }' > teams
+expect_quick '2 nodes, 20,000 tasks, 2,000,004 pages, 50,000 ticks, 40,000,000 accesses' \
+  teams --sample-every 4
+grep -q '^Working together' out
+grep -qE '^task moves +[0-9]+,[0-9]{3}$' out
+
+# One task shares a page with each of the most jobs in turn, and long outlasts them. Its evidence of
+# sharing with them never decays.
+{
+  machine 500000
+  awk 'BEGIN {
+    print "region table pages 1 on west\ntask server on west\ntouch table 8 scan"
+    for (job = 1; job < 65535; job++) {
+      printf "task t%d from %d to %d on west\ntouch table 8 scan\n", job, job, job
+    }
+  }'
+} > server
+expect_quick '2 nodes, 65,535 tasks, 1 page, 500,000 ticks, 4,524,272 accesses' \
+  server --sample-every 1 --half-life 1000000
