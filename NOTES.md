@@ -52,7 +52,7 @@ the left-alone machine and the balanced one.
 - A task or region leaves after its last tick's samples, and before that tick's groups and task moves,
   which can use the room. Nothing leaves in the run's last tick.
 - A freed page is no longer among any task's sampled pages. The counts and the evidence of sharing that
-  it gave decay as usual, and so do those of a task that has left.
+  it gave decay as usual.
 - A `touch` follows the latest `task` line, even after a region that's `beside` another task.
 - A `touch` draws the same samples over the same ticks, whether it gives them or takes them from its task
   and region.

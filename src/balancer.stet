@@ -55,10 +55,11 @@ pub fn rebalance(
   claim result.steps.is_empty()
     or estimates.total(placement.nodes) < estimates.total(old placement.nodes)
 
-  var partners = Partners.new(placement)
-  var round = Round {}, has_moved = List.filled(placement.nodes.size, false)
+  tasks = estimates.tasks
+  var partners = Partners.new(placement, tasks.ids)
+  var round = Round {}, has_moved = List.filled(tasks.ids.size, false)
   for task in keenest_first(placement, estimates) {
-    if has_moved[task] or stays(task) { continue }
+    if has_moved[tasks.position_of(task)] or stays(task) { continue }
     if placement.is_at_limit() {
       round.waiting.push(task)
       continue
@@ -66,7 +67,7 @@ pub fn rebalance(
 
     step = best_step(placement, estimates, edit partners, task) else continue
     take_step(edit placement, estimates, step)
-    if step.partner is some(partner) { has_moved[partner] = true }
+    if step.partner is some(partner) { has_moved[tasks.position_of(partner)] = true }
     round.steps.push(step)
   }
 
@@ -101,11 +102,13 @@ spec fn Step.lowers_cost(self, estimates: Estimates) -> Bool {
   }
 }
 
-fn Partners.new(placement: Placement) -> Partners {
+fn Partners.new(placement: Placement, tasks: [Size]) -> Partners {
   nodes = placement.cores.size
   var residents = List.filled(nodes, List<TaskId>())
-  for task, place in placement.nodes {
-    if place is some(node) and not placement.is_pinned[task] { residents[node].push(TaskId(task)) }
+  for task in tasks {
+    if placement.nodes[task] is some(node) and not placement.is_pinned[task] {
+      residents[node].push(TaskId(task))
+    }
   }
 
   Partners { residents }
@@ -140,10 +143,10 @@ fn keenest_first(placement: Placement, estimates: Estimates) -> List<TaskId> {
   claim every task in result { placement.is_pinned.get(task) == false }
 
   var keen = List<(TaskId, Cost)>()
-  for index, place in placement.nodes {
+  for index in estimates.tasks.ids {
     invariant every entry in keen { placement.is_pinned.get(entry.0) == false }
 
-    from = place else continue
+    from = placement.nodes[index] else continue
     if placement.is_pinned[index] { continue }
     task = TaskId(index)
     var best: Cost = 0

@@ -1,4 +1,5 @@
 // How often each task was recently seen touching each node's memory.
+import ./roster { Roster }
 import ./scenario { Cost, Node, NodeId, TaskId }
 
 pub type Counts { by_task: List<List<Size>> }
@@ -18,35 +19,63 @@ pub fn Counts.record(edit self, task: TaskId, home: NodeId) {
   @by_task[task][home] += 1
 }
 
-pub fn Counts.halve(edit self) {
+// A task that's yet to come has no counts, and those of one that has left are never read again.
+pub fn Counts.halve(edit self, tasks: Roster) {
   // No count is missed, and each is rounded down, so that an idle task's fall to nothing.
   claim @by_task.size == (old @by_task).size
   claim every task, row in old @by_task {
-    @by_task[task].size == row.size
-      and every node, count in row { @by_task[task][node] == count / 2 }
+    @by_task[task].size == row.size and every node, count in row {
+      @by_task[task][node] == if tasks.ids.any(each => each == task) { count / 2 } else { count }
+    }
   }
 
-  for edit row in @by_task {
-    for edit count in row { count /= 2 }
+  for done, task in tasks.ids {
+    invariant @by_task.size == (old @by_task).size
+    invariant every id, row in old @by_task {
+      @by_task[id].size == row.size and every node, count in row {
+        @by_task[id][node]
+          == if tasks.ids[..done].any(each => each == id) { count / 2 } else { count }
+      }
+    }
+
+    // The roster lists no task twice.
+    prove tasks.ids[..done].count(each => each == task) == 0 by {
+      prove task < tasks.lifetimes.size
+      prove tasks.ids.count(each => each == task) == Int(tasks.lifetimes[task].has(tasks.tick))
+      prove tasks.ids[..done + 1].count(each => each == task) <= 1
+    }
+
+    prove not tasks.ids[..done].has(task)
+    halve_each(edit @by_task[task])
   }
+}
+
+fn halve_each(edit counts: List<Size>) {
+  claim counts.size == (old counts).size
+  claim every node, count in old counts { counts[node] == count / 2 }
+
+  for edit count in counts { count /= 2 }
 }
 
 pub fn Counts.on(self, task: TaskId, home: NodeId) -> Int { @by_task[task][home] }
 
 pub fn Counts.total(self, task: TaskId) -> Int { @by_task[task].sum() }
 
-// Returns each task's recent accesses. Each sample stands for `sample_every` of them.
-pub fn Counts.accesses(self, sample_every: Size) -> List<Int> {
-  @by_task.map(row => row.sum() * sample_every)
+// Returns these tasks' recent accesses. Each sample stands for `sample_every` of them.
+pub fn Counts.accesses(self, tasks: [Size], sample_every: Size) -> List<Int> {
+  tasks.map(task => @by_task[task].sum() * sample_every)
 }
 
-// Returns, by task and node, the nanoseconds that the task's recent accesses would have taken from
-// that node.
-pub fn Counts.costs(self, nodes: [Node], sample_every: Size) -> List<List<Cost>> {
-  claim result.size == @by_task.size
-  claim every task, costs in result { are_costs_of(costs, @by_task[task], nodes, sample_every) }
+// Returns, for each of these tasks and each node, the nanoseconds that the task's recent accesses
+// would have taken from that node.
+pub fn Counts.costs(self, tasks: [Size], nodes: [Node], sample_every: Size) -> List<List<Cost>> {
+  claim result.size == tasks.size
+  claim every position, costs in result {
+    are_costs_of(costs, @by_task[tasks[position]], nodes, sample_every)
+  }
 
-  @by_task.map(row => {
+  tasks.map(task => {
+    row = @by_task[task]
     var costs = List.filled(nodes.size, Cost(0))
     for home, count in row {
       invariant are_costs_of(costs, row[..home], nodes, sample_every)
@@ -79,12 +108,13 @@ test "costs follow the counts, which decay to nothing" {
     Node { name: "a", cores: 1, capacity: 1, distances: [1, 30] },
     Node { name: "b", cores: 1, capacity: 1, distances: [20, 2] },
   ]
+  tasks = Roster.new([scenario.Lifetime {}, scenario.Lifetime {}], ticks: 1)
   var counts = Counts.new(tasks: 2, nodes: 2)
   for home in [NodeId(0), 1, 1, 1] { counts.record(1, home) }
-  expect counts.costs(nodes, sample_every: 10) == [[0, 0], [910, 260]]
-  expect counts.accesses(sample_every: 10) == [0, 40]
-  counts.halve()
-  expect counts.costs(nodes, sample_every: 10) == [[0, 0], [300, 20]]
-  counts.halve()
-  expect counts.costs(nodes, sample_every: 10) == [[0, 0], [0, 0]]
+  expect counts.costs(tasks.ids, nodes, sample_every: 10) == [[0, 0], [910, 260]]
+  expect counts.accesses(tasks.ids, sample_every: 10) == [0, 40]
+  counts.halve(tasks)
+  expect counts.costs(tasks.ids, nodes, sample_every: 10) == [[0, 0], [300, 20]]
+  counts.halve(tasks)
+  expect counts.costs(tasks.ids, nodes, sample_every: 10) == [[0, 0], [0, 0]]
 }

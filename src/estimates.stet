@@ -5,18 +5,21 @@
 // quarter is its share of the group's accesses, which draws all the members to the same node. Half
 // is what its accesses would cost once the group's pages had gathered on one node, which ends the
 // stalemate of a group that's evenly split.
+import ./roster { Roster }
 import ./scenario { Cost, Node, NodeId, TaskId }
 
 // A task has one cost on each node, whoever its partner is, or swaps could undo each other.
-pub type Estimates { by_task: List<List<Cost>> }
+pub type Estimates { pub readonly tasks: read Roster, by_position: List<List<Cost>> }
 
 // The members' accesses and their costs on each node are added together.
 type Group { members: List<Size>, accesses: Int, costs: List<Cost> }
 
 // `own` has the cost of each task's recent accesses, `accesses` how many there were, and
 // `running_on` where each task is now. `can_gather` is asked about a group's members and its node,
-// and if it says no, they're costed as if they worked alone.
+// and if it says no, they're costed as if they worked alone. All of these go by a task's position
+// in `tasks`.
 pub fn Estimates.new(
+  tasks: Roster,
   nodes: [Node],
   take own: List<List<Cost>>,
   accesses: [Int],
@@ -25,8 +28,10 @@ pub fn Estimates.new(
   is_pinned: [Bool],
   can_gather: fn([Size], NodeId) -> Bool,
 ) -> Estimates {
+  from tasks
+
   // A task that works alone is costed by its own accesses, and by nothing else.
-  claim keeps_loners(result.by_task, old own, groups)
+  claim keeps_loners(result.by_position, old own, groups)
 
   busy = largest_first(own, accesses, groups)
   var pooled = own, spare_cores = unpinned_cores(nodes, running_on, is_pinned)
@@ -55,7 +60,7 @@ pub fn Estimates.new(
     }
   }
 
-  Estimates { by_task: pooled }
+  Estimates { tasks, by_position: pooled }
 }
 
 // Returns how many of each node's cores aren't running a pinned task.
@@ -119,7 +124,9 @@ fn Group.best_node(self, remoteness: [Cost], seats: fn(Size) -> Int) -> Size {
   ranks.find_min_by(rank => rank) else panic("a machine has a node")
 }
 
-pub fn Estimates.cost(self, task: TaskId, node: NodeId) -> Cost { @by_task[task][node] }
+pub fn Estimates.cost(self, task: TaskId, node: NodeId) -> Cost {
+  @by_position[@tasks.position_of(task)][node]
+}
 
 // Returns the combined cost of all the tasks that run, when each is on its node in `nodes`.
 pub spec fn Estimates.total(self, nodes: [NodeId?]) -> Int {
@@ -128,7 +135,8 @@ pub spec fn Estimates.total(self, nodes: [NodeId?]) -> Int {
 
 spec fn Estimates.cost_at(self, task: Int, place: NodeId?) -> Int {
   node = place else return 0
-  @by_task.get(task)?.get(node) else 0
+  position = @tasks.find(task) else return 0
+  @by_position.get(position)?.get(node) else 0
 }
 
 pub fn Estimates.pair_cost(self, a: TaskId, a_node: NodeId, b: TaskId, b_node: NodeId) -> Cost {

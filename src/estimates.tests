@@ -1,3 +1,5 @@
+import ./helpers { steady }
+
 fn two_nodes(cores: Size) -> List<Node> {
   [
     Node { name: "a", cores, capacity: 0, distances: [10, 30] },
@@ -8,6 +10,7 @@ fn two_nodes(cores: Size) -> List<Node> {
 test "members are costed by their group and their own pages, whoever they swap with" {
   own: List<List<Cost>> = [[10, 30], [90, 30], [70, 130], [0, 0]]
   estimates = Estimates.new(
+    steady(own.size),
     two_nodes(4),
     own,
     accesses: [1, 3, 5, 0],
@@ -18,7 +21,7 @@ test "members are costed by their group and their own pages, whoever they swap w
   )
 
   // Each access of the group costs 25 or 15 now, and 30 or 10 once its pages are on node b.
-  expect estimates.by_task == [[23, 16], [86, 33], [70, 130], [0, 0]]
+  expect estimates.by_position == [[23, 16], [86, 33], [70, 130], [0, 0]]
   expect estimates.pair_cost(0, 0, 2, 1) == 23 + 130
   expect estimates.pair_cost(0, 0, 1, 1) == 23 + 33
   expect estimates.gain(0, from: 0, to: 1) == 7 and estimates.gain(0, from: 1, to: 0) == -7
@@ -27,6 +30,7 @@ test "members are costed by their group and their own pages, whoever they swap w
 test "evenly split groups gather on different nodes if one can't seat both" {
   own: List<List<Cost>> = List.filled(5, [20, 20])
   tight = Estimates.new(
+    steady(own.size),
     two_nodes(3),
     own,
     accesses: [1; 5],
@@ -35,8 +39,9 @@ test "evenly split groups gather on different nodes if one can't seat both" {
     is_pinned: [false; 5],
     can_gather: (_, _) => true,
   )
-  expect tight.by_task == [[25, 15], [25, 15], [15, 25], [15, 25], [15, 25]]
+  expect tight.by_position == [[25, 15], [25, 15], [15, 25], [15, 25], [15, 25]]
   roomy = Estimates.new(
+    steady(own.size),
     two_nodes(5),
     own,
     accesses: [1; 5],
@@ -45,7 +50,7 @@ test "evenly split groups gather on different nodes if one can't seat both" {
     is_pinned: [false; 5],
     can_gather: (_, _) => true,
   )
-  expect roomy.by_task.all(costs => costs == [15, 25])
+  expect roomy.by_position.all(costs => costs == [15, 25])
 }
 
 // Only node b can seat the group, and its pages are on a. Each task has made one access.
@@ -56,6 +61,7 @@ test "a member is costed by the distance to its gathering node, and not back fro
   ]
   own: List<List<Cost>> = [[10, 40], [10, 40]]
   estimates = Estimates.new(
+    steady(own.size),
     nodes,
     own,
     accesses: [1, 1],
@@ -73,6 +79,7 @@ fn drawn_to(cores: Size, groups: [Size], running_on: [NodeId?], pinned: [Int]) -
   tasks = groups.size
   own: List<List<Cost>> = List.filled(tasks, [23, 17])
   estimates = Estimates.new(
+    steady(own.size),
     two_nodes(cores),
     own,
     accesses: List.filled(tasks, 1),
@@ -81,7 +88,7 @@ fn drawn_to(cores: Size, groups: [Size], running_on: [NodeId?], pinned: [Int]) -
     is_pinned: List.filled_by(tasks, task => pinned.has(task)),
     can_gather: (_, _) => true,
   )
-  estimates.by_task.map(costs => if costs[0] < costs[1] { "a" } else { "b" }).join(" ")
+  estimates.by_position.map(costs => if costs[0] < costs[1] { "a" } else { "b" }).join(" ")
 }
 
 test "a pinned member is seated only where it runs, and cost decides between equals" {

@@ -1,10 +1,19 @@
 import ./estimates { Estimates }
-import ./scenario { Cost }
+import ./roster { Roster }
+import ./scenario { Cost, Lifetime }
+
+// They're constant so that estimates can borrow them.
+const rosters: List<Roster> =
+  List.filled_by(8, tasks => Roster.new(List.filled(tasks, Lifetime {}), ticks: 1))
+
+// Returns a roster of a few tasks that exist throughout.
+pub fn steady(tasks: Size) -> read Roster { rosters[tasks] }
 
 // Returns estimates, by task and node, for tasks that share nothing.
 pub fn costing(own: List<List<Cost>>) -> Estimates {
   groups = List.filled_by(own.size, task => Size(task))
   Estimates.new(
+    steady(own.size),
     [],
     own,
     accesses: List.filled(own.size, 1),

@@ -5,6 +5,7 @@ import ./estimates { Estimates }
 import ./footprints { Footprints }
 import ./memory { Memory, Sighting, Verdict, is_housed, nowhere }
 import ./placement { Placement, runs_on }
+import ./roster { Roster }
 import ./scenario {
   NodeId, PageId, Prices, Region, Scenario, Task, TaskId, are_laid_out, max_tasks, pages_before,
 }
@@ -79,8 +80,12 @@ pub type Kernel {
   region_times: Timetable,
   pub readonly placed_elsewhere: Elsewhere = Elsewhere {},
 
+  // The tasks that exist in this tick, even once they've left in it. A tick looks at no others.
+  present: Roster,
+
   // By task, as they were when the last tick's decisions were made.
-  pub readonly groups: List<Size> = [],
+  pub readonly groups: List<Size>,
+  is_idle: List<Bool>,
 
   // By task. Its pages stay where they are while it may yet go to them, or they'd cross on the way.
   holds_pages: List<Bool>,
@@ -115,6 +120,10 @@ pub type Kernel {
   claim @task_times.lists(@plan.tasks.map(task => task.life), @plan.ticks)
   claim @region_times.lists(@plan.regions.map(region => region.life), @plan.ticks)
 
+  // So is the roster, and it keeps up with the ticks.
+  claim @present.lifetimes == @plan.tasks.map(task => task.life) and @present.ticks == @plan.ticks
+  claim @present.tick == @tick or @tick > @plan.ticks
+
   // The limits are the user's, and a tick's activity has just the moves that count against them.
   claim @memory.move_limit == @tuning.page_limit and @placement.move_limit == @tuning.task_limit
   claim @activity.page_moves == @memory.moves_this_tick
@@ -144,6 +153,9 @@ pub fn Kernel.new(plan: Scenario, tuning: Tuning) -> Kernel {
     footprints: Footprints.new(plan.tasks.size, plan.nodes.size),
     task_times: Timetable.new(plan.tasks.map(task => task.life), plan.ticks),
     region_times: Timetable.new(plan.regions.map(region => region.life), plan.ticks),
+    present: Roster.new(plan.tasks.map(task => task.life), plan.ticks),
+    groups: List.filled_by(plan.tasks.size, task => task),
+    is_idle: List.filled(plan.tasks.size, true),
     holds_pages: plan.tasks.map(task => tuning.task_limit > 0 and not task.is_pinned),
     last_sampled_in: List.filled(plan.tasks.size, none),
   }
@@ -304,6 +316,7 @@ pub fn Kernel.release<E>(edit self, tick: Size, observe: fn(Event) fails E) {
     }
 
     @placement.end_task(TaskId(id))
+    @sharing.end_task(TaskId(id))
     observe(:end(TaskId(id)))
   }
 
@@ -499,11 +512,13 @@ pub fn Kernel.end_tick<E>(edit self, observe: fn(Event) fails E) -> Activity {
 
   for step in @place_tasks() { observe(:step(step)) }
   if @tick % @tuning.half_life == 0 {
-    @counts.halve()
-    @sharing.halve()
+    @counts.halve(@present)
+    @sharing.halve(@present)
   }
 
   @tick += 1
+  @present.advance()
+  @sharing.drop_departed(@present)
   @memory.start_tick()
   @placement.start_tick()
   replace(edit @activity, Activity {})
@@ -511,66 +526,75 @@ pub fn Kernel.end_tick<E>(edit self, observe: fn(Event) fails E) -> Activity {
 
 // Decides for each task whether it goes to its pages now, goes later, or has them brought to it.
 fn Kernel.place_tasks(edit self) -> List<balancer.Step> {
-  own_costs = @counts.costs(@plan.nodes, @tuning.sample_every)
-  accesses = @counts.accesses(@tuning.sample_every)
-  links = @sharing.links(@idle_tasks())
-  @groups = links.groups()
+  @mark_idle_tasks()
 
-  var group_sizes = List.filled(@groups.size, 0)
-  for group in @groups { group_sizes[group] += 1 }
-  is_member = @groups.map(group => group_sizes[group] > 1)
+  // The lists that are made here go by position in `tasks`.
+  tasks = @present.ids
+  running_on = tasks.map(task => @placement.nodes[task])
+  own_costs = @counts.costs(tasks, @plan.nodes, @tuning.sample_every)
+  accesses = @counts.accesses(tasks, @tuning.sample_every)
+  links = @sharing.links(@present, @is_idle)
+  groups = links.groups()
+  for position, group in groups { @groups[tasks[position]] = tasks[group] }
 
-  room = @room_for_groups(task => is_member[task] and accesses[task] > 0)
+  var group_sizes = List.filled(groups.size, 0)
+  for group in groups { group_sizes[group] += 1 }
+  is_member = groups.map(group => group_sizes[group] > 1)
+
+  room = @room_for_groups(position => is_member[position] and accesses[position] > 0)
   pages_can_move = @tuning.page_limit > 0 and @memory.banks.any(bank => bank.free() > 0)
   estimates = Estimates.new(
+    @present,
     @plan.nodes,
     own_costs,
     accesses,
-    @groups,
-    @placement.nodes,
-    @placement.is_pinned,
-    (members, node) => pages_can_move and @could_hold_enough(members, node, room[node]),
+    groups,
+    running_on,
+    tasks.map(task => @placement.is_pinned[task]),
+    (members, node) => pages_can_move
+      and @could_hold_enough(members.map(position => tasks[position]), node, room[node]),
   )
 
   // A group's pages can't be near all of its members until they've gathered, so members don't stay.
   // Nor does a task that links to another node, which would only fetch the pages back.
-  stays = List.filled_by(@groups.size, task => {
-    node = @placement.nodes[task] else return true
-    not is_member[task]
-      and links.from(task).all(other => @placement.nodes[other] == node)
-      and @pages_are_cheaper(TaskId(task))
+  stays = List.filled_by(tasks.size, position => {
+    node = running_on[position] else return true
+    not is_member[position]
+      and links.from(position).all(other => running_on[other] == node)
+      and @pages_are_cheaper(TaskId(tasks[position]))
   })
 
-  round = balancer.rebalance(edit @placement, estimates, task => stays[task])
+  round = balancer.rebalance(edit @placement, estimates, task => stays[@present.position_of(task)])
   swaps = round.steps.count(step => step.partner is not none)
   @activity.swaps += swaps
   @activity.task_moves += round.steps.size - swaps
 
   // Nothing has been decided about a task that has never been sampled, so its hold lasts.
-  for task, tick in @last_sampled_in {
-    if tick is not none { @holds_pages[task] = false }
+  for task in tasks {
+    if @last_sampled_in[task] is not none { @holds_pages[task] = false }
   }
 
   for task in round.waiting { @holds_pages[task] = @tuning.task_limit > 0 }
   round.steps
 }
 
-// Returns, by task, whether it has left, or had no sample in the last half-life, counting this
-// tick.
-fn Kernel.idle_tasks(self) -> List<Bool> {
-  List.filled_by(@last_sampled_in.size, task => if @last_sampled_in[task] is some(tick) {
-    @placement.nodes[task] is none or @tick - tick >= @tuning.half_life
-  } else {
-    true
-  })
+// A task is idle if it has left, or had no sample in the last half-life, counting this tick.
+fn Kernel.mark_idle_tasks(edit self) {
+  for task in @present.ids {
+    @is_idle[task] = if @last_sampled_in[task] is some(tick) {
+      @placement.nodes[task] is none or @tick - tick >= @tuning.half_life
+    } else {
+      true
+    }
+  }
 }
 
 // Returns how many more pages each bank could take. Groups make room for each other as they gather,
 // so a page counts as free if a busy member on another node would fetch it.
 fn Kernel.room_for_groups(self, is_busy_member: fn(Size) -> Bool) -> List<Int> {
   var room = @memory.banks.map(bank => bank.free())
-  for task in 0..@placement.nodes.size {
-    if not is_busy_member(task) { continue }
+  for position, task in @present.ids {
+    if not is_busy_member(position) { continue }
     node = @placement.node_of(TaskId(task))
     for home, edit pages in room {
       if home != node { pages += @footprints.on(TaskId(task), NodeId(home)) }

@@ -4,32 +4,62 @@ import ./scenario { Lifetime }
 import ./timetable { Timetable }
 
 pub type Roster {
-  lifetimes: List<Lifetime>,
+  pub readonly lifetimes: List<Lifetime>,
+  pub readonly ticks: Size,
   times: Timetable,
   pub readonly tick: Size = 1,
 
   // Those that exist in the tick, in the scenario's order.
   pub readonly ids: List<Size>,
+
+  // By id, where it is in `ids`.
+  positions: List<Size?>,
 }
+  // All that exists in the tick is listed once, and nothing else is.
+  claim every id in @ids { id < @lifetimes.size }
+  claim every id, life in @lifetimes { @ids.count(each => each == id) == Int(life.has(@tick)) }
+
+  claim @tick >= 1 and @times.lists(@lifetimes, @ticks)
 
 pub fn Roster.new(take lifetimes: List<Lifetime>, ticks: Size) -> Roster {
-  var ids = List<Size>()
+  var ids = List<Size>(), positions = List.filled<Size?>(lifetimes.size, none)
   for id, life in lifetimes {
-    if life.has(1) { ids.push(id) }
+    invariant every listed in ids { listed < id }
+    invariant every other, each_life in lifetimes[..id] {
+      ids.count(each => each == other) == Int(each_life.has(1))
+    }
+
+    if not life.has(1) { continue }
+    positions[id] = ids.size
+    ids.push(id)
   }
 
   times = Timetable.new(lifetimes, ticks)
-  Roster { lifetimes, times, ids }
+  Roster { lifetimes, ticks, times, ids, positions }
 }
 
+// Goes on to the next tick, if the run has one.
 pub fn Roster.advance(edit self) {
+  if @tick >= @ticks { return }
+
   @tick += 1
   if @times.is_empty() { return }
 
   arriving = @times.arriving(@tick)
-  if arriving.is_empty() and @times.leaving(@tick - 1).is_empty() { return }
+  leaving = @times.leaving(@tick - 1)
+  if arriving.is_empty() and leaving.is_empty() { return }
 
   @ids.retain(id => @lifetimes[id].has(@tick))
   @ids.extend(arriving)
   @ids.sort()
+  for id in leaving { @positions[id] = none }
+  for position, id in @ids { @positions[id] = position }
 }
+
+pub fn Roster.has(self, id: Size) -> Bool { @positions[id] is not none }
+
+pub fn Roster.position_of(self, id: Size) -> Size {
+  @positions[id] else panic("a tick only asks about what exists in it")
+}
+
+pub spec fn Roster.find(self, id: Int) -> Size? { @positions.get(id) else none }

@@ -6,6 +6,8 @@ test "each tick lists just what exists then, once and in order" (spans: List<(Ti
   var roster = Roster.new(lifetimes, ticks: 6)
   for tick in 1..=6 {
     expect roster.tick == tick and roster.ids == all.filter(id => lifetimes[id].has(tick))
+    expect all.filter(id => roster.has(id)) == roster.ids
+    for position, id in roster.ids { expect roster.position_of(id) == position }
     roster.advance()
   }
 }

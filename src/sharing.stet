@@ -1,6 +1,7 @@
 // Infers which tasks work together. A page remembers the task that it was last sampled for, and a
 // sample for a different task is evidence that the two share data.
 import graph
+import ./roster { Roster }
 import ./scenario { PageId, TaskId, max_tasks }
 
 const never_sampled: u16 = max_tasks
@@ -16,7 +17,7 @@ type Evidence { samples: Size = 0, followed: Map<TaskId, Int> = Map() }
 
 pub type Sharing { pub readonly last_sampled_for: List<u16>, by_task: List<Evidence> }
 
-// Which tasks each task links to. A link may lead just one way.
+// Which tasks each task links to, all by their positions in a roster. A link may lead just one way.
 pub type Links { graph: graph.Graph }
 
 pub fn Sharing.new(pages: Size, tasks: Size) -> Sharing {
@@ -54,23 +55,37 @@ pub fn Sharing.forget(edit self, page: PageId) -> TaskId? {
   TaskId.of(replace(edit @last_sampled_for[page], never_sampled))
 }
 
-pub fn Sharing.halve(edit self) {
-  for edit evidence in @by_task {
+pub fn Sharing.halve(edit self, tasks: Roster) {
+  for task in tasks.ids {
+    edit evidence = @by_task[task]
     evidence.samples /= 2
     for _, edit count in evidence.followed { count /= 2 }
     evidence.followed.retain((_, count) => count > 0)
   }
 }
 
-pub fn Sharing.links(self, is_idle: [Bool]) -> Links {
+// A task that has left is in no group, and seeks no move, so its own evidence only takes memory.
+pub fn Sharing.end_task(edit self, task: TaskId) { @by_task[task] = Evidence {} }
+
+// Evidence of following a task that has left can never count again, but it takes time in each tick.
+// It's dropped once it has to be most of a task's evidence, so that looking for it always pays.
+pub fn Sharing.drop_departed(edit self, tasks: Roster) {
+  for task in tasks.ids {
+    edit followed = @by_task[task].followed
+    if followed.size > 2 * tasks.ids.size { followed.retain((other, _) => tasks.has(other)) }
+  }
+}
+
+// `is_idle` is by task, and has to be true of any that has left.
+pub fn Sharing.links(self, tasks: Roster, is_idle: [Bool]) -> Links {
   Links {
-    graph: graph.Graph.of(@by_task, (edges, evidence) => {
-      for task in evidence.links(is_idle) { edges.add(task) }
+    graph: graph.Graph.of(tasks.ids, (edges, task) => {
+      for other in @by_task[task].links(is_idle) { edges.add(tasks.position_of(other)) }
     }),
   }
 }
 
-pub fn Links.from(self, task: Size) -> [u32] { @graph.successors(task) }
+pub fn Links.from(self, position: Size) -> [u32] { @graph.successors(position) }
 
 // Returns each task's group, which is named by its first task. Two tasks are in one group if links
 // lead from each to the other, so a task to which nobody links is a group by itself. Groups are

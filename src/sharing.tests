@@ -1,3 +1,5 @@
+import ./helpers { steady }
+
 // Has the tasks take turns at a page.
 fn Sharing.take_turns(edit self, page: PageId, tasks: [TaskId], rounds: Int) {
   for _ in 0..rounds {
@@ -5,8 +7,10 @@ fn Sharing.take_turns(edit self, page: PageId, tasks: [TaskId], rounds: Int) {
   }
 }
 
+fn Sharing.everybody(self) -> Roster { steady(@by_task.size) }
+
 fn Sharing.groups_with(self, idle: [Int]) -> List<Size> {
-  @links(List.filled_by(@by_task.size, task => idle.has(task))).groups()
+  @links(@everybody(), List.filled_by(@by_task.size, task => idle.has(task))).groups()
 }
 
 test "tasks that take turns at a page are a group, and so are their partners" {
@@ -50,9 +54,9 @@ test "a table that everybody glances at doesn't merge two groups" {
 test "a group splits when its evidence decays" {
   var sharing = Sharing.new(pages: 1, tasks: 2)
   sharing.take_turns(0, [0, 1], rounds: 9)
-  sharing.halve()
+  sharing.halve(sharing.everybody())
   expect sharing.groups_with(idle: []) == [0, 0]
-  for _ in 0..3 { sharing.halve() }
+  for _ in 0..3 { sharing.halve(sharing.everybody()) }
   expect sharing.groups_with(idle: []) == [0, 1]
   expect sharing.by_task.all(evidence => evidence.followed.is_empty())
 }
@@ -62,7 +66,7 @@ test "an idle task breaks a chain, and what's left of its evidence counts when i
   sharing.take_turns(0, [0, 1], rounds: 10)
   sharing.take_turns(1, [1, 2], rounds: 10)
   expect sharing.groups_with(idle: [1]) == [0, 1, 2]
-  sharing.halve()
+  sharing.halve(sharing.everybody())
   expect sharing.groups_with(idle: []) == [0, 0, 0]
 }
 
@@ -82,6 +86,18 @@ test "samples that followed an idle task count against the eighth, and not towar
   expect sharing.groups_with(idle: [2]) == [0, 0, 2]
   sharing.take_turns(1, [2, 1], rounds: 1)
   expect sharing.groups_with(idle: [2]) == [0, 1, 2]
+}
+
+test "evidence of following tasks that have left is dropped, and the rest is kept" {
+  var sharing = Sharing.new(pages: 1, tasks: 7)
+  for task in 1..7 { sharing.take_turns(0, [TaskId(task), 0], rounds: 10) }
+
+  lifetimes =
+    List.filled_by(7, task => scenario.Lifetime { last_tick: if task is 0 | 3 { 2 } else { 1 } })
+  var tasks = Roster.new(lifetimes, ticks: 2)
+  tasks.advance()
+  sharing.drop_departed(tasks)
+  expect sharing.by_task[0] == Evidence { samples: 60, followed: Map.of_pairs([(TaskId(3), 10)]) }
 }
 
 type Member = Int where 0 <= it < 7

@@ -42,7 +42,7 @@ pub spec fn Timetable.lists(self, lifetimes: [Lifetime], ticks: Int) -> Bool {
     })
     and every id, life in lifetimes {
       (life.first_tick <= 1
-          or (@arrivals.get(life.first_tick) is some(ids) and ids.any(each => each == id)))
+          or (@arrivals.get(life.first_tick) is some(ids) and ids.count(each => each == id) == 1))
         and (life.last_tick >= ticks
           or (@departures.get(life.last_tick) is some(ids) and ids.any(each => each == id)))
     }
