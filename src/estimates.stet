@@ -89,6 +89,9 @@ fn largest_first(own: [List<Cost>], accesses: [Int], groups: [Size]) -> List<Gro
     every task in group.members { has_company(task, groups) }
   }
 
+  var sizes = List.filled(groups.size, 0)
+  for group in groups { sizes[group] += 1 }
+
   var members_by_group = Map<Size, List<Size>>(), found = List<Group>()
   for task, group in groups {
     invariant every id, members in members_by_group {
@@ -96,7 +99,7 @@ fn largest_first(own: [List<Cost>], accesses: [Int], groups: [Size]) -> List<Gro
         and if members.size >= 2 { members[0] != members[1] }
     }
 
-    members_by_group.get_or_insert(group, []).push(task)
+    if sizes[group] > 1 { members_by_group.get_or_insert(group, []).push(task) }
   }
 
   for group, members in members_by_group {

@@ -551,8 +551,7 @@ fn Kernel.place_tasks(edit self) -> List<balancer.Step> {
     groups,
     running_on,
     tasks.map(task => @placement.is_pinned[task]),
-    (members, node) => pages_can_move
-      and @could_hold_enough(members.map(position => tasks[position]), node, room[node]),
+    (members, node) => pages_can_move and @could_hold_enough(members, node, room[node]),
   )
 
   // A group's pages can't be near all of its members until they've gathered, so members don't stay.
@@ -609,8 +608,8 @@ fn Kernel.room_for_groups(self, is_busy_member: fn(Size) -> Bool) -> List<Int> {
 // busiest pages fit. `room` already has those of the members that run elsewhere.
 fn Kernel.could_hold_enough(self, members: [Size], node: NodeId, room: Int) -> Bool {
   var pages = 0, could_hold = room, samples = 0, near = 0
-  for member in members {
-    task = TaskId(member)
+  for position in members {
+    task = TaskId(@present.ids[position])
     here = @footprints.on(task, node)
     pages += here + @footprints.away_from(task, node)
     if @placement.nodes[task] == node { could_hold += here }

@@ -91,6 +91,8 @@ pub fn Links.from(self, position: Size) -> [u32] { @graph.successors(position) }
 // lead from each to the other, so a task to which nobody links is a group by itself. Groups are
 // worked out afresh each time, so they split when the evidence decays.
 pub fn Links.groups(self) -> List<Size> {
+  if @graph.targets.is_empty() { return List.filled_by(@graph.node_count, task => task) }
+
   labels = @graph.strongly_connected_components().labels
   var first_tasks = List.filled(labels.size, Size(0))
   for task, label in reverse labels { first_tasks[label] = task }

@@ -140,7 +140,7 @@ fn traffic(plan: Scenario, system: Kernel, tick: Size, bursts: [Burst]) -> Traff
   placement = system.placement
   homes = system.memory.homes
   var total = Traffic {}
-  parts = parallel.map(bursts, burst => burst.traffic(plan, placement.node_of(burst.task()), homes))
+  parts = parallel.map(bursts, burst => burst.traffic(plan, placement.node_of(burst.task), homes))
   for part in parts { total.add(part) }
   total
 }

@@ -1,7 +1,7 @@
 // Makes the tasks' accesses. Which page an access touches depends only on the seed, its stream and
 // its number in that stream, so every run of a scenario sees the same accesses whatever has moved.
 import ./roster { Roster }
-import ./scenario { Lifetime, NodeId, PageId, Pattern, Region, Scenario, Stream, TaskId }
+import ./scenario { Lifetime, NodeId, PageId, Pattern, Region, Scenario, TaskId }
 
 // A count of accesses, and the nanoseconds that they took.
 pub data Traffic { accesses: Int = 0, distant: Int = 0, time: Int = 0 }
@@ -18,7 +18,13 @@ pub data Sample { task: TaskId, page: PageId }
 type Walk { pattern: Pattern, pages: Size, key: u64 }
 
 // The accesses of one stream that are numbered from `start` up to `end`.
-pub type Burst { stream: Stream, region: read Region, walk: Walk, start: Size, end: Size }
+pub type Burst {
+  pub readonly task: TaskId,
+  region: read Region,
+  walk: Walk,
+  start: Size,
+  end: Size,
+}
 
 pub fn stream_roster(plan: Scenario) -> Roster {
   lifetimes = plan.streams.map(stream => Lifetime {
@@ -38,11 +44,9 @@ pub fn bursts(plan: Scenario, seed: u64, streams: Roster) -> List<Burst> {
     region = plan.regions[stream.region]
     walk = Walk { pattern: stream.pattern, pages: region.pages, key: noise(noise(seed, 0), index) }
     start = (streams.tick - stream.first_tick) * stream.per_tick
-    Burst { stream, region, walk, start, end: start + stream.per_tick }
+    Burst { task: stream.task, region, walk, start, end: start + stream.per_tick }
   })
 }
-
-pub fn Burst.task(self) -> TaskId { @stream.task }
 
 pub fn Burst.size(self) -> Size { @end - @start }
 
@@ -63,10 +67,7 @@ pub fn Burst.add_samples(self, interval: Size, edit samples: List<Sample>) {
   for block in @start / interval..@end.ceil_div(interval) {
     access = block * interval + below(noise(~@walk.key, block), interval)
     if @start <= access < @end {
-      samples.push(Sample {
-        task: @stream.task,
-        page: PageId(@region.first_page + @walk.page(access)),
-      })
+      samples.push(Sample { task: @task, page: PageId(@region.first_page + @walk.page(access)) })
     }
   }
 }
