@@ -116,6 +116,11 @@ pub type Kernel {
   // Nothing that the kernel does moves a pinned task.
   claim every pub method { keeps_pins(old self, self) }
 
+  // Only a pinned task is noted as having missed its node, and never with its own node.
+  claim every id, node in @placed_elsewhere.pinned {
+    id < @plan.tasks.size and @plan.tasks[id].is_pinned and @plan.tasks[id].node != node
+  }
+
   // The timetables are the scenario's.
   claim @task_times.lists(@plan.tasks.map(task => task.life), @plan.ticks)
   claim @region_times.lists(@plan.regions.map(region => region.life), @plan.ticks)
@@ -199,6 +204,9 @@ pub fn Kernel.admit<E>(edit self, tick: Size, observe: fn(Event) fails E) {
   claim has_same_course(self, old self) and moves_nothing(old self, self)
   claim starts_where_given(@plan.tasks, old @placement, @placement)
 
+  // It notes just the pinned tasks that it starts off their nodes, each with the node that it got.
+  claim notes_missed_pins(old self, self)
+
   if not @has_turnover() { return }
 
   tasks = copy @task_times.arriving(tick)
@@ -221,6 +229,7 @@ pub fn Kernel.admit<E>(edit self, tick: Size, observe: fn(Event) fails E) {
   spec seated = @placement.nodes
   for done, id in tasks {
     invariant starts_where_given(@plan.tasks, old @placement, @placement)
+    invariant notes_missed_pins(old self, self)
     invariant every other, node in @placement.nodes {
       (node is not none) == (seated[other] is not none or tasks[..done].any(each => each == other))
     }
@@ -255,6 +264,21 @@ pub spec fn starts_where_given(tasks: [Task], before: Placement, after: Placemen
       or after.nodes[id] == task.node
       or if after.cores.get(task.node) is some(cores) { cores.busy == cores.count }
   }
+}
+
+pub spec fn notes_missed_pins(before: Kernel, after: Kernel) -> Bool {
+  every id: TaskId {
+    after.placed_elsewhere.pinned.get(id)
+      == (missed_pin(before, after, id) else before.placed_elsewhere.pinned.get(id))
+  }
+}
+
+// Returns where a task runs, if it's pinned and has just started on a node that isn't its own.
+spec fn missed_pin(before: Kernel, after: Kernel, id: Int) -> NodeId? {
+  task = before.plan.tasks.get(id) else return none
+  was_running = (before.placement.nodes.get(id) else none) is not none
+  place = after.placement.nodes.get(id) else none
+  if task.is_pinned and not was_running and place != task.node { place } else { none }
 }
 
 // Whether the scenario and the tick are the same, and no sample or move has been counted.
