@@ -1,7 +1,8 @@
 // numasim [OPTIONS] FILE
 //
 // Exits with 1 for a mistake in the scenario, with 2 for a wrong option or a file that can't be
-// read, with 3 if output was lost, and with 141 if its reader closed the pipe.
+// read, with 3 if output was lost, with 102 if memory ran out, and with 141 if its reader closed
+// the pipe.
 import cli
 import io
 import system
