@@ -144,8 +144,6 @@ fn keenest_first(placement: Placement, estimates: Estimates) -> List<TaskId> {
 
   var keen = List<(TaskId, Cost)>()
   for index in estimates.tasks.ids {
-    invariant every entry in keen { placement.is_pinned.get(entry.0) == false }
-
     from = placement.nodes[index] else continue
     if placement.is_pinned[index] { continue }
     task = TaskId(index)

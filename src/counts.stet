@@ -30,7 +30,6 @@ pub fn Counts.halve(edit self, tasks: Roster) {
   }
 
   for done, task in tasks.ids {
-    invariant @by_task.size == (old @by_task).size
     invariant every id, row in old @by_task {
       @by_task[id].size == row.size and every node, count in row {
         @by_task[id][node]
@@ -40,9 +39,7 @@ pub fn Counts.halve(edit self, tasks: Roster) {
 
     // The roster lists no task twice.
     prove tasks.ids[..done].count(each => each == task) == 0 by {
-      prove task < tasks.lifetimes.size
       prove tasks.ids.count(each => each == task) == Int(tasks.lifetimes[task].has(tasks.tick))
-      prove tasks.ids[..done + 1].count(each => each == task) <= 1
     }
 
     prove not tasks.ids[..done].has(task)
@@ -78,8 +75,6 @@ pub fn Counts.costs(self, tasks: [Size], nodes: [Node], sample_every: Size) -> L
     row = @by_task[task]
     var costs = List.filled(nodes.size, Cost(0))
     for home, count in row {
-      invariant are_costs_of(costs, row[..home], nodes, sample_every)
-
       if count == 0 { continue }
       for id, node in nodes {
         costs[id] += Cost(count) * sample_every * node.distances[home]

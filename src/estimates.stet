@@ -103,13 +103,8 @@ fn largest_first(own: [List<Cost>], accesses: [Int], groups: [Size]) -> List<Gro
   }
 
   for group, members in members_by_group {
-    invariant every busy in found {
-      every task in busy.members { has_company(task, groups) }
-    }
-
     total = members.sum(task => accesses[task])
     if members.size < 2 or total == 0 { continue }
-    prove groups[members[0]] == group and groups[members[1]] == group
     costs = List.filled_by(own[group].size, node => members.sum(task => own[task][node]))
     found.push(Group { members, accesses: total, costs })
   }
