@@ -19,6 +19,12 @@ pub type Roster {
   claim every id in @ids { id < @lifetimes.size }
   claim every id, life in @lifetimes { @ids.count(each => each == id) == Int(life.has(@tick)) }
 
+  // An id's position is its own, and never another's.
+  claim @positions.size == @lifetimes.size
+  claim every id, place in @positions {
+    if place is some(position) { @ids.get(position) == id }
+  }
+
   claim @tick >= 1 and @times.lists(@lifetimes, @ticks)
 
 pub fn Roster.new(take lifetimes: List<Lifetime>, ticks: Size) -> Roster {
@@ -46,13 +52,19 @@ pub fn Roster.advance(edit self) {
   if @times.is_empty() { return }
 
   arriving = @times.arriving(@tick)
-  leaving = @times.leaving(@tick - 1)
-  if arriving.is_empty() and leaving.is_empty() { return }
+  if arriving.is_empty() and @times.leaving(@tick - 1).is_empty() { return }
+
+  for done, id in @ids {
+    invariant every other, place in @positions {
+      if place is some(position) { position >= done and @ids.get(position) == other }
+    }
+
+    @positions[id] = none
+  }
 
   @ids.retain(id => @lifetimes[id].has(@tick))
   @ids.extend(arriving)
   @ids.sort()
-  for id in leaving { @positions[id] = none }
   for position, id in @ids { @positions[id] = position }
 }
 
