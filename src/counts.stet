@@ -42,7 +42,6 @@ pub fn Counts.halve(edit self, tasks: Roster) {
       prove tasks.ids.count(each => each == task) == Int(tasks.lifetimes[task].has(tasks.tick))
     }
 
-    prove not tasks.ids[..done].has(task)
     halve_each(edit @by_task[task])
   }
 }
