@@ -85,6 +85,36 @@ test "each mistake has its message and exit code" with scenarios {
   })
 }
 
+test "a refusal names the full node, or the first of two mistakes" with scenarios {
+  machine = """
+    ticks 5
+    node west cores 1 pages 4 distances 80 200
+    node east cores 1 pages 9 distances 200 80
+
+    """
+  with_tool(() => {
+    for (lines, message) in [
+      (
+        "task audit on west\nregion scratch pages 5 beside audit\n",
+        "line 5: node west has no room for these pages",
+      ),
+      (
+        "task audit from 4 to 2 on west twice\n",
+        "line 4: expected: task NAME [from TICK to TICK] on NODE [pinned]",
+      ),
+      ("task audit from 4 to 2 on south\n", "line 4: expected a number from 4 to 5, but found '2'"),
+      (
+        "task a on west\ntask b from 2 to 3 on west\ntask c from 3 to 4 on east\n"
+          + "region big pages 14 from 3 to 3 on east\n",
+        "tick 3 has more tasks than the machine has cores",
+      ),
+    ] {
+      expect run_command("-", input: machine + lines)
+        == CommandResult { exit_code: 1, stderr: "numasim: {message}\n" }
+    }
+  })
+}
+
 const forecast: [u8] = embed "../examples/forecast.numa"
 
 test "the example's teams are named in the report" with scenarios {
@@ -349,6 +379,19 @@ test "each machine places what arrives by its own state" with scenarios {
   expect_report("own-state", "--trace moves")
 }
 
+test "a region arrives beside a task that has moved, and outlasts it" with scenarios {
+  expect_report("beside-moved", "--trace samples")
+}
+
+test "pages that a full bank refused move once a region there is freed" with scenarios {
+  expect_report("freed-bank", "--half-life 2 --seed 7 --page-limit 2 --trace moves")
+}
+
+test "a team gathers though tasks that are declared before it are gone or yet to come"
+    with scenarios {
+  expect_report("late-team", "--page-limit 1 --trace moves")
+}
+
 test "a trace of samples has the arrivals and departures too, as they happen" with scenarios {
   input = """
     ticks 3
@@ -455,6 +498,10 @@ test "a task that shares pages with busier ones takes the free core beside them"
 
 test "a task that links to another node seeks a swap, though nobody links back" with scenarios {
   expect_report("follower-swap", "--trace moves")
+}
+
+test "an idle task's own links count" with scenarios {
+  expect_report("idle-link", "--half-life 1 --trace moves")
 }
 
 test "a task that links only to its own node, or to none, has its pages fetched" with scenarios {
