@@ -1,7 +1,8 @@
 // Runs generated scenarios, and replays the kernel's events against a plain model of the rules in
 // NOTES.md. The model calls none of the kernel's code.
 import ./balancer { Step }
-import ./kernel { Event, Tuning }
+import ./events { Event }
+import ./kernel { Tuning }
 import ./parser
 import ./scenario { Pattern, Scenario }
 import ./simulation

@@ -2,12 +2,13 @@
 import ./balancer
 import ./counts { Counts }
 import ./estimates { Estimates }
+import ./events { Activity, Elsewhere, Event }
 import ./footprints { Footprints }
 import ./memory { Memory, Sighting, Verdict, is_housed, nowhere }
 import ./placement { Placement, runs_on }
 import ./roster { Roster }
 import ./scenario {
-  NodeId, PageId, Prices, Region, Scenario, Task, TaskId, are_laid_out, max_tasks, pages_before,
+  NodeId, PageId, Region, Scenario, Task, TaskId, are_laid_out, max_tasks, pages_before,
 }
 import ./sharing { Sharing }
 import ./timetable { Timetable }
@@ -20,53 +21,11 @@ pub type Positive = Int where 1 <= it <= 1_000_000_000
 
 pub data Tuning { sample_every: Positive, half_life: Positive, page_limit: Size, task_limit: Size }
 
-// What the kernel did, and how often a page that had earned a move was turned away.
-pub data Activity {
-  samples: Int = 0,
-  page_moves: Int = 0,
-  held: Int = 0,
-  banks_full: Int = 0,
-  over_limit: Int = 0,
-  task_moves: Int = 0,
-  swaps: Int = 0,
-}
-
-pub fn Activity.add(edit self, other: Activity) {
-  @samples += other.samples
-  @page_moves += other.page_moves
-  @held += other.held
-  @banks_full += other.banks_full
-  @over_limit += other.over_limit
-  @task_moves += other.task_moves
-  @swaps += other.swaps
-}
-
-// Returns the nanoseconds that were spent on moving pages.
-pub fn Activity.page_time(self, prices: Prices) -> i128 { i128(@page_moves) * prices.page_move }
-
-pub fn Activity.tasks_moved(self) -> Int { @task_moves + 2 * @swaps }
-
-// Returns the nanoseconds that were spent on moving tasks.
-pub fn Activity.task_time(self, prices: Prices) -> i128 { i128(@tasks_moved()) * prices.task_move }
-
 // Whether the moves are no more than the rate limits allow in this many ticks.
-pub spec fn Activity.is_within(self, tuning: Tuning, ticks: Int) -> Bool {
-  @page_moves <= ticks * tuning.page_limit and @task_moves + @swaps <= ticks * tuning.task_limit
+pub spec fn Tuning.allows(self, activity: Activity, ticks: Int) -> Bool {
+  activity.page_moves <= ticks * @page_limit
+    and activity.task_moves + activity.swaps <= ticks * @task_limit
 }
-
-// How many arrivals didn't get the node that they wanted. `pinned` has the pinned tasks among them,
-// each with the node that it got.
-pub data Elsewhere { pages: Int = 0, tasks: Int = 0, pinned: Map<TaskId, NodeId> = Map() }
-
-// Something that the kernel saw or did.
-pub type Event =
-  | sample(task: TaskId, node: NodeId, page: PageId, home: NodeId)
-  | page_move(page: PageId, from: NodeId, to: NodeId)
-  | step(balancer.Step)
-  | start(task: TaskId, node: NodeId)
-  | end(task: TaskId)
-  | allocate(region: Size, pages_by_node: List<Size>)
-  | free(region: Size)
 
 pub type Kernel {
   pub readonly plan: read Scenario,
@@ -520,7 +479,7 @@ pub fn Kernel.end_tick<E>(edit self, observe: fn(Event) fails E) -> Activity {
   claim if succeeds {
     @tick == old @tick + 1
       and result.page_moves == old @memory.moves_this_tick
-      and result.is_within(@tuning, ticks: 1)
+      and @tuning.allows(result, ticks: 1)
   }
 
   // The count of task moves starts again just once, after the tick's last move.

@@ -1,6 +1,7 @@
 // Draws jobs that come and go, and checks the rules for them against what was drawn, and not
 // against what the parser read. It knows nothing of how a place is chosen.
-import ./kernel { Event, Tuning }
+import ./events { Event }
+import ./kernel { Tuning }
 import ./parser
 import ./report
 import ./scenario { Pattern }

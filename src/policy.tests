@@ -3,7 +3,8 @@
 // It calls none of the kernel's code.
 import random
 import ./balancer { Step }
-import ./kernel { Activity, Elsewhere, Event, Kernel, Positive, Tuning }
+import ./events { Activity, Elsewhere, Event }
+import ./kernel { Kernel, Positive, Tuning }
 import ./parser
 import ./scenario { NodeId, PageId, Pattern, Scenario, TaskId }
 import ./simulation

@@ -1,6 +1,7 @@
 // Writes up a run for a person to read.
 import unicode
-import ./kernel { Activity, Elsewhere, Kernel }
+import ./events { Activity, Elsewhere }
+import ./kernel { Kernel }
 import ./scenario { Scenario, TaskId }
 import ./simulation { Outcome, Period }
 import ./workload { Traffic }

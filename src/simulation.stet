@@ -1,7 +1,8 @@
 // Runs a scenario twice over the same accesses: left alone, and balanced by the kernel.
 import parallel
 import random
-import ./kernel { Activity, Elsewhere, Event, Kernel, Tuning }
+import ./events { Activity, Elsewhere, Event }
+import ./kernel { Kernel, Tuning }
 import ./scenario { Scenario, are_laid_out }
 import ./workload { Burst, Sample, Traffic }
 
@@ -34,7 +35,7 @@ pub fn run<E>(
   // The limits start again once for each of the scenario's ticks, and every period keeps to them.
   claim if succeeds {
     result.kernel.tick == plan.ticks + 1 and every period in result.periods {
-      period.activity.is_within(tuning, ticks: period.last_tick - period.first_tick + 1)
+      tuning.allows(period.activity, ticks: period.last_tick - period.first_tick + 1)
     }
   }
 
@@ -70,14 +71,14 @@ pub fn run<E>(
     invariant system.tick == ticks_before(periods, index) + 1
       and is_ready(system, plan, system.tick)
     invariant every done in periods[..index] {
-      done.activity.is_within(tuning, done.last_tick - done.first_tick + 1)
+      tuning.allows(done.activity, done.last_tick - done.first_tick + 1)
     }
 
     invariant every later in periods[index..] { later.activity == Activity {} }
 
     for tick in period.first_tick..period.last_tick + 1 {
       invariant system.tick == tick and system.tuning == tuning and is_ready(system, plan, tick)
-      invariant period.activity.is_within(tuning, tick - period.first_tick)
+      invariant tuning.allows(period.activity, tick - period.first_tick)
 
       system.admit(tick, event => observe(tick, event))
       bursts = workload.bursts(plan, seed, streams)

@@ -1,5 +1,5 @@
 // Writes the kernel's events, one on each line.
-import ./kernel { Event }
+import ./events { Event }
 import ./scenario { PageId, Scenario }
 
 pub type Detail = moves | samples
