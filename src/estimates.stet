@@ -7,12 +7,13 @@
 // stalemate of a group that's evenly split.
 import ./roster { Roster }
 import ./scenario { Cost, Node, NodeId, TaskId }
+import ./sharing { Group }
 
 // A task has one cost on each node, whoever its partner is, or swaps could undo each other.
 pub type Estimates { pub readonly tasks: read Roster, by_position: List<List<Cost>> }
 
 // The members' accesses and their costs on each node are added together.
-type Group { members: List<Size>, accesses: Int, costs: List<Cost> }
+type Demand { members: List<Size>, accesses: Int, costs: List<Cost> }
 
 // `own` has the cost of each task's recent accesses, `accesses` how many there were, and
 // `running_on` where each task is now. `can_gather` is asked about a group's members and its node,
@@ -23,7 +24,7 @@ pub fn Estimates.new(
   nodes: [Node],
   take own: List<List<Cost>>,
   accesses: [Int],
-  groups: [Size],
+  groups: [Group],
   running_on: [NodeId?],
   is_pinned: [Bool],
   can_gather: fn([Size], NodeId) -> Bool,
@@ -31,9 +32,9 @@ pub fn Estimates.new(
   from tasks
 
   // A task that works alone is costed by its own accesses, and by nothing else.
-  claim keeps_loners(result.by_position, old own, groups)
+  claim keeps_loners(result.by_position, old own, tasks, groups)
 
-  busy = largest_first(own, accesses, groups)
+  busy = largest_first(tasks, own, accesses, groups)
   var pooled = own, spare_cores = unpinned_cores(nodes, running_on, is_pinned)
   for group in busy {
     var remoteness = List.filled(nodes.size, Cost(0))
@@ -73,40 +74,32 @@ fn unpinned_cores(nodes: [Node], running_on: [NodeId?], is_pinned: [Bool]) -> Li
   cores
 }
 
-spec fn has_company(task: Int, groups: [Size]) -> Bool {
-  any other, group in groups { other != task and groups.get(task) == group }
-}
-
-spec fn keeps_loners(pooled: [List<Cost>], own: [List<Cost>], groups: [Size]) -> Bool {
-  pooled.size == own.size
-    and every task, costs in pooled { has_company(task, groups) or costs == own[task] }
+spec fn keeps_loners(
+  pooled: [List<Cost>],
+  own: [List<Cost>],
+  tasks: Roster,
+  groups: [Group],
+) -> Bool {
+  pooled.size == own.size and every position, costs in pooled {
+    groups.any(group => group.any(task => tasks.find(task) == position)) or costs == own[position]
+  }
 }
 
 // Returns the busy groups of two or more. They aren't ordered by how busy they are, since chance
 // would reorder equals from tick to tick, and they'd keep taking each other's nodes.
-fn largest_first(own: [List<Cost>], accesses: [Int], groups: [Size]) -> List<Group> {
-  claim every group in result {
-    every task in group.members { has_company(task, groups) }
-  }
-
-  var sizes = List.filled(groups.size, 0)
-  for group in groups { sizes[group] += 1 }
-
-  var members_by_group = Map<Size, List<Size>>(), found = List<Group>()
-  for task, group in groups {
-    invariant every id, members in members_by_group {
-      (every member in members { member < task and groups[member] == id })
-        and if members.size >= 2 { members[0] != members[1] }
-    }
-
-    if sizes[group] > 1 { members_by_group.get_or_insert(group, []).push(task) }
-  }
-
-  for group, members in members_by_group {
-    total = members.sum(task => accesses[task])
-    if members.size < 2 or total == 0 { continue }
-    costs = List.filled_by(own[group].size, node => members.sum(task => own[task][node]))
-    found.push(Group { members, accesses: total, costs })
+fn largest_first(
+  tasks: Roster,
+  own: [List<Cost>],
+  accesses: [Int],
+  groups: [Group],
+) -> List<Demand> {
+  var found = List<Demand>()
+  for group in groups {
+    members = group.map(task => tasks.position_of(task))
+    total = members.sum(position => accesses[position])
+    if total == 0 { continue }
+    costs = List.filled_by(own[0].size, node => members.sum(position => own[position][node]))
+    found.push(Demand { members, accesses: total, costs })
   }
 
   found.sort_by(group => -group.members.size)
@@ -117,7 +110,7 @@ fn largest_first(own: [List<Cost>], accesses: [Int], groups: [Size]) -> List<Gro
 // A node's `remoteness` from where the members run counts a quarter as much as its cost. Otherwise
 // chance would decide afresh in each tick while the pages were evenly split, and the whole group
 // would keep changing sides.
-fn Group.best_node(self, remoteness: [Cost], seats: fn(Size) -> Int) -> Size {
+fn Demand.best_node(self, remoteness: [Cost], seats: fn(Size) -> Int) -> Size {
   ranks = List.filled_by(@costs.size, node => (-seats(node), @costs[node] + remoteness[node] / 4))
   ranks.find_min_by(rank => rank) else panic("a machine has a node")
 }

@@ -14,7 +14,7 @@ test "members are costed by their group and their own pages, whoever they swap w
     two_nodes(4),
     own,
     accesses: [1, 3, 5, 0],
-    groups: [0, 0, 2, 3],
+    groups: [[0, 1]],
     running_on: [0; 4],
     is_pinned: [false; 4],
     can_gather: (_, _) => true,
@@ -34,7 +34,7 @@ test "evenly split groups gather on different nodes if one can't seat both" {
     two_nodes(3),
     own,
     accesses: [1; 5],
-    groups: [0, 0, 2, 2, 2],
+    groups: [[0, 1], [2, 3, 4]],
     running_on: [0; 5],
     is_pinned: [false; 5],
     can_gather: (_, _) => true,
@@ -45,7 +45,7 @@ test "evenly split groups gather on different nodes if one can't seat both" {
     two_nodes(5),
     own,
     accesses: [1; 5],
-    groups: [0, 0, 2, 2, 2],
+    groups: [[0, 1], [2, 3, 4]],
     running_on: [0; 5],
     is_pinned: [false; 5],
     can_gather: (_, _) => true,
@@ -65,7 +65,7 @@ test "a member is costed by the distance to its gathering node, and not back fro
     nodes,
     own,
     accesses: [1, 1],
-    groups: [0, 0],
+    groups: [[0, 1]],
     running_on: [0, 1],
     is_pinned: [false; 2],
     can_gather: (_, _) => true,
@@ -75,8 +75,8 @@ test "a member is costed by the distance to its gathering node, and not back fro
 }
 
 // Returns the node that each task is drawn to. All of their samples favor node b a little.
-fn drawn_to(cores: Size, groups: [Size], running_on: [NodeId?], pinned: [Int]) -> Text {
-  tasks = groups.size
+fn drawn_to(cores: Size, groups: [Group], running_on: [NodeId?], pinned: [Int]) -> Text {
+  tasks = running_on.size
   own: List<List<Cost>> = List.filled(tasks, [23, 17])
   estimates = Estimates.new(
     steady(own.size),
@@ -92,19 +92,19 @@ fn drawn_to(cores: Size, groups: [Size], running_on: [NodeId?], pinned: [Int]) -
 }
 
 test "a pinned member is seated only where it runs, and cost decides between equals" {
-  expect drawn_to(cores: 3, groups: [0, 0, 0], running_on: [0, 1, 1], pinned: []) == "b b b"
-  expect drawn_to(cores: 3, groups: [0, 0, 0], running_on: [0, 1, 1], pinned: [0]) == "a a a"
-  expect drawn_to(cores: 3, groups: [0, 0, 0], running_on: [0, 1, 1], pinned: [0, 1]) == "b b b"
+  expect drawn_to(cores: 3, groups: [[0, 1, 2]], running_on: [0, 1, 1], pinned: []) == "b b b"
+  expect drawn_to(cores: 3, groups: [[0, 1, 2]], running_on: [0, 1, 1], pinned: [0]) == "a a a"
+  expect drawn_to(cores: 3, groups: [[0, 1, 2]], running_on: [0, 1, 1], pinned: [0, 1]) == "b b b"
 }
 
 test "a pinned outsider's core is spare only while it isn't running" {
-  expect drawn_to(cores: 2, groups: [0, 0, 2], running_on: [0, 0, 1], pinned: [2]) == "a a b"
-  expect drawn_to(cores: 2, groups: [0, 0, 2], running_on: [0, 0, none], pinned: [2]) == "b b b"
+  expect drawn_to(cores: 2, groups: [[0, 1]], running_on: [0, 0, 1], pinned: [2]) == "a a b"
+  expect drawn_to(cores: 2, groups: [[0, 1]], running_on: [0, 0, none], pinned: [2]) == "b b b"
 }
 
 test "a group that gathers doesn't use up a second core for its pinned member" {
-  expect drawn_to(cores: 4, groups: [0, 0, 2, 2], running_on: [1, 1, 0, 0], pinned: [0])
+  expect drawn_to(cores: 4, groups: [[0, 1], [2, 3]], running_on: [1, 1, 0, 0], pinned: [0])
     == "b b b b"
-  expect drawn_to(cores: 3, groups: [0, 0, 2, 2], running_on: [1, 1, 0, 0], pinned: [0])
+  expect drawn_to(cores: 3, groups: [[0, 1], [2, 3]], running_on: [1, 1, 0, 0], pinned: [0])
     == "b b a a"
 }

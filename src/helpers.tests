@@ -11,13 +11,12 @@ pub fn steady(tasks: Size) -> read Roster { rosters[tasks] }
 
 // Returns estimates, by task and node, for tasks that share nothing.
 pub fn costing(own: List<List<Cost>>) -> Estimates {
-  groups = List.filled_by(own.size, task => Size(task))
   Estimates.new(
     steady(own.size),
     [],
     own,
     accesses: List.filled(own.size, 1),
-    groups,
+    groups: [],
     running_on: [],
     is_pinned: [],
     can_gather: (_, _) => true,

@@ -12,7 +12,7 @@ import ./roster { Roster }
 import ./scenario {
   NodeId, PageId, Region, Scenario, Task, TaskId, are_laid_out, max_tasks, pages_before,
 }
-import ./sharing { Sharing }
+import ./sharing { Group, Sharing }
 import ./timetable { Timetable }
 import ./workload { Sample }
 
@@ -41,8 +41,8 @@ pub type Kernel {
   // The tasks that exist in this tick, even once they've left in it. A tick looks at no others.
   present: Roster,
 
-  // By task, as they were when the last tick's decisions were made.
-  pub readonly groups: List<Size>,
+  // These are as they were when the last tick's decisions were made. `is_idle` is by task.
+  pub readonly groups: List<Group> = [],
   is_idle: List<Bool>,
 
   // By task. Its pages stay where they are while it may yet go to them, or they'd cross on the way.
@@ -117,7 +117,6 @@ pub fn Kernel.new(plan: Scenario, tuning: Tuning) -> Kernel {
     task_times: Timetable.new(plan.tasks.map(task => task.life), plan.ticks),
     region_times: Timetable.new(plan.regions.map(region => region.life), plan.ticks),
     present: Roster.new(plan.tasks.map(task => task.life), plan.ticks),
-    groups: List.filled_by(plan.tasks.size, task => task),
     is_idle: List.filled(plan.tasks.size, true),
     holds_pages: plan.tasks.map(task => tuning.task_limit > 0 and not task.is_pinned),
     last_sampled_in: List.filled(plan.tasks.size, none),

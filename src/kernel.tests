@@ -77,9 +77,9 @@ test "in every tick, a group is held together just by tasks with recent samples"
     past = meetings.filter(meeting => meeting.tick <= tick)
     recent = past.filter(meeting => meeting.tick > tick - half_life)
     is_awake = List.filled_by(4, task => recent.any(meeting => meeting.tasks.has(Member(task))))
-    for task, group in system.groups {
-      for other in 0..task {
-        if system.groups[other] == group { expect are_acquainted(task, other, past, is_awake) }
+    for group in system.groups {
+      for task in group {
+        expect group.all(other => are_acquainted(task, other, past, is_awake))
       }
     }
   }
@@ -124,7 +124,7 @@ test "a task passes up a move that pays just when it links to no other node" (
 
   for task, follower in followers {
     // A ring of followers is a group, with other costs, and a partner needn't have sought its swap.
-    is_member = system.groups.count(group => group == system.groups[task]) > 1
+    is_member = system.groups.any(group => group.has(TaskId(task)))
     if is_member or steps.any(step => step.partner == task) { continue }
 
     would_pay = counts[task].any(count => count > counts[task][follower.node])

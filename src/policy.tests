@@ -201,6 +201,12 @@ fn Model.members(self, task: Int) -> List<Int> {
   @tasks().filter(other => @groups[other] == @groups[task])
 }
 
+// Returns the members of each group of two or more.
+fn Model.teams(self) -> List<List<Int>> {
+  firsts = @tasks().filter(task => @groups[task] == task)
+  firsts.map(task => @members(task)).filter(members => members.size > 1)
+}
+
 fn Model.accesses(self, task: Int) -> Int { @counts[task].sum() * @tuning.sample_every }
 
 fn Model.own_cost(self, task: Int, node: Int) -> Int {
@@ -499,13 +505,13 @@ fn compare_with_model(
     system.release(tick, _ => {})
     model.end_tick(tick)
     _ = system.end_tick(_ => {})
-    expect system.groups.map(group => Int(group)) == model.groups
+    expect system.groups.map(group => group.map(task => Int(task))) == model.teams()
     expect events[tick] == replace(edit model.events, [])
     expect outcome.periods[tick - 1].activity == model.activity
     model.total = sum_of(model.total, replace(edit model.activity, Activity {}))
   }
 
-  expect outcome.kernel.groups.map(group => Int(group)) == model.groups
+  expect outcome.kernel.groups.map(group => group.map(task => Int(task))) == model.teams()
   expect outcome.kernel.memory.homes.map(home => NodeId.of(home).map(node => Int(node)))
     == model.homes
   expect outcome.kernel.placement.nodes.map(place => place.map(node => Int(node))) == model.nodes

@@ -53,10 +53,9 @@ fn nodes(plan: Scenario, system: Kernel) -> Text {
 }
 
 fn groups(plan: Scenario, system: Kernel) -> Text {
-  var names = Map<Size, List<Text>>(), lines = ""
-  for task, group in system.groups { names.get_or_insert(group, []).push(plan.tasks[task].name) }
-  for _, members in names {
-    if members.size > 1 { lines.add("Working together: {members.join(" ")}\n") }
+  var lines = ""
+  for group in system.groups {
+    lines.add("Working together: {group.map(task => plan.tasks[task].name).join(" ")}\n")
   }
 
   if lines.is_empty() { "No tasks were working together at the end.\n" } else { lines }

@@ -1,6 +1,6 @@
 // Lists the tasks, or the streams, that exist in one tick after another. A tick that works from a
 // roster takes no time for those that have gone, or are yet to come.
-import ./scenario { Lifetime }
+import ./scenario { Lifetime, TaskId }
 import ./timetable { Timetable }
 
 pub type Roster {
@@ -73,5 +73,8 @@ pub fn Roster.has(self, id: Size) -> Bool { @positions[id] is not none }
 pub fn Roster.position_of(self, id: Size) -> Size {
   @positions[id] else panic("a tick only asks about what exists in it")
 }
+
+// It's only for a roster of tasks.
+pub fn Roster.task_at(self, position: Size) -> TaskId { TaskId(@ids[position]) }
 
 pub spec fn Roster.find(self, id: Int) -> Size? { @positions.get(id) else none }

@@ -17,8 +17,12 @@ type Evidence { samples: Size = 0, followed: Map<TaskId, Int> = Map() }
 
 pub type Sharing { pub readonly last_sampled_for: List<u16>, by_task: List<Evidence> }
 
-// Which tasks each task links to, all by their positions in a roster. A link may lead just one way.
-pub type Links { graph: graph.Graph }
+// Which tasks each task links to. A link may lead just one way. The graph goes by position in
+// `tasks`.
+pub type Links { tasks: read Roster, graph: graph.Graph }
+
+// Tasks that work together, in the scenario's order. A task that works alone is in no group.
+pub type Group = List<TaskId> where it.size >= 2
 
 pub fn Sharing.new(pages: Size, tasks: Size) -> Sharing {
   Sharing {
@@ -78,25 +82,37 @@ pub fn Sharing.drop_departed(edit self, tasks: Roster) {
 
 // `is_idle` is by task, and has to be true of any that has left.
 pub fn Sharing.links(self, tasks: Roster, is_idle: [Bool]) -> Links {
+  from tasks
+
   Links {
+    tasks,
     graph: graph.Graph.of(tasks.ids, (edges, task) => {
       for other in @by_task[task].links(is_idle) { edges.add(tasks.position_of(other)) }
     }),
   }
 }
 
-pub fn Links.from(self, position: Size) -> [u32] { @graph.successors(position) }
+// Whether a task links to any that `is_wanted` accepts.
+pub fn Links.any_from(self, task: TaskId, is_wanted: fn(TaskId) -> Bool) -> Bool {
+  @graph.successors(@tasks.position_of(task)).any(position => is_wanted(@tasks.task_at(position)))
+}
 
-// Returns each task's group, which is named by its first task. Two tasks are in one group if links
-// lead from each to the other, so a task to which nobody links is a group by itself. Groups are
-// worked out afresh each time, so they split when the evidence decays.
-pub fn Links.groups(self) -> List<Size> {
-  if @graph.targets.is_empty() { return List.filled_by(@graph.node_count, task => task) }
+// Returns the groups, in the order of their first tasks. Two tasks are in one group if links lead
+// from each to the other. Groups are worked out afresh each time, so they split when the evidence
+// decays.
+pub fn Links.groups(self) -> List<Group> {
+  if @graph.targets.is_empty() { return [] }
 
   labels = @graph.strongly_connected_components().labels
-  var first_tasks = List.filled(labels.size, Size(0))
-  for task, label in reverse labels { first_tasks[label] = task }
-  labels.map(label => first_tasks[label])
+  var sizes = List.filled(labels.size, 0), members = Map<u32, List<TaskId>>()
+  for label in labels { sizes[label] += 1 }
+  for position, label in labels {
+    if sizes[label] > 1 {
+      members.get_or_insert(label, []).push(@tasks.task_at(position))
+    }
+  }
+
+  members.map((_, tasks) => Group(tasks))
 }
 
 // A task links only to the tasks that it follows at least half as often as its closest. Otherwise a

@@ -9,7 +9,7 @@ fn Sharing.take_turns(edit self, page: PageId, tasks: [TaskId], rounds: Int) {
 
 fn Sharing.everybody(self) -> Roster { steady(@by_task.size) }
 
-fn Sharing.groups_with(self, idle: [Int]) -> List<Size> {
+fn Sharing.groups_with(self, idle: [Int]) -> List<Group> {
   @links(@everybody(), List.filled_by(@by_task.size, task => idle.has(task))).groups()
 }
 
@@ -19,17 +19,17 @@ test "tasks that take turns at a page are a group, and so are their partners" {
   sharing.take_turns(1, [4, 5], rounds: 10)
   sharing.take_turns(2, [2, 0], rounds: 10)
   sharing.take_turns(3, [3], rounds: 10)
-  expect sharing.groups_with(idle: []) == [0, 1, 0, 3, 1, 1]
+  expect sharing.groups_with(idle: []) == [[0, 2], [1, 4, 5]]
 }
 
 test "it takes four samples each way to join two tasks" {
   var sharing = Sharing.new(pages: 1, tasks: 2)
   sharing.take_turns(0, [0, 1], rounds: 3)
-  expect sharing.groups_with(idle: []) == [0, 1]
+  expect sharing.groups_with(idle: []) == []
   sharing.take_turns(0, [0, 1], rounds: 1)
-  expect sharing.groups_with(idle: []) == [0, 1]
+  expect sharing.groups_with(idle: []) == []
   expect sharing.record(0, page: 0) == 1
-  expect sharing.groups_with(idle: []) == [0, 0]
+  expect sharing.groups_with(idle: []) == [[0, 1]]
 }
 
 // Task 0 follows in 9 samples of 72, and task 1 in 10 of 80.
@@ -38,9 +38,9 @@ test "tasks that mostly keep to their own pages aren't a group" {
   sharing.take_turns(0, [0, 1], rounds: 10)
   sharing.take_turns(1, [0], rounds: 62)
   sharing.take_turns(2, [1], rounds: 70)
-  expect sharing.groups_with(idle: []) == [0, 0]
+  expect sharing.groups_with(idle: []) == [[0, 1]]
   expect sharing.record(1, page: 2) == 1
-  expect sharing.groups_with(idle: []) == [0, 1]
+  expect sharing.groups_with(idle: []) == []
 }
 
 test "a table that everybody glances at doesn't merge two groups" {
@@ -48,16 +48,16 @@ test "a table that everybody glances at doesn't merge two groups" {
   sharing.take_turns(0, [0, 1], rounds: 40)
   sharing.take_turns(1, [2, 3], rounds: 40)
   sharing.take_turns(2, [0, 2, 1, 3], rounds: 19)
-  expect sharing.groups_with(idle: []) == [0, 0, 2, 2]
+  expect sharing.groups_with(idle: []) == [[0, 1], [2, 3]]
 }
 
 test "a group splits when its evidence decays" {
   var sharing = Sharing.new(pages: 1, tasks: 2)
   sharing.take_turns(0, [0, 1], rounds: 9)
   sharing.halve(sharing.everybody())
-  expect sharing.groups_with(idle: []) == [0, 0]
+  expect sharing.groups_with(idle: []) == [[0, 1]]
   for _ in 0..3 { sharing.halve(sharing.everybody()) }
-  expect sharing.groups_with(idle: []) == [0, 1]
+  expect sharing.groups_with(idle: []) == []
   expect sharing.by_task.all(evidence => evidence.followed.is_empty())
 }
 
@@ -65,17 +65,17 @@ test "an idle task breaks a chain, and what's left of its evidence counts when i
   var sharing = Sharing.new(pages: 2, tasks: 3)
   sharing.take_turns(0, [0, 1], rounds: 10)
   sharing.take_turns(1, [1, 2], rounds: 10)
-  expect sharing.groups_with(idle: [1]) == [0, 1, 2]
+  expect sharing.groups_with(idle: [1]) == []
   sharing.halve(sharing.everybody())
-  expect sharing.groups_with(idle: []) == [0, 0, 0]
+  expect sharing.groups_with(idle: []) == [[0, 1, 2]]
 }
 
 test "an idle task is nobody's closest" {
   var sharing = Sharing.new(pages: 2, tasks: 3)
   sharing.take_turns(0, [0, 1], rounds: 10)
   sharing.take_turns(1, [1, 2], rounds: 30)
-  expect sharing.groups_with(idle: []) == [0, 1, 1]
-  expect sharing.groups_with(idle: [2]) == [0, 0, 2]
+  expect sharing.groups_with(idle: []) == [[1, 2]]
+  expect sharing.groups_with(idle: [2]) == [[0, 1]]
 }
 
 // Task 1 follows task 0 in 10 samples of 80.
@@ -83,9 +83,9 @@ test "samples that followed an idle task count against the eighth, and not towar
   var sharing = Sharing.new(pages: 2, tasks: 3)
   sharing.take_turns(0, [0, 1], rounds: 10)
   sharing.take_turns(1, [2, 1], rounds: 70)
-  expect sharing.groups_with(idle: [2]) == [0, 0, 2]
+  expect sharing.groups_with(idle: [2]) == [[0, 1]]
   sharing.take_turns(1, [2, 1], rounds: 1)
-  expect sharing.groups_with(idle: [2]) == [0, 1, 2]
+  expect sharing.groups_with(idle: [2]) == []
 }
 
 test "evidence of following tasks that have left is dropped, and the rest is kept" {
@@ -125,10 +125,12 @@ fn expect_groups_of(links: Set<(Member, Member)>) {
   }
 
   groups = sharing.groups_with(idle: [])
+  expect groups.is_sorted() and groups.all(group => group.is_sorted())
   for a in 0..7 {
-    expect groups.find(groups[a]) == groups[a]
+    expect groups.sum(group => group.count(task => task == a)) <= 1
     for b in 0..a {
-      expect (groups[a] == groups[b]) == (leads[a][b] and leads[b][a])
+      are_together = groups.any(group => group.has(TaskId(a)) and group.has(TaskId(b)))
+      expect are_together == (leads[a][b] and leads[b][a])
     }
   }
 }

@@ -1,5 +1,6 @@
-import ./parser
 import ./kernel { Positive }
+import ./parser
+import ./sharing { Group }
 
 const usual = Tuning { sample_every: 8, half_life: 4, page_limit: 1000, task_limit: 4 }
 
@@ -70,7 +71,7 @@ fn two_teams(pages: Int = 400) -> Scenario {
 
 test "teams are found, and each gathers on a node with all of its pages" {
   outcome = simulated(two_teams(), usual, seed: u64(each(1..=5)))
-  expect outcome.kernel.groups == [0, 0, 0, 0, 4, 4, 4, 4]
+  expect outcome.kernel.groups == [[0, 1, 2, 3], [4, 5, 6, 7]]
   nodes = outcome.kernel.placement.nodes
   expect nodes == [0, 0, 0, 0, 1, 1, 1, 1] or nodes == [1, 1, 1, 1, 0, 0, 0, 0]
   expect outcome.periods[9].balanced.distant == 0
@@ -177,7 +178,8 @@ test "a hold ends when its task stops waiting, even if the task has gone quiet" 
 }
 
 test "a group lasts as long as its work together, and not much longer" {
-  for (last_tick, groups) in [(20, [Size(0), 0]), (5, [0, 1])] {
+  cases: List<(Int, List<Group>)> = [(20, [[0, 1]]), (5, [])]
+  for (last_tick, groups) in cases {
     plan = two_nodes(cores: 2, pages: 10, rest: """
       region data pages 4 on a
       task t on a
@@ -371,7 +373,7 @@ test "a team gathers just when a bank could hold as large a share as is near alr
       {text}
       """)
     outcome = simulated(plan, Tuning { ..usual, sample_every: 1 }, seed)
-    if outcome.kernel.groups.all(group => group == 0) {
+    if outcome.kernel.groups.any(group => group.size == team.size) {
       fits = i128(capacity) * (near + distant) >= near * pages.sum()
       expect (outcome.total().activity.tasks_moved() > 0) == fits
     }

@@ -11,12 +11,12 @@ fn Kernel.place_tasks(edit self) -> List<balancer.Step> {
   own_costs = @counts.costs(tasks, @plan.nodes, @tuning.sample_every)
   accesses = @counts.accesses(tasks, @tuning.sample_every)
   links = @sharing.links(@present, @is_idle)
-  groups = links.groups()
-  for position, group in groups { @groups[tasks[position]] = tasks[group] }
+  @groups = links.groups()
 
-  var group_sizes = List.filled(groups.size, 0)
-  for group in groups { group_sizes[group] += 1 }
-  is_member = groups.map(group => group_sizes[group] > 1)
+  var is_member = List.filled(tasks.size, false)
+  for group in @groups {
+    for task in group { is_member[@present.position_of(task)] = true }
+  }
 
   room = @room_for_groups(position => is_member[position] and accesses[position] > 0)
   pages_can_move = @tuning.page_limit > 0 and @memory.banks.any(bank => bank.free() > 0)
@@ -25,7 +25,7 @@ fn Kernel.place_tasks(edit self) -> List<balancer.Step> {
     @plan.nodes,
     own_costs,
     accesses,
-    groups,
+    @groups,
     running_on,
     tasks.map(task => @placement.is_pinned[task]),
     (members, node) => pages_can_move and @could_hold_enough(members, node, room[node]),
@@ -36,7 +36,7 @@ fn Kernel.place_tasks(edit self) -> List<balancer.Step> {
   stays = List.filled_by(tasks.size, position => {
     node = running_on[position] else return true
     not is_member[position]
-      and links.from(position).all(other => running_on[other] == node)
+      and not links.any_from(@present.task_at(position), other => @placement.nodes[other] != node)
       and @pages_are_cheaper(TaskId(tasks[position]))
   })
 
