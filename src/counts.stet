@@ -57,9 +57,9 @@ pub fn Counts.on(self, task: TaskId, home: NodeId) -> Int { @by_task[task][home]
 
 pub fn Counts.total(self, task: TaskId) -> Int { @by_task[task].sum() }
 
-// Returns these tasks' recent accesses. Each sample stands for `sample_every` of them.
-pub fn Counts.accesses(self, tasks: [Size], sample_every: Size) -> List<Int> {
-  tasks.map(task => @by_task[task].sum() * sample_every)
+// Returns a task's recent accesses. Each sample stands for `sample_every` of them.
+pub fn Counts.accesses(self, task: TaskId, sample_every: Size) -> Int {
+  @total(task) * sample_every
 }
 
 // Returns, for each of these tasks and each node, the nanoseconds that the task's recent accesses
@@ -106,7 +106,7 @@ test "costs follow the counts, which decay to nothing" {
   var counts = Counts.new(tasks: 2, nodes: 2)
   for home in [NodeId(0), 1, 1, 1] { counts.record(1, home) }
   expect counts.costs(tasks.ids, nodes, sample_every: 10) == [[0, 0], [910, 260]]
-  expect counts.accesses(tasks.ids, sample_every: 10) == [0, 40]
+  expect counts.accesses(0, sample_every: 10) == 0 and counts.accesses(1, sample_every: 10) == 40
   counts.halve(tasks)
   expect counts.costs(tasks.ids, nodes, sample_every: 10) == [[0, 0], [300, 20]]
   counts.halve(tasks)

@@ -1,62 +1,45 @@
 // What the kernel expects each task to cost on each node, in nanoseconds.
 //
-// A task that works alone is costed by its own recent accesses. For a group's member, those are a
-// quarter of the cost, so that members that can't all sit together sit near their own pages. A
-// quarter is its share of the group's accesses, which draws all the members to the same node. Half
-// is what its accesses would cost once the group's pages had gathered on one node, which ends the
-// stalemate of a group that's evenly split.
+// A task is costed by its own recent accesses, unless its group gathers. Then those are a quarter
+// of the cost, so that members that can't all sit together sit near their own pages. A quarter is
+// its share of the group's accesses, which draws all the members to the same node. Half is what its
+// accesses would cost once the group's pages had gathered on one node, which ends the stalemate of
+// a group that's evenly split.
 import ./roster { Roster }
 import ./scenario { Cost, Node, NodeId, TaskId }
-import ./sharing { Group }
 
 // A task has one cost on each node, whoever its partner is, or swaps could undo each other.
 pub type Estimates { pub readonly tasks: read Roster, by_position: List<List<Cost>> }
 
-// The members' accesses and their costs on each node are added together.
-type Demand { members: List<Size>, accesses: Int, costs: List<Cost> }
+pub data Member { task: TaskId, accesses: Int }
 
-// `own` has the cost of each task's recent accesses, `accesses` how many there were, and
-// `running_on` where each task is now. `can_gather` is asked about a group's members and its node,
-// and if it says no, they're costed as if they worked alone. All of these go by a task's position
-// in `tasks`.
+// A group's recent accesses, and what they would cost on each node, added up over its members.
+pub data Demand { members: List<Member>, accesses: Int, costs: List<Cost> }
+
+// A group that's drawn to a node.
+pub data Gathering { demand: Demand, node: NodeId }
+
+// `own` has what each task's recent accesses would cost on each node.
 pub fn Estimates.new(
   tasks: Roster,
   nodes: [Node],
   take own: List<List<Cost>>,
-  accesses: [Int],
-  groups: [Group],
-  running_on: [NodeId?],
-  is_pinned: [Bool],
-  can_gather: fn([Size], NodeId) -> Bool,
+  gatherings: [Gathering],
 ) -> Estimates {
   from tasks
 
-  // A task that works alone is costed by its own accesses, and by nothing else.
-  claim keeps_loners(result.by_position, old own, tasks, groups)
+  // A task that doesn't gather with others is costed by its own accesses, and by nothing else.
+  claim keeps_loners(result.by_position, old own, tasks, gatherings)
 
-  busy = largest_first(tasks, own, accesses, groups)
-  var pooled = own, spare_cores = unpinned_cores(nodes, running_on, is_pinned)
-  for group in busy {
-    var remoteness = List.filled(nodes.size, Cost(0))
-    var pinned_on = List.filled(nodes.size, 0), unpinned = 0
-    for task in group.members {
-      place = running_on[task] else panic("a task that isn't running is in no group")
-      if is_pinned[task] { pinned_on[place] += 1 } else { unpinned += 1 }
+  var pooled = own
+  for gathering in gatherings {
+    demand = gathering.demand
+    for member in demand.members {
+      edit costs = pooled[tasks.position_of(member.task)]
       for id, node in nodes {
-        remoteness[id] += Cost(accesses[task]) * node.distances[place]
-      }
-    }
-
-    gathering =
-      group.best_node(remoteness, node => pinned_on[node] + min(spare_cores[node], unpinned))
-    if not can_gather(group.members, NodeId(gathering)) { continue }
-
-    spare_cores[gathering] -= min(spare_cores[gathering], unpinned)
-    for task in group.members {
-      for id, node in nodes {
-        share = group.costs[id] * accesses[task] / group.accesses
-        gathered = Cost(accesses[task]) * node.distances[gathering]
-        pooled[task][id] = (pooled[task][id] + share + 2 * gathered) / 4
+        share = demand.costs[id] * member.accesses / demand.accesses
+        gathered = Cost(member.accesses) * node.distances[gathering.node]
+        costs[id] = (costs[id] + share + 2 * gathered) / 4
       }
     }
   }
@@ -64,55 +47,21 @@ pub fn Estimates.new(
   Estimates { tasks, by_position: pooled }
 }
 
-// Returns how many of each node's cores aren't running a pinned task.
-fn unpinned_cores(nodes: [Node], running_on: [NodeId?], is_pinned: [Bool]) -> List<Size> {
-  var cores = nodes.map(node => node.cores)
-  for task, place in running_on {
-    if is_pinned[task] and place is some(node) { cores[node] -= 1 }
-  }
-
-  cores
-}
-
 spec fn keeps_loners(
   pooled: [List<Cost>],
   own: [List<Cost>],
   tasks: Roster,
-  groups: [Group],
+  gatherings: [Gathering],
 ) -> Bool {
   pooled.size == own.size and every position, costs in pooled {
-    groups.any(group => group.any(task => tasks.find(task) == position)) or costs == own[position]
+    costs == own[position] or (tasks.ids.get(position) is some(task) and gathers(task, gatherings))
   }
 }
 
-// Returns the busy groups of two or more. They aren't ordered by how busy they are, since chance
-// would reorder equals from tick to tick, and they'd keep taking each other's nodes.
-fn largest_first(
-  tasks: Roster,
-  own: [List<Cost>],
-  accesses: [Int],
-  groups: [Group],
-) -> List<Demand> {
-  var found = List<Demand>()
-  for group in groups {
-    members = group.map(task => tasks.position_of(task))
-    total = members.sum(position => accesses[position])
-    if total == 0 { continue }
-    costs = List.filled_by(own[0].size, node => members.sum(position => own[position][node]))
-    found.push(Demand { members, accesses: total, costs })
+pub spec fn gathers(task: Int, gatherings: [Gathering]) -> Bool {
+  any gathering in gatherings {
+    any member in gathering.demand.members { member.task == task }
   }
-
-  found.sort_by(group => -group.members.size)
-  found
-}
-
-// Chooses the node where the group should gather: the cheapest of those that seat the most of it.
-// A node's `remoteness` from where the members run counts a quarter as much as its cost. Otherwise
-// chance would decide afresh in each tick while the pages were evenly split, and the whole group
-// would keep changing sides.
-fn Demand.best_node(self, remoteness: [Cost], seats: fn(Size) -> Int) -> Size {
-  ranks = List.filled_by(@costs.size, node => (-seats(node), @costs[node] + remoteness[node] / 4))
-  ranks.find_min_by(rank => rank) else panic("a machine has a node")
 }
 
 pub fn Estimates.cost(self, task: TaskId, node: NodeId) -> Cost {

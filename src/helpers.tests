@@ -11,14 +11,5 @@ pub fn steady(tasks: Size) -> read Roster { rosters[tasks] }
 
 // Returns estimates, by task and node, for tasks that share nothing.
 pub fn costing(own: List<List<Cost>>) -> Estimates {
-  Estimates.new(
-    steady(own.size),
-    [],
-    own,
-    accesses: List.filled(own.size, 1),
-    groups: [],
-    running_on: [],
-    is_pinned: [],
-    can_gather: (_, _) => true,
-  )
+  Estimates.new(steady(own.size), nodes: [], own, gatherings: [])
 }

@@ -1,16 +1,16 @@
 // The simulated kernel. It never sees a task's access pattern, only the samples.
-part kernel/sampling, kernel/scheduling, kernel/turnover
+part kernel/gathering, kernel/sampling, kernel/scheduling, kernel/turnover
 
 import ./balancer
 import ./counts { Counts }
-import ./estimates { Estimates }
+import ./estimates { Demand, Estimates, Gathering, Member }
 import ./events { Activity, Elsewhere, Event }
 import ./footprints { Footprints }
 import ./memory { Memory, Sighting, Verdict, is_housed, nowhere }
 import ./placement { Placement, runs_on }
 import ./roster { Roster }
 import ./scenario {
-  NodeId, PageId, Region, Scenario, Task, TaskId, are_laid_out, max_tasks, pages_before,
+  Cost, NodeId, PageId, Region, Scenario, Task, TaskId, are_laid_out, max_tasks, pages_before,
 }
 import ./sharing { Group, Sharing }
 import ./timetable { Timetable }

@@ -35,11 +35,11 @@ test "no part of an estimate overflows, for a task alone or in a group" {
   expect steps.size == tasks and steps.all(step => step.to == 1)
 }
 
-type Member = Int where 0 <= it < 4
+type ZeroToThree = Int where 0 <= it < 4
 type Tick = Int where 1 <= it <= 6
 
 // Two tasks take turns at a page that's just theirs, or one task uses it alone.
-data Meeting { tick: Tick, tasks: [Member; 2] }
+data Meeting { tick: Tick, tasks: [ZeroToThree; 2] }
 type Meetings = List<Meeting> where it.size <= 12
 
 // Whether the meetings lead from one task to another, by way of `allowed` tasks alone.
@@ -76,7 +76,8 @@ test "in every tick, a group is held together just by tasks with recent samples"
     _ = system.end_tick(_ => {})
     past = meetings.filter(meeting => meeting.tick <= tick)
     recent = past.filter(meeting => meeting.tick > tick - half_life)
-    is_awake = List.filled_by(4, task => recent.any(meeting => meeting.tasks.has(Member(task))))
+    is_awake =
+      List.filled_by(4, task => recent.any(meeting => meeting.tasks.has(ZeroToThree(task))))
     for group in system.groups {
       for task in group {
         expect group.all(other => are_acquainted(task, other, past, is_awake))
@@ -89,13 +90,13 @@ type Three = Int where 0 <= it < 3
 
 // A task that uses four pages of its own on `home`. With a `leader`, it comes to each of them just
 // after that task, which links it to the leader and gives no link back.
-data Follower { node: Three, home: Three, leader: Member? }
+data Follower { node: Three, home: Three, leader: ZeroToThree? }
 
 // Every node has room for all the tasks, and a page's move is free. One more sample on another node
 // than on its own pays for a task's move.
 test "a task passes up a move that pays just when it links to no other node" (
   followers: [Follower; 4],
-  task_limit: Member,
+  task_limit: ZeroToThree,
 ) {
   var text = "ticks 1\npage-move 0\ntask-move 1\n"
   for node, distances in ["1 3 3", "3 1 3", "3 3 1"] {

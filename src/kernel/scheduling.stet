@@ -9,7 +9,6 @@ fn Kernel.place_tasks(edit self) -> List<balancer.Step> {
   tasks = @present.ids
   running_on = tasks.map(task => @placement.nodes[task])
   own_costs = @counts.costs(tasks, @plan.nodes, @tuning.sample_every)
-  accesses = @counts.accesses(tasks, @tuning.sample_every)
   links = @sharing.links(@present, @is_idle)
   @groups = links.groups()
 
@@ -18,18 +17,8 @@ fn Kernel.place_tasks(edit self) -> List<balancer.Step> {
     for task in group { is_member[@present.position_of(task)] = true }
   }
 
-  room = @room_for_groups(position => is_member[position] and accesses[position] > 0)
-  pages_can_move = @tuning.page_limit > 0 and @memory.banks.any(bank => bank.free() > 0)
-  estimates = Estimates.new(
-    @present,
-    @plan.nodes,
-    own_costs,
-    accesses,
-    @groups,
-    running_on,
-    tasks.map(task => @placement.is_pinned[task]),
-    (members, node) => pages_can_move and @could_hold_enough(members, node, room[node]),
-  )
+  gatherings = @choose_gatherings(own_costs)
+  estimates = Estimates.new(@present, @plan.nodes, own_costs, gatherings)
 
   // A group's pages can't be near all of its members until they've gathered, so members don't stay.
   // Nor does a task that links to another node, which would only fetch the pages back.
@@ -63,39 +52,6 @@ fn Kernel.mark_idle_tasks(edit self) {
       true
     }
   }
-}
-
-// Returns how many more pages each bank could take. Groups make room for each other as they gather,
-// so a page counts as free if a busy member on another node would fetch it.
-fn Kernel.room_for_groups(self, is_busy_member: fn(Size) -> Bool) -> List<Int> {
-  var room = @memory.banks.map(bank => bank.free())
-  for position, task in @present.ids {
-    if not is_busy_member(position) { continue }
-    node = @placement.node_of(TaskId(task))
-    for home, edit pages in room {
-      if home != node { pages += @footprints.on(TaskId(task), NodeId(home)) }
-    }
-  }
-
-  room
-}
-
-// Whether the share of a group's pages that could be on a node is at least half, and at least the
-// share of its accesses that are near already. Asking for them all would keep apart a group whose
-// busiest pages fit. `room` already has those of the members that run elsewhere.
-fn Kernel.could_hold_enough(self, members: [Size], node: NodeId, room: Int) -> Bool {
-  var pages = 0, could_hold = room, samples = 0, near = 0
-  for position in members {
-    task = TaskId(@present.ids[position])
-    here = @footprints.on(task, node)
-    pages += here + @footprints.away_from(task, node)
-    if @placement.nodes[task] == node { could_hold += here }
-
-    samples += @counts.total(task)
-    near += @counts.on(task, @placement.node_of(task))
-  }
-
-  2 * could_hold >= pages and i128(could_hold) * samples >= i128(near) * pages
 }
 
 // Whether a task's distant pages can all come to it, for less than it would cost to move the task.
