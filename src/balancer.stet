@@ -2,6 +2,7 @@
 // gain goes first, and takes the best step that's open to it.
 import ./estimates { Estimates }
 import ./placement { Placement, has_same_terms, runs_on }
+import ./roster { ByPosition, Roster }
 import ./scenario { Cost, NodeId, TaskId }
 
 // A task's move to a free core, or its swap with a partner. `profit` is the nanoseconds that it's
@@ -56,8 +57,8 @@ pub fn rebalance(
     or estimates.total(placement.nodes) < estimates.total(old placement.nodes)
 
   tasks = estimates.tasks
-  var partners = Partners.new(placement, tasks.ids)
-  var round = Round {}, has_moved = List.filled(tasks.ids.size, false)
+  var partners = Partners.new(placement, tasks)
+  var round = Round {}, has_moved = ByPosition<Bool>.filled(tasks.ids, false)
   for task in keenest_first(placement, estimates) {
     if has_moved[tasks.position_of(task)] or stays(task) { continue }
     if placement.is_at_limit() {
@@ -102,10 +103,10 @@ spec fn Step.lowers_cost(self, estimates: Estimates) -> Bool {
   }
 }
 
-fn Partners.new(placement: Placement, tasks: [Size]) -> Partners {
+fn Partners.new(placement: Placement, tasks: Roster) -> Partners {
   nodes = placement.cores.size
   var residents = List.filled(nodes, List<TaskId>())
-  for task in tasks {
+  for task in tasks.ids {
     if placement.nodes[task] is some(node) and not placement.is_pinned[task] {
       residents[node].push(TaskId(task))
     }
@@ -143,10 +144,10 @@ fn keenest_first(placement: Placement, estimates: Estimates) -> List<TaskId> {
   claim every task in result { placement.is_pinned.get(task) == false }
 
   var keen = List<(TaskId, Cost)>()
-  for index in estimates.tasks.ids {
-    from = placement.nodes[index] else continue
-    if placement.is_pinned[index] { continue }
-    task = TaskId(index)
+  for id in estimates.tasks.ids {
+    from = placement.nodes[id] else continue
+    if placement.is_pinned[id] { continue }
+    task = TaskId(id)
     var best: Cost = 0
     for to in 0..placement.cores.size { best = max(best, estimates.gain(task, from, NodeId(to))) }
     if best > placement.move_price { keen.push((task, best)) }

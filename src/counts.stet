@@ -1,5 +1,5 @@
 // How often each task was recently seen touching each node's memory.
-import ./roster { Roster }
+import ./roster { ByPosition, Roster }
 import ./scenario { Cost, Node, NodeId, TaskId }
 
 pub type Counts { by_task: List<List<Size>> }
@@ -64,13 +64,18 @@ pub fn Counts.accesses(self, task: TaskId, sample_every: Size) -> Int {
 
 // Returns, for each of these tasks and each node, the nanoseconds that the task's recent accesses
 // would have taken from that node.
-pub fn Counts.costs(self, tasks: [Size], nodes: [Node], sample_every: Size) -> List<List<Cost>> {
-  claim result.size == tasks.size
-  claim every position, costs in result {
-    are_costs_of(costs, @by_task[tasks[position]], nodes, sample_every)
+pub fn Counts.costs(
+  self,
+  tasks: Roster,
+  nodes: [Node],
+  sample_every: Size,
+) -> ByPosition<List<Cost>> {
+  claim result.items.size == tasks.ids.size
+  claim every position, costs in result.items {
+    are_costs_of(costs, @by_task[tasks.ids[position]], nodes, sample_every)
   }
 
-  tasks.map(task => {
+  ByPosition<List<Cost>>.filled_by(tasks.ids, task => {
     row = @by_task[task]
     var costs = List.filled(nodes.size, Cost(0))
     for home, count in row {
@@ -105,10 +110,10 @@ test "costs follow the counts, which decay to nothing" {
   tasks = Roster.new([scenario.Lifetime {}, scenario.Lifetime {}], ticks: 1)
   var counts = Counts.new(tasks: 2, nodes: 2)
   for home in [NodeId(0), 1, 1, 1] { counts.record(1, home) }
-  expect counts.costs(tasks.ids, nodes, sample_every: 10) == [[0, 0], [910, 260]]
+  expect counts.costs(tasks, nodes, sample_every: 10).items == [[0, 0], [910, 260]]
   expect counts.accesses(0, sample_every: 10) == 0 and counts.accesses(1, sample_every: 10) == 40
   counts.halve(tasks)
-  expect counts.costs(tasks.ids, nodes, sample_every: 10) == [[0, 0], [300, 20]]
+  expect counts.costs(tasks, nodes, sample_every: 10).items == [[0, 0], [300, 20]]
   counts.halve(tasks)
-  expect counts.costs(tasks.ids, nodes, sample_every: 10) == [[0, 0], [0, 0]]
+  expect counts.costs(tasks, nodes, sample_every: 10).items == [[0, 0], [0, 0]]
 }

@@ -5,11 +5,11 @@
 // its share of the group's accesses, which draws all the members to the same node. Half is what its
 // accesses would cost once the group's pages had gathered on one node, which ends the stalemate of
 // a group that's evenly split.
-import ./roster { Roster }
+import ./roster { ByPosition, Roster }
 import ./scenario { Cost, Node, NodeId, TaskId }
 
 // A task has one cost on each node, whoever its partner is, or swaps could undo each other.
-pub type Estimates { pub readonly tasks: read Roster, by_position: List<List<Cost>> }
+pub type Estimates { pub readonly tasks: read Roster, by_position: ByPosition<List<Cost>> }
 
 pub data Member { task: TaskId, accesses: Int }
 
@@ -23,13 +23,13 @@ pub data Gathering { demand: Demand, node: NodeId }
 pub fn Estimates.new(
   tasks: Roster,
   nodes: [Node],
-  take own: List<List<Cost>>,
+  take own: ByPosition<List<Cost>>,
   gatherings: [Gathering],
 ) -> Estimates {
   from tasks
 
   // A task that doesn't gather with others is costed by its own accesses, and by nothing else.
-  claim keeps_loners(result.by_position, old own, tasks, gatherings)
+  claim keeps_loners(result.by_position.items, (old own).items, tasks, gatherings)
 
   var pooled = own
   for gathering in gatherings {
@@ -76,7 +76,7 @@ pub spec fn Estimates.total(self, nodes: [NodeId?]) -> Int {
 spec fn Estimates.cost_at(self, task: Int, place: NodeId?) -> Int {
   node = place else return 0
   position = @tasks.find(task) else return 0
-  @by_position.get(position)?.get(node) else 0
+  @by_position.items.get(Int(position))?.get(node) else 0
 }
 
 pub fn Estimates.pair_cost(self, a: TaskId, a_node: NodeId, b: TaskId, b_node: NodeId) -> Cost {

@@ -1,5 +1,5 @@
 import ./estimates { Estimates }
-import ./roster { Roster }
+import ./roster { ByPosition, Roster }
 import ./scenario { Cost, Lifetime }
 
 // They're constant so that estimates can borrow them.
@@ -11,5 +11,5 @@ pub fn steady(tasks: Size) -> read Roster { rosters[tasks] }
 
 // Returns estimates, by task and node, for tasks that share nothing.
 pub fn costing(own: List<List<Cost>>) -> Estimates {
-  Estimates.new(steady(own.size), nodes: [], own, gatherings: [])
+  Estimates.new(steady(own.size), nodes: [], ByPosition<List<Cost>> { items: own }, gatherings: [])
 }

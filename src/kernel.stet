@@ -8,7 +8,7 @@ import ./events { Activity, Elsewhere, Event }
 import ./footprints { Footprints }
 import ./memory { Memory, Sighting, Verdict, is_housed, nowhere }
 import ./placement { Placement, runs_on }
-import ./roster { Roster }
+import ./roster { ByPosition, Position, Roster }
 import ./scenario {
   Cost, NodeId, PageId, Region, Scenario, Task, TaskId, are_laid_out, max_tasks, pages_before,
 }

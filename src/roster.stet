@@ -1,7 +1,15 @@
 // Lists the tasks, or the streams, that exist in one tick after another. A tick that works from a
 // roster takes no time for those that have gone, or are yet to come.
+//
+// So a task has two numbers. Its id is its place in the scenario, and never changes. Its position
+// is its place in the roster, and holds for one tick. A variable named `task` or `id` is always an
+// id.
 import ./scenario { Lifetime, TaskId }
 import ./timetable { Timetable }
+
+// The compiler refuses a position where an id is needed, and an id where a position is.
+pub type Position = index of Roster.ids
+pub type ByPosition<T> = SideTable<Position, T>
 
 pub type Roster {
   pub readonly lifetimes: List<Lifetime>,
@@ -13,7 +21,7 @@ pub type Roster {
   pub readonly ids: List<Size>,
 
   // By id, where it is in `ids`.
-  positions: List<Size?>,
+  positions: List<Position?>,
 }
   // All that exists in the tick is listed once, and nothing else is.
   claim every id in @ids { id < @lifetimes.size }
@@ -22,13 +30,13 @@ pub type Roster {
   // An id's position is its own, and never another's.
   claim @positions.size == @lifetimes.size
   claim every id, place in @positions {
-    if place is some(position) { @ids.get(position) == id }
+    if place is some(position) { @ids.get(Int(position)) == id }
   }
 
   claim @tick >= 1 and @times.lists(@lifetimes, @ticks)
 
 pub fn Roster.new(take lifetimes: List<Lifetime>, ticks: Size) -> Roster {
-  var ids = List<Size>(), positions = List.filled<Size?>(lifetimes.size, none)
+  var ids = List<Size>(), positions = List.filled<Position?>(lifetimes.size, none)
   for id, life in lifetimes {
     invariant every listed in ids { listed < id }
     invariant every other, each_life in lifetimes[..id] {
@@ -36,7 +44,7 @@ pub fn Roster.new(take lifetimes: List<Lifetime>, ticks: Size) -> Roster {
     }
 
     if not life.has(1) { continue }
-    positions[id] = ids.size
+    positions[id] = Position(ids.size)
     ids.push(id)
   }
 
@@ -56,7 +64,7 @@ pub fn Roster.advance(edit self) {
 
   for done, id in @ids {
     invariant every other, place in @positions {
-      if place is some(position) { position >= done and @ids.get(position) == other }
+      if place is some(position) { Int(position) >= done and @ids.get(Int(position)) == other }
     }
 
     @positions[id] = none
@@ -65,16 +73,16 @@ pub fn Roster.advance(edit self) {
   @ids.retain(id => @lifetimes[id].has(@tick))
   @ids.extend(arriving)
   @ids.sort()
-  for position, id in @ids { @positions[id] = position }
+  for position: Position, id in @ids { @positions[id] = position }
 }
 
 pub fn Roster.has(self, id: Size) -> Bool { @positions[id] is not none }
 
-pub fn Roster.position_of(self, id: Size) -> Size {
+pub fn Roster.position_of(self, id: Size) -> Position {
   @positions[id] else panic("a tick only asks about what exists in it")
 }
 
 // It's only for a roster of tasks.
-pub fn Roster.task_at(self, position: Size) -> TaskId { TaskId(@ids[position]) }
+pub fn Roster.task_at(self, position: Position) -> TaskId { TaskId(@ids[position]) }
 
-pub spec fn Roster.find(self, id: Int) -> Size? { @positions.get(id) else none }
+pub spec fn Roster.find(self, id: Int) -> Position? { @positions.get(id) else none }

@@ -7,7 +7,7 @@ test "each tick lists just what exists then, once and in order" (spans: List<(Ti
   for tick in 1..=6 {
     expect roster.tick == tick and roster.ids == all.filter(id => lifetimes[id].has(tick))
     expect all.filter(id => roster.has(id)) == roster.ids
-    for position, id in roster.ids { expect roster.position_of(id) == position }
+    for position: Position, id in roster.ids { expect roster.position_of(id) == position }
     roster.advance()
   }
 }

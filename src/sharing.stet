@@ -1,7 +1,7 @@
 // Infers which tasks work together. A page remembers the task that it was last sampled for, and a
 // sample for a different task is evidence that the two share data.
 import graph
-import ./roster { Roster }
+import ./roster { Position, Roster }
 import ./scenario { PageId, TaskId, max_tasks }
 
 const never_sampled: u16 = max_tasks
@@ -87,14 +87,15 @@ pub fn Sharing.links(self, tasks: Roster, is_idle: [Bool]) -> Links {
   Links {
     tasks,
     graph: graph.Graph.of(tasks.ids, (edges, task) => {
-      for other in @by_task[task].links(is_idle) { edges.add(tasks.position_of(other)) }
+      for other in @by_task[task].links(is_idle) { edges.add(Int(tasks.position_of(other))) }
     }),
   }
 }
 
 // Whether a task links to any that `is_wanted` accepts.
 pub fn Links.any_from(self, task: TaskId, is_wanted: fn(TaskId) -> Bool) -> Bool {
-  @graph.successors(@tasks.position_of(task)).any(position => is_wanted(@tasks.task_at(position)))
+  linked = @graph.successors(Int(@tasks.position_of(task)))
+  linked.any(position => is_wanted(@tasks.task_at(Position(position))))
 }
 
 // Returns the groups, in the order of their first tasks. Two tasks are in one group if links lead
@@ -108,7 +109,7 @@ pub fn Links.groups(self) -> List<Group> {
   for label in labels { sizes[label] += 1 }
   for position, label in labels {
     if sizes[label] > 1 {
-      members.get_or_insert(label, []).push(@tasks.task_at(position))
+      members.get_or_insert(label, []).push(@tasks.task_at(Position(position)))
     }
   }
 

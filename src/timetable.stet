@@ -1,7 +1,7 @@
 // Says which tasks, or which regions, come and go in a tick, without a look at all the others.
 import ./scenario { Lifetime }
 
-// Each list has positions among the lifetimes, in order.
+// Each list has ids, which are places among the lifetimes, in order.
 pub type Timetable {
   arrivals: Map<Size, List<Size>> = Map(),
   departures: Map<Size, List<Size>> = Map(),

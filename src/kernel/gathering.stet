@@ -2,7 +2,7 @@
 part of kernel
 
 // `own` has what each task's recent accesses would cost on each node.
-fn Kernel.choose_gatherings(self, own: [List<Cost>]) -> List<Gathering> {
+fn Kernel.choose_gatherings(self, own: ByPosition<List<Cost>>) -> List<Gathering> {
   if @groups.is_empty() or not @pages_can_move() { return [] }
 
   // Larger groups choose first. Going by how busy they are would let chance reorder equals from
@@ -28,7 +28,7 @@ fn Kernel.pages_can_move(self) -> Bool {
   @tuning.page_limit > 0 and @memory.banks.any(bank => bank.free() > 0)
 }
 
-fn Kernel.demand_of(self, group: Group, own: [List<Cost>]) -> Demand {
+fn Kernel.demand_of(self, group: Group, own: ByPosition<List<Cost>>) -> Demand {
   var costs = List.filled(@plan.nodes.size, Cost(0))
   for task in group {
     for node, cost in own[@present.position_of(task)] { costs[node] += cost }

@@ -35,7 +35,8 @@ fn Situation.estimates(self) -> Estimates {
     for _ in 0..accesses { system.counts.record(TaskId(task), home: 0) }
   }
 
-  Estimates.new(steady(@own.size), plan.nodes, @own, system.choose_gatherings(@own))
+  own = ByPosition<List<Cost>> { items: @own }
+  Estimates.new(steady(@own.size), plan.nodes, own, system.choose_gatherings(own))
 }
 
 fn costs_by_task(estimates: Estimates) -> List<[Cost; 2]> {

@@ -5,14 +5,12 @@ part of kernel
 fn Kernel.place_tasks(edit self) -> List<balancer.Step> {
   @mark_idle_tasks()
 
-  // The lists that are made here go by position in `tasks`.
   tasks = @present.ids
-  running_on = tasks.map(task => @placement.nodes[task])
-  own_costs = @counts.costs(tasks, @plan.nodes, @tuning.sample_every)
+  own_costs = @counts.costs(@present, @plan.nodes, @tuning.sample_every)
   links = @sharing.links(@present, @is_idle)
   @groups = links.groups()
 
-  var is_member = List.filled(tasks.size, false)
+  var is_member = ByPosition<Bool>.filled(tasks, false)
   for group in @groups {
     for task in group { is_member[@present.position_of(task)] = true }
   }
@@ -22,11 +20,11 @@ fn Kernel.place_tasks(edit self) -> List<balancer.Step> {
 
   // A group's pages can't be near all of its members until they've gathered, so members don't stay.
   // Nor does a task that links to another node, which would only fetch the pages back.
-  stays = List.filled_by(tasks.size, position => {
-    node = running_on[position] else return true
-    not is_member[position]
-      and not links.any_from(@present.task_at(position), other => @placement.nodes[other] != node)
-      and @pages_are_cheaper(TaskId(tasks[position]))
+  stays = ByPosition<Bool>.filled_by(tasks, task => {
+    node = @placement.nodes[task] else return true
+    not is_member[@present.position_of(task)]
+      and not links.any_from(TaskId(task), other => @placement.nodes[other] != node)
+      and @pages_are_cheaper(TaskId(task))
   })
 
   round = balancer.rebalance(edit @placement, estimates, task => stays[@present.position_of(task)])
