@@ -23,6 +23,12 @@ pub fn Activity.add(edit self, other: Activity) {
   @swaps += other.swaps
 }
 
+pub fn Activity.count_steps(edit self, steps: [balancer.Step]) {
+  swaps = steps.count(step => step.partner is not none)
+  @swaps += swaps
+  @task_moves += steps.size - swaps
+}
+
 // Returns the nanoseconds that were spent on moving pages.
 pub fn Activity.page_time(self, prices: Prices) -> i128 { i128(@page_moves) * prices.page_move }
 

@@ -8,11 +8,11 @@ import ./events { Activity, Elsewhere, Event }
 import ./footprints { Footprints }
 import ./memory { Memory, Sighting, Verdict, is_housed, nowhere }
 import ./placement { Placement, runs_on }
-import ./roster { ByPosition, Position, Roster }
+import ./roster { ByPosition, Roster }
 import ./scenario {
   Cost, NodeId, PageId, Region, Scenario, Task, TaskId, are_laid_out, max_tasks, pages_before,
 }
-import ./sharing { Group, Sharing }
+import ./sharing { Group, Links, Sharing }
 import ./timetable { Timetable }
 import ./workload { Sample }
 

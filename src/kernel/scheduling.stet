@@ -4,40 +4,18 @@ part of kernel
 // Decides for each task whether it goes to its pages now, goes later, or has them brought to it.
 fn Kernel.place_tasks(edit self) -> List<balancer.Step> {
   @mark_idle_tasks()
-
-  tasks = @present.ids
-  own_costs = @counts.costs(@present, @plan.nodes, @tuning.sample_every)
   links = @sharing.links(@present, @is_idle)
   @groups = links.groups()
 
-  var is_member = ByPosition<Bool>.filled(tasks, false)
-  for group in @groups {
-    for task in group { is_member[@present.position_of(task)] = true }
-  }
-
+  own_costs = @counts.costs(@present, @plan.nodes, @tuning.sample_every)
   gatherings = @choose_gatherings(own_costs)
   estimates = Estimates.new(@present, @plan.nodes, own_costs, gatherings)
 
-  // A group's pages can't be near all of its members until they've gathered, so members don't stay.
-  // Nor does a task that links to another node, which would only fetch the pages back.
-  stays = ByPosition<Bool>.filled_by(tasks, task => {
-    node = @placement.nodes[task] else return true
-    not is_member[@present.position_of(task)]
-      and not links.any_from(TaskId(task), other => @placement.nodes[other] != node)
-      and @pages_are_cheaper(TaskId(task))
-  })
-
+  stays = @who_stays(links)
   round = balancer.rebalance(edit @placement, estimates, task => stays[@present.position_of(task)])
-  swaps = round.steps.count(step => step.partner is not none)
-  @activity.swaps += swaps
-  @activity.task_moves += round.steps.size - swaps
 
-  // Nothing has been decided about a task that has never been sampled, so its hold lasts.
-  for task in tasks {
-    if @last_sampled_in[task] is not none { @holds_pages[task] = false }
-  }
-
-  for task in round.waiting { @holds_pages[task] = @tuning.task_limit > 0 }
+  @activity.count_steps(round.steps)
+  @renew_holds(round.waiting)
   round.steps
 }
 
@@ -52,10 +30,42 @@ fn Kernel.mark_idle_tasks(edit self) {
   }
 }
 
+// Returns whether each task stays for its pages, and so seeks no move. A group's pages can't be
+// near all of its members until they've gathered, so members don't stay.
+fn Kernel.who_stays(self, links: Links) -> ByPosition<Bool> {
+  var is_member = ByPosition<Bool>.filled(@present.ids, false)
+  for group in @groups {
+    for task in group { is_member[@present.position_of(task)] = true }
+  }
+
+  ByPosition<Bool>.filled_by(@present.ids, task => {
+    not is_member[@present.position_of(task)] and @would_fetch_pages(TaskId(task), links)
+  })
+}
+
+// Whether a task that works alone would sooner have its pages brought to it. One that links to
+// another node wouldn't, since that node would only fetch them back.
+fn Kernel.would_fetch_pages(self, task: TaskId, links: Links) -> Bool {
+  node = @placement.nodes[task] else return false
+  not links.any_from(task, other => @placement.nodes[other] != node) and @pages_are_cheaper(task)
+}
+
 // Whether a task's distant pages can all come to it, for less than it would cost to move the task.
 fn Kernel.pages_are_cheaper(self, task: TaskId) -> Bool {
   node = @placement.node_of(task)
   pages = @footprints.away_from(task, node)
   can_come = @tuning.page_limit > 0 and pages <= @memory.banks[node].free()
   can_come and i128(pages) * @plan.prices.page_move < @plan.prices.task_move
+}
+
+// Ends the holds on pages, but for the tasks that are `waiting` on the rate limit. Nothing has been
+// decided about a task that has never been sampled, so its hold lasts too.
+fn Kernel.renew_holds(edit self, waiting: [TaskId]) {
+  proved require every task in waiting { @placement.is_pinned.get(task) == false }
+
+  for task in @present.ids {
+    if @last_sampled_in[task] is not none { @holds_pages[task] = false }
+  }
+
+  for task in waiting { @holds_pages[task] = @tuning.task_limit > 0 }
 }
