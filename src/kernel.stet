@@ -50,6 +50,8 @@ pub type Kernel {
 
   // By task, the tick of its latest sample. The counts can't tell, since they decay.
   last_sampled_in: List<Size?>,
+
+  // The tick that's under way. It's the machine's only clock, whether or not it's balanced.
   pub readonly tick: Size = 1,
   activity: Activity = Activity {},
 }
@@ -130,6 +132,11 @@ pub spec fn Kernel.holds_just(self, from: Int, to: Int) -> Bool {
     and houses_just(@memory.homes, @plan.regions, from, to)
 }
 
+// Whether the clock is at a tick, and the machine has just what lasts into it from the one before.
+pub spec fn Kernel.is_ready_for(self, tick: Int) -> Bool {
+  @tick == tick and @holds_just(from: max(tick - 1, 1), to: min(tick, @plan.ticks))
+}
+
 spec fn runs_just(nodes: [NodeId?], tasks: [Task], from: Int, to: Int) -> Bool {
   nodes.size == tasks.size
     and every id, task in tasks { (nodes[id] is not none) == task.life.spans(from, to) }
@@ -149,7 +156,7 @@ pub spec fn keeps_pins(before: Kernel, after: Kernel) -> Bool {
   }
 }
 
-// Returns all that the kernel did in the tick.
+// Moves tasks, and goes on to the next tick. Returns all that the kernel did in this one.
 pub fn Kernel.end_tick<E>(edit self, observe: fn(Event) fails E) -> Activity {
   // It makes up no sample, and moves no page.
   claim @memory.history == old @memory.history and @memory.homes == old @memory.homes
@@ -192,4 +199,36 @@ pub fn Kernel.end_tick<E>(edit self, observe: fn(Event) fails E) -> Activity {
   @memory.start_tick()
   @placement.start_tick()
   replace(edit @activity, Activity {})
+}
+
+// Goes on to the next tick with no decision, as the machine that's left alone does.
+pub fn Kernel.pass_tick(edit self) {
+  proved require @is_left_alone()
+
+  @tick += 1
+  @present.advance()
+}
+
+// Whether the kernel has never been given a sample.
+pub spec fn Kernel.is_left_alone(self) -> Bool { @memory.history.is_empty() }
+
+// Takes a machine that was left alone for the whole run, and returns it as it was before tick 1.
+pub fn Kernel.start_over(take self) -> Kernel {
+  proved require @is_left_alone(), @plan.ticks >= 1, @is_ready_for(@plan.ticks + 1)
+  claim identical(result.plan, old @plan) and result.tuning == old @tuning
+  claim result.is_ready_for(1)
+
+  // If nothing came or went, only the clock has changed. Setting that back saves dealing out every
+  // page again, which is most of a short run on a large machine.
+  if not @has_turnover() {
+    @tick = 1
+    @present = Roster.new(@present.lifetimes, @plan.ticks)
+    return self
+  }
+
+  // The old machine goes before the new one is made, or a page would take eight bytes.
+  plan = @plan
+  tuning = @tuning
+  drop(self)
+  Kernel.new(plan, tuning)
 }

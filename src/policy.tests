@@ -491,7 +491,7 @@ fn compare_with_model(
 
     left_alone.arrive(tick)
     model.arrive(tick)
-    system.admit(tick, _ => {})
+    system.admit(_ => {})
     if tuning.sample_every == 1 {
       expect outcome.periods[tick - 1].left_alone == left_alone.traffic(samples)
       expect outcome.periods[tick - 1].balanced == model.traffic(samples)
@@ -502,7 +502,7 @@ fn compare_with_model(
 
     left_alone.leave(tick)
     model.leave(tick)
-    system.release(tick, _ => {})
+    system.release(_ => {})
     model.end_tick(tick)
     _ = system.end_tick(_ => {})
     expect system.groups.map(group => group.map(task => Int(task))) == model.teams()

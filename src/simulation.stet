@@ -34,81 +34,125 @@ pub fn run<E>(
 
   // The limits start again once for each of the scenario's ticks, and every period keeps to them.
   claim if succeeds {
-    result.kernel.tick == plan.ticks + 1 and every period in result.periods {
-      tuning.allows(period.activity, ticks: period.last_tick - period.first_tick + 1)
-    }
+    result.kernel.tick == plan.ticks + 1
+      and every period in result.periods { period.keeps_to(tuning) }
   }
 
-  var system = Kernel.new(plan, tuning), periods = split_into_periods(plan.ticks)
-  var streams = workload.stream_roster(plan)
+  var periods = split_into_periods(plan.ticks)
+
+  var left_alone = Kernel.new(plan, tuning)
+  run_left_alone(edit left_alone, seed, edit periods)
+  left_alone_elsewhere = copy left_alone.placed_elsewhere
+
+  var balanced = Kernel.start_over(take left_alone)
+  run_balanced(edit balanced, seed, edit periods, observe)
+
+  Outcome { periods, kernel: balanced, left_alone_elsewhere }
+}
+
+// Fills in each period's `left_alone`. Tasks and pages come and go, but the kernel gets no samples
+// and decides nothing.
+fn run_left_alone(edit system: Kernel, seed: u64, edit periods: List<Period>) {
+  proved require system.is_ready_for(1), system.is_left_alone(), cover(periods, system.plan.ticks)
+  claim has_same_setup(system, old system) and system.is_left_alone()
+  claim system.is_ready_for(system.plan.ticks + 1) and cover(periods, system.plan.ticks)
+  claim periods.size == (old periods).size
+  claim every index, period in periods { period.activity == (old periods)[index].activity }
+
+  var streams = workload.stream_roster(system.plan)
   for index, edit period in periods {
-    invariant cover(periods, plan.ticks)
-    invariant every each in periods { each.activity == Activity {} }
-    invariant is_ready(system, plan, ticks_before(periods, index) + 1)
-    invariant system.tick == 1 and system.tuning == tuning
+    invariant cover(periods, system.plan.ticks)
+    invariant system.is_ready_for(ticks_before(periods, index) + 1)
 
     for tick in period.first_tick..period.last_tick + 1 {
-      invariant is_ready(system, plan, tick) and system.tick == 1 and system.tuning == tuning
+      invariant system.is_ready_for(tick)
 
-      system.admit(tick, _ => {})
-      period.left_alone.add(traffic(plan, system, tick, workload.bursts(plan, seed, streams)))
-      system.release(tick, _ => {})
+      system.admit(_ => {})
+      period.left_alone.add(traffic(system, workload.bursts(system.plan, seed, streams)))
+      system.release(_ => {})
+      system.pass_tick()
       streams.advance()
     }
   }
+}
 
-  // The first machine goes before the second is made, or a page would take eight bytes.
-  left_alone_elsewhere = system.placed_elsewhere
-  if system.has_turnover() {
-    drop(system)
-    system = Kernel.new(plan, tuning)
+// Fills in each period's `balanced` and `activity`.
+fn run_balanced<E>(
+  edit system: Kernel,
+  seed: u64,
+  edit periods: List<Period>,
+  observe: fn(Size, Event) fails E,
+) {
+  proved require system.is_ready_for(1), cover(periods, system.plan.ticks)
+  proved require every period in periods { period.activity == Activity {} }
+  claim has_same_setup(system, old system)
+  claim if succeeds {
+    system.tick == system.plan.ticks + 1
+      and every period in periods { period.keeps_to(system.tuning) }
   }
 
-  streams = workload.stream_roster(plan)
-  var rng = random.new(seed), samples = List<Sample>()
+  plan = system.plan
+  tuning = system.tuning
+  var streams = workload.stream_roster(plan), rng = random.new(seed), samples = List<Sample>()
   for index, edit period in periods {
-    invariant cover(periods, plan.ticks) and system.tuning == tuning
-    invariant system.tick == ticks_before(periods, index) + 1
-      and is_ready(system, plan, system.tick)
-    invariant every done in periods[..index] {
-      tuning.allows(done.activity, done.last_tick - done.first_tick + 1)
+    invariant cover(periods, plan.ticks) and has_same_setup(system, old system)
+    invariant system.is_ready_for(ticks_before(periods, index) + 1)
+    invariant every other, each in periods {
+      if other < index { each.keeps_to(tuning) } else { each.activity == Activity {} }
     }
 
-    invariant every later in periods[index..] { later.activity == Activity {} }
-
     for tick in period.first_tick..period.last_tick + 1 {
-      invariant system.tick == tick and system.tuning == tuning and is_ready(system, plan, tick)
+      invariant system.is_ready_for(tick) and has_same_setup(system, old system)
       invariant tuning.allows(period.activity, tick - period.first_tick)
 
-      system.admit(tick, event => observe(tick, event))
+      system.admit(event => observe(tick, event))
       bursts = workload.bursts(plan, seed, streams)
-      batches = bursts.sum(burst => burst.size()).ceil_div(tuning.sample_every * batch_samples)
-      for batch in 0..batches {
-        invariant identical(system.plan, plan) and system.holds_just(from: tick, to: tick)
-
-        parts = bursts.map(burst => burst.part(batch, batches))
-        period.balanced.add(traffic(plan, system, tick, parts))
-
-        // The tasks run at the same time, so their samples reach the kernel mixed together.
-        samples.clear()
-        for part in parts { part.add_samples(tuning.sample_every, edit samples) }
-        rng.shuffle(edit samples)
-        system.handle_samples(samples, event => observe(tick, event))
-      }
-
-      system.release(tick, event => observe(tick, event))
+      period.balanced.add(
+        run_sampled(edit system, bursts, edit rng, edit samples, event => observe(tick, event))
+      )
+      system.release(event => observe(tick, event))
       period.activity.add(system.end_tick(event => observe(tick, event)))
       streams.advance()
     }
   }
-
-  Outcome { periods, kernel: system, left_alone_elsewhere }
 }
 
-// Whether a machine has just what lasts from the tick before into this one.
-spec fn is_ready(system: Kernel, plan: Scenario, tick: Int) -> Bool {
-  identical(system.plan, plan)
-    and system.holds_just(from: max(tick - 1, 1), to: min(tick, plan.ticks))
+// Makes a tick's accesses, gives the kernel their samples, and returns what they cost. `samples` is
+// only a buffer, which is kept from tick to tick.
+fn run_sampled<E>(
+  edit system: Kernel,
+  bursts: [Burst],
+  edit rng: random.Rng,
+  edit samples: List<Sample>,
+  observe: fn(Event) fails E,
+) -> Traffic {
+  proved require system.holds_just(from: system.tick, to: system.tick)
+  claim has_same_setup(system, old system) and system.tick == old system.tick
+  claim system.holds_just(from: system.tick, to: system.tick)
+
+  sample_every = system.tuning.sample_every
+  batches = bursts.sum(burst => burst.size()).ceil_div(sample_every * batch_samples)
+  var total = Traffic {}
+  for batch in 0..batches {
+    parts = bursts.map(burst => burst.part(batch, batches))
+    total.add(traffic(system, parts))
+
+    // The tasks run at the same time, so their samples reach the kernel mixed together.
+    samples.clear()
+    for part in parts { part.add_samples(sample_every, edit samples) }
+    rng.shuffle(edit samples)
+    system.handle_samples(samples, observe)
+  }
+
+  total
+}
+
+spec fn has_same_setup(a: Kernel, b: Kernel) -> Bool {
+  identical(a.plan, b.plan) and a.tuning == b.tuning
+}
+
+spec fn Period.keeps_to(self, tuning: Tuning) -> Bool {
+  tuning.allows(@activity, ticks: @last_tick - @first_tick + 1)
 }
 
 // Whether the periods follow one another from the first tick to the last, and none is empty.
@@ -123,6 +167,7 @@ spec fn ticks_before(periods: [Period], index: Int) -> Int {
 }
 
 fn split_into_periods(ticks: Size) -> List<Period> {
+  require ticks >= 1
   claim cover(result, ticks)
   claim every period in result { period.activity == Activity {} }
 
@@ -134,10 +179,11 @@ fn split_into_periods(ticks: Size) -> List<Period> {
 }
 
 // Returns what the bursts cost, with every task and page where it is now.
-fn traffic(plan: Scenario, system: Kernel, tick: Size, bursts: [Burst]) -> Traffic {
+fn traffic(system: Kernel, bursts: [Burst]) -> Traffic {
   // On either machine, all that exists in the tick has a place, and nothing else has.
-  proved require system.holds_just(from: tick, to: tick)
+  proved require system.holds_just(from: system.tick, to: system.tick)
 
+  plan = system.plan
   placement = system.placement
   homes = system.memory.homes
   var total = Traffic {}

@@ -2,14 +2,12 @@
 part of kernel
 
 // Whether anything arrives or leaves during the run.
-pub fn Kernel.has_turnover(self) -> Bool {
-  not (@task_times.is_empty() and @region_times.is_empty())
-}
+fn Kernel.has_turnover(self) -> Bool { not (@task_times.is_empty() and @region_times.is_empty()) }
 
-// Places what arrives at the start of a tick.
-pub fn Kernel.admit<E>(edit self, tick: Size, observe: fn(Event) fails E) {
-  proved require 1 <= tick <= @plan.ticks, @holds_just(from: max(tick - 1, 1), to: tick)
-  claim if succeeds { @holds_just(from: tick, to: tick) }
+// Places what arrives at the start of this tick.
+pub fn Kernel.admit<E>(edit self, observe: fn(Event) fails E) {
+  proved require 1 <= @tick <= @plan.ticks, @holds_just(from: max(@tick - 1, 1), to: @tick)
+  claim if succeeds { @holds_just(from: @tick, to: @tick) }
   claim has_same_course(self, old self) and moves_nothing(old self, self)
   claim starts_where_given(@plan.tasks, old @placement, @placement)
 
@@ -18,7 +16,7 @@ pub fn Kernel.admit<E>(edit self, tick: Size, observe: fn(Event) fails E) {
 
   if not @has_turnover() { return }
 
-  tasks = copy @task_times.arriving(tick)
+  tasks = copy @task_times.arriving(@tick)
 
   // A pinned task mustn't lose its node to one that arrives with it.
   for id in tasks {
@@ -52,13 +50,13 @@ pub fn Kernel.admit<E>(edit self, tick: Size, observe: fn(Event) fails E) {
     observe(:start(TaskId(id), node))
   }
 
-  regions = copy @region_times.arriving(tick)
+  regions = copy @region_times.arriving(@tick)
   for done, id in regions {
     invariant every other, region in @plan.regions {
       is_housed(
         @memory.homes,
         region,
-        region.life.spans(max(tick - 1, 1), tick) or regions[..done].any(each => each == other),
+        region.life.spans(max(@tick - 1, 1), @tick) or regions[..done].any(each => each == other),
       )
     }
 
@@ -133,15 +131,15 @@ fn Kernel.allocate(edit self, id: Size) -> Event {
   :allocate(id, allocation.by_node)
 }
 
-// Takes away what leaves after a tick's samples.
-pub fn Kernel.release<E>(edit self, tick: Size, observe: fn(Event) fails E) {
-  proved require 1 <= tick <= @plan.ticks, @holds_just(from: tick, to: tick)
-  claim if succeeds { @holds_just(from: tick, to: min(tick + 1, @plan.ticks)) }
+// Takes away what leaves after this tick's samples.
+pub fn Kernel.release<E>(edit self, observe: fn(Event) fails E) {
+  proved require 1 <= @tick <= @plan.ticks, @holds_just(from: @tick, to: @tick)
+  claim if succeeds { @holds_just(from: @tick, to: min(@tick + 1, @plan.ticks)) }
   claim has_same_course(self, old self) and moves_nothing(old self, self)
 
   if not @has_turnover() { return }
 
-  tasks = copy @task_times.leaving(tick)
+  tasks = copy @task_times.leaving(@tick)
   for done, id in tasks {
     invariant every other, node in @placement.nodes {
       (node is none)
@@ -153,7 +151,7 @@ pub fn Kernel.release<E>(edit self, tick: Size, observe: fn(Event) fails E) {
     observe(:end(TaskId(id)))
   }
 
-  regions = copy @region_times.leaving(tick)
+  regions = copy @region_times.leaving(@tick)
   for done, id in regions {
     invariant every page, home in @memory.homes {
       home == nowhere or home == (old @memory.homes)[page]
@@ -163,7 +161,7 @@ pub fn Kernel.release<E>(edit self, tick: Size, observe: fn(Event) fails E) {
       is_housed(
         @memory.homes,
         region,
-        region.life.spans(tick, tick) and not regions[..done].any(each => each == other),
+        region.life.spans(@tick, @tick) and not regions[..done].any(each => each == other),
       )
     }
 
