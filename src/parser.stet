@@ -58,11 +58,12 @@ pub fn parse(text: Str) -> Scenario fails Invalid {
 // Whether each stream covers a tick, and none in which its task or its region doesn't exist.
 pub spec fn touch_only_what_exists(streams: [Stream], tasks: [Task], regions: [Region]) -> Bool {
   every stream in streams {
-    stream.first_tick <= stream.last_tick
+    Lifetime { first_tick, last_tick } = stream.life
+    first_tick <= last_tick
       and stream.task < tasks.size
-      and tasks[stream.task].life.spans(stream.first_tick, stream.last_tick)
+      and tasks[stream.task].life.spans(first_tick, last_tick)
       and stream.region < regions.size
-      and regions[stream.region].life.spans(stream.first_tick, stream.last_tick)
+      and regions[stream.region].life.spans(first_tick, last_tick)
   }
 }
 
@@ -178,32 +179,40 @@ fn Parser.add_task(edit self, name: Str, life: Lifetime, node_name: Str, is_pinn
 fn Parser.add_stream(edit self, region_name: Str, count: Str, pattern: Str, during: (Str, Str)?) {
   task = @scenario.tasks.last() else fail @invalid("a touch has to follow its task")
   if @scenario.ticks == 0 { fail @invalid("ticks has to come before the first touch") }
-  region_id = @find(@region_ids, "region", region_name)
-  region = @scenario.regions[region_id]
-  var stream = Stream {
+  region = @find(@region_ids, "region", region_name)
+  stream = Stream {
     task: TaskId(@scenario.tasks.size - 1),
-    region: region_id,
+    region,
     per_tick: @number(count, 1),
     pattern: Pattern.from_name(pattern) else fail @invalid("'{pattern}' isn't random, scan or hot"),
-    first_tick: max(task.life.first_tick, region.life.first_tick),
-    last_tick: min(min(task.life.last_tick, region.life.last_tick), @scenario.ticks),
+    life: @stream_life(task, @scenario.regions[region], during),
   }
 
-  if during is some((first, last)) {
-    given = @lifetime(first, last)
-    (stream.first_tick, stream.last_tick) = (given.first_tick, given.last_tick)
-    @check_exists("task {task.name}", task.life, [given.first_tick, given.last_tick])
-    @check_exists("region {region.name}", region.life, [given.first_tick, given.last_tick])
-  } else if stream.first_tick > stream.last_tick {
-    fail @invalid("task {task.name} and region {region.name} never exist in the same tick")
-  }
-
-  @accesses += i128(stream.per_tick) * (stream.last_tick - stream.first_tick + 1)
+  @accesses += i128(stream.per_tick) * (stream.life.last_tick - stream.life.first_tick + 1)
   if @accesses > max_accesses {
     fail @invalid("there are more than {max_accesses.with_commas()} accesses")
   }
 
   @scenario.streams.push(stream)
+}
+
+// Returns the ticks that a touch gives, or else all those of the run that its task and region
+// share.
+fn Parser.stream_life(self, task: Task, region: Region, during: (Str, Str)?) -> Lifetime {
+  if during is some((first, last)) {
+    given = @lifetime(first, last)
+    @check_exists("task {task.name}", task.life, [given.first_tick, given.last_tick])
+    @check_exists("region {region.name}", region.life, [given.first_tick, given.last_tick])
+    return given
+  }
+
+  first_tick = max(task.life.first_tick, region.life.first_tick)
+  last_tick = min(min(task.life.last_tick, region.life.last_tick), @scenario.ticks)
+  if first_tick > last_tick {
+    fail @invalid("task {task.name} and region {region.name} never exist in the same tick")
+  }
+
+  Lifetime { first_tick, last_tick }
 }
 
 // Checks what can't be known until the last line has been read.

@@ -34,8 +34,20 @@ test "every kind of line is read" {
   ]
   expect parsed.tasks == [Task { name: "shoes", node: 1 }]
   expect parsed.streams == [
-    Stream { task: 0, region: 1, per_tick: 30, pattern: :scan, first_tick: 1, last_tick: 10 },
-    Stream { task: 0, region: 0, per_tick: 20, pattern: :hot, first_tick: 2, last_tick: 3 },
+    Stream {
+      task: 0,
+      region: 1,
+      per_tick: 30,
+      pattern: :scan,
+      life: Lifetime { first_tick: 1, last_tick: 10 },
+    },
+    Stream {
+      task: 0,
+      region: 0,
+      per_tick: 20,
+      pattern: :hot,
+      life: Lifetime { first_tick: 2, last_tick: 3 },
+    },
   ]
 }
 

@@ -30,8 +30,8 @@ pub data Node { name: Text, cores: Size, capacity: Size, distances: List<Distanc
 // The nanoseconds that it takes to move one page, and one task.
 pub data Prices { page_move: Size = 2_000, task_move: Size = 500_000 }
 
-// The ticks in which a task or a region exists. Both ends are included, and by default it lasts
-// however long the run is.
+// The ticks in which a task, a region or a stream exists. They count from 1, and both ends are
+// included. By default it lasts however long the run is.
 pub data Lifetime { first_tick: Size = 1, last_tick: Size = max_number }
   where first_tick <= last_tick
 
@@ -62,15 +62,8 @@ pub type Pattern =
   | scan    // Each access goes to the next page, and the first page follows the last.
   | hot     // Nine accesses in ten go to the first tenth of the pages.
 
-// The accesses that one task makes to one region. Ticks count from 1, and both ends are included.
-pub data Stream {
-  task: TaskId,
-  region: Size,
-  per_tick: Size,
-  pattern: Pattern,
-  first_tick: Size,
-  last_tick: Size,
-}
+// The accesses that one task makes to one region. Its lifetime ends within the run.
+pub data Stream { task: TaskId, region: Size, per_tick: Size, pattern: Pattern, life: Lifetime }
 
 pub data Scenario {
   ticks: Size = 0,

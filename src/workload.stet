@@ -1,7 +1,7 @@
 // Makes the tasks' accesses. Which page an access touches depends only on the seed, its stream and
 // its number in that stream, so every run of a scenario sees the same accesses whatever has moved.
 import ./roster { Roster }
-import ./scenario { Lifetime, NodeId, PageId, Pattern, Region, Scenario, TaskId }
+import ./scenario { NodeId, PageId, Pattern, Region, Scenario, TaskId }
 
 // A count of accesses, and the nanoseconds that they took.
 pub data Traffic { accesses: Int = 0, distant: Int = 0, time: Int = 0 }
@@ -27,12 +27,7 @@ pub type Burst {
 }
 
 pub fn stream_roster(plan: Scenario) -> Roster {
-  lifetimes = plan.streams.map(stream => Lifetime {
-    first_tick: stream.first_tick,
-    last_tick: stream.last_tick,
-  })
-
-  Roster.new(lifetimes, plan.ticks)
+  Roster.new(plan.streams.map(stream => stream.life), plan.ticks)
 }
 
 // Returns the accesses that are made in the roster's tick.
@@ -43,7 +38,7 @@ pub fn bursts(plan: Scenario, seed: u64, streams: Roster) -> List<Burst> {
     stream = plan.streams[index]
     region = plan.regions[stream.region]
     walk = Walk { pattern: stream.pattern, pages: region.pages, key: noise(noise(seed, 0), index) }
-    start = (streams.tick - stream.first_tick) * stream.per_tick
+    start = (streams.tick - stream.life.first_tick) * stream.per_tick
     Burst { task: stream.task, region, walk, start, end: start + stream.per_tick }
   })
 }
