@@ -85,7 +85,7 @@ pub fn Memory.new(plan: Scenario, move_limit: Size) -> Memory {
   claim result.homes.size == plan.page_count()
   claim every region in plan.regions {
     if region.life.has(1) {
-      is_dealt(result.homes, region, region.pages)
+      is_dealt(result.homes, region, first_nodes(plan, region), region.pages)
     } else {
       is_housed(result.homes, region, false)
     }
@@ -111,26 +111,42 @@ pub fn Memory.new(plan: Scenario, move_limit: Size) -> Memory {
       continue
     }
 
-    var turn = 0
-    for offset in 0..region.pages {
-      invariant memory.homes.size == region.first_page + offset
-      invariant turn == offset % region.homes.size
-      invariant is_dealt(memory.homes, region, offset)
-
-      memory.add_page(region.homes[turn])
-      turn = if turn + 1 == region.homes.size { 0 } else { turn + 1 }
+    match region.site {
+      :on(nodes) => memory.deal(region, nodes)
+      :beside(task) => memory.deal(region, [plan.tasks[task].node])
     }
   }
 
   memory
 }
 
-// Whether a region's first `count` pages are in the table, dealt to its nodes in turn.
-pub spec fn is_dealt(homes: [u8], region: Region, count: Int) -> Bool {
-  region.homes.size > 0
+// Returns the nodes that a region of tick 1 is dealt to.
+pub spec fn first_nodes(plan: Scenario, region: Region) -> [NodeId] {
+  match region.site {
+    :on(nodes) => nodes
+    :beside(id) => if plan.tasks.get(id) is some(task) { [task.node] } else { [] }
+  }
+}
+
+// Adds a region's pages to the end of the table, dealt to `nodes` in turn.
+inline fn Memory.deal(edit self, region: Region, nodes: [NodeId]) {
+  var turn = 0
+  for offset in 0..region.pages {
+    invariant @homes.size == region.first_page + offset
+    invariant turn == offset % nodes.size
+    invariant is_dealt(@homes, region, nodes, offset)
+
+    @add_page(nodes[turn])
+    turn = if turn + 1 == nodes.size { 0 } else { turn + 1 }
+  }
+}
+
+// Whether a region's first `count` pages are in the table, dealt to `nodes` in turn.
+pub spec fn is_dealt(homes: [u8], region: Region, nodes: [NodeId], count: Int) -> Bool {
+  nodes.size > 0
     and region.first_page + count <= homes.size
     and every page in region.first_page..region.first_page + count {
-      homes[page] == region.homes[(page - region.first_page) % region.homes.size]
+      homes[page] == nodes[(page - region.first_page) % nodes.size]
     }
 }
 

@@ -59,9 +59,10 @@ test "a held page stays, but its samples still count" {
 // Pages that want c spill to a, and take the room that the last page wanted there.
 test "a region is placed page by page, and that's no move" {
   plan = plan_with("region r pages 1 on a\nregion s pages 8 from 2 to 2 on c c c a")
+  :on(wanted) = plan.regions[1].site else panic("the region gives its nodes")
   var memory = Memory.new(plan, move_limit: 0)
   expect memory.homes == [0] + List.filled(8, nowhere)
-  expect memory.allocate(plan, plan.regions[1], plan.regions[1].homes)
+  expect memory.allocate(plan, plan.regions[1], wanted)
     == Allocation { by_node: [3, 3, 2], elsewhere: 5 }
   expect memory.homes == [0, 2, 2, 0, 0, 0, 1, 1, 1] and memory.moves_this_tick == 0
 }

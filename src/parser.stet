@@ -1,8 +1,8 @@
 // Reads a scenario from its text, and refuses one that couldn't be simulated. README.md has the
 // format.
 import ./scenario {
-  Distance, Lifetime, Node, NodeId, Pattern, Region, Scenario, Stream, Task, TaskId, are_laid_out,
-  max_accesses, max_nodes, max_number, max_pages, max_tasks,
+  Distance, Lifetime, Node, NodeId, Pattern, Region, Scenario, Site, Stream, Task, TaskId,
+  are_laid_out, max_accesses, max_nodes, max_number, max_pages, max_tasks,
 }
 
 // `line` is none if no one line is at fault.
@@ -80,12 +80,12 @@ fn Parser.read_line(edit self, words: [Str]) {
     (:node, [name, "cores", cores, "pages", pages, "distances", _, ..]) =>
       @add_node(name, cores, pages, distances: words[7..])
     (:region, [name, "pages", pages, "on", _, ..]) =>
-      @add_region(name, pages, Lifetime {}, nodes: words[5..])
+      @add_region_on(name, pages, Lifetime {}, node_names: words[5..])
     (:region, [name, "pages", pages, "from", first, "to", last, "on", _, ..]) =>
-      @add_region(name, pages, @lifetime(first, last), nodes: words[9..])
-    (:region, [name, "pages", pages, "beside", task]) => @add_beside(name, pages, none, task)
+      @add_region_on(name, pages, @lifetime(first, last), node_names: words[9..])
+    (:region, [name, "pages", pages, "beside", task]) => @add_region_beside(name, pages, none, task)
     (:region, [name, "pages", pages, "from", first, "to", last, "beside", task]) =>
-      @add_beside(name, pages, @lifetime(first, last), task)
+      @add_region_beside(name, pages, @lifetime(first, last), task)
     (:task, [name, "on", node]) => @add_task(name, Lifetime {}, node)
     (:task, [name, "on", node, "pinned"]) => @add_task(name, Lifetime {}, node, is_pinned: true)
     (:task, [name, "from", first, "to", last, "on", node]) =>
@@ -116,45 +116,58 @@ fn Parser.add_node(edit self, name: Str, cores: Str, pages: Str, distances: [Str
   @scenario.nodes.push(node)
 }
 
-fn Parser.add_region(
-  edit self,
-  name: Str,
-  pages: Str,
-  life: Lifetime,
-  nodes: [Str],
-  beside: TaskId? = none,
-) {
-  require not nodes.is_empty()
+fn Parser.add_region_on(edit self, name: Str, pages: Str, life: Lifetime, node_names: [Str]) {
+  require not node_names.is_empty()
 
-  @check_new_name(@region_ids, name)
-  first_page = @scenario.page_count()
-  var region = Region { name, first_page, pages: @number(pages, 1), homes: [], life, beside }
-  if first_page + region.pages > max_pages {
-    fail @invalid("there are more than {max_pages.with_commas()} pages")
-  }
-
-  for turn, node_name in nodes {
-    node = @find(@node_ids, "node", node_name)
-    region.homes.push(NodeId(node))
-    if not life.has(1) { continue }
-
-    @rooms[node].pages -= region.pages / nodes.size + Int(turn < region.pages % nodes.size)
-    if @rooms[node].pages < 0 {
-      fail @invalid("node {node_name} has no room for these pages")
+  size = @new_region_size(name, pages)
+  var nodes = List<NodeId>()
+  for turn, node_name in node_names {
+    node = NodeId(@find(@node_ids, "node", node_name))
+    nodes.push(node)
+    if life.has(1) {
+      @take_room(node, size / node_names.size + Int(turn < size % node_names.size))
     }
   }
 
-  @region_ids[name] = @scenario.regions.size
-  @scenario.regions.push(region)
+  @add_region(name, size, :on(nodes), life)
 }
 
-fn Parser.add_beside(edit self, name: Str, pages: Str, given: Lifetime?, task_name: Str) {
-  id = @find(@task_ids, "task", task_name)
-  task = @scenario.tasks[id]
-  life = given else task.life
-  @check_exists("task {task_name}", task.life, [life.first_tick])
-  node_name = copy @scenario.nodes[task.node].name
-  @add_region(name, pages, life, nodes: [node_name], beside: TaskId(id))
+fn Parser.add_region_beside(edit self, name: Str, pages: Str, given: Lifetime?, task_name: Str) {
+  task = TaskId(@find(@task_ids, "task", task_name))
+  Task { node, life: task_life, .. } = @scenario.tasks[task]
+  life = given else task_life
+  @check_exists("task {task_name}", task_life, [life.first_tick])
+
+  size = @new_region_size(name, pages)
+  if life.has(1) { @take_room(node, size) }
+  @add_region(name, size, :beside(task), life)
+}
+
+// Checks a new region's name and its count of pages, and returns the count.
+fn Parser.new_region_size(self, name: Str, pages: Str) -> Size {
+  @check_new_name(@region_ids, name)
+  size = @number(pages, 1)
+  if @scenario.page_count() + size > max_pages {
+    fail @invalid("there are more than {max_pages.with_commas()} pages")
+  }
+
+  size
+}
+
+// Sets aside room on a node for pages of tick 1.
+fn Parser.take_room(edit self, node: NodeId, pages: Int) {
+  @rooms[node].pages -= pages
+  if @rooms[node].pages < 0 {
+    fail @invalid("node {@scenario.nodes[node].name} has no room for these pages")
+  }
+}
+
+fn Parser.add_region(edit self, name: Str, pages: Size, take site: Site, life: Lifetime) {
+  proved require if site is :on(nodes) { nodes.size > 0 }
+
+  first_page = @scenario.page_count()
+  @region_ids[name] = @scenario.regions.size
+  @scenario.regions.push(Region { name, first_page, pages, site, life })
 }
 
 fn Parser.add_task(edit self, name: Str, life: Lifetime, node_name: Str, is_pinned: Bool = false) {

@@ -29,8 +29,8 @@ test "every kind of line is read" {
   expect parsed.ticks == 10 and parsed.prices == Prices { page_move: 7, task_move: 500_000 }
   expect parsed.nodes[1] == Node { name: "b", cores: 2, capacity: 4, distances: [150, 90] }
   expect parsed.regions == [
-    Region { name: "sales", first_page: 0, pages: 5, homes: [0, 1] },
-    Region { name: "stock", first_page: 5, pages: 1, homes: [1] },
+    Region { name: "sales", first_page: 0, pages: 5, site: :on([0, 1]) },
+    Region { name: "stock", first_page: 5, pages: 1, site: :on([1]) },
   ]
   expect parsed.tasks == [Task { name: "shoes", node: 1 }]
   expect parsed.streams == [

@@ -100,8 +100,11 @@ fn Model.arrive(edit self, tick: Int) {
     if region.life.first_tick != tick { continue }
     var got = List.filled(plan.nodes.size, Size(0))
     for page in 0..region.pages {
-      dealt = Int(region.homes[page % region.homes.size])
-      wanted = if region.beside is some(task) { @node(task) } else { dealt }
+      wanted = match region.site {
+        :on(nodes) => Int(nodes[page % nodes.size])
+        :beside(task) => @node(task)
+      }
+
       home = @nearest_first(wanted).filter(node => @free_pages(node) > 0)[0]
       @homes[region.first_page + page] = home
       @elsewhere.pages += Int(home != wanted)

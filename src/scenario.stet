@@ -41,15 +41,18 @@ pub spec fn Lifetime.spans(self, from: Int, to: Int) -> Bool {
   @first_tick <= from and to <= @last_tick
 }
 
-// A run of pages, which start out dealt in turn to the nodes in `homes`. One that's `beside` a
-// task has that task's given node there, but arrives wherever the task runs by then.
+// Where a region's pages want to start.
+pub type Site =
+  | on(List<NodeId>)  // They're dealt to these nodes in turn.
+  | beside(TaskId)    // They go wherever this task runs when they arrive.
+
+// A run of pages.
 pub data Region {
   name: Text,
   first_page: Size,
   pages: Size,
-  homes: List<NodeId>,
+  site: Site,
   life: Lifetime = Lifetime {},
-  beside: TaskId? = none,
 }
 
 pub spec fn Region.has_page(self, page: Int) -> Bool { @first_page <= page < @first_page + @pages }
@@ -123,7 +126,8 @@ pub spec fn Scenario.comes_before(self, wanted: Int, a: Int, b: Int) -> Bool {
 // start.
 pub spec fn are_laid_out(regions: [Region]) -> Bool {
   every index, region in regions {
-    region.first_page == pages_before(regions, index) and region.homes.size > 0
+    region.first_page == pages_before(regions, index)
+      and if region.site is :on(nodes) { nodes.size > 0 }
   }
 }
 

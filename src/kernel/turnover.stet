@@ -119,13 +119,11 @@ fn Kernel.allocate(edit self, id: Size) -> Event {
   claim changes_just(old @memory.homes, @memory.homes, @plan.regions, id, exists: true)
 
   region = @plan.regions[id]
-  wanted: List<NodeId> = if region.beside is some(task) {
-    [@placement.node_of(task)]
-  } else {
-    region.homes
+  allocation = match region.site {
+    :on(nodes) => @memory.allocate(@plan, region, nodes)
+    :beside(task) => @memory.allocate(@plan, region, [@placement.node_of(task)])
   }
 
-  allocation = @memory.allocate(@plan, region, wanted)
   proof region_changes_alone(old @memory.homes, @memory.homes, @plan.regions, id, exists: true)
   @placed_elsewhere.pages += allocation.elsewhere
   :allocate(id, allocation.by_node)
