@@ -18,6 +18,9 @@ table Keyword | word: Str   | operands: Str {
   touch       | "touch"     | "REGION COUNT random|scan|hot [from TICK to TICK]"
 }
 
+// The two numbers of `from FIRST to LAST`, as they were written.
+type TickWords { first: Str, last: Str }
+
 // What a node has left to give to later lines in tick 1, and the line that declared it.
 type Room { line: Int, cores: Int, pages: Int }
 
@@ -79,24 +82,35 @@ fn Parser.read_line(edit self, words: [Str]) {
     (:task_move, [price]) => @scenario.prices.task_move = @setting(keyword, price, low: 0)
     (:node, [name, "cores", cores, "pages", pages, "distances", _, ..]) =>
       @add_node(name, cores, pages, distances: words[7..])
-    (:region, [name, "pages", pages, "on", _, ..]) =>
-      @add_region_on(name, pages, Lifetime {}, node_names: words[5..])
-    (:region, [name, "pages", pages, "from", first, "to", last, "on", _, ..]) =>
-      @add_region_on(name, pages, @lifetime(first, last), node_names: words[9..])
-    (:region, [name, "pages", pages, "beside", task]) => @add_region_beside(name, pages, none, task)
-    (:region, [name, "pages", pages, "from", first, "to", last, "beside", task]) =>
-      @add_region_beside(name, pages, @lifetime(first, last), task)
-    (:task, [name, "on", node]) => @add_task(name, Lifetime {}, node)
-    (:task, [name, "on", node, "pinned"]) => @add_task(name, Lifetime {}, node, is_pinned: true)
-    (:task, [name, "from", first, "to", last, "on", node]) =>
-      @add_task(name, @lifetime(first, last), node)
-    (:task, [name, "from", first, "to", last, "on", node, "pinned"]) =>
-      @add_task(name, @lifetime(first, last), node, is_pinned: true)
-    (:touch, [region, count, pattern]) => @add_stream(region, count, pattern, during: none)
-    (:touch, [region, count, pattern, "from", first, "to", last]) =>
-      @add_stream(region, count, pattern, during: (first, last))
-    else => fail @invalid("expected: {keyword.word} {keyword.operands}")
+    (:region, [name, "pages", pages, ..]) => {
+      (during, rest) = cut_ticks(words[4..])
+      match rest {
+        ["on", _, ..] => @add_region_on(name, pages, during, node_names: rest[1..])
+        ["beside", task] => @add_region_beside(name, pages, during, task)
+        else => fail @misshapen(keyword)
+      }
+    }
+    (:task, [name, ..]) => {
+      (during, rest) = cut_ticks(words[2..])
+      match rest {
+        ["on", node] | ["on", node, "pinned"] =>
+          @add_task(name, during, node, is_pinned: rest.size == 3)
+        else => fail @misshapen(keyword)
+      }
+    }
+    (:touch, [region, count, pattern, ..]) => {
+      (during, []) = cut_ticks(words[4..]) else fail @misshapen(keyword)
+      @add_stream(region, count, pattern, during)
+    }
+    else => fail @misshapen(keyword)
   }
+}
+
+// Cuts `from FIRST to LAST` off the front of some words, if it's there. The numbers are read later,
+// since a mistake in a line's shape is reported before any other.
+fn cut_ticks(words: [Str]) -> (TickWords?, [Str]) {
+  ["from", first, "to", last, ..] = words else return (none, words)
+  (TickWords { first, last }, words[4..])
 }
 
 fn Parser.setting(edit self, keyword: Keyword, word: Str, low: Size) -> Size {
@@ -116,9 +130,10 @@ fn Parser.add_node(edit self, name: Str, cores: Str, pages: Str, distances: [Str
   @scenario.nodes.push(node)
 }
 
-fn Parser.add_region_on(edit self, name: Str, pages: Str, life: Lifetime, node_names: [Str]) {
+fn Parser.add_region_on(edit self, name: Str, pages: Str, during: TickWords?, node_names: [Str]) {
   require not node_names.is_empty()
 
+  life = @lifetime(during) else Lifetime {}
   size = @new_region_size(name, pages)
   var nodes = List<NodeId>()
   for turn, node_name in node_names {
@@ -132,7 +147,8 @@ fn Parser.add_region_on(edit self, name: Str, pages: Str, life: Lifetime, node_n
   @add_region(name, size, :on(nodes), life)
 }
 
-fn Parser.add_region_beside(edit self, name: Str, pages: Str, given: Lifetime?, task_name: Str) {
+fn Parser.add_region_beside(edit self, name: Str, pages: Str, during: TickWords?, task_name: Str) {
+  given = @lifetime(during)
   task = TaskId(@find(@task_ids, "task", task_name))
   Task { node, life: task_life, .. } = @scenario.tasks[task]
   life = given else task_life
@@ -170,7 +186,8 @@ fn Parser.add_region(edit self, name: Str, pages: Size, take site: Site, life: L
   @scenario.regions.push(Region { name, first_page, pages, site, life })
 }
 
-fn Parser.add_task(edit self, name: Str, life: Lifetime, node_name: Str, is_pinned: Bool = false) {
+fn Parser.add_task(edit self, name: Str, during: TickWords?, node_name: Str, is_pinned: Bool) {
+  life = @lifetime(during) else Lifetime {}
   if @task_ids.size == max_tasks {
     fail @invalid("there are more than {max_tasks.with_commas()} tasks")
   }
@@ -189,7 +206,7 @@ fn Parser.add_task(edit self, name: Str, life: Lifetime, node_name: Str, is_pinn
   @scenario.tasks.push(Task { name, node: NodeId(node), life, is_pinned })
 }
 
-fn Parser.add_stream(edit self, region_name: Str, count: Str, pattern: Str, during: (Str, Str)?) {
+fn Parser.add_stream(edit self, region_name: Str, count: Str, pattern: Str, during: TickWords?) {
   task = @scenario.tasks.last() else fail @invalid("a touch has to follow its task")
   if @scenario.ticks == 0 { fail @invalid("ticks has to come before the first touch") }
   region = @find(@region_ids, "region", region_name)
@@ -211,9 +228,8 @@ fn Parser.add_stream(edit self, region_name: Str, count: Str, pattern: Str, duri
 
 // Returns the ticks that a touch gives, or else all those of the run that its task and region
 // share.
-fn Parser.stream_life(self, task: Task, region: Region, during: (Str, Str)?) -> Lifetime {
-  if during is some((first, last)) {
-    given = @lifetime(first, last)
+fn Parser.stream_life(self, task: Task, region: Region, during: TickWords?) -> Lifetime {
+  if @lifetime(during) is some(given) {
     @check_exists("task {task.name}", task.life, [given.first_tick, given.last_tick])
     @check_exists("region {region.name}", region.life, [given.first_tick, given.last_tick])
     return given
@@ -277,7 +293,8 @@ fn check_ticks_fit(plan: Scenario) {
   }
 }
 
-fn Parser.lifetime(self, first: Str, last: Str) -> Lifetime {
+fn Parser.lifetime(self, during: TickWords?) -> Lifetime? {
+  TickWords { first, last } = try during
   if @scenario.ticks == 0 { fail @invalid("ticks has to come before the first lifetime") }
   first_tick = @number(first, 1, @scenario.ticks)
   Lifetime { first_tick, last_tick: @number(last, first_tick, @scenario.ticks) }
@@ -304,6 +321,10 @@ fn Parser.find(self, ids: Map<Text, Size>, kind: Str, name: Str) -> Size {
 fn Parser.number(self, word: Str, low: Size, high: Size = max_number) -> Size {
   if word.to_int() is some(number) and low <= number <= high { return number }
   fail @invalid("expected a number from {low} to {high.with_commas()}, but found '{word}'")
+}
+
+fn Parser.misshapen(self, keyword: Keyword) -> Invalid {
+  @invalid("expected: {keyword.word} {keyword.operands}")
 }
 
 fn Parser.invalid(self, message: Str) -> Invalid { Invalid { line: @line, message } }

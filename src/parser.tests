@@ -117,6 +117,24 @@ test "a mistake is explained" {
     == "6: ticks has to come before the first touch"
 }
 
+test "of a line's mistakes, its shape is reported first, and the rest in a fixed order" {
+  start = machine + "region r pages 1 on a\ntask t on a\n"
+  for (line, message) in [
+    ("region r pages 0 from 0 to 1 beside t t", "expected: region"),
+    ("region r pages 0 from 1 to on a", "expected: region"),
+    ("region r pages 0 from 3 to 2 beside u", "expected a number from 3"),
+    ("region r pages 0 from 3 to 2 on c", "expected a number from 3"),
+    ("region r pages 0 beside u", "no task named 'u'"),
+    ("region r pages 0 on c", "the name 'r'"),
+    ("region s pages 99 on a c", "node a has no room"),
+    ("task t from 3 to 2 on c", "expected a number from 3"),
+    ("touch s 1 scan from 3 to 2 twice", "expected: touch"),
+    ("touch r 1 zigzag from 3 to 2", "'zigzag' isn't"),
+  ] {
+    expect refusal(start + line).starts_with("6: {message}")
+  }
+}
+
 test "each limit can be reached, but not passed" {
   huge =
     "ticks 10\nnode a cores 99999 pages 9999999999 distances 1\nregion r pages 4294967296 on a\n"
