@@ -1,11 +1,11 @@
 // How many pages each task is known to use on each node. A page counts for the task that it was
 // last sampled for, which is called its owner here.
 import ./memory { nowhere }
-import ./scenario { NodeId, PageId, TaskId, max_tasks }
+import ./scenario { NodeId, PageId, TaskId, max_tasks, no_task }
 
 pub type Footprints { by_task: List<List<Size>> }
-  // So `max_tasks`, the owner of a page that was never sampled, has no footprint.
-  claim @by_task.size <= max_tasks
+  // So `no_task`, the owner of a page that was never sampled, has no footprint.
+  claim @by_task.size <= no_task
 
 pub fn Footprints.new(tasks: Size, nodes: Size) -> Footprints {
   require tasks <= max_tasks
@@ -21,7 +21,7 @@ pub fn Footprints.transfer(
   task: TaskId,
   home: NodeId,
 ) {
-  claim is_transfer(old self, self, (previous else max_tasks, old_home), (task, home))
+  claim is_transfer(old self, self, (previous else no_task, old_home), (task, home))
 
   if previous is some(owner) { @by_task[owner][old_home] -= 1 }
   @by_task[task][home] += 1
@@ -29,7 +29,7 @@ pub fn Footprints.transfer(
 
 // Stops counting a page that has been freed.
 pub fn Footprints.remove(edit self, owner: TaskId?, home: NodeId) {
-  claim is_transfer(old self, self, (owner else max_tasks, home), (max_tasks, nowhere))
+  claim is_transfer(old self, self, (owner else no_task, home), (no_task, nowhere))
 
   if owner is some(task) { @by_task[task][home] -= 1 }
 }

@@ -10,7 +10,7 @@ import ./memory { Memory, Sighting, Verdict, is_housed, nowhere }
 import ./placement { Placement, runs_on }
 import ./roster { ByPosition, Roster }
 import ./scenario {
-  Cost, NodeId, PageId, Region, Scenario, Task, TaskId, are_laid_out, max_tasks, pages_before,
+  Cost, NodeId, PageId, Region, Scenario, Task, TaskId, are_laid_out, no_task, pages_before,
 }
 import ./sharing { Group, Links, Sharing }
 import ./timetable { Timetable }
@@ -100,7 +100,7 @@ pub type Kernel {
 
   // A page that doesn't exist is among no task's sampled pages.
   claim every page, home in @memory.homes {
-    home != nowhere or @sharing.last_sampled_for[page] == max_tasks
+    home != nowhere or @sharing.last_sampled_for[page] == no_task
   }
 
 pub fn Kernel.new(plan: Scenario, tuning: Tuning) -> Kernel {

@@ -18,6 +18,9 @@ pub type NodeId = u8 where it < max_nodes
 pub type TaskId = u16 where it < max_tasks
 pub type PageId = u32
 
+// What a page's two bytes hold in place of a task, if it has never been sampled or has been freed.
+pub const no_task: u16 = max_tasks
+
 // The nanoseconds that one access takes.
 pub type Distance = Int where 1 <= it <= 65_535
 

@@ -2,9 +2,7 @@
 // sample for a different task is evidence that the two share data.
 import graph
 import ./roster { Position, Roster }
-import ./scenario { PageId, TaskId, max_tasks }
-
-const never_sampled: u16 = max_tasks
+import ./scenario { PageId, TaskId, no_task }
 
 // A task works with others if at least one of its samples in this many followed another task's.
 const sharing_ratio = 8
@@ -26,7 +24,7 @@ pub type Group = List<TaskId> where it.size >= 2
 
 pub fn Sharing.new(pages: Size, tasks: Size) -> Sharing {
   Sharing {
-    last_sampled_for: List.filled(pages, never_sampled),
+    last_sampled_for: List.filled(pages, no_task),
     by_task: List.filled(tasks, Evidence {}),
   }
 }
@@ -37,13 +35,13 @@ pub fn Sharing.prefetch(self, page: PageId) { @last_sampled_for.prefetch(page) }
 pub fn Sharing.record(edit self, task: TaskId, page: PageId) -> TaskId? {
   spec before = (old @last_sampled_for)[page]
   claim page < (old @last_sampled_for).size
-  claim if result is some(previous) { previous == before } else { before == never_sampled }
+  claim if result is some(previous) { previous == before } else { before == no_task }
   claim @last_sampled_for == (old @last_sampled_for).with_item_at(page, task)
 
   previous = replace(edit @last_sampled_for[page], task)
   edit evidence = @by_task[task]
   evidence.samples += 1
-  if previous == never_sampled { return none }
+  if previous == no_task { return none }
   if previous != task { evidence.followed.increment(previous) }
   previous
 }
@@ -53,10 +51,10 @@ pub fn Sharing.record(edit self, task: TaskId, page: PageId) -> TaskId? {
 pub fn Sharing.forget(edit self, page: PageId) -> TaskId? {
   spec before = (old @last_sampled_for)[page]
   claim page < (old @last_sampled_for).size
-  claim if result is some(previous) { previous == before } else { before == never_sampled }
-  claim @last_sampled_for == (old @last_sampled_for).with_item_at(page, never_sampled)
+  claim if result is some(previous) { previous == before } else { before == no_task }
+  claim @last_sampled_for == (old @last_sampled_for).with_item_at(page, no_task)
 
-  TaskId.of(replace(edit @last_sampled_for[page], never_sampled))
+  TaskId.of(replace(edit @last_sampled_for[page], no_task))
 }
 
 pub fn Sharing.halve(edit self, tasks: Roster) {

@@ -214,7 +214,7 @@ inline fn Kernel.free_page(edit self, page: PageId) {
     old @sharing.last_sampled_for,
     old @memory.homes,
     page,
-    max_tasks,
+    no_task,
     nowhere,
   )
 }
