@@ -111,7 +111,9 @@ pub fn Links.groups(self) -> List<Group> {
     }
   }
 
-  members.map((_, tasks) => Group(tasks))
+  var groups = List<Group>()
+  for _, tasks in take members { groups.push(tasks) }
+  groups
 }
 
 // A task links only to the tasks that it follows at least half as often as its closest. Otherwise a
