@@ -70,6 +70,7 @@ pub fn Counts.costs(
   nodes: [Node],
   sample_every: Size,
 ) -> ByPosition<List<Cost>> {
+  require tasks.lifetimes.size == @by_task.size
   claim result.items.size == tasks.ids.size
   claim every position, costs in result.items {
     are_costs_of(costs, @by_task[tasks.ids[position]], nodes, sample_every)

@@ -130,6 +130,8 @@ pub spec fn first_nodes(plan: Scenario, region: Region) -> [NodeId] {
 
 // Adds a region's pages to the end of the table, dealt to `nodes` in turn.
 inline fn Memory.deal(edit self, region: Region, nodes: [NodeId]) {
+  proved require @homes.size == region.first_page, nodes.size > 0
+
   var turn = 0
   for offset in 0..region.pages {
     invariant @homes.size == region.first_page + offset

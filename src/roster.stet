@@ -83,6 +83,19 @@ pub fn Roster.position_of(self, id: Size) -> Position {
 }
 
 // It's only for a roster of tasks.
-pub fn Roster.task_at(self, position: Position) -> TaskId { TaskId(@ids[position]) }
+pub fn Roster.task_at(self, position: Position) -> TaskId {
+  claim not @lists_before(result, Int(position))
+
+  task = TaskId(@ids[position])
+  prove @ids[..Int(position)].count(each => each == task) == 0 by {
+    prove @ids.count(each => each == task) == Int(@lifetimes[task].has(@tick))
+  }
+
+  task
+}
+
+pub spec fn Roster.lists_before(self, id: Int, position: Int) -> Bool {
+  any earlier, each in @ids { earlier < position and each == id }
+}
 
 pub spec fn Roster.find(self, id: Int) -> Position? { @positions.get(id) else none }

@@ -100,12 +100,20 @@ pub fn Links.any_from(self, task: TaskId, is_wanted: fn(TaskId) -> Bool) -> Bool
 // from each to the other. Groups are worked out afresh each time, so they split when the evidence
 // decays.
 pub fn Links.groups(self) -> List<Group> {
+  // A task that's in a group has company.
+  claim every group in result { group[0] != group[1] }
+
   if @graph.targets.is_empty() { return [] }
 
   labels = @graph.strongly_connected_components().labels
   var sizes = List.filled(labels.size, 0), members = Map<u32, List<TaskId>>()
   for label in labels { sizes[label] += 1 }
   for position, label in labels {
+    invariant every _, tasks in members {
+      (every task in tasks { @tasks.lists_before(task, position) })
+        and if tasks.size >= 2 { tasks[0] != tasks[1] }
+    }
+
     if sizes[label] > 1 {
       members.get_or_insert(label, []).push(@tasks.task_at(Position(position)))
     }

@@ -3,6 +3,9 @@ part of kernel
 
 // `own` has what each task's recent accesses would cost on each node.
 fn Kernel.choose_gatherings(self, own: ByPosition<List<Cost>>) -> List<Gathering> {
+  // Only a group gathers, so a task that works alone keeps its own costs.
+  claim every gathering in result { is_one_of(gathering.demand, @groups) }
+
   if @groups.is_empty() or not @pages_can_move() { return [] }
 
   // Larger groups choose first. Going by how busy they are would let chance reorder equals from
@@ -24,11 +27,22 @@ fn Kernel.choose_gatherings(self, own: ByPosition<List<Cost>>) -> List<Gathering
   gatherings
 }
 
+spec fn is_one_of(demand: Demand, groups: [Group]) -> Bool {
+  any group in groups { has_members(demand, group) }
+}
+
+spec fn has_members(demand: Demand, tasks: [TaskId]) -> Bool {
+  demand.members.size == tasks.size
+    and every index, task in tasks { demand.members[index].task == task }
+}
+
 fn Kernel.pages_can_move(self) -> Bool {
   @tuning.page_limit > 0 and @memory.banks.any(bank => bank.free() > 0)
 }
 
 fn Kernel.demand_of(self, group: Group, own: ByPosition<List<Cost>>) -> Demand {
+  claim has_members(result, group)
+
   var costs = List.filled(@plan.nodes.size, Cost(0))
   for task in group {
     for node, cost in own[@present.position_of(task)] { costs[node] += cost }
