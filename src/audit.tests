@@ -1,25 +1,21 @@
 // Runs generated scenarios, and replays the kernel's events against a plain model of the rules in
 // NOTES.md. The model calls none of the kernel's code.
 import ./balancer { Step }
-import ./events { Event }
+import ./helpers { OneToSix, ZeroToTwo, recorded_run }
 import ./kernel { Tuning }
 import ./parser
 import ./scenario { Pattern, Scenario }
-import ./simulation
 
 // Everything is small, so that banks and cores fill up and the limits are reached.
-type Three = Int where 0 <= it < 3
-type Few = Int where 1 <= it <= 6
-
-data Touch { region: Three, count: Few, pattern: Pattern, from: Few }
-data Worker { node: Three, home: Three, touches: [Touch; 2] }
+data Touch { region: ZeroToTwo, count: OneToSix, pattern: Pattern, from: OneToSix }
+data Worker { node: ZeroToTwo, home: ZeroToTwo, touches: [Touch; 2] }
 
 data Sketch {
   workers: [Worker; 5],
-  spare_pages: [Three; 3],
-  page_limit: Three,
-  task_limit: Three,
-  half_life: Few,
+  spare_pages: [ZeroToTwo; 3],
+  page_limit: ZeroToTwo,
+  task_limit: ZeroToTwo,
+  half_life: OneToSix,
   task_price: u8,
   seed: u64,
 }
@@ -100,12 +96,11 @@ fn Model.take_step(edit self, step: Step, sample_every: Int) -> Int {
 }
 
 // Returns how many pages and tasks moved.
-fn audit(sketch: Sketch, shares: Bool, sample_every: Few) -> (Int, Int) {
+fn audit(sketch: Sketch, shares: Bool, sample_every: OneToSix) -> (Int, Int) {
   plan = sketch.scenario(shares)
   Sketch { half_life, page_limit, task_limit, workers, .. } = sketch
   tuning = Tuning { sample_every, half_life, page_limit, task_limit }
-  var events = List.filled(ticks + 1, List<Event>())
-  outcome = simulation.run(plan, tuning, sketch.seed, (tick, event) => events[tick].push(event))
+  (outcome, events) = recorded_run(plan, tuning, sketch.seed)
 
   first_homes = List.filled_by(10, page => Int(workers[page / 2].home))
   var model = Model {
@@ -168,7 +163,7 @@ fn audit(sketch: Sketch, shares: Bool, sample_every: Few) -> (Int, Int) {
   (model.page_moves, model.tasks_moved)
 }
 
-test "every run keeps the rules" (sketch: Sketch, shares: Bool, sample_every: Few) {
+test "every run keeps the rules" (sketch: Sketch, shares: Bool, sample_every: OneToSix) {
   _ = audit(sketch, shares, sample_every)
 }
 

@@ -1,4 +1,4 @@
-import ./helpers { costing }
+import ./helpers { ZeroToTwo, costing }
 import ./parser
 
 // Puts the tasks on three nodes of two cores each. A move costs 10.
@@ -47,8 +47,7 @@ test "a task doesn't seek a swap that only its partner would profit by" {
     == [Step { task: 2, from: 1, to: 0, partner: 0, profit: 40 }]
 }
 
-data Sketch { node: Three, costs: [u8; 3] }
-type Three = u8 where it < 3
+data Sketch { node: ZeroToTwo, costs: [u8; 3] }
 
 test "each step lowers the total by its profit, and one is taken if any would pay" (
   sketches: List<Sketch>,
@@ -56,7 +55,7 @@ test "each step lowers the total by its profit, and one is taken if any would pa
   var nodes = List<NodeId>(), own = List<List<Cost>>()
   for sketch in sketches {
     if nodes.count(node => node == sketch.node) == 2 { continue }
-    nodes.push(sketch.node)
+    nodes.push(NodeId(sketch.node))
     own.push(sketch.costs.map(cost => Cost(cost)))
   }
 

@@ -1,3 +1,4 @@
+import ./helpers { OneToSix, ZeroToThree, ZeroToTwo }
 import ./parser
 
 // Each sample stands for a billion accesses at the greatest distance. A `touch` line can give one
@@ -35,11 +36,8 @@ test "no part of an estimate overflows, for a task alone or in a group" {
   expect steps.size == tasks and steps.all(step => step.to == 1)
 }
 
-type ZeroToThree = Int where 0 <= it < 4
-type Tick = Int where 1 <= it <= 6
-
 // Two tasks take turns at a page that's just theirs, or one task uses it alone.
-data Meeting { tick: Tick, tasks: [ZeroToThree; 2] }
+data Meeting { tick: OneToSix, tasks: [ZeroToThree; 2] }
 type Meetings = List<Meeting> where it.size <= 12
 
 // Whether the meetings lead from one task to another, by way of `allowed` tasks alone.
@@ -57,7 +55,7 @@ fn are_acquainted(from: Int, to: Int, meetings: [Meeting], allowed: [Bool]) -> B
 
 test "in every tick, a group is held together just by tasks with recent samples" (
   meetings: Meetings,
-  half_life: Tick,
+  half_life: OneToSix,
 ) {
   var text = "ticks 12\nnode a cores 4 pages 12 distances 1\nregion data pages 12 on a"
   for task in 0..4 { text.add("\ntask {task} on a") }
@@ -86,11 +84,9 @@ test "in every tick, a group is held together just by tasks with recent samples"
   }
 }
 
-type Three = Int where 0 <= it < 3
-
 // A task that uses four pages of its own on `home`. With a `leader`, it comes to each of them just
 // after that task, which links it to the leader and gives no link back.
-data Follower { node: Three, home: Three, leader: ZeroToThree? }
+data Follower { node: ZeroToTwo, home: ZeroToTwo, leader: ZeroToThree? }
 
 // Every node has room for all the tasks, and a page's move is free. One more sample on another node
 // than on its own pays for a task's move.

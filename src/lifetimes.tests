@@ -1,24 +1,22 @@
 // Draws jobs that come and go, and checks the rules for them against what was drawn, and not
 // against what the parser read. It knows nothing of how a place is chosen.
 import ./events { Event }
+import ./helpers { OneToSix, ZeroToTwo, recorded_run }
 import ./kernel { Tuning }
 import ./parser
 import ./report
 import ./scenario { Pattern }
 import ./simulation
 
-type Tick = Int where 1 <= it <= 6
-type Three = Int where 0 <= it < 3
-
 // A task, and a region that starts in one of its ticks. With no `home`, the region is beside it.
 data Job {
-  node: Three,
-  start: Tick,
-  stay: Three,
-  home: Three?,
-  more_pages: Three,
-  delay: Three,
-  keep: Three,
+  node: ZeroToTwo,
+  start: OneToSix,
+  stay: ZeroToTwo,
+  home: ZeroToTwo?,
+  more_pages: ZeroToTwo,
+  delay: ZeroToTwo,
+  keep: ZeroToTwo,
   pattern: Pattern,
   is_pinned: Bool,
 }
@@ -150,16 +148,15 @@ fn Replay.expect_just(self, jobs: [Job], exists: fn((Int, Int)) -> Bool) {
 
 test "all that exists has a place, and nothing else is placed, accessed, moved or charged for" (
   drawn: Jobs,
-  page_limit: Three,
-  task_limit: Three,
-  half_life: Tick,
+  page_limit: ZeroToTwo,
+  task_limit: ZeroToTwo,
+  half_life: OneToSix,
   seed: u64,
 ) {
   jobs = those_that_fit(drawn)
   plan = parser.parse(text_of(jobs))
-  var events = List.filled(ticks + 1, List<Event>())
   tuning = Tuning { sample_every: 1, half_life, page_limit, task_limit }
-  outcome = simulation.run(plan, tuning, seed, (tick, event) => events[tick].push(event))
+  (outcome, events) = recorded_run(plan, tuning, seed)
 
   var replay = Replay { nodes: [], pages: List.filled(jobs.size, [0; 3]) }, region_of = List<Int>()
   for id, job in jobs {
@@ -198,7 +195,7 @@ fn outlasts(tick: Int, span: (Int, Int)) -> Bool {
   is_during(tick, span) and is_during(min(tick + 1, ticks), span)
 }
 
-fn samples_of(text: Str, sample_every: Tick, seed: u64) -> List<(Int, Int, Int)> {
+fn samples_of(text: Str, sample_every: OneToSix, seed: u64) -> List<(Int, Int, Int)> {
   var samples = List<(Int, Int, Int)>()
   tuning = Tuning { sample_every, half_life: 2, page_limit: 2, task_limit: 1 }
   _ = simulation.run(parser.parse(text), tuning, seed, (tick, event) => {
@@ -210,7 +207,7 @@ fn samples_of(text: Str, sample_every: Tick, seed: u64) -> List<(Int, Int, Int)>
 
 test "a touch draws the samples that it would if it gave its own ticks" (
   drawn: Jobs,
-  sample_every: Tick,
+  sample_every: OneToSix,
   seed: u64,
 ) {
   jobs = those_that_fit(drawn)
@@ -220,14 +217,13 @@ test "a touch draws the samples that it would if it gave its own ticks" (
 
 test "a pinned task never moves, and loses its node only to older or pinned tasks" (
   drawn: Jobs,
-  page_limit: Three,
+  page_limit: ZeroToTwo,
   seed: u64,
 ) {
   jobs = those_that_fit(drawn)
-  var events = List.filled(ticks + 1, List<Event>())
   tuning = Tuning { sample_every: 1, half_life: 2, page_limit, task_limit: 2 }
   plan = parser.parse(text_of(jobs))
-  _ = simulation.run(plan, tuning, seed, (tick, event) => events[tick].push(event))
+  (_, events) = recorded_run(plan, tuning, seed)
 
   var nodes = jobs.map(job => Int(job.node))
   for tick in 1..=ticks {
@@ -280,7 +276,7 @@ fn report_and_nodes(jobs: [Job], tuning: Tuning, seed: u64) -> (Text, Map<Int, I
 // The left-alone machine has no events, so a run in which nothing may move stands in for it.
 test "the report names just the pinned tasks that ran off their nodes, on each machine" (
   drawn: Jobs,
-  page_limit: Three,
+  page_limit: ZeroToTwo,
   seed: u64,
 ) {
   jobs = those_that_fit(drawn)

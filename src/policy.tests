@@ -1,13 +1,13 @@
-// A slow, plain kernel for the policy in NOTES.md. It's given a run's samples, and has to predict
-// where everything arrives, every move, the profit expected of it, and every count in the report.
-// It calls none of the kernel's code.
+// A slow, plain kernel for the policy in README.md and NOTES.md. It's given a run's samples, and
+// has to predict where everything arrives, every move, the profit expected of it, and every count
+// in the report. It calls none of the kernel's code.
 import random
 import ./balancer { Step }
 import ./events { Activity, Elsewhere, Event }
+import ./helpers { recorded_run }
 import ./kernel { Kernel, Positive, Tuning }
 import ./parser
 import ./scenario { NodeId, PageId, Pattern, Scenario, TaskId }
-import ./simulation
 import ./workload { Sample, Traffic }
 
 data Seen { task: Int, node: Int }
@@ -480,8 +480,8 @@ fn compare_with_model(
     task_limit: Size(rng.below(4)),
   }
 
-  var events = List.filled(plan.ticks + 1, List<Event>()), model = Model.new(plan, tuning)
-  outcome = simulation.run(plan, tuning, seed, (tick, event) => events[tick].push(event))
+  var model = Model.new(plan, tuning)
+  (outcome, events) = recorded_run(plan, tuning, seed)
 
   // The outcome has only the last tick's groups, so a second kernel is given the same samples.
   var system = Kernel.new(plan, tuning), left_alone = Model.new(plan, tuning)

@@ -1,6 +1,8 @@
-type Tick = Int where 1 <= it <= 6
+import ./helpers { OneToSix }
 
-test "each tick lists just what exists then, once and in order" (spans: List<(Tick, Tick)>) {
+test "each tick lists just what exists then, once and in order" (
+  spans: List<(OneToSix, OneToSix)>,
+) {
   lifetimes = spans.map(((a, b)) => Lifetime { first_tick: min(a, b), last_tick: max(a, b) })
   all = List.filled_by(spans.size, id => Size(id))
   var roster = Roster.new(lifetimes, ticks: 6)

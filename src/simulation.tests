@@ -1,3 +1,4 @@
+import ./helpers { OneToSix, ZeroToThree }
 import ./kernel { Positive }
 import ./parser
 import ./sharing { Group }
@@ -279,15 +280,13 @@ test "a team doesn't leave its pages for a node that can't take them" {
   expect not simulated(parser.parse(text), usual, seed: 1).kernel.placement.nodes.has(2)
 }
 
-type Few = Int where 0 <= it <= 3
-
 // Node c is far off, and alone can seat the team. Its bank has room for less than half of the
 // team's pages. Any others there are idle, or are used by one task or by a second team.
 test "no team goes where most of its pages could never follow" (
-  more_members: Few,
-  spare: Few,
-  more_pages: Few,
-  tenants: Few?,
+  more_members: ZeroToThree,
+  spare: ZeroToThree,
+  more_pages: ZeroToThree,
+  tenants: ZeroToThree?,
   seed: u64,
 ) {
   filler = if tenants is none { 0 } else { 30 }
@@ -339,17 +338,15 @@ test "teams still gather if they can trade pages, or if just their busiest pages
   expect last.distant < last.accesses / 10
 }
 
-type Several = Int where 1 <= it <= 6
-
 // In a tick, it scans its own pages and its team's table this many times each, in twenties.
-data Teammate { own_pages: Several, own_scans: Several, table_scans: Several }
+data Teammate { own_pages: OneToSix, own_scans: OneToSix, table_scans: OneToSix }
 type Team = List<Teammate> where 2 <= it.size <= 4
 
 // The members are dealt to the nodes, each beside its own pages, and the table is evenly split. So
 // no task would move for its own sake. The banks are the same size, and hold only the team's pages.
 test "a team gathers just when a bank could hold as large a share as is near already" (
   team: Team,
-  spare: Several,
+  spare: OneToSix,
   seed: u64,
 ) {
   var text = "region table pages 4 on a b", pages = [2, 2], near = 0, distant = 0

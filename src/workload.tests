@@ -1,3 +1,4 @@
+import ./helpers { OneToTwelve }
 import ./parser
 
 fn two_streams(pages: Int, per_tick: Int, pattern: Pattern) -> Scenario {
@@ -92,11 +93,9 @@ fn Burst.samples(self, interval: Size) -> List<Int> {
   samples.map(sample => Int(sample.page) - @region.first_page)
 }
 
-type Few = Int where 1 <= it <= 12
-
 test "each block of accesses gives one of its pages as a sample" (
-  interval: Few,
-  blocks: Few,
+  interval: OneToTwelve,
+  blocks: OneToTwelve,
   pattern: Pattern,
   seed: u64,
 ) {
@@ -112,8 +111,8 @@ test "each block of accesses gives one of its pages as a sample" (
 
 test "cutting a burst into parts changes neither its accesses nor its samples" (
   count: u8,
-  parts: Few,
-  interval: Few,
+  parts: OneToTwelve,
+  interval: OneToTwelve,
   pattern: Pattern,
 ) {
   plan = two_streams(7, Int(count) + 1, pattern)
