@@ -115,19 +115,6 @@ test "a refusal names the full node, or the first of two mistakes" with scenario
   })
 }
 
-const forecast: [u8] = embed "../examples/forecast.numa"
-
-test "the example's teams are named in the report" with scenarios {
-  with_tool(() => {
-    scenarios.write_file("forecast", forecast)
-    stdout = run_command("forecast").stdout
-    expect stdout.contains(
-      "Working together: grocery-1 grocery-2 grocery-3\nWorking together: apparel-1 apparel-2 apparel-3\n"
-    )
-    expect stdout.contains("Balancing saved")
-  })
-}
-
 test "a trace lists the moves, or the samples too, before the report" with scenarios {
   input = """
     ticks 2
@@ -288,36 +275,40 @@ test "the report shows where a task ended up, and a trace counts pages within th
 }
 
 const case_files = embed "../test/cases/"
+const example_files = embed "../examples/"
 
+// Returns a file of test/cases/ or examples/.
 fn case_file(name: Str) -> Text {
-  (_, contents) = case_files.first_where(file => file.0 == name) else panic("there's no such case")
+  found = case_files.first_where(file => file.0 == name)
+    else example_files.first_where(file => file.0 == name)
+  (_, contents) = found else panic("there's no such case")
   contents.utf8_lossy()
 }
 
-// Runs NAME.numa with every access sampled, and expects just NAME.report.
+// Runs NAME.numa, as a file and as standard input, and expects just NAME.report.
 fn expect_report(name: Str, options: Str = "") {
+  input = case_file("{name}.numa")
+  expected = CommandResult { stdout: case_file("{name}.report") }
   with_tool(() => {
-    expect run_command("- --sample-every 1 {options}".trim(), input: case_file("{name}.numa"))
-      == CommandResult { stdout: case_file("{name}.report") }
+    scenarios.write_file("case", input)
+    expect run_command("case {options}".trim()) == expected
+    expect run_command("- {options}".trim(), input: input) == expected
   })
 }
 
-test "the example's whole report" with scenarios {
-  with_tool(() => {
-    scenarios.write_file("forecast", forecast)
-    expect run_command("forecast") == CommandResult { stdout: case_file("forecast.report") }
-  })
-}
+test "the example's whole report" with scenarios { expect_report("forecast") }
 
 test "a chain of tasks that follow each other is one group" with scenarios {
-  expect_report("chain")
+  expect_report("chain", "--sample-every 1")
 }
 
-test "a bystander doesn't merge two teams" with scenarios { expect_report("bystander") }
+test "a bystander doesn't merge two teams" with scenarios {
+  expect_report("bystander", "--sample-every 1")
+}
 
 test "a task that only reads the calendar doesn't spoil the example" with scenarios {
   with_tool(() => {
-    input = forecast.utf8_lossy() + "task clock on west\n  touch calendar 500 random\n"
+    input = case_file("forecast.numa") + "task clock on west\n  touch calendar 500 random\n"
     stdout = run_command("-", input: input).stdout
     expect stdout.lines().filter(line => line.starts_with("Working together")) == [
       "Working together: grocery-1 grocery-2 grocery-3",
@@ -328,35 +319,37 @@ test "a task that only reads the calendar doesn't spoil the example" with scenar
   })
 }
 
-test "a finished loader doesn't bind strangers" with scenarios { expect_report("loader") }
+test "a finished loader doesn't bind strangers" with scenarios {
+  expect_report("loader", "--sample-every 1")
+}
 
 test "a task leaves its group after a whole half-life without a sample" with scenarios {
-  expect_report(each("nearly-idle", "just-idle"))
+  expect_report(each("nearly-idle", "just-idle"), "--sample-every 1")
 }
 
 test "a well-placed team doesn't gather where its pages don't fit" with scenarios {
-  expect_report("well-placed", "--page-limit 4")
+  expect_report("well-placed", "--sample-every 1 --page-limit 4")
 }
 
 // Three quarters of the accesses are near, and a bank holds 12 or 11 of the 16 pages.
 test "a team gathers if the shares are equal, but not with room for a page less" with scenarios {
-  expect_report(each("equal-shares", "one-page-short"), "--page-limit 4")
+  expect_report(each("equal-shares", "one-page-short"), "--sample-every 1 --page-limit 4")
 }
 
 test "a task can move to a core in the tick that it's freed" with scenarios {
-  expect_report("freed-core", "--trace moves")
+  expect_report("freed-core", "--sample-every 1 --trace moves")
 }
 
 test "a task that has left is idle at once" with scenarios {
-  expect_report("broken-chain", "--page-limit 0 --trace moves")
+  expect_report("broken-chain", "--sample-every 1 --page-limit 0 --trace moves")
 }
 
 test "what arrives at a full node takes the nearest with room" with scenarios {
-  expect_report("nearest", "--page-limit 0 --task-limit 0 --trace moves")
+  expect_report("nearest", "--sample-every 1 --page-limit 0 --task-limit 0 --trace moves")
 }
 
 test "a task doesn't go to pages that have been freed" with scenarios {
-  expect_report("freed-pages", "--trace moves")
+  expect_report("freed-pages", "--sample-every 1 --trace moves")
 }
 
 test "a tick that asks too much is refused, and so is a touch of what has gone" with scenarios {
@@ -372,24 +365,27 @@ test "a tick that asks too much is refused, and so is a touch of what has gone" 
 }
 
 test "a job takes the core and the memory that another has freed" with scenarios {
-  expect_report("handover", "--trace moves")
+  expect_report("handover", "--sample-every 1 --trace moves")
 }
 
 test "each machine places what arrives by its own state" with scenarios {
-  expect_report("own-state", "--trace moves")
+  expect_report("own-state", "--sample-every 1 --trace moves")
 }
 
 test "a region arrives beside a task that has moved, and outlasts it" with scenarios {
-  expect_report("beside-moved", "--trace samples")
+  expect_report("beside-moved", "--sample-every 1 --trace samples")
 }
 
 test "pages that a full bank refused move once a region there is freed" with scenarios {
-  expect_report("freed-bank", "--half-life 2 --seed 7 --page-limit 2 --trace moves")
+  expect_report(
+    "freed-bank",
+    "--sample-every 1 --half-life 2 --seed 7 --page-limit 2 --trace moves",
+  )
 }
 
 test "a team gathers though tasks that are declared before it are gone or yet to come"
     with scenarios {
-  expect_report("late-team", "--page-limit 1 --trace moves")
+  expect_report("late-team", "--sample-every 1 --page-limit 1 --trace moves")
 }
 
 test "a trace of samples has the arrivals and departures too, as they happen" with scenarios {
@@ -418,33 +414,26 @@ test "a trace of samples has the arrivals and departures too, as they happen" wi
   })
 }
 
-const night: [u8] = embed "../examples/night.numa"
-
-test "the night's twelve jobs share four cores" with scenarios {
-  with_tool(() => {
-    scenarios.write_file("night", night)
-    expect run_command("night") == CommandResult { stdout: case_file("night.report") }
-  })
-}
+test "the night's twelve jobs share four cores" with scenarios { expect_report("night") }
 
 test "a pinned task's pages come to it, even in its first tick" with scenarios {
-  expect_report("pinned", "--trace moves")
+  expect_report("pinned", "--sample-every 1 --trace moves")
 }
 
 test "a task whose best partner is pinned takes the best step that's left" with scenarios {
-  expect_report("pinned-partner", "--trace moves --page-limit 0")
+  expect_report("pinned-partner", "--sample-every 1 --trace moves --page-limit 0")
 }
 
 test "a pinned task doesn't wait on the task limit" with scenarios {
-  expect_report("pinned-no-wait", "--trace moves --task-limit 1 --page-limit 2")
+  expect_report("pinned-no-wait", "--sample-every 1 --trace moves --task-limit 1 --page-limit 2")
 }
 
 test "a pinned task keeps its core until it leaves" with scenarios {
-  expect_report("pinned-visit", "--trace moves --page-limit 0")
+  expect_report("pinned-visit", "--sample-every 1 --trace moves --page-limit 0")
 }
 
 test "a node that's named pinned pins nothing" with scenarios {
-  expect_report("pinned-as-name", "--trace moves")
+  expect_report("pinned-as-name", "--sample-every 1 --trace moves")
 }
 
 test "a word after pinned is refused" with scenarios {
@@ -457,11 +446,11 @@ test "a word after pinned is refused" with scenarios {
 }
 
 test "a group gathers around its pinned member" with scenarios {
-  expect_report("pinned-member", "--trace moves --page-limit 1")
+  expect_report("pinned-member", "--sample-every 1 --trace moves --page-limit 1")
 }
 
 test "a group doesn't count on a pinned task's core" with scenarios {
-  expect_report("pinned-core", "--trace moves --page-limit 1")
+  expect_report("pinned-core", "--sample-every 1 --trace moves --page-limit 1")
 }
 
 test "a pinned task has first call on its node, and the trace keeps the file's order"
@@ -490,32 +479,29 @@ test "a pinned task has first call on its node, and the trace keeps the file's o
 }
 
 test "a task that shares pages with busier ones takes the free core beside them" with scenarios {
-  with_tool(() => {
-    expect run_command("- --trace moves", input: case_file("follower.numa"))
-      == CommandResult { stdout: case_file("follower.report") }
-  })
+  expect_report("follower", "--trace moves")
 }
 
 test "a task that links to another node seeks a swap, though nobody links back" with scenarios {
-  expect_report("follower-swap", "--trace moves")
+  expect_report("follower-swap", "--sample-every 1 --trace moves")
 }
 
 test "an idle task's own links count" with scenarios {
-  expect_report("idle-link", "--half-life 1 --trace moves")
+  expect_report("idle-link", "--sample-every 1 --half-life 1 --trace moves")
 }
 
 test "a task that links only to its own node, or to none, has its pages fetched" with scenarios {
-  expect_report(each("near-link", "no-link"), "--trace moves")
+  expect_report(each("near-link", "no-link"), "--sample-every 1 --trace moves")
 }
 
 test "the report names a pinned task that missed its node" with scenarios {
-  expect_report("missed-pin", "--trace moves")
+  expect_report("missed-pin", "--sample-every 1 --trace moves")
 }
 
 test "it names those of both machines in the file's order, though they've left" with scenarios {
-  expect_report("missed-pins", "--trace moves")
+  expect_report("missed-pins", "--sample-every 1 --trace moves")
 }
 
 test "jobs and their lines needn't be declared in order" with scenarios {
-  expect_report("out-of-order", "--page-limit 2 --trace moves")
+  expect_report("out-of-order", "--sample-every 1 --page-limit 2 --trace moves")
 }
