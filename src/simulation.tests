@@ -20,6 +20,71 @@ fn two_nodes(cores: Int, pages: Int, rest: Str) -> Scenario {
     """)
 }
 
+// --- Periods and batches ---
+
+test "periods cover every tick once" {
+  for ticks in 1..=45 {
+    var next = 1
+    periods = split_into_periods(ticks)
+    for period in periods {
+      expect period.first_tick == next and period.last_tick >= next
+      next = period.last_tick + 1
+    }
+
+    expect next == ticks + 1 and periods.size <= 10
+  }
+}
+
+// The tick has four batches. The pages all move after the first, so only its accesses are distant.
+test "a tick with many samples is handled in batches, under one rate limit" {
+  plan = parser.parse("""
+    ticks 1
+    node a cores 1 pages 8 distances 100 300
+    node b cores 0 pages 8 distances 300 100
+    region data pages 8 on b
+    task t on a
+      touch data {4 * batch_samples} scan
+    """)
+  for (page_limit, distant_eighths) in [(Size(8), 8), (6, 8 + 3 * 2)] {
+    total =
+      simulated(plan, Tuning { ..usual, sample_every: 1, page_limit, task_limit: 0 }, 1).total()
+    expect total.activity.samples == 4 * batch_samples and total.activity.page_moves == page_limit
+    expect total.balanced.distant == distant_eighths * batch_samples / 8
+  }
+}
+
+// A sample that was passed on twice would confirm itself, and move its page. Nothing can move here,
+// so both runs have to cost the same.
+test "a tick's batches have each of its accesses and samples just once" {
+  plan = parser.parse("""
+    ticks 1
+    node a cores 1 pages 5000 distances 100 300
+    node b cores 1 pages 5000 distances 250 90
+    region data pages 4999 on a b b
+    task t on a
+      touch data {5 * batch_samples + 1} random
+      touch data 2 scan
+    task u on b
+      touch data {2 * batch_samples + 3} hot
+    """)
+  tuning = Tuning { ..usual, sample_every: 3, page_limit: 0, task_limit: 0 }
+  var expected = List<Sample>(), uses = [[0; 4999]; 2]
+  for burst in workload.bursts(plan, 1, workload.stream_roster(plan)) {
+    burst.add_samples(3, edit expected)
+  }
+
+  for sample in expected { uses[sample.task][sample.page] += 1 }
+
+  total = run(plan, tuning, 1, (_, event) => {
+    if event is :sample(task, _, page, _) { uses[task][page] -= 1 }
+  }).total()
+
+  expect uses.all(row => row.all(left => left == 0))
+  expect total.balanced == total.left_alone and total.balanced.accesses == 7 * batch_samples + 6
+}
+
+// --- Task moves and swaps ---
+
 test "two tasks that are each beside the other's full bank swap once" {
   plan = two_nodes(cores: 1, pages: 100, rest: """
     region left pages 100 on a
@@ -54,29 +119,48 @@ test "a task follows a change in its work sooner when counts decay faster" {
   }
 }
 
-// Two teams of four start evenly split between the nodes, and so does their shared data. Each
-// task's own pages are near it, so no task would gain by moving if it were costed by itself.
-fn two_teams(pages: Int = 400) -> Scenario {
-  var text = ""
-  for team in ["x", "y"] {
-    text.add("region {team} pages 200 on a b\n")
-    for member, node in ["a", "b", "a", "b"] {
-      name = "{team}{member}"
-      text.add("region {name} pages 20 on {node}\ntask {name} on {node}\n")
-      text.add("touch {team} 4000 random\ntouch {name} 1000 scan\n")
-    }
+// `heavy` and `light` are a team. All three tasks would like one of node b's two cores.
+test "tasks whose work never changes stop swapping" {
+  plan = parser.parse("""
+    ticks 20
+    task-move 50000
+    node a cores 1 pages 10 distances 100 300
+    node b cores 2 pages 40 distances 300 100
+    region team pages 20 on b
+    region heavy pages 10 on a
+    region light pages 10 on b
+    region loner pages 10 on b
+    task heavy on a
+      touch team 4000 random
+      touch heavy 6000 scan
+    task light on b
+      touch team 1000 random
+      touch light 400 scan
+    task loner on b
+      touch loner 3000 scan
+    """)
+  outcome = simulated(plan, usual, seed: 1)
+  expect outcome.periods[5..].sum(period => period.activity.swaps) == 0
+}
+
+// On the balanced machine, `forecast` takes node b's only core in tick 1. Once it has left, an
+// unpinned `feed` goes there.
+test "a pinned task whose node is full takes the nearest free core, and stays there" {
+  for (ending, node) in [("pinned", scenario.NodeId(0)), ("", 1)] {
+    plan = two_nodes(cores: 1, pages: 1, rest: """
+      region sales pages 1 on b
+      task forecast from 1 to 5 on a
+        touch sales 5000 scan
+      task feed from 2 to 20 on b {ending}
+        touch sales 5000 scan
+      """)
+    outcome = simulated(plan, Tuning { ..usual, page_limit: 0 }, seed: 1)
+    expect outcome.kernel.placement.nodes == [none, node]
+    expect outcome.left_alone_elsewhere.tasks == 0 and outcome.kernel.placed_elsewhere.tasks == 1
   }
-
-  two_nodes(cores: 4, pages, rest: "task-move 50000\n" + text)
 }
 
-test "teams are found, and each gathers on a node with all of its pages" {
-  outcome = simulated(two_teams(), usual, seed: u64(each(1..=5)))
-  expect outcome.kernel.groups == [[0, 1, 2, 3], [4, 5, 6, 7]]
-  nodes = outcome.kernel.placement.nodes
-  expect nodes == [0, 0, 0, 0, 1, 1, 1, 1] or nodes == [1, 1, 1, 1, 0, 0, 0, 0]
-  expect outcome.periods[9].balanced.distant == 0
-}
+// --- Whether the task or its pages move ---
 
 // Returns how many tasks and pages move when a task starts far from its data, with a core free
 // there.
@@ -104,6 +188,41 @@ test "if the cheaper one can't move, the other does" {
   expect tasks_and_pages_moved(900, 1, Tuning { ..usual, task_limit: 0 }) == (0, 900)
 }
 
+// Moving the task costs more than fetching one page, but less than fetching two. Its first page
+// comes in tick 2, so in tick 9 only the second is distant.
+test "a page that has come to its task no longer counts as one to fetch" {
+  plan = two_nodes(cores: 1, pages: 10, rest: """
+    task-move 3000
+    region first pages 1 on b
+    region second pages 1 on b
+    task t on a
+      touch first 100 scan from 1 to 1
+      touch first 1 scan from 2 to 2
+      touch second 1 scan from 9 to 9
+      touch second 1 scan from 20 to 20
+    """)
+  total = simulated(plan, Tuning { ..usual, sample_every: 1 }, seed: 1).total()
+  expect total.activity.page_moves == 2 and total.activity.tasks_moved() == 0
+}
+
+// The follower is idle in tick 2, when a core comes free, but half of its evidence is left.
+test "an idle task still seeks a move while its own links lead to another node" {
+  plan = two_nodes(cores: 2, pages: 12, rest: """
+    page-move 0
+    task-move 5000
+    region sales pages 12 on a
+    task leader on a pinned
+      touch sales 1200 random
+    task visitor from 1 to 2 on a pinned
+    task follower on b
+      touch sales 100 random from 1 to 1
+    """)
+  outcome = simulated(plan, Tuning { ..usual, sample_every: 1, half_life: 1 }, seed: 1)
+  expect outcome.kernel.placement.nodes == [0, none, 0]
+}
+
+// --- Holds on pages ---
+
 test "pages wait for a task that's queued behind the rate limit, or that starts late" {
   var text = ""
   for task, start in [1, 1, 1, 9] {
@@ -115,50 +234,6 @@ test "pages wait for a task that's queued behind the rate limit, or that starts 
   total = simulated(plan, Tuning { ..usual, task_limit: 1 }, seed: 1).total()
   expect total.activity.task_moves == 4 and total.activity.page_moves == 0
   expect total.balanced.distant == (1 + 2 + 3 + 1) * 20_000
-}
-
-test "periods cover every tick once" {
-  for ticks in 1..=45 {
-    var next = 1
-    periods = split_into_periods(ticks)
-    for period in periods {
-      expect period.first_tick == next and period.last_tick >= next
-      next = period.last_tick + 1
-    }
-
-    expect next == ticks + 1 and periods.size <= 10
-  }
-}
-
-test "a team doesn't gather if no page could follow it" {
-  plan = two_teams()
-  total = simulated(plan, Tuning { ..usual, page_limit: 0 }, seed: 1).total()
-  expect total.activity.tasks_moved() == 0 and total.net_saving(plan) == 0
-}
-
-// The tick has four batches. The pages all move after the first, so only its accesses are distant.
-test "a tick with many samples is handled in batches, under one rate limit" {
-  plan = parser.parse("""
-    ticks 1
-    node a cores 1 pages 8 distances 100 300
-    node b cores 0 pages 8 distances 300 100
-    region data pages 8 on b
-    task t on a
-      touch data {4 * batch_samples} scan
-    """)
-  for (page_limit, distant_eighths) in [(Size(8), 8), (6, 8 + 3 * 2)] {
-    total =
-      simulated(plan, Tuning { ..usual, sample_every: 1, page_limit, task_limit: 0 }, 1).total()
-    expect total.activity.samples == 4 * batch_samples and total.activity.page_moves == page_limit
-    expect total.balanced.distant == distant_eighths * batch_samples / 8
-  }
-}
-
-test "a team that has gathered stays put, even while its pages are still evenly split" {
-  full_banks = simulated(two_teams(pages: 280), usual, seed: u64(each(1..=3)))
-  expect full_banks.total().activity.tasks_moved() <= 4
-  slow_pages = simulated(two_teams(), Tuning { ..usual, page_limit: 1 }, seed: 1)
-  expect slow_pages.total().activity.tasks_moved() == 4
 }
 
 // `u` takes the first tick's one move, so `t` waits. Its only sample is then forgotten.
@@ -178,6 +253,32 @@ test "a hold ends when its task stops waiting, even if the task has gone quiet" 
   expect outcome.kernel.memory.homes == [0, 1] and outcome.kernel.placement.nodes == [0, 1]
 }
 
+// --- Groups, and whether they gather ---
+
+// Two teams of four start evenly split between the nodes, and so does their shared data. Each
+// task's own pages are near it, so no task would gain by moving if it were costed by itself.
+fn two_teams(pages: Int = 400) -> Scenario {
+  var text = ""
+  for team in ["x", "y"] {
+    text.add("region {team} pages 200 on a b\n")
+    for member, node in ["a", "b", "a", "b"] {
+      name = "{team}{member}"
+      text.add("region {name} pages 20 on {node}\ntask {name} on {node}\n")
+      text.add("touch {team} 4000 random\ntouch {name} 1000 scan\n")
+    }
+  }
+
+  two_nodes(cores: 4, pages, rest: "task-move 50000\n" + text)
+}
+
+test "teams are found, and each gathers on a node with all of its pages" {
+  outcome = simulated(two_teams(), usual, seed: u64(each(1..=5)))
+  expect outcome.kernel.groups == [[0, 1, 2, 3], [4, 5, 6, 7]]
+  nodes = outcome.kernel.placement.nodes
+  expect nodes == [0, 0, 0, 0, 1, 1, 1, 1] or nodes == [1, 1, 1, 1, 0, 0, 0, 0]
+  expect outcome.periods[9].balanced.distant == 0
+}
+
 test "a group lasts as long as its work together, and not much longer" {
   cases: List<(Int, List<Group>)> = [(20, [[0, 1]]), (5, [])]
   for (last_tick, groups) in cases {
@@ -192,75 +293,25 @@ test "a group lasts as long as its work together, and not much longer" {
   }
 }
 
-// Moving the task costs more than fetching one page, but less than fetching two. Its first page
-// comes in tick 2, so in tick 9 only the second is distant.
-test "a page that has come to its task no longer counts as one to fetch" {
-  plan = two_nodes(cores: 1, pages: 10, rest: """
-    task-move 3000
-    region first pages 1 on b
-    region second pages 1 on b
-    task t on a
-      touch first 100 scan from 1 to 1
-      touch first 1 scan from 2 to 2
-      touch second 1 scan from 9 to 9
-      touch second 1 scan from 20 to 20
-    """)
-  total = simulated(plan, Tuning { ..usual, sample_every: 1 }, seed: 1).total()
-  expect total.activity.page_moves == 2 and total.activity.tasks_moved() == 0
+test "a team that has gathered stays put, even while its pages are still evenly split" {
+  full_banks = simulated(two_teams(pages: 280), usual, seed: u64(each(1..=3)))
+  expect full_banks.total().activity.tasks_moved() <= 4
+  slow_pages = simulated(two_teams(), Tuning { ..usual, page_limit: 1 }, seed: 1)
+  expect slow_pages.total().activity.tasks_moved() == 4
 }
 
-// A sample that was passed on twice would confirm itself, and move its page. Nothing can move here,
-// so both runs have to cost the same.
-test "a tick's batches have each of its accesses and samples just once" {
-  plan = parser.parse("""
-    ticks 1
-    node a cores 1 pages 5000 distances 100 300
-    node b cores 1 pages 5000 distances 250 90
-    region data pages 4999 on a b b
-    task t on a
-      touch data {5 * batch_samples + 1} random
-      touch data 2 scan
-    task u on b
-      touch data {2 * batch_samples + 3} hot
-    """)
-  tuning = Tuning { ..usual, sample_every: 3, page_limit: 0, task_limit: 0 }
-  var expected = List<Sample>(), uses = [[0; 4999]; 2]
-  for burst in workload.bursts(plan, 1, workload.stream_roster(plan)) {
-    burst.add_samples(3, edit expected)
-  }
-
-  for sample in expected { uses[sample.task][sample.page] += 1 }
-
-  total = run(plan, tuning, 1, (_, event) => {
-    if event is :sample(task, _, page, _) { uses[task][page] -= 1 }
-  }).total()
-
-  expect uses.all(row => row.all(left => left == 0))
-  expect total.balanced == total.left_alone and total.balanced.accesses == 7 * batch_samples + 6
+test "a team doesn't gather if no page could follow it" {
+  plan = two_teams()
+  total = simulated(plan, Tuning { ..usual, page_limit: 0 }, seed: 1).total()
+  expect total.activity.tasks_moved() == 0 and total.net_saving(plan) == 0
 }
 
-// `heavy` and `light` are a team. All three tasks would like one of node b's two cores.
-test "tasks whose work never changes stop swapping" {
-  plan = parser.parse("""
-    ticks 20
-    task-move 50000
-    node a cores 1 pages 10 distances 100 300
-    node b cores 2 pages 40 distances 300 100
-    region team pages 20 on b
-    region heavy pages 10 on a
-    region light pages 10 on b
-    region loner pages 10 on b
-    task heavy on a
-      touch team 4000 random
-      touch heavy 6000 scan
-    task light on b
-      touch team 1000 random
-      touch light 400 scan
-    task loner on b
-      touch loner 3000 scan
-    """)
-  outcome = simulated(plan, usual, seed: 1)
-  expect outcome.periods[5..].sum(period => period.activity.swaps) == 0
+test "with every bank full, tasks move as if pages weren't allowed to" (seed: u64) {
+  plan = two_teams(pages: 280)
+  allowed = simulated(plan, usual, seed)
+  forbidden = simulated(plan, Tuning { ..usual, page_limit: 0 }, seed)
+  expect allowed.kernel.placement.nodes == forbidden.kernel.placement.nodes
+  expect allowed.total().net_saving(plan) == forbidden.total().net_saving(plan)
 }
 
 // Only node c can seat the whole team, and it has no memory.
@@ -313,14 +364,6 @@ test "no team goes where most of its pages could never follow" (
   })
 
   expect arrivals == 0
-}
-
-test "with every bank full, tasks move as if pages weren't allowed to" (seed: u64) {
-  plan = two_teams(pages: 280)
-  allowed = simulated(plan, usual, seed)
-  forbidden = simulated(plan, Tuning { ..usual, page_limit: 0 }, seed)
-  expect allowed.kernel.placement.nodes == forbidden.kernel.placement.nodes
-  expect allowed.total().net_saving(plan) == forbidden.total().net_saving(plan)
 }
 
 test "teams still gather if they can trade pages, or if just their busiest pages fit" {
@@ -400,37 +443,4 @@ test "a team whose pages have all been freed has room anywhere" {
     outcome = simulated(plan, Tuning { ..usual, sample_every: 1 }, seed: 1)
     expect outcome.periods[0].activity.tasks_moved() == tasks_moved
   }
-}
-
-// On the balanced machine, `forecast` takes node b's only core in tick 1. Once it has left, an
-// unpinned `feed` goes there.
-test "a pinned task whose node is full takes the nearest free core, and stays there" {
-  for (ending, node) in [("pinned", scenario.NodeId(0)), ("", 1)] {
-    plan = two_nodes(cores: 1, pages: 1, rest: """
-      region sales pages 1 on b
-      task forecast from 1 to 5 on a
-        touch sales 5000 scan
-      task feed from 2 to 20 on b {ending}
-        touch sales 5000 scan
-      """)
-    outcome = simulated(plan, Tuning { ..usual, page_limit: 0 }, seed: 1)
-    expect outcome.kernel.placement.nodes == [none, node]
-    expect outcome.left_alone_elsewhere.tasks == 0 and outcome.kernel.placed_elsewhere.tasks == 1
-  }
-}
-
-// The follower is idle in tick 2, when a core comes free, but half of its evidence is left.
-test "an idle task still seeks a move while its own links lead to another node" {
-  plan = two_nodes(cores: 2, pages: 12, rest: """
-    page-move 0
-    task-move 5000
-    region sales pages 12 on a
-    task leader on a pinned
-      touch sales 1200 random
-    task visitor from 1 to 2 on a pinned
-    task follower on b
-      touch sales 100 random from 1 to 1
-    """)
-  outcome = simulated(plan, Tuning { ..usual, sample_every: 1, half_life: 1 }, seed: 1)
-  expect outcome.kernel.placement.nodes == [0, none, 0]
 }
