@@ -3,7 +3,7 @@ import ./estimates { Estimates }
 import ./events { Event }
 import ./kernel { Tuning }
 import ./roster { ByPosition, Roster }
-import ./scenario { Cost, Lifetime, Scenario, are_laid_out }
+import ./scenario { Cost, Lifetime, Scenario }
 import ./simulation { Outcome }
 
 // Generated numbers are kept small, so that they often coincide.
@@ -26,8 +26,6 @@ pub fn costing(own: List<List<Cost>>) -> Estimates {
 
 // Returns a run's outcome, and its events by tick. There are none at 0, since ticks count from 1.
 pub fn recorded_run(plan: Scenario, tuning: Tuning, seed: u64) -> (Outcome, List<List<Event>>) {
-  proved require are_laid_out(plan.regions)
-
   var by_tick = List.filled(plan.ticks + 1, List<Event>())
   outcome = simulation.run(plan, tuning, seed, (tick, event) => by_tick[tick].push(event))
   (outcome, by_tick)
