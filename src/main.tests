@@ -353,7 +353,17 @@ test "a damaged scenario is refused or run, and never crashes" (position: u16, n
 
 // --- The examples ---
 
-test "the example's whole report" with scenarios { expect_report("forecast") }
+const readme: [u8] = embed "../README.md"
+
+test "the README's first run goes as it's shown" with scenarios {
+  expect_report("first")
+  for name in ["first.numa", "first.report"] {
+    lines = case_file(name).lines().map(line => if line.is_empty() { "" } else { "    {line}" })
+    expect readme.contains(lines.join("\n"))
+  }
+}
+
+test "the forecast example's whole report" with scenarios { expect_report("forecast") }
 
 test "the night's twelve jobs share four cores" with scenarios { expect_report("night") }
 
