@@ -51,7 +51,7 @@ pub type Kernel {
   // By task, the tick of its latest sample. The counts can't tell, since they decay.
   last_sampled_in: List<Size?>,
 
-  // The tick that's under way. It's the machine's only clock, whether or not it's balanced.
+  // The machine's clock, whether or not it's balanced. `present` only follows it.
   pub readonly tick: Size = 1,
   activity: Activity = Activity {},
 }

@@ -2,8 +2,7 @@
 // roster takes no time for those that have gone, or are yet to come.
 //
 // So a task has two numbers. Its id is its place in the scenario, and never changes. Its position
-// is its place in the roster, and holds for one tick. A variable named `task` or `id` is always an
-// id.
+// is its place in the roster, and holds for one tick. What's named `task` is always an id.
 import ./scenario { Lifetime, TaskId }
 import ./timetable { Timetable }
 
