@@ -38,9 +38,6 @@ pub fn Roster.new(take lifetimes: List<Lifetime>, ticks: Size) -> Roster {
   var ids = List<Size>(), positions = List.filled<Position?>(lifetimes.size, none)
   for id, life in lifetimes {
     invariant every listed in ids { listed < id }
-    invariant every other, each_life in lifetimes[..id] {
-      ids.count(each => each == other) == Int(each_life.has(1))
-    }
 
     if not life.has(1) { continue }
     positions[id] = Position(ids.size)

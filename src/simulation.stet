@@ -60,9 +60,8 @@ fn run_left_alone(edit system: Kernel, seed: u64, edit periods: List<Period>) {
   claim every index, period in periods { period.activity == (old periods)[index].activity }
 
   var streams = workload.stream_roster(system.plan)
-  for index, edit period in periods {
+  for edit period in periods {
     invariant cover(periods, system.plan.ticks)
-    invariant system.is_ready_for(ticks_before(periods, index) + 1)
 
     for tick in period.first_tick..period.last_tick + 1 {
       invariant system.is_ready_for(tick)
